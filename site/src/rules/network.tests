@@ -1,0 +1,18 @@
+fn names(text: Str) -> List<Text> { read_stops(text).map(stop => stop.name) }
+
+expect names("") == []
+expect names("  Elm   Road \r\n\n \u{200b} \nParis, Texas") == ["Elm Road", "Paris, Texas"]
+expect names("Home\nhome\nAway\nHome") == ["Home", "Away", "Home"]
+
+expect Stop("CAFÉ").key == Stop("cafe\u{301}").key
+expect Stop("Nan’s").key == Stop("nan's").key
+expect Stop("Flat 1").key != Stop("Flat l").key
+expect Stop("🎸").key != Stop("🎹").key
+
+test "a shared name is one station, spelled as it was first typed" {
+  network = Network(["Leeds\nYork", "", "Hull\nYORK\nLeeds\nHull"].map(read_stops))
+  expect network.stations.map(station => station.name) == ["Leeds", "York", "Hull"]
+  expect network.routes == [[0, 1], [], [2, 1, 0, 2]]
+  expect network.lines_at(1) == [0, 2]
+  expect network.lines_at(2) == [2]
+}
