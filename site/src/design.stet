@@ -1,0 +1,170 @@
+// Everything that a person has typed and chosen. This is what's saved, shared and undone.
+import json { Json }
+import ./layout/dials { Dials }
+import ./layout/placement
+import ./layout/router
+import ./rules/diagram { Diagram }
+import ./rules/grid { Point }
+import ./rules/network { Network, read_stops }
+import ./rules/sites { Sites, Wish }
+
+pub table Ink | label: Str | color: Literal {
+  red         | "Red"      | "#dc2f2a"
+  blue        | "Blue"     | "#1453a8"
+  green       | "Green"    | "#0c8a4a"
+  yellow      | "Yellow"   | "#f4b400"
+  purple      | "Purple"   | "#8c3a9e"
+  sky         | "Sky blue" | "#23a8e0"
+  orange      | "Orange"   | "#f07818"
+  pink        | "Pink"     | "#ee7fa9"
+  brown       | "Brown"    | "#94582a"
+  lime        | "Lime"     | "#86b925"
+  teal        | "Teal"     | "#12a5a0"
+  gray        | "Gray"     | "#747f88"
+}
+
+pub Ink is Json
+
+// `stops` is the text as it was typed, with a stop on each row.
+pub data Line { name: Text, ink: Ink, stops: Text }
+pub Line is Json
+
+pub fn Line.title(self) -> Text {
+  if @name.is_blank() { "{@ink.label} line" } else { @name.trim() }
+}
+
+// How far a remembered station can be from the origin. The router's memory grows with the square of
+// this, and a design can come from a link that anyone wrote.
+pub const reach = 100
+
+pub fn is_in_reach(point: Point) -> Bool {
+  -reach <= point.x <= reach and -reach <= point.y <= reach
+}
+
+// Where the station with this key stands.
+pub data Spot { key: Text, point: Point, is_pinned: Bool = false } where is_in_reach(point)
+pub Spot is Json
+
+pub data Design {
+  title: Text = "",
+  subtitle: Text = "",
+  river: Text = "River of Time",
+  lines: List<Line> = [],
+  dials: Dials = Dials {},
+  seed: u32 = 1,
+  spots: List<Spot> = [],
+  // Whether the spots are the layout's last word. If not, they're where it starts from.
+  is_settled: Bool = false,
+}
+
+pub Design is Json
+
+pub fn Design.network(self) -> Network { Network(@lines.map(line => read_stops(line.stops))) }
+
+pub fn Design.spot(self, key: Str) -> Spot? { @spots.first_where(spot => spot.key == key) }
+
+pub fn Design.is_pinned(self, key: Str) -> Bool { @spot(key)?.is_pinned else false }
+
+// Places the stations, unless they're settled already, and lays the track between them.
+pub fn Design.grow(self) -> Diagram {
+  claim identical(result.network, @network())
+
+  network = @network()
+  known = network.stations.map(station => @spot(station.key)
+    .map(spot => Wish { point: spot.point, is_pinned: spot.is_pinned }))
+  var wishes = known.filter_map(wish => wish)
+  if not @is_settled or wishes.size < known.size {
+    wishes = placement.place(network.routes, known, @dials, @seed)
+  }
+
+  sites = Sites(wishes)
+  legs = router.suggest_legs(network.routes, sites.points, @dials)
+  Diagram(network, sites, legs)
+}
+
+// Remembers where the stations stand, so that the same diagram grows next time.
+pub fn Design.settle(edit self, diagram: Diagram) {
+  var spots = List<Spot>()
+  for i, station in diagram.network.stations {
+    point = diagram.sites.points[i]
+    if is_in_reach(point) {
+      spots.push(Spot { key: station.key, point, is_pinned: @is_pinned(station.key) })
+    }
+  }
+
+  @spots = spots
+  @is_settled = true
+}
+
+pub fn Design.add_line(edit self) {
+  ink = Ink.all.min_by(ink => @lines.count(line => line.ink == ink)) else Ink.red
+  @lines.push(Line { name: "", ink, stops: "" })
+}
+
+pub fn Design.remove_line(edit self, line: Int) {
+  _ = @lines.remove(line)
+  @is_settled = false
+}
+
+// Correcting a name changes no route, so the station keeps its place and its pin.
+pub fn Design.set_stops(edit self, line: Int, text: Str) {
+  before = @network()
+  @lines[line].stops = text
+  after = @network()
+  if before.routes != after.routes or not is_renaming(before, after) {
+    @is_settled = false
+    return
+  }
+
+  @spots = @spots.filter_map(spot => before.find(spot.key)
+    .map(i => Spot { ..spot, key: after.stations[i].key }))
+}
+
+// Whether each station has either its old name or a new one, and not another station's.
+fn is_renaming(before: Network, after: Network) -> Bool {
+  for i, station in after.stations {
+    if (before.find(station.key) else i) != i { return false }
+  }
+
+  true
+}
+
+pub fn Design.set_dials(edit self, dials: Dials) {
+  // Bundling only reroutes the track, and leaves the stations alone.
+  if Dials { ..dials, bundling: @dials.bundling } != @dials { @uproot() }
+  @dials = dials
+}
+
+pub fn Design.regrow(edit self) {
+  @seed = @seed +% 1
+  @uproot()
+}
+
+fn Design.uproot(edit self) {
+  @spots.retain(spot => spot.is_pinned)
+  @is_settled = false
+}
+
+pub fn Design.can_pin(self, key: Str, point: Point) -> Bool {
+  is_taken = @spots.any(spot => spot.is_pinned and spot.point == point and spot.key != key)
+  point.is_site() and is_in_reach(point) and not is_taken
+}
+
+// An unpinned station that stood there has to find somewhere else.
+pub fn Design.pin(edit self, key: Str, point: Point) {
+  require @can_pin(key, point)
+
+  if @spot(key)?.point != point { @is_settled = false }
+  @spots.retain(spot => spot.key != key and spot.point != point)
+  @spots.push(Spot { key, point, is_pinned: true })
+}
+
+pub fn Design.unpin(edit self, key: Str) {
+  for edit spot in @spots {
+    if spot.key == key { spot.is_pinned = false }
+  }
+}
+
+pub fn Design.unpin_all(edit self) {
+  for edit spot in @spots { spot.is_pinned = false }
+}

@@ -1,0 +1,79 @@
+import ./samples { line }
+
+fn settled(take design: Design) -> Design {
+  design.settle(design.grow())
+  design
+}
+
+fn small() -> Design {
+  settled(Design { lines: [line("", :red, "A, B, C"), line("", :blue, "D, B, E")] })
+}
+
+test "a settled design grows the same diagram again, even after being saved" {
+  fresh = samples.biscuit()
+  saved = json.decode<Design>(json.encode(settled(fresh)))
+  expect saved.grow() == fresh.grow()
+}
+
+test "a station whose name is corrected keeps its place and its pin" {
+  var design = small()
+  point = design.spot("c")?.point else panic("C has been placed")
+  design.pin("c", point)
+  design.set_stops(0, "A\nB\nCork")
+  expect design.is_settled and design.spot("cork") == Spot { key: "cork", point, is_pinned: true }
+}
+
+test "stops that change places keep their own pins" {
+  var design = small()
+  design.pin("c", Point(20, 20))
+  design.set_stops(0, "C\nB\nA")
+  expect settled(design).spot("c")?.point == Point(20, 20) and not design.is_pinned("a")
+}
+
+test "a pin holds through any dials and any regrowing" (dials: Dials, seed: u32) {
+  var design = Design { ..small(), seed }
+  design.pin("b", Point(-6, 8))
+  design.set_dials(dials)
+  design.regrow()
+  expect design.grow().sites.points[1] == Point(-6, 8)
+}
+
+test "a station can take a site from another, unless that one is pinned" {
+  var design = small()
+  point = design.spot("a")?.point else panic("A has been placed")
+  design.pin("e", point)
+  expect not design.can_pin("a", point) and design.can_pin("e", point)
+  expect settled(design).spots.filter(spot => spot.point == point).map(spot => spot.key) == ["e"]
+}
+
+test "a new line gets the color that's least used" {
+  var design = small()
+  design.add_line()
+  design.remove_line(0)
+  design.add_line()
+  expect design.lines.map(it => it.title()) == ["Blue line", "Green line", "Red line"]
+}
+
+fn bends(diagram: Diagram) -> Int {
+  var count = 0
+  for track in diagram.tracks {
+    for i in 2..track.size {
+      if track[i].minus(track[i - 1]) != track[i - 1].minus(track[i - 2]) { count += 1 }
+    }
+  }
+
+  count
+}
+
+fn spread(diagram: Diagram) -> Int {
+  diagram.sites.points.sum(a => diagram.sites.points.sum(b => a.steps_to(b)))
+}
+
+test "the dials trade compactness against bends" {
+  set_time_limit(120s)
+  design = each(samples.maya(), samples.joe())
+  compact = Design { ..design, dials: Dials { compactness: 10, straightness: 0 } }.grow()
+  straight = Design { ..design, dials: Dials { compactness: 0, straightness: 10 } }.grow()
+  expect spread(compact) * 5 < spread(straight) * 4
+  expect bends(straight) * 3 < bends(compact) * 2
+}
