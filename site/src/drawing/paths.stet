@@ -1,0 +1,33 @@
+// Writes the `d` of an SVG path.
+import ../rules/grid { Point }
+
+pub fn closed(points: [Point]) -> Text { "M{points.map(pair).join(" L")} Z" }
+
+// Each corner is eased by a curve that begins up to `radius` before it.
+pub fn rounded(points: [Point], radius: fn(Point) -> Int) -> Text {
+  var path = "M{pair(points.first() else return "")}"
+  for i in 1..points.size - 1 {
+    (before, corner, after) = (points[i - 1], points[i], points[i + 1])
+    reach = min(radius(corner), min(corner.steps_to(before), corner.steps_to(after)) / 2)
+    path.add(
+      " L{pair(along(corner, before, reach))} Q{pair(corner)} {pair(along(corner, after, reach))}"
+    )
+  }
+
+  path + " L{pair(points[points.size - 1])}"
+}
+
+fn along(from: Point, to: Point, distance: Int) -> Point {
+  step = from.toward(to)
+  from.plus(step.times(if step.x != 0 and step.y != 0 { distance * 71 / 100 } else { distance }))
+}
+
+fn pair(point: Point) -> Text { "{point.x},{point.y}" }
+
+expect rounded([], _ => 100) == ""
+
+expect rounded([Point(0, 0), Point(400, 0), Point(800, 400)], _ => 100)
+  == "M0,0 L300,0 Q400,0 471,71 L800,400"
+
+expect rounded([Point(0, 0), Point(40, 0), Point(40, 400)], _ => 100)
+  == "M0,0 L20,0 Q40,0 40,20 L40,400"

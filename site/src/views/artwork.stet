@@ -1,0 +1,24 @@
+// The map's layers. They're styled by attributes, so that they look the same in a downloaded file.
+import ../drawing/chart { Chart, Station }
+import ../drawing/paths
+
+pub const ink: Literal = "#1b2340"
+pub const paper: Literal = "#fffdf8"
+
+pub view Tracks(chart: Chart) {
+  <g fill="none" stroke-width={chart.track_width} stroke-linecap="round" stroke-linejoin="round">
+    for i, path in chart.tracks key i {
+      <path class="track" d={path} stroke={chart.lines[i].ink.color}/>
+    }
+  </g>
+}
+
+pub view StationMarker(chart: Chart, station: Station) {
+  live outline = paths.closed(station.marker.corners)
+  live rim = if station.lines is [line] { chart.lines[line].ink.color } else { ink }
+
+  <g class="marker" stroke-linecap="round" stroke-linejoin="round">
+    <path d={@outline} stroke={@rim} stroke-width={2 * station.marker.radius}/>
+    <path d={@outline} fill="white" stroke="white" stroke-width={2 * station.marker.radius - 56}/>
+  </g>
+}
