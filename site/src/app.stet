@@ -1,6 +1,6 @@
 import ./drawing/chart { Chart }
 import ./samples
-import ./views/artwork { StationMarker, Tracks }
+import ./views/artwork { StationMarker, StationName, Tracks, typeface }
 
 view Page() {
   live chart = Chart(samples.maya())
@@ -8,10 +8,14 @@ view Page() {
 
   <svg
     role="img"
+    font-family={typeface}
     aria-label="Map"
     viewBox="{@frame.low.x} {@frame.low.y} {@frame.width()} {@frame.height()}"
   >
     <Tracks chart={@chart}/>
-    for station in @chart.stations { <StationMarker chart={@chart} station={station}/> }
+    for station in @chart.stations {
+      <StationMarker chart={@chart} station={station}/>
+      <StationName station={station}/>
+    }
   </svg>
 }

@@ -1,4 +1,5 @@
 // Everything that the views draw, worked out once from a design.
+import ./labels { Label }
 import ./markers { Marker }
 import ./paths
 import ./strokes { Linework, step }
@@ -6,7 +7,14 @@ import ../design { Design, Line }
 import ../rules/diagram { Diagram }
 import ../rules/grid { Bounds, Point }
 
-pub data Station { key key: Text, name: Text, site: Point, lines: List<Int>, marker: Marker }
+pub data Station {
+  key key: Text,
+  name: Text,
+  site: Point,
+  lines: List<Int>,
+  marker: Marker,
+  label: Label,
+}
 
 pub data Chart {
   diagram: Diagram,
@@ -22,9 +30,9 @@ pub data Chart {
 pub fn Chart.new(design: Design) -> Chart {
   diagram = design.grow()
   work = Linework(diagram.tracks, diagram.sites.points)
-  stations = List.filled_by(diagram.sites.points.size, i => station_of(diagram, work, i))
-  corners =
-    work.strokes.flat_map(stroke => stroke.points) + stations.flat_map(it => it.marker.corners)
+  stations = stations_of(diagram, work)
+  corners = work.strokes.flat_map(stroke => stroke.points)
+    + stations.flat_map(it => it.marker.corners + it.label.box.corners())
   Chart {
     lines: design.lines,
     tracks: track_paths(work),
@@ -35,15 +43,24 @@ pub fn Chart.new(design: Design) -> Chart {
   }
 }
 
-fn station_of(diagram: Diagram, work: Linework, i: Int) -> Station {
-  stop = diagram.network.stations[i]
-  site = diagram.sites.points[i]
-  lines = diagram.network.lines_at(i)
+fn stations_of(diagram: Diagram, work: Linework) -> List<Station> {
+  (stops, sites) = (diagram.network.stations, diagram.sites.points)
+  markers = List.filled_by(stops.size, i => {
+    // A line with only one stop has no track, and so no platform.
+    var platforms = work.platforms[i]
+    if platforms.is_empty() { platforms.push(sites[i].times(step)) }
+    Marker(platforms, diagram.network.lines_at(i).size > 1)
+  })
 
-  // A line with only one stop has no track, and so no platform.
-  var platforms = work.platforms[i]
-  if platforms.is_empty() { platforms.push(site.times(step)) }
-  Station { key: stop.key, name: stop.name, site, marker: Marker(platforms, lines.size > 1), lines }
+  names = labels.place(stops.map(stop => stop.name), markers.map(it => it.bounds()), work.strokes)
+  List.filled_by(stops.size, i => Station {
+    key: stops[i].key,
+    name: stops[i].name,
+    site: sites[i],
+    lines: diagram.network.lines_at(i),
+    marker: markers[i],
+    label: names[i],
+  })
 }
 
 // A bend at a station is tight, so that it stays under the station's marker.

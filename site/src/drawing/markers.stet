@@ -15,17 +15,13 @@ pub fn Marker.new(platforms: [Point], is_interchange: Bool) -> Marker {
   // Tilting the points this way also doubles every area.
   tilted = Bounds.around(platforms.map(it => Point(it.x + it.y, it.y - it.x)))
   if 2 * upright.width() * upright.height() <= tilted.width() * tilted.height() {
-    return Marker { corners: corners_of(upright), radius }
+    return Marker { corners: upright.corners(), radius }
   }
 
   Marker {
-    corners: corners_of(tilted).map(it => Point((it.x - it.y) / 2, (it.x + it.y) / 2)),
+    corners: tilted.corners().map(it => Point((it.x - it.y) / 2, (it.x + it.y) / 2)),
     radius,
   }
-}
-
-fn corners_of(box: Bounds) -> List<Point> {
-  [box.low, Point(box.high.x, box.low.y), box.high, Point(box.low.x, box.high.y)]
 }
 
 pub fn Marker.bounds(self) -> Bounds { Bounds.around(@corners).grown(@radius) }

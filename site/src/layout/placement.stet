@@ -28,8 +28,7 @@ data Shift { station: Int, to: Point }
 pub fn place(routes: [List<Int>], known: [Wish?], dials: Dials, seed: Int) -> List<Wish> {
   homes =
     known.map(wish => wish.map(it => Wish { ..it, point: Point(it.point.x / 2, it.point.y / 2) }))
-  bounds = Bounds.around(homes.filter_map(home => home?.point))
-  middle = Point((bounds.low.x + bounds.high.x) / 2, (bounds.low.y + bounds.high.y) / 2)
+  middle = Bounds.around(homes.filter_map(home => home?.point)).middle()
   var search = Search {
     judge: Judge(routes, known.size, middle, dials),
     routes: routes.filter(route => not route.is_empty()),

@@ -73,3 +73,24 @@ pub fn Bounds.grown(self, margin: Int) -> Bounds {
 pub fn Bounds.has(self, point: Point) -> Bool {
   @low.x <= point.x <= @high.x and @low.y <= point.y <= @high.y
 }
+
+pub fn Bounds.middle(self) -> Point { Point((@low.x + @high.x) / 2, (@low.y + @high.y) / 2) }
+
+pub fn Bounds.corners(self) -> List<Point> {
+  [@low, Point(@high.x, @low.y), @high, Point(@low.x, @high.y)]
+}
+
+pub fn Bounds.overlaps(self, other: Bounds) -> Bool {
+  @low.x <= other.high.x
+    and other.low.x <= @high.x
+    and @low.y <= other.high.y
+    and other.low.y <= @high.y
+}
+
+// Whether the straight line from a to b touches the rectangle.
+pub fn Bounds.meets(self, a: Point, b: Point) -> Bool {
+  if max(a.x, b.x) < @low.x or min(a.x, b.x) > @high.x { return false }
+  if max(a.y, b.y) < @low.y or min(a.y, b.y) > @high.y { return false }
+  sides = @corners().map(corner => b.minus(a).cross(corner.minus(a)))
+  sides.any(side => side <= 0) and sides.any(side => side >= 0)
+}

@@ -1,7 +1,9 @@
 // The map's layers. They're styled by attributes, so that they look the same in a downloaded file.
 import ../drawing/chart { Chart, Station }
+import ../drawing/labels
 import ../drawing/paths
 
+pub const typeface: Literal = "'Gill Sans', 'Gill Sans MT', 'Helvetica Neue', Arial, sans-serif"
 pub const ink: Literal = "#1b2340"
 pub const paper: Literal = "#fffdf8"
 
@@ -21,4 +23,23 @@ pub view StationMarker(chart: Chart, station: Station) {
     <path d={@outline} stroke={@rim} stroke-width={2 * station.marker.radius}/>
     <path d={@outline} fill="white" stroke="white" stroke-width={2 * station.marker.radius - 56}/>
   </g>
+}
+
+pub view StationName(station: Station) {
+  <text
+    class="name"
+    font-size={labels.font_size}
+    font-weight={if station.lines.size > 1 { "700" } else { "400" }}
+    text-anchor={station.label.anchor.name}
+    fill={ink}
+    stroke={paper}
+    stroke-opacity="0.75"
+    stroke-width="30"
+    stroke-linejoin="round"
+    paint-order="stroke"
+  >
+    for i, row in station.label.rows key i {
+      <tspan x={station.label.x()} y={station.label.baseline(i)}>{row}</tspan>
+    }
+  </text>
 }

@@ -1,0 +1,132 @@
+// Finds a place for each station's name that's clear of track, markers and other names.
+import unicode
+import ./lettering
+import ./strokes { Stroke }
+import ../rules/grid { Bounds, Point }
+
+pub const font_size = 140
+pub const row_height = 150
+
+// A longer name is cut short on the map, and given in full in the index.
+const longest_name = 48
+const clash_cost = 100
+
+// These are SVG's names for the ways to align text.
+pub type Anchor = start | middle | end
+
+pub data Label { rows: List<Text>, box: Bounds, anchor: Anchor }
+
+pub fn Label.x(self) -> Int {
+  match @anchor {
+    :start => @box.low.x
+    :middle => @box.middle().x
+    :end => @box.high.x
+  }
+}
+
+pub fn Label.baseline(self, row: Int) -> Int { @box.low.y + row * row_height + 120 }
+
+data Choice { label: Label, cost: Int }
+
+// The sides of a marker that a name can go on, from best to worst.
+const sides: List<Point> = [
+  Point(0, -1), Point(1, 0), Point(0, 1), Point(-1, 0),
+  Point(1, -1), Point(1, 1), Point(-1, -1), Point(-1, 1),
+]
+
+pub fn place(names: [Text], markers: [Bounds], strokes: [Stroke]) -> List<Label> {
+  choices = List.filled_by(names.size, i => choices_for(names[i], markers[i], markers, strokes))
+  var chosen = choices.map(own => own[0])
+  for _ in 0..4 {
+    for i, own in choices { chosen[i] = best(own, i, chosen) }
+  }
+
+  for i in 0..chosen.size { make_room(i, choices, edit chosen) }
+
+  chosen.map(choice => choice.label)
+}
+
+fn clashes(a: Choice, b: Choice) -> Bool { a.label.box.grown(40).overlaps(b.label.box) }
+
+fn cost_among(choice: Choice, station: Int, chosen: [Choice]) -> Int {
+  var cost = copy choice.cost
+  for i, other in chosen {
+    if i != station and clashes(choice, other) { cost += 4 * clash_cost }
+  }
+
+  cost
+}
+
+fn best(choices: [Choice], station: Int, chosen: [Choice]) -> Choice {
+  choices.min_by(choice => cost_among(choice, station, chosen)) else panic("a name has choices")
+}
+
+// A name that's boxed in may fit if a neighbor's moves too.
+fn make_room(station: Int, choices: [List<Choice>], edit chosen: List<Choice>) {
+  for choice in choices[station] {
+    own_cost = cost_among(chosen[station], station, chosen)
+    if own_cost < clash_cost { return }
+    own = replace(edit chosen[station], choice)
+    if chosen.find_where(other => other != choice and clashes(choice, other)) is some(neighbor) {
+      moved = best(choices[neighbor], neighbor, chosen)
+      before = replace(edit chosen[neighbor], moved)
+      after = cost_among(choice, station, chosen) + cost_among(moved, neighbor, chosen)
+      if after < own_cost + before.cost { continue }
+      chosen[neighbor] = before
+    }
+
+    chosen[station] = own
+  }
+}
+
+// Every side and way of wrapping, with the cheapest first.
+fn choices_for(name: Str, marker: Bounds, markers: [Bounds], strokes: [Stroke]) -> List<Choice> {
+  shown = unicode.truncate(name, longest_name)
+  var choices = List<Choice>()
+  for rows in Set.of([1400, 850, 500].map(width => lettering.wrap(shown, font_size, width))) {
+    for rank, side in sides {
+      label = label_beside(marker, side, rows)
+      cost = rank + 3 * rows.size + obstacle_cost(label.box, marker, markers, strokes)
+      choices.push(Choice { label, cost })
+    }
+  }
+
+  choices.sorted_by(choice => choice.cost)
+}
+
+fn label_beside(marker: Bounds, side: Point, rows: List<Text>) -> Label {
+  size =
+    Point(rows.map(row => lettering.width(row, font_size)).max() else 0, rows.size * row_height)
+
+  // A marker's corners are round, so a name there needs less of a gap.
+  around = marker.grown(if side.x != 0 and side.y != 0 { 0 } else { 35 })
+  low = Point(
+    start_beside(around.low.x, around.high.x, side.x, size.x),
+    start_beside(around.low.y, around.high.y, side.y, size.y),
+  )
+  anchor = [Anchor.end, Anchor.middle, Anchor.start][side.x + 1]
+  Label { rows, box: Bounds { low, high: low.plus(size) }, anchor }
+}
+
+fn start_beside(low: Int, high: Int, side: Int, size: Int) -> Int {
+  if side < 0 { low - size } else if side > 0 { high } else { (low + high - size) / 2 }
+}
+
+fn obstacle_cost(box: Bounds, own: Bounds, markers: [Bounds], strokes: [Stroke]) -> Int {
+  (close, near) = (box.grown(36), box.grown(170))
+  var cost = 0
+  for marker in markers {
+    // A name that's near another station could be taken for that one's.
+    if marker != own and marker.overlaps(near) {
+      cost += if marker.overlaps(close) { 5 * clash_cost } else { 20 }
+    }
+  }
+
+  for stroke in strokes {
+    for i in 1..stroke.points.size {
+      if close.meets(stroke.points[i - 1], stroke.points[i]) { cost += clash_cost }
+    }
+  }
+
+  cost
+}
