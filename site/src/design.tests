@@ -72,8 +72,13 @@ fn spread(diagram: Diagram) -> Int {
 test "the dials trade compactness against bends" {
   set_time_limit(120s)
   design = each(samples.maya(), samples.joe())
-  compact = Design { ..design, dials: Dials { compactness: 10, straightness: 0 } }.grow()
-  straight = Design { ..design, dials: Dials { compactness: 0, straightness: 10 } }.grow()
-  expect spread(compact) * 5 < spread(straight) * 4
-  expect bends(straight) * 3 < bends(compact) * 2
+  compact = grown_thrice(design, Dials { compactness: 10, straightness: 0 })
+  straight = grown_thrice(design, Dials { compactness: 0, straightness: 10 })
+  expect compact.sum(spread) * 5 < straight.sum(spread) * 4
+  expect straight.sum(bends) * 3 < compact.sum(bends) * 2
+}
+
+// One seed can be lucky.
+fn grown_thrice(design: Design, dials: Dials) -> List<Diagram> {
+  [1, 2, 3].map(seed => Design { ..design, dials, seed: u32(seed) }.grow())
 }

@@ -4,8 +4,8 @@ import ./lettering
 import ./strokes { Stroke }
 import ../rules/grid { Bounds, Point }
 
-pub const font_size = 140
-pub const row_height = 150
+pub const font_size = 160
+pub const row_height = 170
 
 // A longer name is cut short on the map, and given in full in the index.
 const longest_name = 48
@@ -24,7 +24,7 @@ pub fn Label.x(self) -> Int {
   }
 }
 
-pub fn Label.baseline(self, row: Int) -> Int { @box.low.y + row * row_height + 120 }
+pub fn Label.baseline(self, row: Int) -> Int { @box.low.y + row * row_height + 138 }
 
 data Choice { label: Label, cost: Int }
 
@@ -83,11 +83,17 @@ fn make_room(station: Int, choices: [List<Choice>], edit chosen: List<Choice>) {
 fn choices_for(name: Str, marker: Bounds, markers: [Bounds], strokes: [Stroke]) -> List<Choice> {
   shown = unicode.truncate(name, longest_name)
   var choices = List<Choice>()
-  for rows in Set.of([1400, 850, 500].map(width => lettering.wrap(shown, font_size, width))) {
+  for rows in Set.of([1600, 950, 550].map(width => lettering.wrap(shown, font_size, width))) {
     for rank, side in sides {
-      label = label_beside(marker, side, rows)
-      cost = rank + 3 * rows.size + obstacle_cost(label.box, marker, markers, strokes)
-      choices.push(Choice { label, cost })
+      // Standing further off lets a name fit in the wedge between two diagonals.
+      for distance in [0, 80] {
+        label = label_beside(marker.grown(distance), side, rows)
+        awkwardness = rank + 3 * rows.size + distance / 4
+        choices.push(Choice {
+          cost: awkwardness + obstacle_cost(label.box, marker, markers, strokes),
+          label,
+        })
+      }
     }
   }
 

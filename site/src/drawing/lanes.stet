@@ -110,7 +110,8 @@ fn Train.turned(self, runs: [Run]) -> Train? {
 }
 
 // Positive if the first train should be on the right, and 0 if it makes no difference.
-fn parting_side(runs: [Run], offsets: Map<Int, Int>, take a: Train, take b: Train) -> Int {
+fn parting_side(runs: [Run], offsets: Map<Int, Int>, first: Train, second: Train) -> Int {
+  var a = first, b = second
   loop {
     lead = a.reach(runs) - b.reach(runs)
     heading = copy a.heading
@@ -121,8 +122,8 @@ fn parting_side(runs: [Run], offsets: Map<Int, Int>, take a: Train, take b: Trai
     }
 
     // An order that's already chosen counts double, so that lines don't swap as they round a bend.
-    if offsets.get(a.run) is some(first) and offsets.get(b.run) is some(second) {
-      return 2 * (first * a.direction(runs) - second * b.direction(runs)).clamp(-1, 1)
+    if offsets.get(a.run) is some(a_offset) and offsets.get(b.run) is some(b_offset) {
+      return 2 * (a_offset * a.direction(runs) - b_offset * b.direction(runs)).clamp(-1, 1)
     }
   }
 }

@@ -6,6 +6,9 @@ pub type Setting = Int where 0 <= it <= 10
 pub data Dials { compactness: Setting = 5, straightness: Setting = 5, bundling: Setting = 7 }
 pub Dials is Json
 
+// How many sites apart neighboring stations start out.
+pub fn Dials.spacing(self) -> F64 { 1.9 - 0.08 * F64(@compactness) }
+
 pub fn Dials.length_cost(self) -> F64 { 0.5 + 0.25 * F64(@compactness) }
 
 // How hard stations are pulled toward the middle of the map.
@@ -14,4 +17,6 @@ pub fn Dials.gravity(self) -> F64 { 0.004 + 0.0016 * F64(@compactness * @compact
 pub fn Dials.bend_cost(self) -> F64 { 0.3 + 0.06 * F64(@straightness * @straightness) }
 
 // What it costs to run beside another line, as a percentage of the cost of running alone.
-pub fn Dials.shared_percent(self) -> Int { 60 + 4 * (10 - @bundling).pow(2) - 2 * @bundling }
+pub fn Dials.shared_percent(self) -> Int {
+  [400, 300, 220, 160, 120, 90, 65, 45, 35, 25, 15][@bundling]
+}

@@ -2,11 +2,13 @@
 // and fewer of those that make the map worse. The same seed always gives the same answer.
 import random { Rng }
 import ./dials { Dials }
+import ./springs
 import ./tidiness { Judge }
 import ../rules/grid { Bounds, Point, compass }
 import ../rules/sites { Wish }
 
-const fresh_heat = 14.0
+const draft_count = 5
+const drafting_heat = 3.0
 const tidying_heat = 1.0
 const final_heat = 0.3
 
@@ -28,27 +30,91 @@ data Shift { station: Int, to: Point }
 pub fn place(routes: [List<Int>], known: [Wish?], dials: Dials, seed: Int) -> List<Wish> {
   homes =
     known.map(wish => wish.map(it => Wish { ..it, point: Point(it.point.x / 2, it.point.y / 2) }))
-  middle = Bounds.around(homes.filter_map(home => home?.point)).middle()
-  var search = Search {
-    judge: Judge(routes, known.size, middle, dials),
-    routes: routes.filter(route => not route.is_empty()),
-    points: homes.map(home => home?.point else middle),
-    homes,
-    rng: random.new(seed),
-  }
+  running = routes.filter(route => not route.is_empty())
 
   // A move takes longer on a larger map, so a very large one gets fewer for each station.
-  moves = min(1500 * known.size, 4_000_000 / max(1, known.size))
-  if 2 * known.count(wish => wish is none) > known.count(wish => wish?.is_pinned != true) {
-    search.anneal(fresh_heat + dials.bend_cost(), moves)
+  moves = min(250 * known.size, 1_000_000 / max(1, known.size))
+  is_mostly_new =
+    2 * known.count(wish => wish is none) > known.count(wish => wish?.is_pinned != true)
+  var search = if is_mostly_new {
+    best_draft(running, homes, dials, seed, moves)
   } else {
-    search.anneal(tidying_heat, moves / 4)
+    with_newcomers_seated(running, homes, dials, seed, moves)
   }
 
+  search.anneal(tidying_heat, moves)
   List.filled_by(known.size, i => Wish {
     point: search.points[i].times(2),
     is_pinned: search.is_pinned(i),
   })
+}
+
+// The other stations are held still meanwhile, or they'd be shoved aside to no purpose.
+fn with_newcomers_seated(
+  routes: [List<Int>],
+  homes: [Wish?],
+  dials: Dials,
+  seed: Int,
+  moves: Int,
+) -> Search {
+  middle = Bounds.around(homes.filter_map(home => home?.point)).middle()
+  held = homes.map(home => home.map(it => Wish { ..it, is_pinned: true }))
+  var search =
+    Search(routes, held, homes.map(home => home?.point else middle), dials, random.new(seed))
+  search.anneal(drafting_heat, moves)
+  search.homes = homes
+  search
+}
+
+fn best_draft(routes: [List<Int>], homes: [Wish?], dials: Dials, seed: Int, moves: Int) -> Search {
+  drafts = List.filled_by(draft_count, draft => {
+    var rng = random.stream(seed, draft)
+    sketch = springs.sketch(routes, homes.size, dials.spacing(), edit rng)
+    var search = Search(routes, homes, fitted_to_pins(sketch, homes), dials, rng)
+    search.anneal(drafting_heat + 0.6 * dials.bend_cost(), moves)
+    search
+  })
+
+  drafts.min_by(draft => draft.untidiness()) else panic("there are several drafts")
+}
+
+// Flips and slides a sketch so that its pinned stations have least far to go, and then moves them.
+fn fitted_to_pins(sketch: [Point], homes: [Wish?]) -> List<Point> {
+  var pins = List<Shift>()
+  for station, home in homes {
+    if home is some(wish) and wish.is_pinned { pins.push(Shift { station, to: wish.point }) }
+  }
+
+  target = Bounds.around(pins.map(pin => pin.to)).middle()
+  fits = [Point(1, 1), Point(1, -1), Point(-1, 1), Point(-1, -1)].map(flip => {
+    flipped = sketch.map(point => Point(point.x * flip.x, point.y * flip.y))
+    slide = target.minus(Bounds.around(pins.map(pin => flipped[pin.station])).middle())
+    flipped.map(point => point.plus(slide))
+  })
+
+  var best = fits.min_by(points => pins.sum(pin => pin.to.steps_to(points[pin.station])))
+    else panic("there are four flips")
+  for pin in pins { best[pin.station] = pin.to }
+
+  best
+}
+
+fn Search.new(
+  routes: [List<Int>],
+  homes: [Wish?],
+  points: [Point],
+  dials: Dials,
+  rng: Rng,
+) -> Search {
+  judge = Judge(routes, points.size, Bounds.around(points).middle(), dials)
+  Search { judge, routes, homes, points, rng }
+}
+
+fn Search.untidiness(self) -> Int {
+  List
+    .filled_by(@points.size, station => @cost_at(station))
+    .sum()
+    .to_int_clamped(0, Int.max_value())
 }
 
 fn Search.is_pinned(self, station: Int) -> Bool { @homes[station]?.is_pinned else false }

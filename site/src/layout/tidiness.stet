@@ -10,7 +10,7 @@ const narrow_fork_cost = 6.0
 const crowding_cost = 2.0
 
 // A map should be wider than it's tall, like a poster, so gravity pulls harder up and down.
-const height_weight = 3
+const height_weight = 6
 
 data Link { from: Int, to: Int }
 data Corner { before: Int, at: Int, after: Int }

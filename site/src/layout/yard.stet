@@ -60,7 +60,7 @@ pub fn Yard.allows(self, from: Point, heading: Int, goal: Point) -> Bool {
 }
 
 pub fn Yard.turn_cost(self, from: Int, to: Int) -> Int {
-  [0, 2, 6, 14, 20][turn(from, to).abs()] * (2 + @dials.straightness)
+  [0, 2, 5, 12, 18][turn(from, to).abs()] * (2 + @dials.straightness)
 }
 
 // No step costs less than this, which lets the search guess how much is still to pay.
