@@ -1,6 +1,7 @@
 import ./drawing/chart { Chart }
 import ./samples
 import ./views/artwork { StationMarker, StationName, Tracks, typeface }
+import ./views/scenery { Zones }
 
 view Page() {
   live chart = Chart(samples.maya())
@@ -12,6 +13,7 @@ view Page() {
     aria-label="Map"
     viewBox="{@frame.low.x} {@frame.low.y} {@frame.width()} {@frame.height()}"
   >
+    <Zones chart={@chart}/>
     <Tracks chart={@chart}/>
     for station in @chart.stations {
       <StationMarker chart={@chart} station={station}/>

@@ -1,8 +1,10 @@
 // Everything that the views draw, worked out once from a design.
+import ./clutter { Clutter }
 import ./labels { Label }
 import ./markers { Marker }
 import ./paths
 import ./strokes { Linework, step }
+import ./zones { Zone }
 import ../design { Design, Line }
 import ../rules/diagram { Diagram }
 import ../rules/grid { Bounds, Point }
@@ -14,7 +16,11 @@ pub data Station {
   lines: List<Int>,
   marker: Marker,
   label: Label,
+  zone: Int,
 }
+
+// A fare zone as it's drawn. `caption` is where its number goes.
+pub data Ring { key number: Int, outline: Text, caption: Point }
 
 pub data Chart {
   diagram: Diagram,
@@ -23,6 +29,7 @@ pub data Chart {
   tracks: List<Text>,
   track_width: Int,
   stations: List<Station>,
+  rings: List<Ring>,
   // The part of the paper that's shown.
   frame: Bounds,
 }
@@ -30,20 +37,52 @@ pub data Chart {
 pub fn Chart.new(design: Design) -> Chart {
   diagram = design.grow()
   work = Linework(diagram.tracks, diagram.sites.points)
-  stations = stations_of(diagram, work)
-  corners = work.strokes.flat_map(stroke => stroke.points)
-    + stations.flat_map(it => it.marker.corners + it.label.box.corners())
+  fare_zones = zones.around(hub_of(diagram), diagram.sites.points)
+  stations = stations_of(diagram, work, fare_zones)
+  clutter = Clutter {
+    markers: stations.map(it => it.marker.bounds()),
+    words: stations.map(it => it.label.box),
+    strokes: work.strokes,
+  }
+
+  outskirts = fare_zones.flat_map(zone => zone.corners()).map(corner => corner.times(step))
   Chart {
     lines: design.lines,
     tracks: track_paths(work),
     track_width: work.width,
-    frame: Bounds.around(corners).grown(step),
+    rings: List.filled_by(fare_zones.size, i => ring_of(fare_zones, i, clutter)),
+    frame: Bounds.around(clutter.bounds().corners() + outskirts).grown(step / 2),
     stations,
     diagram,
   }
 }
 
-fn stations_of(diagram: Diagram, work: Linework) -> List<Station> {
+// The station with the most lines, or of several the one that's most central.
+fn hub_of(diagram: Diagram) -> Point {
+  sites = diagram.sites.points
+  hub = List
+    .filled_by(sites.size, i => i)
+    .min_by(i => (-diagram.network.lines_at(i).size, sites.sum(other => other.steps_to(sites[i]))))
+  sites[hub else return Point(0, 0)]
+}
+
+// A zone's number goes in the clearest part of its ring, toward the top if there's a choice.
+fn ring_of(fare_zones: [Zone], i: Int, clutter: Clutter) -> Ring {
+  corners = fare_zones[i].corners().map(corner => corner.times(step))
+  middle = Bounds.around(fare_zones[0].corners()).middle().times(step)
+  caption = zones.points_in_ring(fare_zones, i)
+    .map(point => point.times(step))
+    .min_by(
+      it => (clutter.cost(Bounds.around([it]).grown(160)), it.y + (it.x - middle.x).abs() / 2)
+    )
+  Ring {
+    number: i + 1,
+    outline: paths.rounded_loop(corners, 260),
+    caption: caption else panic("a ring has a station"),
+  }
+}
+
+fn stations_of(diagram: Diagram, work: Linework, fare_zones: [Zone]) -> List<Station> {
   (stops, sites) = (diagram.network.stations, diagram.sites.points)
   markers = List.filled_by(stops.size, i => {
     // A line with only one stop has no track, and so no platform.
@@ -60,6 +99,7 @@ fn stations_of(diagram: Diagram, work: Linework) -> List<Station> {
     lines: diagram.network.lines_at(i),
     marker: markers[i],
     label: names[i],
+    zone: zones.number_at(fare_zones, sites[i]),
   })
 }
 

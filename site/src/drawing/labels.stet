@@ -128,11 +128,5 @@ fn obstacle_cost(box: Bounds, own: Bounds, markers: [Bounds], strokes: [Stroke])
     }
   }
 
-  for stroke in strokes {
-    for i in 1..stroke.points.size {
-      if close.meets(stroke.points[i - 1], stroke.points[i]) { cost += clash_cost }
-    }
-  }
-
-  cost
+  cost + clash_cost * strokes.count(stroke => stroke.meets(close))
 }

@@ -1,5 +1,5 @@
 // Writes the `d` of an SVG path.
-import ../rules/grid { Point }
+import ../rules/grid { Bounds, Point }
 
 pub fn closed(points: [Point]) -> Text { "M{points.map(pair).join(" L")} Z" }
 
@@ -15,6 +15,15 @@ pub fn rounded(points: [Point], radius: fn(Point) -> Int) -> Text {
   }
 
   path + " L{pair(points[points.size - 1])}"
+}
+
+// A closed shape whose corners are all eased. It starts halfway along a side.
+pub fn rounded_loop(corners: [Point], radius: Int) -> Text {
+  var distinct = List<Point>()
+  for corner in Set.of(corners) { distinct.push(corner) }
+
+  start = Bounds.around([distinct[0], distinct[distinct.size - 1]]).middle()
+  rounded([start] + distinct + [start], _ => radius) + " Z"
 }
 
 fn along(from: Point, to: Point, distance: Int) -> Point {

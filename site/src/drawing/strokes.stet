@@ -2,7 +2,7 @@
 // numbers too, in tenths of a pixel, so a diagonal is at exactly forty-five degrees.
 import ./lanes
 import ./runs { Run, runs_of }
-import ../rules/grid { Point, compass, turn }
+import ../rules/grid { Bounds, Point, compass, turn }
 
 // The length on paper of one step of the grid.
 pub const step = 400
@@ -33,6 +33,14 @@ fn Stroke.draw_to(edit self, to: Point) {
   }
 
   @points.push(to)
+}
+
+pub fn Stroke.meets(self, box: Bounds) -> Bool {
+  for i in 1..@points.size {
+    if box.meets(@points[i - 1], @points[i]) { return true }
+  }
+
+  false
 }
 
 pub data Linework {
