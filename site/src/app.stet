@@ -1,7 +1,7 @@
 import ./drawing/chart { Chart }
 import ./samples
 import ./views/artwork { StationMarker, StationName, Tracks, typeface }
-import ./views/scenery { Zones }
+import ./views/scenery { Water, Zones }
 
 view Page() {
   live chart = Chart(samples.maya())
@@ -14,6 +14,7 @@ view Page() {
     viewBox="{@frame.low.x} {@frame.low.y} {@frame.width()} {@frame.height()}"
   >
     <Zones chart={@chart}/>
+    <Water river={@chart.river} name="River of Time"/>
     <Tracks chart={@chart}/>
     for station in @chart.stations {
       <StationMarker chart={@chart} station={station}/>

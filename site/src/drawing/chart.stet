@@ -3,6 +3,7 @@ import ./clutter { Clutter }
 import ./labels { Label }
 import ./markers { Marker }
 import ./paths
+import ./rivers { River }
 import ./strokes { Linework, step }
 import ./zones { Zone }
 import ../design { Design, Line }
@@ -30,6 +31,7 @@ pub data Chart {
   track_width: Int,
   stations: List<Station>,
   rings: List<Ring>,
+  river: River,
   // The part of the paper that's shown.
   frame: Bounds,
 }
@@ -39,22 +41,37 @@ pub fn Chart.new(design: Design) -> Chart {
   work = Linework(diagram.tracks, diagram.sites.points)
   fare_zones = zones.around(hub_of(diagram), diagram.sites.points)
   stations = stations_of(diagram, work, fare_zones)
-  clutter = Clutter {
+  var clutter = Clutter {
     markers: stations.map(it => it.marker.bounds()),
     words: stations.map(it => it.label.box),
     strokes: work.strokes,
   }
 
+  rings = List.filled_by(fare_zones.size, i => ring_of(fare_zones, i, clutter))
+  clutter.words.append(rings.map(ring => Bounds.around([ring.caption]).grown(120)))
   outskirts = fare_zones.flat_map(zone => zone.corners()).map(corner => corner.times(step))
+  frame = frame_around(Bounds.around(clutter.bounds().corners() + outskirts))
   Chart {
     lines: design.lines,
     tracks: track_paths(work),
     track_width: work.width,
-    rings: List.filled_by(fare_zones.size, i => ring_of(fare_zones, i, clutter)),
-    frame: Bounds.around(clutter.bounds().corners() + outskirts).grown(step / 2),
+    river: River(frame, clutter, design.seed),
+    rings,
+    frame,
     stations,
     diagram,
   }
+}
+
+// Even a map of one station gets a fair sheet. Its edges fall halfway between the grid's lines.
+fn frame_around(content: Bounds) -> Bounds {
+  least = Point(7 * step, 4 * step)
+  room =
+    Bounds.around(content.corners() + [content.middle().minus(least), content.middle().plus(least)])
+  Bounds {
+    low: Point(room.low.x.floor_div(step), room.low.y.floor_div(step)).times(step),
+    high: Point(room.high.x.ceil_div(step), room.high.y.ceil_div(step)).times(step),
+  }.grown(step / 2)
 }
 
 // The station with the most lines, or of several the one that's most central.

@@ -1,6 +1,10 @@
 // What lies under the track.
 import ./artwork { paper }
 import ../drawing/chart { Chart }
+import ../drawing/lettering
+import ../drawing/paths
+import ../drawing/rivers { River }
+import ../drawing/strokes { step }
 
 pub view Zones(chart: Chart) {
   for ring in chart.rings.reversed() {
@@ -21,4 +25,25 @@ pub view Zones(chart: Chart) {
       {ring.number}
     </text>
   }
+}
+
+pub view Water(river: River, name: Str) {
+  live course = paths.rounded(river.course, _ => 200)
+  live size = lettering.size_to_fit(name, 150, rivers.name_steps * step)
+
+  <g fill="none">
+    <path class="river" d={@course} stroke="#8fcdea" stroke-width={rivers.width}/>
+    <path d={@course} stroke="#c9e9f8" stroke-width={rivers.width - 30}/>
+  </g>
+  <text
+    class="river-name"
+    transform="translate({river.name_at.x} {river.name_at.y}) rotate({45 * river.name_slope})"
+    y={@size / 3}
+    font-size={@size}
+    font-style="italic"
+    text-anchor="middle"
+    fill="#1d6a94"
+  >
+    {name}
+  </text>
 }
