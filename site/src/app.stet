@@ -1,24 +1,58 @@
-import ./drawing/chart { Chart }
-import ./samples
-import ./views/artwork { StationMarker, StationName, Tracks, typeface }
-import ./views/scenery { Water, Zones }
+import site
+import widgets/tooltips { Tooltips }
+import ./studio
+import ./views/lines { LineList }
+import ./views/map { MapStage }
+
+// Annealing is the page's one heavy job, so it runs as Wasm.
+const config = site.Config { base: "./", wasm: ["site/src/layout/placement"] }
 
 view Page() {
-  live chart = Chart(samples.maya())
-  live frame = @chart.frame
+  var highlighted_line: Int? = none
 
-  <svg
-    role="img"
-    font-family={typeface}
-    aria-label="Map"
-    viewBox="{@frame.low.x} {@frame.low.y} {@frame.width()} {@frame.height()}"
-  >
-    <Zones chart={@chart}/>
-    <Water river={@chart.river} name="River of Time"/>
-    <Tracks chart={@chart}/>
-    for station in @chart.stations {
-      <StationMarker chart={@chart} station={station}/>
-      <StationName station={station}/>
-    }
-  </svg>
+  <main class="studio light">
+    <header class="masthead">
+      <img src="logo.svg" alt="" width="40" height="40"/>
+      <h1>"Subway of Your Life"</h1>
+    </header>
+    <aside aria-label="Lines and stops">
+      <p>
+        "List someone’s homes, jobs and hobbies as lines. Use a name on two lines, and they meet there."
+      </p>
+      <LineList on.point={@highlighted_line = value}/>
+      <label>
+        "The river’s name"
+        <input
+          value={studio.design.river}
+          maxlength="28"
+          on.input={studio.change((edit design) => design.river = value)}
+        />
+      </label>
+    </aside>
+    <section class="sheet" aria-label="Map">
+      <header>
+        <Titles/>
+      </header>
+      <MapStage highlighted_line={@highlighted_line}/>
+    </section>
+    <Tooltips/>
+  </main>
+}
+
+view Titles() {
+  <div class="titles">
+    <input
+      class="title"
+      aria-label="Title"
+      placeholder="Give your map a title"
+      value={studio.design.title}
+      on.input={studio.change((edit design) => design.title = value)}
+    />
+    <input
+      aria-label="Dedication"
+      placeholder="Add a dedication"
+      value={studio.design.subtitle}
+      on.input={studio.change((edit design) => design.subtitle = value)}
+    />
+  </div>
 }

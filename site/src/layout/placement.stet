@@ -27,7 +27,7 @@ type Search {
 data Shift { station: Int, to: Point }
 
 // `known` has an entry for each station, which is none if it has no place yet.
-pub fn place(routes: [List<Int>], known: [Wish?], dials: Dials, seed: Int) -> List<Wish> {
+export fn place(routes: [List<Int>], known: [Wish?], dials: Dials, seed: Int) -> List<Wish> {
   homes =
     known.map(wish => wish.map(it => Wish { ..it, point: Point(it.point.x / 2, it.point.y / 2) }))
   running = routes.filter(route => not route.is_empty())

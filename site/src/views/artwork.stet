@@ -2,15 +2,26 @@
 import ../drawing/chart { Chart, Station }
 import ../drawing/labels
 import ../drawing/paths
+import ../rules/grid { Bounds }
 
 pub const typeface: Literal = "'Gill Sans', 'Gill Sans MT', 'Helvetica Neue', Arial, sans-serif"
 pub const ink: Literal = "#1b2340"
 pub const paper: Literal = "#fffdf8"
 
-pub view Tracks(chart: Chart) {
+pub fn view_box(frame: Bounds) -> Text {
+  "{frame.low.x} {frame.low.y} {frame.width()} {frame.height()}"
+}
+
+pub view Tracks(chart: Chart, highlighted: Int? = none) {
   <g fill="none" stroke-width={chart.track_width} stroke-linecap="round" stroke-linejoin="round">
     for i, path in chart.tracks key i {
-      <path class="track" d={path} stroke={chart.lines[i].ink.color}/>
+      <path
+        class="track"
+        d={path}
+        pathLength="1"
+        opacity={if (highlighted else i) == i { "1" } else { "0.15" }}
+        stroke={chart.lines[i].ink.color}
+      />
     }
   </g>
 }

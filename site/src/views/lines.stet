@@ -1,0 +1,126 @@
+// The lists of stops.
+import icons { Icon }
+import unicode
+import widgets/combobox { Combobox }
+import ../design { Ink, Line }
+import ../rules/network { Network, Stop, read_stops, typed_stops }
+import ../studio
+
+// `on.point` says which line the pointer is over, if any.
+pub view LineList(on.point: Int?) {
+  var open: Int? = 0
+  live network = studio.design.network()
+
+  fn add_line() {
+    studio.change((edit design) => design.add_line())
+    @open = studio.design.lines.size - 1
+    Window.focus("line-name")
+  }
+
+  fn remove_line(index: Int) {
+    studio.change((edit design) => design.remove_line(index))
+    @open = none
+    on.point(none)
+  }
+
+  <ul class="lines" aria-label="Lines" tabindex="-1">
+    for i, line in studio.design.lines key i {
+      <li style.--line={line.ink.color}>
+        <button
+          class="plain heading"
+          aria-label="Edit {line.title()}"
+          aria-expanded={@open == i}
+          on.click={@open = if @open == i { none } else { i }}
+          on.pointerenter={if not event.touch { on.point(i) }}
+          on.pointerleave={on.point(none)}
+        >
+          <strong>{line.title()}</strong>
+          <small>{read_stops(line.stops).size.with_noun("stop", "stops")}</small>
+          <Icon name={if @open == i { icons.chevron_up } else { icons.chevron_down }}/>
+        </button>
+        if @open == i {
+          <LineEditor index={i} line={line} network={@network} on.remove={remove_line(i)}/>
+        }
+      </li>
+    }
+  </ul>
+  <button on.click={add_line()}><Icon name={icons.plus}/>"Add a line"</button>
+}
+
+view LineEditor(index: Int, line: Line, network: Network, on.remove) {
+  <div class="editor">
+    <div class="naming">
+      <input
+        id="line-name"
+        aria-label="Line name"
+        placeholder="Homes, Jobs, Hobbies…"
+        value={line.name}
+        on.input={studio.change((edit design) => design.lines[index].name = value)}
+      />
+      <button
+        class="ghost icon"
+        aria-label="Remove this line"
+        data-tip="Remove this line"
+        on.click={on.remove()}
+      >
+        <Icon name={icons.trash_2}/>
+      </button>
+    </div>
+    <div class="inks" role="radiogroup" aria-label="Color">
+      for ink in Ink.all {
+        <input
+          type="radio"
+          name="ink"
+          aria-label={ink.label}
+          style.--swatch={ink.color}
+          checked={ink == line.ink}
+          on.change={studio.change((edit design) => design.lines[index].ink = ink)}
+        />
+      }
+    </div>
+    <label>
+      "Stops, one on each row"
+      <textarea
+        wrap="off"
+        spellcheck="false"
+        placeholder="Where it all began\nThe next place\nAnd the next"
+        value={line.stops}
+        on.input={studio.change((edit design) => design.set_stops(index, value))}
+      ></textarea>
+    </label>
+    if typed_stops(line.stops).size > read_stops(line.stops).size {
+      <small role="status">"A stop that’s typed twice in a row counts once."</small>
+    }
+
+    <Connector index={index} line={line} network={network}/>
+  </div>
+}
+
+// Offers the stops of the other lines, so that nobody has to remember how they spelled one.
+view Connector(index: Int, line: Line, network: Network) {
+  var query = ""
+  live own = read_stops(line.stops).map(stop => stop.key)
+  live others = network.stations.filter(stop => not @own.has(stop.key)).sorted_by(stop => stop.key)
+  live matches = @others.filter(stop => stop.key.contains(Stop(@query).key)).map(stop => stop.name)
+
+  fn add_stop(name: Str) {
+    stops = "{unicode.trim(line.stops)}\n{name}"
+    studio.change((edit design) => design.set_stops(index, stops.trim()))
+    @query = ""
+  }
+
+  if not @others.is_empty() {
+    <Combobox
+      aria-label="Add a stop from another line"
+      placeholder="Add a stop from another line…"
+      mode={:auto_highlight}
+      no_options="No other line stops there."
+      text={@query}
+      options={@matches}
+      on.input={@query = value}
+      on.pick={add_stop(value)}
+    >
+      view row(name) { {name} }
+    </Combobox>
+  }
+}
