@@ -1,12 +1,12 @@
 import test_tabs { css, wait }
-import ./reading { open_studio, type_stops }
+import ./reading { expect_drawn, maya_lines, open_studio, type_stops }
 
 with test_tabs
 
 test "the page opens on a finished sample" {
   tab = open_studio()
   expect tab.value("Title") == "The Maya Underground"
-  expect tab.count(css(".track")) == 5 and tab.count(css(".marker")) == 30
+  expect_drawn(tab, maya_lines)
   expect tab.texts(css(".zone-number")) == ["3", "2", "1"]
   expect tab.texts(css(".river-name")) == ["River of Time"]
   expect tab.texts(css(".heading small"))
@@ -19,7 +19,7 @@ test "a new line is drawn in its color, and shares the stops that others have" {
   expect tab.is_focused("Line name")
   tab.click("Teal")
   type_stops(tab, "Chess Club, LEEDS , leeds")
-  expect tab.count(css(".marker")) == 31
+  expect_drawn(tab, maya_lines + ["Chess Club, Leeds"])
   expect tab.attribute(css(".track:last-child"), "stroke") == "#12a5a0"
   expect tab.is_visible("A stop that’s typed twice in a row counts once.")
 

@@ -1,5 +1,7 @@
-// Helpers that read the drawn map back, for the page tests.
-import test_tabs { BrowserTab, open_tab, wait }
+// Helpers for the page tests. They read the map back from its SVG, and share no code with the page.
+import test_tabs { BrowserTab, css, open_tab, wait }
+
+pub data Place { x: F64, y: F64 }
 
 pub fn open_studio() -> BrowserTab {
   tab = open_tab("/")
@@ -11,3 +13,69 @@ pub fn type_stops(tab: BrowserTab, stops: Str) {
   tab.type("Stops, one on each row", stops.replace(", ", "\n"))
   wait(1s)
 }
+
+fn place_of(word: Str) -> Place? {
+  (x, y) = word.replace("M", "").replace("L", "").replace("Q", "").cut(',')
+  Place { x: try x.to_float(), y: try (try y).to_float() }
+}
+
+// The ends and corners of a line's track. Lines are counted from 1.
+pub fn drawn_track(tab: BrowserTab, line: Int) -> List<Place> {
+  path = tab.attribute(css("#map .track:nth-child({line})"), "d") else panic("a track has a path")
+  words = path.words().list()
+  ([words[0]] + words.filter(word => word.starts_with("Q")) + [words[words.size - 1]]).filter_map(
+    place_of
+  )
+}
+
+// The middle of a station's marker.
+pub fn drawn_station(tab: BrowserTab, name: Str) -> Place {
+  path = tab.attribute(css("#map [aria-label=\"{name}\"] .marker :first-child"), "d")
+    else panic("a marker has a path")
+  corners = path.words().list().filter_map(place_of)
+  Place { x: corners.sum(it => it.x) / 4.0, y: corners.sum(it => it.y) / 4.0 }
+}
+
+// Rides along a track, and names each station that it comes close to.
+pub fn ride(track: [Place], stations: Map<Text, Place>) -> List<Text> {
+  var passed = List<Text>()
+  for i in 1..track.size {
+    (from, to) = (track[i - 1], track[i])
+    for tick in 0..=100 {
+      x = from.x + (to.x - from.x) * F64(tick) / 100.0
+      y = from.y + (to.y - from.y) * F64(tick) / 100.0
+      for name, at in stations {
+        if max((at.x - x).abs(), (at.y - y).abs()) < 180.0 and passed.last() != name {
+          passed.push(name)
+        }
+      }
+    }
+  }
+
+  passed
+}
+
+// The brief's three rules, checked against the picture. Each line is written as "A, B, C".
+pub fn expect_drawn(tab: BrowserTab, lines: [Text]) {
+  names = Set.of(lines.flat_map(line => line.split_text(", ").list().map(name => "{name}")))
+  var stations = Map<Text, Place>()
+  for name in names { stations[name] = drawn_station(tab, name) }
+
+  expect tab.count(css("#map .marker")) == names.size
+  for i, line in lines {
+    track = drawn_track(tab, i + 1)
+    expect ride(track, stations).join(", ") == line
+    for j in 1..track.size {
+      (across, down) = ((track[j].x - track[j - 1].x).abs(), (track[j].y - track[j - 1].y).abs())
+      expect across == 0.0 or down == 0.0 or across == down
+    }
+  }
+}
+
+pub const maya_lines: List<Text> = [
+  "Day One, Elm Road, Nan’s Attic, Leeds, The Damp Flat, London, Lisbon, Hackney, Number 42",
+  "Paper Round, Chip Shop, Leeds, The Damp Flat, London, The Startup, Burnout, Freelance, Own Studio",
+  "Recorder, Elm Road, Choir, The Band, Glastonbury, Met Sam, Karaoke, Lullabies",
+  "First Crush, The Band, The Damp Flat, London, Met Sam, Lisbon, Hackney, I Do, Baby Ida, Lullabies",
+  "Brownie Camp, Interrail, Glastonbury, Lost in Peru, Lisbon, Surf School, Marathon",
+]

@@ -35,7 +35,7 @@ view SubwayMap(chart: Chart, highlighted_line: Int?) {
       <Water river={chart.river} name={studio.design.river}/>
       <Tracks chart={chart} highlighted={highlighted_line}/>
       for station in chart.stations {
-        <g class="station">
+        <g class="station" role="img" aria-label={station.name}>
           <StationMarker chart={chart} station={station}/>
           <StationName station={station}/>
         </g>
