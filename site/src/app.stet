@@ -1,6 +1,7 @@
 import site
 import widgets/tooltips { Tooltips }
 import ./studio
+import ./views/console { ControlDesk }
 import ./views/lines { LineList }
 import ./views/map { MapStage }
 
@@ -34,6 +35,7 @@ view Page() {
         <Titles/>
       </header>
       <MapStage highlighted_line={@highlighted_line}/>
+      <ControlDesk/>
     </section>
     <Tooltips/>
   </main>

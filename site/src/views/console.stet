@@ -1,0 +1,54 @@
+// The controls under the map.
+import icons { Icon }
+import ./dial { Dial }
+import ../drawing/figures { Figures }
+import ../layout/dials { Dials }
+import ../studio
+
+pub view ControlDesk() {
+  live dials = studio.design.dials
+
+  fn turn(to: Dials) { studio.change((edit design) => design.set_dials(to)) }
+
+  <footer>
+    <div class="readout">
+      if studio.chart is some(chart) { <Readout figures={Figures(chart)}/> }
+    </div>
+    <div class="desk">
+      <Dial
+        label="Compact"
+        hint="Pulls the stations in"
+        setting={@dials.compactness}
+        on.turn={turn(Dials { ..@dials, compactness: value })}
+      />
+      <Dial
+        label="Straight"
+        hint="Spends room to save bends"
+        setting={@dials.straightness}
+        on.turn={turn(Dials { ..@dials, straightness: value })}
+      />
+      <Dial
+        label="Bundled"
+        hint="Runs lines side by side"
+        setting={@dials.bundling}
+        on.turn={turn(Dials { ..@dials, bundling: value })}
+      />
+      <button
+        class="regrow"
+        data-tip="Try another layout. Pinned stations stay put."
+        on.click={studio.change((edit design) => design.regrow())}
+      >
+        <Icon name={icons.sprout}/>"Regrow"
+      </button>
+    </div>
+  </footer>
+}
+
+view Readout(figures: Figures) {
+  <ul class="figures" aria-label="Figures">
+    <li>{figures.stations.with_noun("station", "stations")}</li>
+    <li>{figures.interchanges.with_noun("interchange", "interchanges")}</li>
+    <li>{figures.bends.with_noun("bend", "bends")}</li>
+    <li>"{figures.across} × {figures.down} blocks"</li>
+  </ul>
+}
