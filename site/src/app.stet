@@ -1,4 +1,5 @@
 import site
+import widgets/toasts { ToastList }
 import widgets/tooltips { Tooltips }
 import ./studio
 import ./views/console { ControlDesk }
@@ -37,6 +38,7 @@ view Page() {
       <MapStage highlighted_line={@highlighted_line}/>
       <ControlDesk/>
     </section>
+    <ToastList/>
     <Tooltips/>
   </main>
 }

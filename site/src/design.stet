@@ -65,6 +65,12 @@ pub fn Design.spot(self, key: Str) -> Spot? { @spots.first_where(spot => spot.ke
 
 pub fn Design.is_pinned(self, key: Str) -> Bool { @spot(key)?.is_pinned else false }
 
+// The pins of the stations that are on the map.
+pub fn Design.pins(self) -> List<Spot> {
+  network = @network()
+  @spots.filter(spot => spot.is_pinned and network.find(spot.key) is not none)
+}
+
 // Places the stations, unless they're settled already, and lays the track between them.
 pub fn Design.grow(self) -> Diagram {
   claim identical(result.network, @network())
@@ -92,7 +98,9 @@ pub fn Design.settle(edit self, diagram: Diagram) {
     }
   }
 
-  @spots = spots
+  // A pin waits for its stop to come back, as it will if its row was cut to be pasted elsewhere.
+  waiting = @spots.filter(spot => spot.is_pinned and diagram.network.find(spot.key) is none)
+  @spots = spots + waiting
   @is_settled = true
 }
 
@@ -111,19 +119,21 @@ pub fn Design.set_stops(edit self, line: Int, text: Str) {
   before = @network()
   @lines[line].stops = text
   after = @network()
-  if before.routes != after.routes or not is_renaming(before, after) {
+  if not @is_renaming(before, after) {
     @is_settled = false
     return
   }
 
-  @spots = @spots.filter_map(spot => before.find(spot.key)
-    .map(i => Spot { ..spot, key: after.stations[i].key }))
+  for edit spot in @spots {
+    if before.find(spot.key) is some(i) { spot.key = after.stations[i].key }
+  }
 }
 
-// Whether each station has either its old name or a new one, and not another station's.
-fn is_renaming(before: Network, after: Network) -> Bool {
+// Whether only names have changed, and not to ones that have a place already.
+fn Design.is_renaming(self, before: Network, after: Network) -> Bool {
+  if before.routes != after.routes { return false }
   for i, station in after.stations {
-    if (before.find(station.key) else i) != i { return false }
+    if station.key != before.stations[i].key and @spot(station.key) is not none { return false }
   }
 
   true
@@ -146,7 +156,7 @@ fn Design.uproot(edit self) {
 }
 
 pub fn Design.can_pin(self, key: Str, point: Point) -> Bool {
-  is_taken = @spots.any(spot => spot.is_pinned and spot.point == point and spot.key != key)
+  is_taken = @pins().any(spot => spot.point == point and spot.key != key)
   point.is_site() and is_in_reach(point) and not is_taken
 }
 

@@ -23,6 +23,16 @@ test "a station whose name is corrected keeps its place and its pin" {
   expect design.is_settled and design.spot("cork") == Spot { key: "cork", point, is_pinned: true }
 }
 
+test "a pin waits for a stop that's cut and then pasted, and blocks nothing meanwhile" {
+  var design = small()
+  design.pin("c", Point(20, 20))
+  design.set_stops(0, "A\nB")
+  design = settled(design)
+  expect design.pins() == [] and design.can_pin("a", Point(20, 20))
+  design.set_stops(0, "A\nC\nB")
+  expect settled(design).pins() == [Spot { key: "c", point: Point(20, 20), is_pinned: true }]
+}
+
 test "stops that change places keep their own pins" {
   var design = small()
   design.pin("c", Point(20, 20))

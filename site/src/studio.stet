@@ -1,7 +1,9 @@
 // The page's state: the design, and the chart that grows from it.
 import worker
-import ./design { Design }
-import ./drawing/chart { Chart }
+import widgets/toasts
+import ./design { Design, is_in_reach }
+import ./drawing/chart { Chart, Station }
+import ./rules/grid { Point }
 import ./samples
 
 pub var design = samples.maya()
@@ -23,7 +25,10 @@ task grow_chart {
   if @chart is not none { await sleep(120ms) }
   asked = copy @design
   grown = await worker.run(() => Chart(asked)) else Chart(asked)
-  if not asked.is_settled and asked.spots.all(spot => spot.is_pinned) { @plantings += 1 }
+  if asked.spots.size < grown.stations.size and asked.spots.all(spot => spot.is_pinned) {
+    @plantings += 1
+  }
+
   @design.settle(grown.diagram)
   @chart = grown
   @grown_revision = @revision
@@ -33,4 +38,22 @@ pub fn change(make_change: fn(edit Design)) {
   before = copy @design
   make_change(edit @design)
   if @design != before { @revision += 1 }
+}
+
+pub fn pin(station: Station, site: Point) {
+  if @design.can_pin(station.key, site) {
+    change((edit it) => it.pin(station.key, site))
+  } else if is_in_reach(site) {
+    toasts.show("Another station is pinned there. Unpin it first.", kind: :warning)
+  } else {
+    toasts.show("That’s beyond the edge of the map.", kind: :warning)
+  }
+}
+
+pub fn toggle_pin(station: Station) {
+  if @design.is_pinned(station.key) {
+    change((edit it) => it.unpin(station.key))
+  } else {
+    pin(station, station.site)
+  }
 }

@@ -22,6 +22,12 @@ pub fn River.new(frame: Bounds, clutter: Clutter, seed: Int) -> River {
   River { course, name_at: Bounds.around(reach).middle(), name_slope: reach[1].toward(reach[2]).y }
 }
 
+// The course, carried on level both ways, for a window that's wider than the map.
+pub fn River.to_the_horizon(self) -> List<Point> {
+  far = Point(2 * @course.size * step, 0)
+  [@course[0].minus(far)] + @course + [@course[@course.size - 1].plus(far)]
+}
+
 // The cheapest way that has been found to some point, and its slope there.
 data Flow { course: List<Point>, slope: Int, cost: Int }
 

@@ -7,12 +7,21 @@ import ../studio
 
 pub view ControlDesk() {
   live dials = studio.design.dials
+  live pin_count = studio.design.pins().size
 
   fn turn(to: Dials) { studio.change((edit design) => design.set_dials(to)) }
 
   <footer>
     <div class="readout">
       if studio.chart is some(chart) { <Readout figures={Figures(chart)}/> }
+      <p>
+        "Click a station to pin it, or drag it somewhere better. "
+        if @pin_count > 0 {
+          <button class="link" on.click={studio.change((edit design) => design.unpin_all())}>
+            "Unpin {@pin_count.with_noun("station", "stations")}"
+          </button>
+        }
+      </p>
     </div>
     <div class="desk">
       <Dial

@@ -18,7 +18,6 @@ svg :global(.track) { transition: opacity 0.2s }
 
 @media (prefers-reduced-motion: no-preference) {
   .planting :global(.track) { animation: extend 0.7s ease-out }
-  .planting .station { animation: appear 0.5s }
 }
 
 @keyframes appear { from { opacity: 0 } }

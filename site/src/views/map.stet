@@ -1,6 +1,7 @@
 import extra/zoomable { Zoomable }
-import ./artwork { StationMarker, StationName, Tracks, typeface, view_box }
+import ./artwork { Tracks, typeface, view_box }
 import ./scenery { Water, Zones }
+import ./station { MovableStation }
 import ../drawing/chart { Chart }
 import ../studio
 
@@ -35,10 +36,7 @@ view SubwayMap(chart: Chart, highlighted_line: Int?) {
       <Water river={chart.river} name={studio.design.river}/>
       <Tracks chart={chart} highlighted={highlighted_line}/>
       for station in chart.stations {
-        <g class="station" role="img" aria-label={station.name}>
-          <StationMarker chart={chart} station={station}/>
-          <StationName station={station}/>
-        </g>
+        <MovableStation chart={chart} station={station}/>
       }
     </g>
   </svg>

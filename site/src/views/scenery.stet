@@ -28,7 +28,7 @@ pub view Zones(chart: Chart) {
 }
 
 pub view Water(river: River, name: Str) {
-  live course = paths.rounded(river.course, _ => 200)
+  live course = paths.rounded(river.to_the_horizon(), _ => 200)
   live size = lettering.size_to_fit(name, 150, rivers.name_steps * step)
 
   <g fill="none">

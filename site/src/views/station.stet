@@ -1,0 +1,134 @@
+// A station that can be pinned by a click, or moved and pinned by a drag or the arrow keys.
+import page
+import ./artwork { StationMarker, StationName }
+import ../drawing/chart { Chart, Station }
+import ../drawing/strokes { step }
+import ../rules/grid { Bounds, Point }
+import ../studio
+
+// A press that wanders fewer pixels than this is still a click.
+const drag_threshold = 6.0
+
+// Where a press began, and how many units of the paper there were to a pixel.
+data Press { pointer: Int, x: F64, y: F64, scale: F64 }
+
+pub view MovableStation(chart: Chart, station: Station) {
+  var press: Press? = none
+  var target: Point? = none
+  var was_dragged = false
+  live is_pinned = studio.design.is_pinned(station.key)
+  live middle = station.marker.bounds().middle()
+
+  fn grab(pointer: PointerEvent) {
+    // Otherwise the map would pan too.
+    pointer.stop_propagation()
+    if pointer.button != 0 { return }
+    map = page.rect("#map") else return
+    scale = max(F64(chart.frame.width()) / map.width, F64(chart.frame.height()) / map.height)
+    @press = Press { pointer: pointer.id, x: pointer.client_x, y: pointer.client_y, scale }
+    @was_dragged = false
+  }
+
+  fn drag(pointer: PointerEvent) {
+    start = copy (@press else return)
+    (across, down) = (pointer.client_x - start.x, pointer.client_y - start.y)
+    if pointer.id != start.pointer { return }
+    if not @was_dragged and max(across.abs(), down.abs()) < drag_threshold { return }
+    @was_dragged = true
+    @target = station.site.plus(Point(snapped(across * start.scale), snapped(down * start.scale)))
+  }
+
+  fn let_go() {
+    @press = none
+    @target = none
+  }
+
+  fn drop() {
+    if @target is some(site) { studio.pin(station, site) }
+    let_go()
+  }
+
+  fn press_key(key: KeyEvent) {
+    // The chart may not have caught up with the last key yet.
+    from = studio.design.spot(station.key)?.point else station.site
+    match key.key {
+      "Enter" | " " => studio.toggle_pin(station)
+      "ArrowLeft" => studio.pin(station, from.plus(Point(-2, 0)))
+      "ArrowRight" => studio.pin(station, from.plus(Point(2, 0)))
+      "ArrowUp" => studio.pin(station, from.plus(Point(0, -2)))
+      "ArrowDown" => studio.pin(station, from.plus(Point(0, 2)))
+      "Escape" => let_go()
+      else => return
+    }
+
+    key.prevent_default()
+    key.stop_propagation()
+  }
+
+  if @target is some(site) {
+    <DropGuide
+      frame={chart.frame}
+      from={@middle}
+      to={site.times(step)}
+      is_free={studio.design.can_pin(station.key, site)}
+    />
+  }
+  <g
+    class="station"
+    role="button"
+    tabindex="0"
+    aria-label={station.name}
+    aria-pressed={@is_pinned}
+    on.pointerdown={grab(event)}
+    on.pointermove={drag(event)}
+    on.pointerup={drop()}
+    on.pointercancel={let_go()}
+    on.touchmove={if @press is not none { event.prevent_default() }}
+    on.click={if not replace(edit @was_dragged, false) { studio.toggle_pin(station) }}
+    on.dblclick={event.stop_propagation()}
+    on.keydown={press_key(event)}
+  >
+    <circle class="halo" cx={@middle.x} cy={@middle.y} r="240"/>
+    <StationMarker chart={chart} station={station}/>
+    <StationName station={station}/>
+    if @is_pinned {
+      <path
+        class="pin"
+        transform="translate({@middle.x} {@middle.y})"
+        d="M0,0 L-66,-120 A76,76 0 1 1 66,-120 Z"
+      />
+    }
+  </g>
+}
+
+// A distance on the paper, as the nearest even number of steps.
+fn snapped(distance: F64) -> Int {
+  2 * (distance / F64(2 * step)).round().to_int_clamped(-1000, 1000)
+}
+
+// Dots every site, and rings the one that the station would land on.
+view DropGuide(frame: Bounds, from: Point, to: Point, is_free: Bool) {
+  live area = frame.grown(frame.width())
+
+  <g class="guide" class.refused={not is_free}>
+    <pattern
+      id="sites"
+      patternUnits="userSpaceOnUse"
+      x={step}
+      y={step}
+      width={2 * step}
+      height={2 * step}
+    >
+      <circle class="site" cx={step} cy={step} r="24"/>
+    </pattern>
+    <rect
+      x={@area.low.x}
+      y={@area.low.y}
+      width={@area.width()}
+      height={@area.height()}
+      fill="url(#sites)"
+    />
+    <line x1={from.x} y1={from.y} x2={to.x} y2={to.y}/>
+    <circle class="landing" cx={to.x} cy={to.y} r="150"/>
+  </g>
+}

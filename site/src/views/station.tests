@@ -1,0 +1,96 @@
+import test_tabs { BrowserTab, css, wait }
+import ../reading { drawn_station, drawn_track, expect_drawn, maya_lines, open_studio, type_stops }
+
+with test_tabs
+
+// The column and row that a station is drawn in.
+fn site_of(tab: BrowserTab, name: Str) -> (Int, Int) {
+  at = drawn_station(tab, name)
+  ((at.x / 800.0).round().to_int_clamped(-99, 99), (at.y / 800.0).round().to_int_clamped(-99, 99))
+}
+
+fn point_at_site(tab: BrowserTab, site: (Int, Int)) {
+  tab.point_at(css("#map"), F64(800 * site.0), F64(800 * site.1))
+}
+
+fn lift(tab: BrowserTab, name: Str, to: (Int, Int)) {
+  point_at_site(tab, site_of(tab, name))
+  tab.pointer_down()
+  point_at_site(tab, to)
+}
+
+fn pinned(tab: BrowserTab) -> List<Text> { tab.texts(css(".station[aria-pressed=true] .name")) }
+
+test "a click pins a station without moving anything, and a second frees it" {
+  tab = open_studio()
+  before = drawn_track(tab, 1)
+  for expected in [1, 0] {
+    lift(tab, "Lisbon", site_of(tab, "Lisbon"))
+    tab.pointer_up()
+    wait(1s)
+    expect tab.count(css(".pin")) == expected and drawn_track(tab, 1) == before
+  }
+}
+
+test "a station that's dropped on a line that doesn't serve it forces a detour" {
+  tab = open_studio()
+  (london, lisbon) = (site_of(tab, "London"), site_of(tab, "Lisbon"))
+  between = ((london.0 + lisbon.0) / 2, (london.1 + lisbon.1) / 2)
+  for name in ["London", "Lisbon"] { tab.press_in(name, "enter") }
+
+  lift(tab, "Karaoke", between)
+  tab.pointer_up()
+  wait(1s)
+  expect pinned(tab) == ["London", "Lisbon", "Karaoke"]
+  expect ["London", "Karaoke", "Lisbon"].map(name => site_of(tab, name))
+    == [london, between, lisbon]
+  expect_drawn(tab, maya_lines)
+}
+
+test "Escape cancels a drag, and a drop on a pinned station is refused" {
+  tab = open_studio()
+  home = site_of(tab, "Choir")
+  lift(tab, "Choir", (0, 0))
+  expect tab.count(css(".guide")) == 1
+  tab.press("escape")
+  tab.pointer_up()
+  wait(1s)
+  expect tab.count(css(".guide")) == 0 and pinned(tab) == []
+
+  tab.press_in("Leeds", "enter")
+  lift(tab, "Choir", site_of(tab, "Leeds"))
+  tab.pointer_up()
+  wait(1s)
+  expect tab.is_visible("Another station is pinned there. Unpin it first.")
+  expect pinned(tab) == ["Leeds"] and site_of(tab, "Choir") == home
+}
+
+test "a finger moves a station on a map that's zoomed in" {
+  tab = open_studio()
+  tab.click("Zoom in")
+  wait(1s)
+  (x, y) = site_of(tab, "London")
+  tab.finger_down(css("#map"), F64(800 * x), F64(800 * y))
+  for down in [300, 600, 900] {
+    tab.finger_move(css("#map"), F64(800 * x), F64(800 * y + down))
+  }
+
+  tab.finger_up()
+  wait(1s)
+  expect pinned(tab) == ["London"] and site_of(tab, "London") == (x, y + 1)
+}
+
+test "a pin from the arrow keys outlasts dials, Regrow, retyping and a new name" {
+  tab = open_studio()
+  (x, y) = site_of(tab, "Number 42")
+  for key in ["up", "up", "left"] { tab.press_in("Number 42", key) }
+
+  tab.type("Compact", "10")
+  tab.click("Regrow")
+  type_stops(tab, maya_lines[0])
+  tab.press("b")
+  wait(1s)
+  expect pinned(tab).size == 1 and site_of(tab, "Number 42b") == (x - 1, y - 2)
+  tab.click("Unpin 1 station")
+  expect pinned(tab) == []
+}
