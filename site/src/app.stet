@@ -1,18 +1,36 @@
 import site
+import widgets/shortcuts { Command, Listener }
 import widgets/toasts { ToastList }
 import widgets/tooltips { Tooltips }
 import ./studio
 import ./views/console { ControlDesk }
 import ./views/lines { LineList }
 import ./views/map { MapStage }
+import ./views/toolbar { Toolbar }
 
 // Annealing is the page's one heavy job, so it runs as Wasm.
 const config = site.Config { base: "./", wasm: ["site/src/layout/placement"] }
 
+type Shortcut = undo | redo
+
+const commands: List<Command<Shortcut>> = [
+  Command { id: Shortcut.undo, label: "Undo", keys: "mod+z" },
+  Command { id: Shortcut.redo, label: "Redo", keys: "mod+shift+z" },
+]
+
 view Page() {
+  var listener = Listener()
   var highlighted_line: Int? = none
 
-  <main class="studio light">
+  fn press_key(key: KeyEvent) {
+    shortcut = @listener.press(key, commands) else return
+    match shortcut {
+      :undo => studio.step_back()
+      :redo => studio.step_forward()
+    }
+  }
+
+  <main class="studio light" on.keydown={press_key(event)}>
     <header class="masthead">
       <img src="logo.svg" alt="" width="40" height="40"/>
       <h1>"Subway of Your Life"</h1>
@@ -21,19 +39,20 @@ view Page() {
       <p>
         "List someone’s homes, jobs and hobbies as lines. Use a name on two lines, and they meet there."
       </p>
-      <LineList on.point={@highlighted_line = value}/>
+      <LineList key={studio.fresh_starts} on.point={@highlighted_line = value}/>
       <label>
         "The river’s name"
         <input
           value={studio.design.river}
           maxlength="28"
-          on.input={studio.change((edit design) => design.river = value)}
+          on.input={studio.change((edit design) => design.river = value, control: "river")}
         />
       </label>
     </aside>
     <section class="sheet" aria-label="Map">
       <header>
         <Titles/>
+        <Toolbar/>
       </header>
       <MapStage highlighted_line={@highlighted_line}/>
       <ControlDesk/>
@@ -50,13 +69,13 @@ view Titles() {
       aria-label="Title"
       placeholder="Give your map a title"
       value={studio.design.title}
-      on.input={studio.change((edit design) => design.title = value)}
+      on.input={studio.change((edit design) => design.title = value, control: "title")}
     />
     <input
       aria-label="Dedication"
       placeholder="Add a dedication"
       value={studio.design.subtitle}
-      on.input={studio.change((edit design) => design.subtitle = value)}
+      on.input={studio.change((edit design) => design.subtitle = value, control: "dedication")}
     />
   </div>
 }

@@ -1,12 +1,22 @@
 // The page's state: the design, and the chart that grows from it.
+import storage
 import worker
+import extra/undo { History }
 import widgets/toasts
 import ./design { Design, is_in_reach }
 import ./drawing/chart { Chart, Station }
 import ./rules/grid { Point }
 import ./samples
 
-pub var design = samples.maya()
+live saved = storage.slot("design", samples.maya(), on.outside_change: follow_other_tab())
+
+pub var design = @saved.value
+pub var history = History<Design>.new(200)
+pub var fresh_starts = 0
+var busy_control: Text? = none
+
+// Only the tab that made a change saves its layout, or two tabs would keep interrupting each other.
+var is_own_work = false
 
 // It lags behind the design while a new one grows, so it has its own copy of the lines.
 pub var chart: Chart? = none
@@ -30,14 +40,60 @@ task grow_chart {
   }
 
   @design.settle(grown.diagram)
+  if @is_own_work { @saved.set(@design) }
   @chart = grown
   @grown_revision = @revision
 }
 
-pub fn change(make_change: fn(edit Design)) {
+// Changes to the same `control` that come in quick succession are undone together.
+pub fn change(make_change: fn(edit Design), control: Str? = none) {
   before = copy @design
   make_change(edit @design)
-  if @design != before { @revision += 1 }
+  if @design == before { return }
+  if control is none or @busy_control != control { @history.record(before) }
+  note_use(control.map(name => "{name}"))
+  save_and_grow()
+}
+
+action note_use(control: Text?) {
+  restart if running
+
+  @busy_control = control
+  await sleep(1s)
+  @busy_control = none
+}
+
+fn save_and_grow() {
+  @saved.set(@design)
+  @is_own_work = true
+  @revision += 1
+}
+
+fn follow_other_tab() {
+  @design = @saved.value
+  @history.clear()
+  @busy_control = none
+  @is_own_work = false
+  @revision += 1
+}
+
+pub fn step_back() {
+  @busy_control = none
+  if @history.undo(edit @design) { save_and_grow() }
+}
+
+pub fn step_forward() {
+  @busy_control = none
+  if @history.redo(edit @design) { save_and_grow() }
+}
+
+pub fn start_from(other: Design) {
+  if @saved.found is not none and other != @design {
+    toasts.show("Undo brings back the map that was here.")
+  }
+
+  change((edit it) => it = other)
+  @fresh_starts += 1
 }
 
 pub fn pin(station: Station, site: Point) {

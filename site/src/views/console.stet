@@ -9,7 +9,9 @@ pub view ControlDesk() {
   live dials = studio.design.dials
   live pin_count = studio.design.pins().size
 
-  fn turn(to: Dials) { studio.change((edit design) => design.set_dials(to)) }
+  fn turn(to: Dials) {
+    studio.change((edit design) => design.set_dials(to), control: "dials")
+  }
 
   <footer>
     <div class="readout">

@@ -55,7 +55,10 @@ view LineEditor(index: Int, line: Line, network: Network, on.remove) {
         aria-label="Line name"
         placeholder="Homes, Jobs, Hobbies…"
         value={line.name}
-        on.input={studio.change((edit design) => design.lines[index].name = value)}
+        on.input={studio.change(
+          (edit design) => design.lines[index].name = value,
+          control: "name {index}",
+        )}
       />
       <button
         class="ghost icon"
@@ -85,7 +88,10 @@ view LineEditor(index: Int, line: Line, network: Network, on.remove) {
         spellcheck="false"
         placeholder="Where it all began\nThe next place\nAnd the next"
         value={line.stops}
-        on.input={studio.change((edit design) => design.set_stops(index, value))}
+        on.input={studio.change(
+          (edit design) => design.set_stops(index, value),
+          control: "stops {index}",
+        )}
       ></textarea>
     </label>
     if typed_stops(line.stops).size > read_stops(line.stops).size {
