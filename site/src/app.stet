@@ -4,6 +4,7 @@ import widgets/toasts { ToastList }
 import widgets/tooltips { Tooltips }
 import ./studio
 import ./views/console { ControlDesk }
+import ./views/index { StopIndex }
 import ./views/lines { LineList }
 import ./views/map { MapStage }
 import ./views/toolbar { Toolbar }
@@ -57,6 +58,7 @@ view Page() {
       <MapStage highlighted_line={@highlighted_line}/>
       <ControlDesk/>
     </section>
+    if studio.chart is some(chart) { <StopIndex chart={chart}/> }
     <ToastList/>
     <Tooltips/>
   </main>

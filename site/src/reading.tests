@@ -79,3 +79,30 @@ pub const maya_lines: List<Text> = [
   "First Crush, The Band, The Damp Flat, London, Met Sam, Lisbon, Hackney, I Do, Baby Ida, Lullabies",
   "Brownie Camp, Interrail, Glastonbury, Lost in Peru, Lisbon, Surf School, Marathon",
 ]
+
+// A map whose stations are in known places, two steps to a column or a row.
+//
+//             École
+//     Attic    Hub     bus     Pier     .     Zoo
+//               .
+//              Eden
+pub fn open_crossroads() -> BrowserTab {
+  places = [
+    ("attic", -2, 0), ("hub", 0, 0), ("bus", 2, 0), ("pier", 4, 0), ("zoo", 8, 0), ("école", 0, -2),
+    ("eden", 0, 4),
+  ]
+  spots = places.map(((key, x, y)) => "\{\"key\": \"{key}\", \"point\": \{\"x\": {x}, \"y\": {y}}}")
+  lines = [
+    `{"name": "Homes", "ink": "red", "stops": "Attic\nHub\nbus\nPier\nZoo"}`,
+    `{"name": "Unused", "ink": "green", "stops": ""}`,
+    `{"name": "Jobs", "ink": "blue", "stops": "École\nhub\nEden"}`,
+  ]
+  tab = open_tab("/")
+  tab.store(
+    :local,
+    "design",
+    "\{\"is_settled\": true, \"lines\": [{lines.join(",")}], \"spots\": [{spots.join(",")}]}",
+  )
+  wait(1s)
+  tab
+}

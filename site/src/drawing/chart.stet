@@ -12,6 +12,7 @@ import ../rules/grid { Bounds, Point }
 
 pub data Station {
   key key: Text,
+  number: Int,
   name: Text,
   site: Point,
   lines: List<Int>,
@@ -32,7 +33,6 @@ pub data Chart {
   stations: List<Station>,
   rings: List<Ring>,
   river: River,
-  // The part of the paper that's shown.
   frame: Bounds,
 }
 
@@ -62,6 +62,9 @@ pub fn Chart.new(design: Design) -> Chart {
     diagram,
   }
 }
+
+// The frame, and a margin for the letters and numbers of its squares.
+pub fn Chart.sheet(self) -> Bounds { @frame.grown(220) }
 
 // Even a map of one station gets a fair sheet. Its edges fall halfway between the grid's lines.
 fn frame_around(content: Bounds) -> Bounds {
@@ -111,6 +114,7 @@ fn stations_of(diagram: Diagram, work: Linework, fare_zones: [Zone]) -> List<Sta
   names = labels.place(stops.map(stop => stop.name), markers.map(it => it.bounds()), work.strokes)
   List.filled_by(stops.size, i => Station {
     key: stops[i].key,
+    number: i,
     name: stops[i].name,
     site: sites[i],
     lines: diagram.network.lines_at(i),

@@ -1,9 +1,23 @@
-import extra/zoomable { Zoomable }
+import extra/zoomable { Zoom, Zoomable }
 import ./artwork { Tracks, typeface, view_box }
-import ./scenery { Water, Zones }
+import ./scenery { Scenery }
 import ./station { MovableStation }
-import ../drawing/chart { Chart }
+import ../drawing/chart { Chart, Station }
 import ../studio
+
+var zoom = Zoom.new()
+
+task zoom_out_for_a_new_map {
+  restart on studio.fresh_starts
+
+  @zoom = Zoom.new()
+}
+
+pub fn show_station(station: Station) {
+  @zoom = Zoom.new()
+  Window.focus("station-{station.number}")
+  Window.scroll_into_view("map")
+}
 
 pub view MapStage(highlighted_line: Int?) {
   <div class="stage" aria-busy={studio.is_growing}>
@@ -13,7 +27,7 @@ pub view MapStage(highlighted_line: Int?) {
           "No stations yet. Type a few stops, and the first line will open here."
         </p>
       } else {
-        <Zoomable label="Subway map" fills={true} most={6.0}>
+        <Zoomable label="Subway map" zoom={edit @zoom} fills={true} most={6.0}>
           <SubwayMap chart={chart} highlighted_line={highlighted_line}/>
         </Zoomable>
       }
@@ -29,11 +43,10 @@ view SubwayMap(chart: Chart, highlighted_line: Int?) {
     role="group"
     aria-label="Stations"
     font-family={typeface}
-    viewBox={view_box(chart.frame)}
+    viewBox={view_box(chart.sheet())}
   >
     <g class="planting" key={studio.plantings}>
-      <Zones chart={chart}/>
-      <Water river={chart.river} name={studio.design.river}/>
+      <Scenery chart={chart} river_name={studio.design.river}/>
       <Tracks chart={chart} highlighted={highlighted_line}/>
       for station in chart.stations {
         <MovableStation chart={chart} station={station}/>

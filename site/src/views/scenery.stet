@@ -4,9 +4,17 @@ import ../drawing/chart { Chart }
 import ../drawing/lettering
 import ../drawing/paths
 import ../drawing/rivers { River }
+import ../drawing/squares
 import ../drawing/strokes { step }
+import ../rules/grid { Bounds }
 
-pub view Zones(chart: Chart) {
+pub view Scenery(chart: Chart, river_name: Str) {
+  <Zones chart={chart}/>
+  <Water river={chart.river} name={river_name}/>
+  <Squares frame={chart.frame}/>
+}
+
+view Zones(chart: Chart) {
   for ring in chart.rings.reversed() {
     <path
       class="zone"
@@ -27,7 +35,7 @@ pub view Zones(chart: Chart) {
   }
 }
 
-pub view Water(river: River, name: Str) {
+view Water(river: River, name: Str) {
   live course = paths.rounded(river.to_the_horizon(), _ => 200)
   live size = lettering.size_to_fit(name, 150, rivers.name_steps * step)
 
@@ -46,4 +54,22 @@ pub view Water(river: River, name: Str) {
   >
     {name}
   </text>
+}
+
+view Squares(frame: Bounds) {
+  <g class="squares" font-size="130" text-anchor="middle" fill="#4f86a6">
+    for column in squares.columns(frame) {
+      <Rule path="M{column.from},{frame.low.y} V{frame.high.y}"/>
+      <text x={(column.from + column.to) / 2} y={frame.low.y - 50}>{column.name}</text>
+    }
+    for row in squares.rows(frame) {
+      <Rule path="M{frame.low.x},{row.from} H{frame.high.x}"/>
+      <text x={frame.low.x - 100} y={(row.from + row.to) / 2 + 45}>{row.name}</text>
+    }
+    <Rule path="M{frame.low.x},{frame.high.y} H{frame.high.x} V{frame.low.y}"/>
+  </g>
+}
+
+view Rule(path: Str) {
+  <path d={path} fill="none" stroke="#4f86a6" stroke-opacity="0.22" stroke-width="10"/>
 }

@@ -1,7 +1,8 @@
 .station { cursor: grab; outline: 0 }
 .halo { fill: var(--signal); opacity: 0; transition: opacity 0.15s }
 .station:hover .halo { opacity: 0.3 }
-.station:focus-visible .halo { opacity: 1; fill-opacity: 0.4; stroke: var(--ink); stroke-width: 24 }
+.station:focus .halo { opacity: 1; fill-opacity: 0.45 }
+.station:focus-visible .halo { stroke: var(--ink); stroke-width: 24 }
 .pin { fill: var(--ink); stroke: white; stroke-width: 18; stroke-linejoin: round }
 
 .guide { color: var(--ink); pointer-events: none }

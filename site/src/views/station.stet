@@ -24,7 +24,7 @@ pub view MovableStation(chart: Chart, station: Station) {
     pointer.stop_propagation()
     if pointer.button != 0 { return }
     map = page.rect("#map") else return
-    scale = max(F64(chart.frame.width()) / map.width, F64(chart.frame.height()) / map.height)
+    scale = max(F64(chart.sheet().width()) / map.width, F64(chart.sheet().height()) / map.height)
     @press = Press { pointer: pointer.id, x: pointer.client_x, y: pointer.client_y, scale }
     @was_dragged = false
   }
@@ -74,6 +74,7 @@ pub view MovableStation(chart: Chart, station: Station) {
     />
   }
   <g
+    id="station-{station.number}"
     class="station"
     role="button"
     tabindex="0"

@@ -1,0 +1,59 @@
+// The lettered and numbered squares that the index refers to, as in a street atlas.
+import unicode
+import ./chart { Chart, Station }
+import ./strokes { step }
+import ../rules/grid { Bounds }
+
+// The frame's edges are between the grid's lines, so no station is on the edge of a square.
+const side = 4 * step
+
+// One row or column of squares.
+pub data Band { key name: Text, from: Int, to: Int }
+
+pub fn columns(frame: Bounds) -> List<Band> { bands(frame.low.x, frame.high.x, i => "{i + 1}") }
+pub fn rows(frame: Bounds) -> List<Band> { bands(frame.low.y, frame.high.y, letters) }
+
+// The last band takes whatever is left, so that there's no sliver.
+fn bands(from: Int, to: Int, name: fn(Int) -> Text) -> List<Band> {
+  count = max(1, (to - from + side / 2) / side)
+  List.filled_by(count, i => Band {
+    name: name(i),
+    from: from + i * side,
+    to: if i == count - 1 { to } else { from + (i + 1) * side },
+  })
+}
+
+fn letters(index: Int) -> Text {
+  letter = "ABCDEFGHIJKLMNOPQRSTUVWXYZ"[index % 26..index % 26 + 1]
+  if index < 26 { letter } else { letters(index / 26 - 1) + letter }
+}
+
+pub data Entry { station: Station, square: Text }
+
+// Every station in alphabetical order, taking no notice of capitals or accents.
+pub fn index_of(chart: Chart) -> List<Entry> {
+  chart.stations.sorted_by(station => unaccented(station.key)).map(station => {
+    at = station.site.times(step)
+    Entry {
+      station,
+      square: band_at(rows(chart.frame), at.y) + band_at(columns(chart.frame), at.x),
+    }
+  })
+}
+
+fn band_at(all: [Band], position: Int) -> Text {
+  (all.first_where(band => position < band.to) else panic("stations are inside the frame")).name
+}
+
+fn unaccented(text: Str) -> Text {
+  var plain = ""
+  for c in unicode.nfd(text).chars {
+    if c is not '\u{300}'..='\u{36f}' { plain.push_char(c) }
+  }
+
+  plain
+}
+
+expect [0, 25, 26, 52].map(letters) == ["A", "Z", "AA", "BA"]
+expect bands(0, 3600, letters).map(band => band.to) == [1600, 3600]
+expect unaccented("école") == "ecole"

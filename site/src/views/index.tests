@@ -1,0 +1,22 @@
+import test_tabs { css }
+import ../reading { open_crossroads }
+
+with test_tabs
+
+test "the index has each stop once, from A to Z, with its zone, square and lines" {
+  tab = open_crossroads()
+  expect tab.texts(css(".index .stop")) == ["Attic", "bus", "École", "Eden", "Hub", "Pier", "Zoo"]
+  expect tab.texts(css(".index small")) == [1, 1, 1, 3, 1, 2, 3].map(zone => "Zone {zone}")
+
+  // Zone 3 starts 7 steps above and left of Hub, and the frame half a step further. A square is 4.
+  expect tab.texts(css(".squares text")) == ["1", "2", "3", "4", "A", "B", "C"]
+  expect tab.texts(css(".index b")) == ["B2", "B3", "B2", "C2", "B2", "B3", "B4"]
+  expect tab.texts(css(".index li:has([aria-label=Jobs]) .stop")) == ["École", "Eden", "Hub"]
+  expect tab.texts(css(".index .interchange")) == ["Hub"]
+}
+
+test "picking a stop finds it on the map" {
+  tab = open_crossroads()
+  tab.click(css(".index .stop", text: "Pier"))
+  expect tab.is_focused(css("#map [aria-label=Pier]"))
+}
