@@ -1,10 +1,14 @@
 // The commands that act on the whole map.
 import icons { Icon }
 import widgets/menus { Menu, MenuItem }
+import ./poster_dialog { PosterDialog }
 import ../samples
 import ../studio
 
 pub view Toolbar() {
+  var shows_poster = false
+  live is_empty = studio.chart?.stations.is_empty() else true
+
   <div class="row" style.--gap="0.25rem">
     <button
       class="ghost icon"
@@ -31,5 +35,11 @@ pub view Toolbar() {
         <MenuItem on.click={studio.start_from(sample)}>"Sample: {sample.title}"</MenuItem>
       }
     </Menu>
+    <button class="primary" disabled={@is_empty} on.click={@shows_poster = true}>
+      <Icon name={icons.gift}/>"Poster"
+    </button>
   </div>
+  if @shows_poster and studio.chart is some(chart) {
+    <PosterDialog chart={chart} on.close={@shows_poster = false}/>
+  }
 }

@@ -1,0 +1,121 @@
+// The whole present as one picture.
+import ./artwork { StationMarker, StationName, Tracks, ink, paper, typeface, view_box }
+import ./scenery { Scenery }
+import ../design { Design }
+import ../drawing/chart { Chart }
+import ../drawing/lettering { size_to_fit }
+import ../drawing/poster_layout {
+  KeyEntry, PosterLayout, banner_height, column_width, key_of, margin, width,
+}
+import ../drawing/squares { Entry, index_of }
+import ../rules/grid { Point }
+
+const gray: Literal = "#666b7d"
+
+pub view Poster(design: Design, chart: Chart) {
+  live layout = PosterLayout(chart)
+
+  <svg
+    id="poster"
+    role="img"
+    aria-label="The poster"
+    viewBox="0 0 {width} {@layout.height}"
+    font-family={typeface}
+    text-rendering="geometricPrecision"
+    fill={ink}
+  >
+    <rect width={width} height={@layout.height} fill={paper}/>
+    <Banner design={design} entries={key_of(chart)}/>
+    <svg
+      y={banner_height + margin / 2}
+      width={width}
+      height={@layout.map_height}
+      viewBox={view_box(chart.sheet())}
+    >
+      <Scenery chart={chart} river_name={design.river}/>
+      <Tracks chart={chart}/>
+      for station in chart.stations {
+        <StationMarker chart={chart} station={station}/>
+        <StationName station={station}/>
+      }
+    </svg>
+    <Heading words="Key to lines" top={@layout.lines.top}/>
+    for i, entry in key_of(chart) key i { <KeyRow entry={entry} at={@layout.lines.place(i)}/> }
+    <Heading words="Index of stops" top={@layout.stops.top}/>
+    for i, entry in index_of(chart) key i {
+      <IndexRow chart={chart} entry={entry} at={@layout.stops.place(i)}/>
+    }
+  </svg>
+}
+
+view Banner(design: Design, entries: [KeyEntry]) {
+  live room = width - 3 * margin
+
+  <g class="banner">
+    <rect width={width} height={banner_height}/>
+    <text
+      x={margin}
+      y="860"
+      font-size={size_to_fit(design.title, 620, @room)}
+      font-weight="700"
+      fill="white"
+    >
+      {design.title}
+    </text>
+    <text x={margin} y="1300" font-size={size_to_fit(design.subtitle, 270, @room)} fill="#cdd2e4">
+      {design.subtitle}
+    </text>
+    for i, entry in entries key i {
+      left = width * i / entries.size
+      <rect
+        x={left}
+        y={banner_height - 80}
+        width={width - left}
+        height="90"
+        fill={entry.line.ink.color}
+      />
+    }
+  </g>
+}
+
+view Heading(words: Str, top: Int) {
+  <text x={margin} y={top + 280} font-size="240" font-weight="700">{words}</text>
+  <rect x={margin} y={top + 400} width={width - 2 * margin} height="16"/>
+}
+
+view KeyRow(entry: KeyEntry, at: Point) {
+  live room = column_width - 600
+
+  <g class="key-row" transform="translate({at.x} {at.y})">
+    <rect y="-100" width="460" height="80" rx="40" fill={entry.line.ink.color}/>
+    <text x="600" font-size={size_to_fit(entry.line.title(), 185, @room)} font-weight="700">
+      {entry.line.title()}
+    </text>
+    <text x="600" y="210" font-size={size_to_fit(entry.ends, 150, @room)} fill={gray}>
+      {entry.ends}
+    </text>
+  </g>
+}
+
+view IndexRow(chart: Chart, entry: Entry, at: Point) {
+  live station = entry.station
+  live dots_at = column_width - 780 - 110 * min(@station.lines.size, 8)
+  live dot_spacing = min(110, 880 / @station.lines.size)
+
+  <g class="index-row" transform="translate({at.x} {at.y})">
+    <text
+      font-size={size_to_fit(@station.name, 160, @dots_at - 100)}
+      font-weight={if @station.lines.size > 1 { "700" } else { "400" }}
+    >
+      {@station.name}
+    </text>
+    for i, line in @station.lines key i {
+      <circle cx={@dots_at + i * @dot_spacing} cy="-50" r="45" fill={chart.lines[line].ink.color}/>
+    }
+    <text x={column_width - 340} font-size="130" text-anchor="end" fill={gray}>
+      "Zone {@station.zone}"
+    </text>
+    <text x={column_width} font-size="150" font-weight="700" text-anchor="end">{entry.square}</text>
+    <rect y="70" width={column_width} height="8" fill="#e4dfd0"/>
+  </g>
+}

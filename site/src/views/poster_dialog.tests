@@ -1,0 +1,42 @@
+import test_tabs { becomes_true, css, wait }
+import ../reading { open_crossroads, open_studio, type_stops }
+
+with test_tabs
+
+test "the poster has the same track as the map, with a key and an index" {
+  tab = open_crossroads()
+  tab.click("Poster")
+  expect tab.texts(css(".key-row text")) == ["Homes", "Attic to Zoo", "Jobs", "École to Eden"]
+  expect tab.texts(css(".index-row text")).join(" ")
+    == "Attic Zone 1 B2 bus Zone 1 B3 École Zone 1 B2 Eden Zone 3 C2 Hub Zone 1 B2 Pier Zone 2 B3 Zoo Zone 3 B4"
+  expect tab.count(css(".index-row [fill='#1453a8']")) == 3
+  expect tab.attribute(css("#poster .track:last-child"), "d")
+    == tab.attribute(css("#map .track:last-child"), "d")
+}
+
+test "there's no poster of an empty map, and the key describes a loop or a lone stop" {
+  (stops, ends) = each(("Cork", "Cork only"), ("Cork, Oslo, Rome, Cork", "Cork and back"))
+  tab = open_studio()
+  tab.click("New map")
+  tab.click("Start from scratch")
+  wait(1s)
+  expect tab.is_disabled("Poster")
+  type_stops(tab, stops)
+  tab.click("Poster")
+  expect tab.texts(css(".key-row text")) == ["Homes", ends]
+}
+
+test "the poster downloads as an SVG that stands alone, and as a PNG" {
+  set_time_limit(120s)
+  tab = open_crossroads()
+  tab.type("Title", "Al & <Bo>")
+  wait(1s)
+  tab.click("Poster")
+  tab.click("Download SVG")
+  tab.click("Download PNG")
+  expect becomes_true(30s, () => tab.downloads().size == 2)
+  [svg, png] = tab.downloads() else panic("there are two")
+  expect svg.name == "Al & <Bo>.svg" and svg.text().contains(">Al &amp; &lt;Bo&gt;<")
+  expect svg.text().contains(`xmlns="http://www.w3.org/2000/svg"`)
+  expect png.body[1..4] == "PNG".bytes and png.body.be32(16) == 3500
+}
