@@ -2,6 +2,7 @@ import site
 import widgets/shortcuts { Command, Listener }
 import widgets/toasts { ToastList }
 import widgets/tooltips { Tooltips }
+import ./sharing { LinkQuestion }
 import ./studio
 import ./views/console { ControlDesk }
 import ./views/index { StopIndex }
@@ -59,6 +60,7 @@ view Page() {
       <ControlDesk/>
     </section>
     if studio.chart is some(chart) { <StopIndex chart={chart}/> }
+    <LinkQuestion/>
     <ToastList/>
     <Tooltips/>
   </main>

@@ -10,6 +10,8 @@ import ./samples
 
 live saved = storage.slot("design", samples.maya(), on.outside_change: follow_other_tab())
 
+pub live has_saved_work = @saved.found is not none
+
 pub var design = @saved.value
 pub var history = History<Design>.new(200)
 pub var fresh_starts = 0
@@ -88,7 +90,7 @@ pub fn step_forward() {
 }
 
 pub fn start_from(other: Design) {
-  if @saved.found is not none and other != @design {
+  if @has_saved_work and other != @design {
     toasts.show("Undo brings back the map that was here.")
   }
 

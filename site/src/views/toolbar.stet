@@ -3,6 +3,7 @@ import icons { Icon }
 import widgets/menus { Menu, MenuItem }
 import ./poster_dialog { PosterDialog }
 import ../samples
+import ../sharing
 import ../studio
 
 pub view Toolbar() {
@@ -35,6 +36,9 @@ pub view Toolbar() {
         <MenuItem on.click={studio.start_from(sample)}>"Sample: {sample.title}"</MenuItem>
       }
     </Menu>
+    <button class="ghost icon" aria-label="Copy link" data-tip="Copy a link to this map" disabled={@is_empty} on.click={sharing.copy_link()}>
+      <Icon name={icons.link}/>
+    </button>
     <button class="primary" disabled={@is_empty} on.click={@shows_poster = true}>
       <Icon name={icons.gift}/>"Poster"
     </button>
