@@ -90,9 +90,7 @@ pub fn step_forward() {
 }
 
 pub fn start_from(other: Design) {
-  if @has_saved_work and other != @design {
-    toasts.show("Undo brings back the map that was here.")
-  }
+  if @has_saved_work and other != @design { toasts.show("Undo brings back the map that was here.") }
 
   change((edit it) => it = other)
   @fresh_starts += 1

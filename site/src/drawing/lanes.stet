@@ -11,7 +11,7 @@ pub fn offsets_of(runs: [Run], stations: [Point]) -> List<Int> {
   for first in all {
     if offsets.has(first) { continue }
     order = best_order(bundle_of(first, beside), (a, b) => {
-      if beside[a].has(b) { preference(runs, offsets, a, b) } else { 0 }
+      if beside[a].has(b) { preference(runs, stations, offsets, a, b) } else { 0 }
     })
 
     lanes = pack(order, beside)
@@ -76,15 +76,12 @@ fn pack(order: [Int], beside: [List<Int>]) -> Map<Int, Int> {
 }
 
 // Positive if run a should be to the right of run b, facing along their axis.
-fn preference(runs: [Run], offsets: Map<Int, Int>, a: Int, b: Int) -> Int {
-  (ahead, behind) = (runs[a].axis(), runs[a].axis() + 4)
-  parting_side(runs, offsets, Train { run: a, heading: ahead }, Train { run: b, heading: ahead })
-    - parting_side(
-      runs,
-      offsets,
-      Train { run: a, heading: behind },
-      Train { run: b, heading: behind },
-    )
+fn preference(runs: [Run], stations: [Point], offsets: Map<Int, Int>, a: Int, b: Int) -> Int {
+  sides = [runs[a].axis(), runs[a].axis() + 4].map(heading => {
+    parting_side(runs, stations, offsets, Train { run: a, heading }, Train { run: b, heading })
+  })
+
+  sides[0] - sides[1]
 }
 
 // A train may go either way along its run.
@@ -94,10 +91,8 @@ fn Train.direction(self, runs: [Run]) -> Int {
   if runs[@run].heading() == @heading { 1 } else { -1 }
 }
 
-// How far along its heading the train gets before its run ends.
-fn Train.reach(self, runs: [Run]) -> Int {
-  end = if @direction(runs) == 1 { runs[@run].to } else { runs[@run].from }
-  end.dot(compass[@heading])
+fn Train.next_bend(self, runs: [Run]) -> Point {
+  if @direction(runs) == 1 { runs[@run].to } else { runs[@run].from }
 }
 
 // The train after its next bend. It's none at the end of the line, or where the line doubles back.
@@ -110,20 +105,29 @@ fn Train.turned(self, runs: [Run]) -> Train? {
 }
 
 // Positive if the first train should be on the right, and 0 if it makes no difference.
-fn parting_side(runs: [Run], offsets: Map<Int, Int>, first: Train, second: Train) -> Int {
+fn parting_side(
+  runs: [Run],
+  stations: [Point],
+  offsets: Map<Int, Int>,
+  first: Train,
+  second: Train,
+) -> Int {
   var a = first, b = second
   loop {
-    lead = a.reach(runs) - b.reach(runs)
     heading = copy a.heading
+    lead = a.next_bend(runs).minus(b.next_bend(runs)).dot(compass[heading])
+    bend = if lead <= 0 { a.next_bend(runs) } else { b.next_bend(runs) }
     if lead <= 0 { a = a.turned(runs) else return 0 }
     if lead >= 0 { b = b.turned(runs) else return 0 }
     if a.heading != b.heading {
-      return (turn(heading, a.heading) - turn(heading, b.heading)).clamp(-1, 1)
+      // If the two have to cross, it's best done under a station's marker.
+      weight = if stations.has(bend) { 1 } else { 2 }
+      return weight * (turn(heading, a.heading) - turn(heading, b.heading)).clamp(-1, 1)
     }
 
-    // An order that's already chosen counts double, so that lines don't swap as they round a bend.
+    // An order that's already chosen counts most, so that lines don't swap as they round a bend.
     if offsets.get(a.run) is some(a_offset) and offsets.get(b.run) is some(b_offset) {
-      return 2 * (a_offset * a.direction(runs) - b_offset * b.direction(runs)).clamp(-1, 1)
+      return 3 * (a_offset * a.direction(runs) - b_offset * b.direction(runs)).clamp(-1, 1)
     }
   }
 }

@@ -65,6 +65,12 @@ test "lines that have to change sides cross just once" {
   expect crossings([first, second]) == 1
 }
 
+test "lines that have to change sides do so at a station, whichever end that's at" {
+  tracks = [track([(-2, -2), (0, 0), (4, 0), (6, 2)]), track([(-2, 2), (0, 0), (4, 0), (6, -2)])]
+  expect Linework(tracks, [Point(0, 0)]).strokes[0].points[1].y == 36
+  expect Linework(tracks, [Point(4, 0)]).strokes[0].points[1].y == -36
+}
+
 test "a bundle of twelve is drawn thinner, with a gap between each two" {
   work = Linework(List.filled(12, track([(0, 0), (2, 0)])), [])
   heights = work.strokes.map(stroke => stroke.points[0].y).sorted()

@@ -36,7 +36,13 @@ pub view Toolbar() {
         <MenuItem on.click={studio.start_from(sample)}>"Sample: {sample.title}"</MenuItem>
       }
     </Menu>
-    <button class="ghost icon" aria-label="Copy link" data-tip="Copy a link to this map" disabled={@is_empty} on.click={sharing.copy_link()}>
+    <button
+      class="ghost icon"
+      aria-label="Copy link"
+      data-tip="Copy a link to this map"
+      disabled={@is_empty}
+      on.click={sharing.copy_link()}
+    >
       <Icon name={icons.link}/>
     </button>
     <button class="primary" disabled={@is_empty} on.click={@shows_poster = true}>
