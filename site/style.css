@@ -10,3 +10,6 @@
   --signal: #f4b400;
   --font-heading: "Gill Sans", "Gill Sans MT", "Helvetica Neue", Arial, sans-serif;
 }
+
+/* Toasts keep clear of the dials. */
+.toasts { --toasts-inset: 5.5rem 1rem auto auto }

@@ -18,7 +18,18 @@ aside > p { margin: 0 }
 .titles input:hover { border-color: var(--border) }
 .titles .title { font: 700 1.6rem/1.3 var(--font-heading); color: var(--ink) }
 
-@media (max-width: 56rem) {
+/* The lists scroll by themselves, so that the map stays in sight while someone types. */
+@media (width > 56rem) {
+  .masthead { position: sticky; top: 0; grid-row: 1 / -1; height: 4.75rem }
+  aside { position: sticky; top: 4.75rem; height: calc(100dvh - 4.75rem); overflow-y: auto }
+  aside > :global(*) { flex: none }
+}
+
+@media print {
+  .studio, .sheet { display: block; height: auto; min-height: 0 }
+}
+
+@media screen and (max-width: 56rem) {
   .studio { grid-template: "masthead" auto "sheet" auto "lines" auto "index" 1fr / minmax(0, 1fr) }
   .sheet { grid-template-rows: auto min(80vw, 80dvh) auto; height: auto; min-height: 0 }
   aside { border: 0 }

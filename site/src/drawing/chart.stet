@@ -8,7 +8,7 @@ import ./strokes { Linework, step }
 import ./zones { Zone }
 import ../design { Design, Line }
 import ../rules/diagram { Diagram }
-import ../rules/grid { Bounds, Point }
+import ../rules/grid { Bounds, Point, compass }
 
 pub data Station {
   key key: Text,
@@ -90,16 +90,14 @@ fn hub_of(diagram: Diagram) -> Point {
 fn ring_of(fare_zones: [Zone], i: Int, clutter: Clutter) -> Ring {
   corners = fare_zones[i].corners().map(corner => corner.times(step))
   middle = Bounds.around(fare_zones[0].corners()).middle().times(step)
-  caption = zones.points_in_ring(fare_zones, i)
-    .map(point => point.times(step))
-    .min_by(
-      it => (clutter.cost(Bounds.around([it]).grown(160)), it.y + (it.x - middle.x).abs() / 2)
-    )
-  Ring {
-    number: i + 1,
-    outline: paths.rounded_loop(corners, 260),
-    caption: caption else panic("a ring has a station"),
-  }
+  points = zones.points_in_ring(fare_zones, i).map(point => point.times(step))
+  clearest = points.min_by(it => (clutter.cost_near(it, 160), it.y + (it.x - middle.x).abs() / 2))
+    else panic("a ring has a station")
+
+  // In a narrow zone, the only room may be between the grid's points.
+  nudged = [clearest] + [0, 2, 4, 6].map(heading => clearest.plus(compass[heading].times(230)))
+  caption = nudged.min_by(it => clutter.cost_near(it, 130)) else clearest
+  Ring { number: i + 1, outline: paths.rounded_loop(corners, 260), caption }
 }
 
 fn stations_of(diagram: Diagram, work: Linework, fare_zones: [Zone]) -> List<Station> {

@@ -1,13 +1,14 @@
 // What's on the paper already, which scenery should keep away from.
 import ./strokes { Stroke }
-import ../rules/grid { Bounds }
+import ../rules/grid { Bounds, Point }
 
 pub data Clutter { markers: List<Bounds>, words: List<Bounds>, strokes: List<Stroke> }
 
-// How much would be hidden, or hard to read, if something were put in the box.
-pub fn Clutter.cost(self, box: Bounds) -> Int {
-  20 * @markers.count(it => it.overlaps(box))
-    + 6 * @words.count(it => it.overlaps(box))
+// How much would be hidden, or hard to read, if something were put within `distance` of a point.
+pub fn Clutter.cost_near(self, point: Point, distance: Int) -> Int {
+  box = Bounds.around([point]).grown(distance)
+  80 * @markers.count(it => it.overlaps(box))
+    + 12 * @words.count(it => it.overlaps(box))
     + 2 * @strokes.count(it => it.meets(box))
 }
 

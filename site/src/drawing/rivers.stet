@@ -71,9 +71,7 @@ fn straying(point: Point, frame: Bounds, phase: F64) -> Int {
 }
 
 fn flooding(from: Point, to: Point, clutter: Clutter) -> Int {
-  [Bounds.around([from, to]).middle(), to].sum(
-    it => 3 * clutter.cost(Bounds.around([it]).grown(width * 3 / 5))
-  )
+  [Bounds.around([from, to]).middle(), to].sum(it => 3 * clutter.cost_near(it, width * 3 / 5))
 }
 
 // The name wants a straight, clear reach that's well inside the frame, and a level one if possible.

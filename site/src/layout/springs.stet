@@ -22,8 +22,13 @@ pub fn sketch(routes: [List<Int>], count: Size, spacing: F64, edit rng: Rng) -> 
   // Lives read from left to right.
   level = leveled(positions)
   drift = routes.sum(route => level[route[route.size - 1]].x - level[route[0]].x)
-  across = if drift < 0.0 { -spacing } else { spacing }
-  level.map(it => Point(nearest(it.x * across * 1.1), nearest(it.y * spacing * 0.85)))
+
+  // A long, thin network starts out squeezed, since annealing is slow to reel it in.
+  half_width = F64(level.map(it => nearest(it.x.abs())).max() else 0)
+  room = max(9.0, 0.9 * F64(count).sqrt())
+  squeezed = max(0.8, spacing * min(1.1, room / max(half_width, 1.0)))
+  across = if drift < 0.0 { -squeezed } else { squeezed }
+  level.map(it => Point(nearest(it.x * across), nearest(it.y * spacing * 0.85)))
 }
 
 fn nearest(number: F64) -> Int { number.round().to_int() else panic("positions stay finite") }

@@ -50,17 +50,18 @@ pub view Poster(design: Design, chart: Chart) {
 
 view Banner(design: Design, entries: [KeyEntry]) {
   live room = width - 3 * margin
+  live title: Text = if design.title.is_blank() { "Subway of Your Life" } else { design.title }
 
   <g class="banner">
     <rect width={width} height={banner_height}/>
     <text
       x={margin}
       y="860"
-      font-size={size_to_fit(design.title, 620, @room)}
+      font-size={size_to_fit(@title, 620, @room)}
       font-weight="700"
       fill="white"
     >
-      {design.title}
+      {@title}
     </text>
     <text x={margin} y="1300" font-size={size_to_fit(design.subtitle, 270, @room)} fill="#cdd2e4">
       {design.subtitle}

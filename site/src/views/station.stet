@@ -19,6 +19,13 @@ pub view MovableStation(chart: Chart, station: Station) {
   live is_pinned = studio.design.is_pinned(station.key)
   live middle = station.marker.bounds().middle()
 
+  // A pin leans away from the station's name.
+  live pin_tilt = match station.label.anchor {
+    :start => -35
+    :middle if station.label.box.low.y < @middle.y => 145
+    else => 35
+  }
+
   fn grab(pointer: PointerEvent) {
     // Otherwise the map would pan too.
     pointer.stop_propagation()
@@ -95,7 +102,7 @@ pub view MovableStation(chart: Chart, station: Station) {
     if @is_pinned {
       <path
         class="pin"
-        transform="translate({@middle.x} {@middle.y})"
+        transform="translate({@middle.x} {@middle.y}) rotate({@pin_tilt})"
         d="M0,0 L-66,-120 A76,76 0 1 1 66,-120 Z"
       />
     }
