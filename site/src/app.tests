@@ -35,3 +35,39 @@ test "another line's stop can be picked from a list" {
   tab.press("enter")
   expect tab.value("Stops, one on each row") == "Day One\nGlastonbury"
 }
+
+test "pointing at a line's heading dims the others" {
+  tab = open_studio()
+  tab.hover("Edit Music")
+  expect tab.attribute(css(".track[opacity='1']"), "stroke") == "#0c8a4a"
+  tab.hover("Add a line")
+  expect tab.count(css(".track[opacity='1']")) == 5
+}
+
+test "every line can be removed, and another added" {
+  tab = open_studio()
+  for name in ["Work", "Homes", "Adventures", "Music", "Love"] {
+    tab.click("Edit {name}")
+    tab.click("Remove this line")
+  }
+
+  wait(1s)
+  expect tab.is_visible("Your stops will be listed here, from A to Z.")
+  tab.click("Add a line")
+  type_stops(tab, "東京, 🎸, <b>")
+  expect_drawn(tab, ["東京, 🎸, <b>"])
+}
+
+test "the page fits a phone, even with a very long name" {
+  set_time_limit(120s)
+  tab = open_studio()
+  tab.resize(360, 740)
+  tab.paste("Stops, one on each row", "\n" + "Llanfair".repeat(12))
+  wait(1s)
+  expect not tab.overflows_horizontally(css("html"))
+}
+
+test "clicking and typing at random breaks nothing" {
+  set_time_limit(120s)
+  open_studio().run_random_steps(80)
+}

@@ -1,3 +1,4 @@
+import ../design { Spot }
 import ../layout/dials { Dials }
 import ../samples
 
@@ -65,4 +66,16 @@ test "in the samples, no name lies on track or on another name" {
     expect not work.strokes.any(stroke => stroke.meets(station.label.box))
     expect chart.stations.count(other => other.label.box.overlaps(station.label.box)) == 1
   }
+}
+
+// A link can hold any design at all, such as one with two stations pinned between the same sites.
+test "any spots can be charted" (places: [(Name, Name, Bool); 4], is_settled: Bool, extra: Text) {
+  set_time_limit(120s)
+  var design = Design { ..design_of([[0, 1, 2], [3, 1]], Dials {}), is_settled }
+  for i, (x, y, is_pinned) in places {
+    design.spots.push(Spot { key: "stop {i}", point: Point(x - 6, y - 6), is_pinned })
+  }
+
+  design.lines[0].stops.add("\n{extra}")
+  expect Chart(design).stations.size >= 4
 }
