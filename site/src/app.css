@@ -21,12 +21,13 @@ aside > p { margin: 0 }
 /* The lists scroll by themselves, so that the map stays in sight while someone types. */
 @media (width > 56rem) {
   .masthead { position: sticky; top: 0; grid-row: 1 / -1; height: 4.75rem }
-  aside { position: sticky; top: 4.75rem; height: calc(100dvh - 4.75rem); overflow-y: auto }
+  aside { position: sticky; top: 4.75rem; height: calc(100dvh - 4.75rem); overflow-y: auto; scrollbar-width: thin }
   aside > :global(*) { flex: none }
 }
 
+/* The page behind the poster isn't printed, but it would still take up blank sheets. */
 @media print {
-  .studio, .sheet { display: block; height: auto; min-height: 0 }
+  .studio:has(:global(dialog)) { height: 0; min-height: 0; overflow: hidden }
 }
 
 @media screen and (max-width: 56rem) {
