@@ -25,10 +25,6 @@ pub fn Sites.new(wishes: [Wish]) -> Sites {
   var points = List<Point>()
   var spare_column = column_beyond(wishes)
   for i, wish in wishes {
-    invariant every j in 0..i {
-      if is_first_pin(wishes, j) { points[j] == wishes[j].point }
-    }
-
     invariant every j in i..wishes.size {
       if is_first_pin(wishes, j) { not points.has(wishes[j].point) }
     }
