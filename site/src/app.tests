@@ -1,5 +1,7 @@
 import test_tabs { css, wait }
-import ./reading { expect_drawn, maya_lines, open_studio, type_stops }
+import ./reading {
+  drawn_station, expect_drawn, maya_lines, open_crossroads, open_studio, type_stops,
+}
 
 with test_tabs
 
@@ -70,4 +72,28 @@ test "the page fits a phone, even with a very long name" {
 test "clicking and typing at random breaks nothing" {
   set_time_limit(120s)
   open_studio().run_random_steps(80)
+}
+
+test "each station has its own name beside it, and its line's color unless it's an interchange" {
+  tab = open_crossroads()
+  for (name, rim) in [("Zoo", "#dc2f2a"), ("Eden", "#1453a8"), ("Hub", "#1b2340")] {
+    station = "#map [aria-label={name}]"
+    expect tab.attribute(css("{station} .marker :first-child"), "stroke") == rim
+    words = css("{station} tspan")
+    expect tab.texts(words) == [name]
+    at = drawn_station(tab, name)
+    for (axis, position) in [("x", at.x), ("y", at.y)] {
+      drawn = tab.attribute(words, axis)?.to_float() else panic("a name has a position")
+      expect (drawn - position).abs() < 300.0
+    }
+  }
+}
+
+test "the river's name and the dedication reach the poster" {
+  tab = open_crossroads()
+  tab.type("The river’s name", "The Lee")
+  tab.type("Dedication", "Fifty!")
+  tab.click("Poster")
+  expect tab.texts(css(".river-name")) == ["The Lee", "The Lee"]
+  expect tab.texts(css(".banner text")) == ["Subway of Your Life", "Fifty!"]
 }
