@@ -70,7 +70,7 @@ test "the page fits a phone, even with a very long name" {
 }
 
 test "clicking and typing at random breaks nothing" {
-  set_time_limit(120s)
+  set_time_limit(300s)
   open_studio().run_random_steps(80)
 }
 

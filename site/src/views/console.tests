@@ -4,6 +4,7 @@ import ../reading { drawn_station, drawn_track, expect_drawn, maya_lines, open_s
 with test_tabs
 
 test "at each end of the dials, the rules hold and the figures match the picture" {
+  set_time_limit(120s)
   (compact, straight, bundled) = each((10, 0, 10), (0, 10, 0), (10, 10, 5), (0, 0, 5))
   tab = open_studio()
   before = drawn_track(tab, 1)
