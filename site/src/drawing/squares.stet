@@ -57,3 +57,4 @@ fn unaccented(text: Str) -> Text {
 expect [0, 25, 26, 52].map(letters) == ["A", "Z", "AA", "BA"]
 expect bands(0, 3600, letters).map(band => band.to) == [1600, 3600]
 expect unaccented("école") == "ecole"
+expect [200, 1400, 1800].map(it => band_at(bands(0, 3600, letters), it)) == ["A", "A", "B"]
