@@ -36,6 +36,22 @@ pub fn drawn_station(tab: BrowserTab, name: Str) -> Place {
   Place { x: corners.sum(it => it.x) / 4.0, y: corners.sum(it => it.y) / 4.0 }
 }
 
+// The column and row that a station is drawn in.
+pub fn site_of(tab: BrowserTab, name: Str) -> (Int, Int) {
+  at = drawn_station(tab, name)
+  ((at.x / 800.0).round().to_int_clamped(-99, 99), (at.y / 800.0).round().to_int_clamped(-99, 99))
+}
+
+fn point_at_site(tab: BrowserTab, site: (Int, Int)) {
+  tab.point_at(css("#map"), F64(800 * site.0), F64(800 * site.1))
+}
+
+pub fn lift(tab: BrowserTab, name: Str, to: (Int, Int)) {
+  point_at_site(tab, site_of(tab, name))
+  tab.pointer_down()
+  point_at_site(tab, to)
+}
+
 // Rides along a track, and names each station that it comes close to.
 pub fn ride(track: [Place], stations: Map<Text, Place>) -> List<Text> {
   var passed = List<Text>()

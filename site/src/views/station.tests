@@ -1,23 +1,7 @@
 import test_tabs { BrowserTab, css, wait }
-import ../reading { drawn_station, drawn_track, expect_drawn, maya_lines, open_studio, type_stops }
+import ../reading { drawn_track, expect_drawn, lift, maya_lines, open_studio, site_of, type_stops }
 
 with test_tabs
-
-// The column and row that a station is drawn in.
-fn site_of(tab: BrowserTab, name: Str) -> (Int, Int) {
-  at = drawn_station(tab, name)
-  ((at.x / 800.0).round().to_int_clamped(-99, 99), (at.y / 800.0).round().to_int_clamped(-99, 99))
-}
-
-fn point_at_site(tab: BrowserTab, site: (Int, Int)) {
-  tab.point_at(css("#map"), F64(800 * site.0), F64(800 * site.1))
-}
-
-fn lift(tab: BrowserTab, name: Str, to: (Int, Int)) {
-  point_at_site(tab, site_of(tab, name))
-  tab.pointer_down()
-  point_at_site(tab, to)
-}
 
 fn pinned(tab: BrowserTab) -> List<Text> { tab.texts(css(".station[aria-pressed=true] .name")) }
 

@@ -1,0 +1,128 @@
+// What becomes of the pins when stops are retyped, with the keys that a person would press.
+import test_tabs { BrowserTab, css, wait }
+import ../reading { drawn_track, lift, open_studio, site_of }
+
+with test_tabs
+
+const field = "Stops, one on each row"
+
+// Presses keys in the list of stops. They're written as "ctrl+home down".
+fn press(tab: BrowserTab, keys: Str) {
+  for key in keys.words() { tab.press_in(field, key) }
+}
+
+// The pause is long enough for the map to redraw after each letter.
+fn spell(tab: BrowserTab, name: Str) {
+  for letter in name.chars {
+    tab.press("{letter}")
+    wait(200ms)
+  }
+}
+
+fn pin(tab: BrowserTab, name: Str) -> (Int, Int) {
+  tab.press_in(name, "enter")
+  wait(1s)
+  site_of(tab, name)
+}
+
+fn drag_two_down(tab: BrowserTab, name: Str) -> (Int, Int) {
+  (x, y) = site_of(tab, name)
+  lift(tab, name, (x, y + 2))
+  tab.pointer_up()
+  wait(1s)
+  (x, y + 2)
+}
+
+fn expect_pins(tab: BrowserTab, pins: [(Text, (Int, Int))]) {
+  wait(1s)
+  expect tab.count(css(".pin")) == pins.size
+  for (name, site) in pins {
+    expect tab.count(css("[aria-label=\"{name}\"] .pin")) == 1 and site_of(tab, name) == site
+  }
+}
+
+test "a stop that's rubbed out keeps its pin, and a new stop doesn't get it" {
+  set_time_limit(120s)
+  tab = open_studio()
+  site = pin(tab, "Day One")
+  press(tab, "ctrl+home end {"backspace ".repeat(7)} delete")
+  tab.click("Edit Work")
+  press(tab, "ctrl+end enter")
+  spell(tab, "Director")
+  expect_pins(tab, [])
+
+  tab.click("Edit Homes")
+  press(tab, "ctrl+home enter up")
+  spell(tab, "Day One")
+  expect_pins(tab, [("Day One", site)])
+}
+
+test "a name that's rubbed out and retyped keeps its pin, however slowly" {
+  set_time_limit(120s)
+  tab = open_studio()
+  site = drag_two_down(tab, "Number 42")
+  press(tab, "ctrl+end {"backspace ".repeat(9)}")
+  wait(5s)
+  expect tab.is_visible("29 stations")
+  spell(tab, "Rose Cottage")
+  expect_pins(tab, [("Rose Cottage", site)])
+  tab.click("Regrow")
+  expect_pins(tab, [("Rose Cottage", site)])
+  tab.reload()
+  expect_pins(tab, [("Rose Cottage", site)])
+}
+
+test "a name that spells another station's on the way disturbs nothing" {
+  set_time_limit(120s)
+  tab = open_studio()
+  site = drag_two_down(tab, "Number 42")
+  (london, homes) = (site_of(tab, "London"), drawn_track(tab, 1))
+  press(tab, "ctrl+end shift+home")
+  spell(tab, "London Road")
+  expect_pins(tab, [("London Road", site)])
+  expect site_of(tab, "London") == london and drawn_track(tab, 1) == homes
+}
+
+test "an interchange's pin passes to its new name when the last line is corrected" {
+  set_time_limit(120s)
+  tab = open_studio()
+  site = pin(tab, "Hackney")
+  press(tab, "ctrl+end up end")
+  spell(tab, " Wick")
+  expect_pins(tab, [("Hackney", site)])
+  expect tab.is_visible("31 stations")
+
+  tab.click("Edit Love")
+  press(tab, "ctrl+end up up up end")
+  spell(tab, " Wick")
+  expect_pins(tab, [("Hackney Wick", site)])
+  expect tab.is_visible("30 stations")
+}
+
+test "a name that has a pin of its own keeps it" {
+  set_time_limit(120s)
+  tab = open_studio()
+  _ = pin(tab, "Marathon")
+  site = pin(tab, "Karaoke")
+  tab.click("Edit Adventures")
+  press(tab, "ctrl+end shift+home")
+  spell(tab, "Karaoke")
+  expect_pins(tab, [("Karaoke", site)])
+  expect tab.is_visible("29 stations")
+}
+
+test "a pin that's waiting isn't taken by a name that begins like its own" {
+  set_time_limit(120s)
+  tab = open_studio()
+  site = pin(tab, "Choir")
+  tab.click("Edit Music")
+  press(tab, "ctrl+home down down shift+down ctrl+x")
+  tab.click("Edit Adventures")
+  press(tab, "ctrl+end enter")
+  spell(tab, "Choir Tour")
+  expect_pins(tab, [])
+
+  tab.click("Edit Music")
+  press(tab, "ctrl+home down down ctrl+v")
+  expect_pins(tab, [("Choir", site)])
+}
