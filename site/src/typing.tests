@@ -1,0 +1,149 @@
+// Compares the pins with a plain model of README.md's rule. The model is told each whole name, and
+// the design only sees the text after each key.
+import ./design { Design }
+import ./rules/grid { Point }
+import ./samples
+
+// The names begin like each other, so that typing one spells others on the way.
+table Name | typed: Str | key: Str {
+  blank    | ""         | ""
+  a        | "A"        | "a"
+  ab       | "Ab"       | "ab"
+  shouted  | " AB"      | "ab"
+  ab_c     | "Ab c"     | "ab c"
+  b        | "B"        | "b"
+  ba       | "Ba"       | "ba"
+}
+
+type Manner = rubbed_out | typed_over | pasted
+
+type Step =
+  | retype(Name, Manner, is_slow: Bool)
+  | go_to(line: u8, row: u8)
+  | add_row(Name)
+  | remove_row
+  | pin(Name)
+  | regrow
+
+type Steps = List<Step> where it.size <= 16
+
+type Model {
+  lines: List<List<Name>> = [[:ab_c, :ab, :ba], [:ab, :b]],
+  // The pins when the last run ended.
+  kept: Map<Text, Point> = Map(),
+  // The line and row of the run that's going on, and the name that the row had.
+  run: (Int, Int, Name)? = none,
+}
+
+fn Model.is_listed(self, key: Str) -> Bool { @lines.any(rows => rows.any(name => name.key == key)) }
+
+// The pins if the run were to end now, including those that wait.
+fn Model.pins(self) -> Map<Text, Point> {
+  var pins = @kept
+  (line, row, was) = @run else return pins
+  now = @lines[line][row]
+  if @is_listed(was.key) or now == :blank or pins.has(now.key) { return pins }
+  if pins.swap_remove(was.key) is some(point) { pins[now.key] = point }
+
+  pins
+}
+
+fn Model.end_run(edit self) {
+  @kept = @pins()
+  @run = none
+}
+
+fn Model.retype(edit self, line: Int, row: Int, name: Name) {
+  if @run.map(it => (it.0, it.1)) != some((line, row)) {
+    @end_run()
+    @run = (line, row, @lines[line][row])
+  }
+
+  @lines[line][row] = name
+}
+
+// Of two rows that are alike and together, nobody can tell which went. It counts as the run's.
+fn Model.remove_row(edit self, line: Int, row: Int) {
+  rest = without(@lines[line], row)
+  if @run is some(run) and run.0 == line and without(@lines[line], run.1) == rest { @run = none }
+  @end_run()
+  @lines[line] = rest
+}
+
+fn without(rows: [Name], row: Int) -> List<Name> { rows[..row] + rows[row + 1..] }
+
+fn Model.rows(self, line: Int) -> List<Text> { @lines[line].map(name => "{name.typed}") }
+
+// What a row holds after each key.
+fn spellings(from: Str, to: Str, manner: Manner) -> List<Text> {
+  growing = List.filled_by(to.size, i => "{to[..i + 1]}")
+  match manner {
+    :rubbed_out => List.filled_by(from.size, i => "{from[..i]}").reversed() + growing
+    :typed_over if not to.is_empty() => growing
+    else => [to]
+  }
+}
+
+// Stands in for the page.
+type Desk { design: Design }
+
+fn Desk.enter(edit self, line: Int, rows: [Text]) { @design.set_stops(line, rows.join("\n")) }
+
+fn Desk.change(edit self, make_change: fn(edit Design)) { make_change(edit @design) }
+
+fn Desk.redraw(edit self) { @design.settle(@design.grow()) }
+
+fn Desk.expect_pins(self, pins: Map<Text, Point>) {
+  pinned = @design.spots.filter(spot => spot.is_pinned)
+  expect Map.of(pinned, spot => (spot.key, spot.point)) == pins and pinned.size == pins.size
+}
+
+test "however names are typed, the pins are those that the rule gives" (steps: Steps) {
+  set_time_limit(120s)
+  var model = Model {}, line = 0, row = 0
+  lines = [0, 1].map(it => samples.line("", :red, model.rows(it).join("\n")))
+  var desk = Desk { design: Design { lines } }
+  for i, step in [Step.pin(:ab_c), :pin(:ab)] + steps {
+    match step {
+      :retype(name, manner, is_slow) => {
+        var rows = model.rows(line)
+        if rows[row] == name.typed { continue }
+        for spelling in spellings(copy rows[row], name.typed, manner) {
+          rows[row] = spelling
+          desk.enter(line, rows)
+          if is_slow { desk.redraw() }
+        }
+
+        model.retype(line, row, name)
+      }
+      :go_to(any_line, any_row) => {
+        line = Int(any_line) % 2
+        row = Int(any_row) % model.lines[line].size
+      }
+      :add_row(name) => {
+        model.end_run()
+        model.lines[line].insert(row, name)
+        desk.enter(line, model.rows(line))
+      }
+      :remove_row => if model.lines[line].size > 1 {
+        model.remove_row(line, row)
+        desk.enter(line, model.rows(line))
+        row = max(0, row - 1)
+      }
+      :pin(name) => if name != :blank and model.is_listed(name.key) {
+        model.end_run()
+        model.kept[name.key] = Point(2 * i, 0)
+        desk.change((edit it) => it.pin(name.key, Point(2 * i, 0)))
+      }
+      :regrow => {
+        model.end_run()
+        desk.change((edit it) => it.regrow())
+      }
+    }
+
+    desk.expect_pins(model.pins())
+  }
+
+  desk.redraw()
+  desk.expect_pins(model.pins())
+}
