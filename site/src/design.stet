@@ -1,5 +1,6 @@
 // Everything that a person has typed and chosen. This is what's saved, shared and undone.
 import json { Json }
+import ./edits
 import ./layout/dials { Dials }
 import ./layout/placement
 import ./layout/router
@@ -114,19 +115,36 @@ pub fn Design.remove_line(edit self, line: Int) {
   @is_settled = false
 }
 
-// Correcting a name changes no route, so the station keeps its place and its pin.
+// Makes an edit in one go. For one that comes a key at a time, see typing.stet.
 pub fn Design.set_stops(edit self, line: Int, text: Str) {
+  correction = edits.correction(@lines[line].stops, text)
   before = @network()
   @lines[line].stops = text
   after = @network()
-  if not @is_renaming(before, after) {
-    @is_settled = false
-    return
-  }
+  if @is_renaming(before, after) { @keep_places(before, after) } else { @is_settled = false }
 
-  for edit spot in @spots {
-    if before.find(spot.key) is some(i) { spot.key = after.stations[i].key }
+  if correction is some(it) and after.find(it.from) is none and after.find(it.to) is not none {
+    @pass_pin(it.from, it.to)
   }
+}
+
+// New names change no route, so they take the places of the old ones, though not their pins.
+fn Design.keep_places(edit self, before: Network, after: Network) {
+  for i, station in before.stations {
+    key = after.stations[i].key
+    if key != station.key and @spot(station.key) is some(spot) {
+      @spots.retain(other => other.is_pinned or other.key != station.key)
+      @spots.push(Spot { key, point: spot.point })
+    }
+  }
+}
+
+// A name that has a pin of its own keeps it.
+fn Design.pass_pin(edit self, from: Str, to: Str) {
+  pin = @spots.first_where(spot => spot.is_pinned and spot.key == from) else return
+  if @is_pinned(to) { return }
+  @spots.retain(spot => spot.key != from and spot.key != to)
+  @spots.push(Spot { ..pin, key: to })
 }
 
 // Whether only names have changed, and not to ones that have a place already.

@@ -7,6 +7,7 @@ import ./design { Design, is_in_reach }
 import ./drawing/chart { Chart, Station }
 import ./rules/grid { Point }
 import ./samples
+import ./typing { Run }
 
 live saved = storage.slot("design", samples.maya(), on.outside_change: follow_other_tab())
 
@@ -16,6 +17,9 @@ pub var design = @saved.value
 pub var history = History<Design>.new(200)
 pub var fresh_starts = 0
 var busy_control: Text? = none
+
+// The run of typing in a list of stops. Any other change ends it, and time doesn't.
+var run: Run? = none
 
 // Only the tab that made a change saves its layout, or two tabs would keep interrupting each other.
 var is_own_work = false
@@ -57,6 +61,12 @@ pub fn change(make_change: fn(edit Design), control: Str? = none) {
   save_and_grow()
 }
 
+pub fn enter_stops(line: Int, text: Str) {
+  var next_run = @run
+  change((edit it) => typing.enter(edit it, edit next_run, line, text), control: "stops {line}")
+  @run = next_run
+}
+
 action note_use(control: Text?) {
   restart if running
 
@@ -67,6 +77,7 @@ action note_use(control: Text?) {
 
 fn save_and_grow() {
   @saved.set(@design)
+  @run = none
   @is_own_work = true
   @revision += 1
 }
@@ -75,6 +86,7 @@ fn follow_other_tab() {
   @design = @saved.value
   @history.clear()
   @busy_control = none
+  @run = none
   @is_own_work = false
   @revision += 1
 }

@@ -1,6 +1,5 @@
 // Compares the pins with a plain model of README.md's rule. The model is told each whole name, and
 // the design only sees the text after each key.
-import ./design { Design }
 import ./rules/grid { Point }
 import ./samples
 
@@ -24,6 +23,7 @@ type Step =
   | remove_row
   | pin(Name)
   | regrow
+  | redraw
 
 type Steps = List<Step> where it.size <= 16
 
@@ -85,11 +85,16 @@ fn spellings(from: Str, to: Str, manner: Manner) -> List<Text> {
 }
 
 // Stands in for the page.
-type Desk { design: Design }
+type Desk { design: Design, run: Run? = none }
 
-fn Desk.enter(edit self, line: Int, rows: [Text]) { @design.set_stops(line, rows.join("\n")) }
+fn Desk.enter(edit self, line: Int, rows: [Text]) {
+  enter(edit @design, edit @run, line, rows.join("\n"))
+}
 
-fn Desk.change(edit self, make_change: fn(edit Design)) { make_change(edit @design) }
+fn Desk.change(edit self, make_change: fn(edit Design)) {
+  make_change(edit @design)
+  @run = none
+}
 
 fn Desk.redraw(edit self) { @design.settle(@design.grow()) }
 
@@ -98,8 +103,7 @@ fn Desk.expect_pins(self, pins: Map<Text, Point>) {
   expect Map.of(pinned, spot => (spot.key, spot.point)) == pins and pinned.size == pins.size
 }
 
-test "however names are typed, the pins are those that the rule gives" (steps: Steps) {
-  set_time_limit(120s)
+fn compare_with_model(steps: [Step]) {
   var model = Model {}, line = 0, row = 0
   lines = [0, 1].map(it => samples.line("", :red, model.rows(it).join("\n")))
   var desk = Desk { design: Design { lines } }
@@ -139,11 +143,49 @@ test "however names are typed, the pins are those that the rule gives" (steps: S
         model.end_run()
         desk.change((edit it) => it.regrow())
       }
+      :redraw => desk.redraw()
     }
 
     desk.expect_pins(model.pins())
   }
-
-  desk.redraw()
-  desk.expect_pins(model.pins())
 }
+
+test "however names are typed, the pins are those that the rule gives" (steps: Steps) {
+  set_time_limit(120s)
+  compare_with_model(steps + [Step.redraw])
+}
+
+// Generated steps seldom stay on one pinned row for this long.
+test "so they are for every way to retype a row twice, and then remove it" {
+  set_time_limit(120s)
+  retypings = Name.all.flat_map(name => Manner.all.map(manner => Step.retype(name, manner, false)))
+  start = Step.go_to(0, each(0, 1, 2))
+  for first in retypings {
+    for second in retypings { compare_with_model([start, first, second, :remove_row]) }
+  }
+}
+
+test "a new stop is placed at its first letter, and stays there as the rest are typed" {
+  var desk = Desk { design: Design { lines: [samples.line("", :red, "A, B, ")] } }
+  desk.enter(0, ["A", "B", "C"])
+  desk.redraw()
+  point = desk.design.spot("c")?.point else panic("C has been placed")
+  desk.enter(0, ["A", "B", "Co"])
+  expect desk.design.is_settled and desk.design.spot("co")?.point == point
+}
+
+// The names that are pinned or waited for, after a line of Hull and York has gone through these
+// texts. Hull is pinned at first.
+fn pinned_after(texts: [Text]) -> List<Text> {
+  var desk = Desk { design: Design { lines: [samples.line("", :red, "Hull, York")] } }
+  desk.design.pin("hull", Point(0, 0))
+  for text in texts { desk.enter(0, [text]) }
+
+  desk.design.spots.filter(spot => spot.is_pinned).map(spot => spot.key)
+}
+
+test "a key that changes nothing doesn't end the run" {
+  expect pinned_after(["B\nYork", "B\nYork", "\nYork"]) == ["hull"]
+}
+
+test "a paste over several rows passes no pin" { expect pinned_after(["Bath\nEly"]) == ["hull"] }

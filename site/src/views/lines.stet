@@ -88,10 +88,7 @@ view LineEditor(index: Int, line: Line, network: Network, on.remove) {
         spellcheck="false"
         placeholder="Where it all began\nThe next place\nAnd the next"
         value={line.stops}
-        on.input={studio.change(
-          (edit design) => design.set_stops(index, value),
-          control: "stops {index}",
-        )}
+        on.input={studio.enter_stops(index, value)}
       ></textarea>
     </label>
     if typed_stops(line.stops).size > read_stops(line.stops).size {

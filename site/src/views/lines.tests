@@ -1,5 +1,5 @@
 // What becomes of the pins when stops are retyped, with the keys that a person would press.
-import test_tabs { BrowserTab, css, wait }
+import test_tabs { BrowserTab, css, open_blank_tab, wait }
 import ../reading { drawn_track, lift, open_studio, site_of }
 
 with test_tabs
@@ -125,4 +125,51 @@ test "a pin that's waiting isn't taken by a name that begins like its own" {
   tab.click("Edit Music")
   press(tab, "ctrl+home down down ctrl+v")
   expect_pins(tab, [("Choir", site)])
+}
+
+// Its one line is Hull, York and Bath.
+fn open_short_line() -> BrowserTab {
+  tab = open_blank_tab()
+  tab.store(
+    :local,
+    "design",
+    `{"lines": [{"name": "", "ink": "red", "stops": "Hull\nYork\nBath"}]}`,
+  )
+  tab.visit("/")
+  tab.set_frame_rate(4)
+  wait(1s)
+  tab
+}
+
+test "a row that's removed when it's half rubbed out leaves its pin for the whole name" {
+  set_time_limit(120s)
+  tab = open_short_line()
+  site = pin(tab, "Hull")
+  press(tab, "ctrl+home end backspace backspace home shift+down delete ctrl+end enter")
+  spell(tab, "Hu")
+  expect_pins(tab, [])
+  spell(tab, "ll")
+  expect_pins(tab, [("Hull", site)])
+}
+
+type Interruption = title | other_row | added_row | undo_and_redo | other_tab
+
+test "any other change ends a run, so that the pin then waits for the corrected name" {
+  set_time_limit(120s)
+  interruption = each(Interruption.all)
+  tab = open_short_line()
+  site = pin(tab, "Bath")
+  press(tab, "ctrl+end s")
+  match interruption {
+    :title => tab.type("Title", "Mine")
+    :other_row => press(tab, "ctrl+home x")
+    :added_row => press(tab, "enter backspace")
+    :undo_and_redo => for button in ["Undo", "Redo"] { tab.click(button) }
+    :other_tab => open_studio().type("Title", "Hers")
+  }
+
+  wait(1s)
+  press(tab, "ctrl+end shift+home backspace ctrl+home enter up")
+  spell(tab, "Baths")
+  expect_pins(tab, [("Baths", site)])
 }

@@ -70,9 +70,10 @@ test "a pin from the arrow keys outlasts dials, Regrow, retyping and a new name"
   for key in ["up", "up", "left"] { tab.press_in("Number 42", key) }
 
   tab.type("Compact", "10")
-  tab.click("Regrow")
   type_stops(tab, maya_lines[0])
-  tab.press("b")
+  tab.click("Regrow")
+  for key in ["ctrl+end", "b"] { tab.press_in("Stops, one on each row", key) }
+
   wait(1s)
   expect pinned(tab).size == 1 and site_of(tab, "Number 42b") == (x - 1, y - 2)
   tab.click("Unpin 1 station")
