@@ -1,6 +1,6 @@
 // What becomes of the pins when stops are retyped, with the keys that a person would press.
 import test_tabs { BrowserTab, css, open_blank_tab, wait }
-import ../reading { drawn_track, lift, open_studio, site_of }
+import ../reading { drawn_track, lift, open_studio, site_of, type_stops }
 
 with test_tabs
 
@@ -172,4 +172,26 @@ test "any other change ends a run, so that the pin then waits for the corrected 
   press(tab, "ctrl+end shift+home backspace ctrl+home enter up")
   spell(tab, "Baths")
   expect_pins(tab, [("Baths", site)])
+}
+
+test "a new stop can be typed in front of a pinned one, before the Enter that parts them" {
+  set_time_limit(120s)
+  tab = open_short_line()
+  site = pin(tab, "Hull")
+  press(tab, "ctrl+home")
+  spell(tab, "Ely")
+  press(tab, "enter")
+  expect_pins(tab, [("Hull", site)])
+}
+
+test "a name that's typed over several rows doesn't take the pin of its first letter" {
+  set_time_limit(120s)
+  tab = open_short_line()
+  type_stops(tab, "B, York")
+  site = pin(tab, "B")
+  press(tab, "ctrl+a")
+  spell(tab, "Bath")
+  expect_pins(tab, [])
+  press(tab, "enter B")
+  expect_pins(tab, [("B", site)])
 }
