@@ -189,3 +189,26 @@ test "a key that changes nothing doesn't end the run" {
 }
 
 test "a paste over several rows passes no pin" { expect pinned_after(["Bath\nEly"]) == ["hull"] }
+
+// The names are each pinned in a place of their own.
+fn all_pinned(stops: Str) -> Desk {
+  var design = Design { lines: [samples.line("", :red, stops)] }
+  for i, station in design.network().stations { design.pin(station.key, Point(2 * i, 0)) }
+
+  Desk { design }
+}
+
+test "whatever is selected, typing a name over it leaves the same pins as pasting it" {
+  set_time_limit(120s)
+  stops = "A\nAb c\n\nBa\nB"
+  name = each("A", "Ab", "Ab cd", "Bat", "Cork") + each("", "\n")
+  for from in 0..=stops.size {
+    for to in from..=stops.size {
+      var typed = all_pinned(stops), pasted = all_pinned(stops)
+      pasted.enter(0, [stops[..from] + name + stops[to..]])
+      for size in 1..=name.size { typed.enter(0, [stops[..from] + name[..size] + stops[to..]]) }
+
+      expect Set.of(typed.design.pins()) == Set.of(pasted.design.pins())
+    }
+  }
+}
