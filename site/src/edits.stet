@@ -1,24 +1,47 @@
 // Works out what an edit did to a list of stops, from its text before and after.
-import ./rules/network { Stop }
+import ./rules/network { typed_stops }
 
 // Blank rows count, even at the end.
 fn rows_of(text: Str) -> List<Str> { text.split('\n').list() }
 
-// `from` and `to` are the keys of the name that the row had, and of the one that it has now.
-pub data Correction { row: Int, from: Text, to: Text }
+fn keys_of(rows: [Str]) -> List<Text> { typed_stops(rows.join("\n")).map(stop => stop.key) }
 
 // This is none unless just one row changed, and none was added or removed.
-pub fn correction(before: Str, after: Str) -> Correction? {
+pub fn changed_row(before: Str, after: Str) -> Int? {
   (was, now) = (rows_of(before), rows_of(after))
   row = shared_start(was, now)
   if was.size != now.size or row == was.size or was[row + 1..] != now[row + 1..] { return none }
-  Correction { row, from: Stop(was[row]).key, to: Stop(now[row]).key }
+  row
+}
+
+// The keys of the name that a row had, and of the one that it has now.
+pub data Correction { from: Text, to: Text }
+
+// This is none unless one row's name was replaced by one name, which may have been pasted with a
+// line break.
+pub fn correction(before: Str, after: Str) -> Correction? {
+  (was, now) = (rows_of(before), rows_of(after))
+  row = shared_start(was, now)
+  if now.size < was.size or row == was.size { return none }
+  end = row + 1 + now.size - was.size
+  if was[row + 1..] != now[end..] { return none }
+  [from] = keys_of([was[row]]) else return none
+  [to] = keys_of(now[row..end]) else return none
+  Correction { from, to }
 }
 
 // A row that was only joined to its neighbor is still there.
 pub fn removes_row(before: Str, after: Str, row: Int) -> Bool {
   (was, now) = (rows_of(before), rows_of(after))
   now.size < was.size and not in_place_of(row, was, now).any(it => it.contains(was[row]))
+}
+
+// Whether the row has come apart, and given back a name that stood there in `original`.
+pub fn restores_name(original: Str, before: Str, after: Str, row: Int) -> Bool {
+  was = rows_of(before)
+  old_keys = keys_of(in_place_of(row, was, rows_of(original)))
+  parts = in_place_of(row, was, rows_of(after))
+  not parts.has(was[row]) and keys_of(parts).any(key => old_keys.has(key))
 }
 
 // What's left of `now` without the rows that are unchanged above `row` and below it.

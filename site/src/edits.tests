@@ -1,11 +1,29 @@
-test correction {
-  "A\nB\nC", "A\nBig  Top\nC" => Correction { row: 1, from: "b", to: "big top" }
-  "A\nB", "A\n"               => Correction { row: 1, from: "b", to: "" }
-  "", "A"                     => Correction { row: 0, from: "", to: "a" }
+test changed_row {
+  "A\nB\nC", "A\nBig  Top\nC" => 1
+  "A\nB", "A\n"               => 1
+  "", "A"                     => 0
   "A\nB", "A\nB"              => none
   "A\nB\nC", "X\nB\nY"        => none
   "A\nB", "A\nX\n"            => none
   "A\nB", "X"                 => none
+}
+
+test correction {
+  "A\nB\nC", "A\nBig  Top\nC" => Correction { from: "b", to: "big top" }
+  "A\nB", "A\nX\n"            => Correction { from: "b", to: "x" }
+  "A\nB", "A\nX\nY"           => none
+  "A\nB", "A\nX\nB"           => none
+  "A\nB", "A\n"               => none
+  "", "A"                     => none
+  "A\nB", "A\nB"              => none
+  "A\nB\nC", "X\nB\nY"        => none
+  "A\nB", "X"                 => none
+}
+
+test restores_name {
+  "A\nHull", "A\nElyHull", "A\nEly\nHull", 1 => true
+  "A\nHull", "A\nEly", "A\nE\nly", 1         => false
+  "A\nHull", "A\nEly", "A\nEly\nHull", 1     => false
 }
 
 test removes_row {

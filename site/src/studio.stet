@@ -61,9 +61,12 @@ pub fn change(make_change: fn(edit Design), control: Str? = none) {
   save_and_grow()
 }
 
-pub fn enter_stops(line: Int, text: Str) {
+pub fn enter_stops(line: Int, text: Str, letter_row: Int?) {
   var next_run = @run
-  change((edit it) => typing.enter(edit it, edit next_run, line, text), control: "stops {line}")
+  change(
+    (edit it) => typing.enter(edit it, edit next_run, line, text, letter_row),
+    control: "stops {line}",
+  )
   @run = next_run
 }
 

@@ -5,34 +5,45 @@ import ./edits
 
 pub type Run { start: Design, line: Int, row: Int }
 
-// Takes a line's text after an edit. Whoever changes the design in another way has to end the run.
-pub fn enter(edit design: Design, edit run: Run?, line: Int, text: Str) {
+// Takes a line's text after an edit. If that typed one letter, `letter_row` is the row that it's
+// on. Whoever changes the design in another way has to end the run.
+pub fn enter(edit design: Design, edit run: Run?, line: Int, text: Str, letter_row: Int?) {
   before = copy design.lines[line].stops
 
   // Typing a letter over itself changes nothing, so it doesn't end the run.
   if text == before { return }
-  row = edits.correction(before, text)?.row
-  if run is some(current) and current.line == line {
-    if row == current.row {
-      current.respell(edit design, text)
-      return
-    }
-
-    if edits.removes_row(before, text, current.row) {
-      current.respell(edit design, text)
-      run = none
-      return
-    }
+  changed_row = edits.changed_row(before, text)
+  if run is some(current) and current.line == line and changed_row == current.row {
+    respell(edit design, current.start, line, text)
+    return
   }
 
-  run = row.map(it => Run { start: design, line, row: it })
-  design.set_stops(line, text)
+  start = match run.take() {
+    some(ended) if ended.line == line and ended.is_overtaken(before, text) => ended.start
+    else => copy design
+  }
+
+  respell(edit design, start, line, text)
+
+  // A letter that's typed over several rows begins a run too, since it's only a spelling on the
+  // way.
+  run = (changed_row else letter_row).map(row => Run { start, line, row })
 }
 
-fn Run.respell(self, edit design: Design, text: Str) {
-  var pasted = @start
-  pasted.set_stops(@line, text)
-  design.set_stops(@line, text)
+// Whether the edit that ends the run shows that the row's last spelling wasn't its new name. The
+// row may have been removed, or Enter may have parted a stop from one that it was typed in front
+// of.
+fn Run.is_overtaken(self, before: Str, after: Str) -> Bool {
+  original = @start.lines[@line].stops
+  edits.removes_row(before, after, @row)
+    or edits.restores_name(original, before, after, @row)
+    or edits.correction(original, after) is not none
+}
+
+fn respell(edit design: Design, start: Design, line: Int, text: Str) {
+  var pasted = start
+  pasted.set_stops(line, text)
+  design.set_stops(line, text)
 
   // A new station that has found its place needn't search again at each key.
   keeps_layout = design.is_settled and not pasted.is_settled and have_same_pins(design, pasted)

@@ -87,8 +87,8 @@ fn spellings(from: Str, to: Str, manner: Manner) -> List<Text> {
 // Stands in for the page.
 type Desk { design: Design, run: Run? = none }
 
-fn Desk.enter(edit self, line: Int, rows: [Text]) {
-  enter(edit @design, edit @run, line, rows.join("\n"))
+fn Desk.enter(edit self, line: Int, rows: [Text], letter_row: Int? = none) {
+  enter(edit @design, edit @run, line, rows.join("\n"), letter_row)
 }
 
 fn Desk.change(edit self, make_change: fn(edit Design)) {
@@ -206,7 +206,11 @@ test "whatever is selected, typing a name over it leaves the same pins as pastin
     for to in from..=stops.size {
       var typed = all_pinned(stops), pasted = all_pinned(stops)
       pasted.enter(0, [stops[..from] + name + stops[to..]])
-      for size in 1..=name.size { typed.enter(0, [stops[..from] + name[..size] + stops[to..]]) }
+      row = stops.bytes[..from].count(byte => byte == '\n')
+      for size in 1..=name.size {
+        text = stops[..from] + name[..size] + stops[to..]
+        typed.enter(0, [text], letter_row: if name[size - 1] == '\n' { none } else { row })
+      }
 
       expect Set.of(typed.design.pins()) == Set.of(pasted.design.pins())
     }

@@ -88,7 +88,7 @@ view LineEditor(index: Int, line: Line, network: Network, on.remove) {
         spellcheck="false"
         placeholder="Where it all began\nThe next place\nAnd the next"
         value={line.stops}
-        on.input={studio.enter_stops(index, value)}
+        on.input={studio.enter_stops(index, value, letter_row(event, value))}
       ></textarea>
     </label>
     if typed_stops(line.stops).size > read_stops(line.stops).size {
@@ -97,6 +97,13 @@ view LineEditor(index: Int, line: Line, network: Network, on.remove) {
 
     <Connector index={index} line={line} network={network}/>
   </div>
+}
+
+// The row that a letter was typed on. It's none for any other edit.
+fn letter_row(input: TextEvent, text: Str) -> Int? {
+  if input.text.char_count() != 1 or input.text == "\n" { return none }
+  (caret, _) = try input.selection
+  text.bytes[..caret].count(byte => byte == '\n')
 }
 
 // Offers the stops of the other lines, so that nobody has to remember how they spelled one.
