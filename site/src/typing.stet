@@ -25,19 +25,18 @@ pub fn enter(edit design: Design, edit run: Run?, line: Int, text: Str, letter_r
 
   respell(edit design, start, line, text)
 
-  // A letter that's typed over several rows begins a run too, since it's only a spelling on the
-  // way.
+  // A letter that's typed over several rows is a spelling on the way, so it begins a run too.
   run = (changed_row else letter_row).map(row => Run { start, line, row })
 }
 
-// Whether the edit that ends the run shows that the row's last spelling wasn't its new name. The
-// row may have been removed, or Enter may have parted a stop from one that it was typed in front
-// of.
+// Whether the edit that ends the run shows that the row's last spelling wasn't its new name: the
+// row has been removed, or Enter has parted two names that were run together.
 fn Run.is_overtaken(self, before: Str, after: Str) -> Bool {
   original = @start.lines[@line].stops
+  has_same_letters = after.replace("\n", "") == before.replace("\n", "")
   edits.removes_row(before, after, @row)
     or edits.restores_name(original, before, after, @row)
-    or edits.correction(original, after) is not none
+    or (has_same_letters and edits.correction(original, after) is not none)
 }
 
 fn respell(edit design: Design, start: Design, line: Int, text: Str) {

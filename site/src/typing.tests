@@ -156,12 +156,14 @@ test "however names are typed, the pins are those that the rule gives" (steps: S
 }
 
 // Generated steps seldom stay on one pinned row for this long.
-test "so they are for every way to retype a row twice, and then remove it" {
+test "the pins follow the rule through every pair of edits at one row" {
   set_time_limit(120s)
   retypings = Name.all.flat_map(name => Manner.all.map(manner => Step.retype(name, manner, false)))
   start = Step.go_to(0, each(0, 1, 2))
   for first in retypings {
-    for second in retypings { compare_with_model([start, first, second, :remove_row]) }
+    for second in retypings + Name.all.map(name => Step.add_row(name)) {
+      compare_with_model([start, first, second, :remove_row])
+    }
   }
 }
 
@@ -186,6 +188,10 @@ fn pinned_after(texts: [Text]) -> List<Text> {
 
 test "a key that changes nothing doesn't end the run" {
   expect pinned_after(["B\nYork", "B\nYork", "\nYork"]) == ["hull"]
+}
+
+test "a row that's pasted beside one that was rubbed out doesn't get its pin" {
+  expect pinned_after(["\nYork", "Bath\n\nYork"]) == ["hull"]
 }
 
 test "a paste over several rows passes no pin" { expect pinned_after(["Bath\nEly"]) == ["hull"] }
