@@ -1,5 +1,5 @@
 import test_tabs { css }
-import ../reading { open_crossroads }
+import ../reading { open_crossroads, open_studio, type_stops }
 
 with test_tabs
 
@@ -19,4 +19,19 @@ test "picking a stop finds it on the map" {
   tab = open_crossroads()
   tab.click(css(".index .stop", text: "Pier"))
   expect tab.is_focused(css("#map [aria-label=Pier]"))
+}
+
+test "a name is one interchange, whatever its style of apostrophe" {
+  tab = open_studio()
+  tab.click("New map")
+  tab.click("Start from scratch")
+  type_stops(tab, "Class of '99, Leeds")
+  for stops in ["Class of ‘99, York", "CLASS OF ´99, Hull"] {
+    tab.click("Add a line")
+    type_stops(tab, stops)
+  }
+
+  expect tab.texts(css(".figures li"))[..2] == ["4 stations", "1 interchange"]
+  expect tab.texts(css(".index .stop")) == ["Class of '99", "Hull", "Leeds", "York"]
+  expect tab.count(css(".index li:first-child [role=img]")) == 3
 }
