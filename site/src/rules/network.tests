@@ -16,3 +16,24 @@ test "a shared name is one station, spelled as it was first typed" {
   expect network.lines_at(1) == [0, 2]
   expect network.lines_at(2) == [2]
 }
+
+// The first way to write each piece is the plain one.
+table Piece  | ways: Str {
+  letter     | "n,N"
+  accented   | "é,É,e\u{301}"
+  apostrophe | "',’,‘,ʼ,`,´"
+  next_word  | " x,   X,\tx,\u{a0}x"
+}
+
+fn Piece.written(self, style: u8) -> Text {
+  ways = @ways.split(',').list()
+  ways[Int(style) % ways.size]
+}
+
+test "a name has its plain key, whatever its capitals, spacing and apostrophes" (
+  pieces: List<(Piece, u8)>,
+) {
+  plain = pieces.map(((piece, _)) => piece.written(0)).join("")
+  styled = pieces.map(((piece, style)) => piece.written(style)).join("")
+  expect Stop(" {styled} ").key == plain.trim()
+}
