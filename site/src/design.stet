@@ -6,7 +6,7 @@ import ./layout/placement
 import ./layout/router
 import ./rules/diagram { Diagram }
 import ./rules/grid { Point }
-import ./rules/network { Network, read_stops }
+import ./rules/network { Network, read_stops, with_straight_apostrophes }
 import ./rules/sites { Sites, Wish }
 
 pub table Ink | label: Str | color: Literal {
@@ -59,6 +59,23 @@ pub data Design {
 }
 
 pub Design is Json
+
+// Reads a design from the browser's storage or a link. An older one's keys may have any style of
+// apostrophe. Where that makes two spots one, a pin comes before a mere place, and then the
+// earlier.
+pub fn Design.from_saved(text: Str) -> Design? {
+  var design = try json.try_decode<Design>(text)
+  var spots = Map<Text, Spot>()
+  for spot in design.spots {
+    key = with_straight_apostrophes(spot.key)
+    if spots.get(key) is some(earlier) and (earlier.is_pinned or not spot.is_pinned) { continue }
+    spots[key] = Spot { ..spot, key }
+  }
+
+  if spots.size < design.spots.size { design.is_settled = false }
+  design.spots = spots.values()
+  design
+}
 
 pub fn Design.network(self) -> Network { Network(@lines.map(line => read_stops(line.stops))) }
 

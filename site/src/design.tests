@@ -92,3 +92,21 @@ test "the dials trade compactness against bends" {
 fn grown_thrice(design: Design, dials: Dials) -> List<Diagram> {
   [1, 2, 3].map(seed => Design { ..design, dials, seed: u32(seed) }.grow())
 }
+
+test "an older design's stations that differ only in their apostrophes keep the first pin" {
+  (first, second, x) = each((false, false, 0), (true, false, 0), (false, true, 8), (true, true, 0))
+  waiting = Spot { key: "jo´s", point: Point(4, 4), is_pinned: true }
+  older = Design {
+    lines: [line("", :red, "Nan`s"), line("", :blue, "Nan's")],
+    spots: [
+      Spot { key: "nan`s", point: Point(0, 0), is_pinned: first },
+      Spot { key: "nan's", point: Point(8, 0), is_pinned: second },
+      waiting,
+    ],
+  }
+
+  expect Design.from_saved(json.encode(older))?.spots == some([
+    Spot { key: "nan's", point: Point(x, 0), is_pinned: first or second },
+    Spot { ..waiting, key: "jo's" },
+  ])
+}

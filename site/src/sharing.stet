@@ -27,7 +27,7 @@ pub action copy_link() {
 
 fn decoded(code: Str) -> Design? {
   bytes = try codec.from_base64(code)
-  json.try_decode<Design>(try bytes.utf8())
+  Design.from_saved(try bytes.utf8())
 }
 
 task open_link {

@@ -1,5 +1,5 @@
-import test_tabs { BrowserTab, css, open_tab, wait }
-import ./reading { drawn_track, open_studio }
+import test_tabs { BrowserTab, css, open_blank_tab, open_tab, wait }
+import ./reading { drawn_track, open_studio, site_of }
 
 with test_tabs
 
@@ -39,4 +39,21 @@ test "a link that's cut short says so" {
   tab = open_studio()
   tab.visit(link_from(tab)[..200])
   expect tab.is_visible("That link is damaged, or has been cut short.")
+}
+
+// The page saved this when ‘ didn't yet count as an apostrophe.
+const older_map = `{"title":"","subtitle":"","river":"River of Time",`
+  + `"lines":[{"name":"Homes","ink":"red","stops":"Class of ‘99\nYork"}],`
+  + `"dials":{"compactness":5,"straightness":5,"bundling":7},"seed":1,`
+  + `"spots":[{"key":"class of ‘99","point":{"x":-2,"y":-4},"is_pinned":true},`
+  + `{"key":"york","point":{"x":0,"y":-2},"is_pinned":false}],"is_settled":true}`
+
+test "an older map opens with its pins, from storage or from a link" {
+  tab = open_blank_tab()
+  is_link = each(false, true)
+  if not is_link { tab.store(:local, "design", older_map) }
+  tab.visit(if is_link { "/#map={codec.base64_url(older_map)}" } else { "/" })
+  wait(1s)
+  expect tab.count(css(".pin")) == 1 and tab.count(css("[aria-label=\"Class of ‘99\"] .pin")) == 1
+  expect site_of(tab, "Class of ‘99") == (-1, -2) and site_of(tab, "York") == (0, -1)
 }

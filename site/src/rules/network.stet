@@ -1,14 +1,21 @@
 // Turns lists of named stops into numbered stations, and says which of them each line calls at.
 import unicode
 
-// Two stops are the same place if they have the same key, whatever their capitals and spacing.
+// Two stops are the same place if they have the same key, whatever their capitals, spacing and
+// apostrophes. Keys are saved with the pins, so `Design.from_saved` has to follow any change to
+// them.
 pub data Stop { name: Text, key: Text }
 
 pub fn Stop.new(typed: Str) -> Stop {
   name = unicode.words(typed).join(" ")
+  Stop { key: with_straight_apostrophes(unicode.name_key(name)), name }
+}
 
-  // Phones type a curly apostrophe where keyboards type a straight one.
-  Stop { key: unicode.name_key(name.replace("’", "'")), name }
+// Phones and keyboards differ in which of these marks they type for an apostrophe.
+pub fn with_straight_apostrophes(take text: Text) -> Text {
+  for mark in ["’", "‘", "ʼ", "`", "´"] { text = text.replace(mark, "'") }
+
+  text
 }
 
 // Reads one stop from each row that isn't blank.
