@@ -81,7 +81,9 @@ pub fn Design.network(self) -> Network { Network(@lines.map(line => read_stops(l
 
 pub fn Design.spot(self, key: Str) -> Spot? { @spots.first_where(spot => spot.key == key) }
 
-pub fn Design.is_pinned(self, key: Str) -> Bool { @spot(key)?.is_pinned else false }
+pub fn Design.is_pinned(self, key: Str) -> Bool {
+  @spots.any(spot => spot.is_pinned and spot.key == key)
+}
 
 // The pins of the stations that are on the map.
 pub fn Design.pins(self) -> List<Spot> {
@@ -134,19 +136,48 @@ pub fn Design.remove_line(edit self, line: Int) {
 
 // Makes an edit in one go. For one that comes a key at a time, see typing.stet.
 pub fn Design.set_stops(edit self, line: Int, text: Str) {
+  spec corrected = edits.correction(old @lines[line].stops, text)
+
+  // A name is pinned only if it was already, or if the name that was corrected to it was.
+  claim every spot in @spots {
+    if spot.is_pinned and not (old @spots).has(spot) {
+      corrected is some(it)
+        and spot.key == it.to
+        and (old @spots).has(Spot { ..spot, key: it.from })
+    }
+  }
+
+  // A pin leaves only a corrected name that's no longer listed, and then the new name is pinned.
+  claim every spot in old @spots {
+    if spot.is_pinned and not @spots.has(spot) {
+      corrected is some(it)
+        and spot.key == it.from
+        and @network().find(it.from) is none
+        and @is_pinned(it.to)
+    }
+  }
+
+  // And such a name's pin isn't left behind.
+  claim if corrected is some(it) and old @is_pinned(it.from) and @network().find(it.from) is none {
+    @is_pinned(it.to)
+  }
+
   correction = edits.correction(@lines[line].stops, text)
   before = @network()
   @lines[line].stops = text
   after = @network()
   if @is_renaming(before, after) { @keep_places(before, after) } else { @is_settled = false }
 
-  if correction is some(it) and after.find(it.from) is none and after.find(it.to) is not none {
-    @pass_pin(it.from, it.to)
-  }
+  if correction is some(it) and after.find(it.from) is none { @pass_pin(it.from, it.to) }
 }
 
 // New names change no route, so they take the places of the old ones, though not their pins.
 fn Design.keep_places(edit self, before: Network, after: Network) {
+  claim identical(@lines, old @lines)
+  claim every spot: Spot {
+    if spot.is_pinned { @spots.has(spot) == (old @spots).has(spot) }
+  }
+
   for i, station in before.stations {
     key = after.stations[i].key
     if key != station.key and @spot(station.key) is some(spot) {

@@ -9,7 +9,12 @@ import ./rules/grid { Point }
 import ./samples
 import ./typing { Run }
 
-live saved = storage.slot("design", samples.maya(), from_text: Design.from_saved, on.outside_change: follow_other_tab())
+live saved = storage.slot(
+  "design",
+  samples.maya(),
+  from_text: Design.from_saved,
+  on.outside_change: follow_other_tab(),
+)
 
 pub live has_saved_work = @saved.found is not none
 

@@ -8,6 +8,14 @@ pub type Run { start: Design, line: Int, row: Int }
 // Takes a line's text after an edit. If that typed one letter, `letter_row` is the row that it's
 // on. Whoever changes the design in another way has to end the run.
 pub fn enter(edit design: Design, edit run: Run?, line: Int, text: Str, letter_row: Int?) {
+  // A key in the run's row leaves the pins that pasting the text would have left when the run
+  // began.
+  claim if old run is some(it)
+      and it.line == line
+      and edits.changed_row(old design.lines[line].stops, text) == it.row {
+    identical(run, old run) and have_same_pins(design, as_pasted(it.start, line, text))
+  }
+
   before = copy design.lines[line].stops
 
   // Typing a letter over itself changes nothing, so it doesn't end the run.
@@ -40,13 +48,17 @@ fn Run.is_overtaken(self, before: Str, after: Str) -> Bool {
 }
 
 fn respell(edit design: Design, start: Design, line: Int, text: Str) {
-  var pasted = start
-  pasted.set_stops(line, text)
+  pasted = as_pasted(start, line, text)
   design.set_stops(line, text)
 
   // A new station that has found its place needn't search again at each key.
   keeps_layout = design.is_settled and not pasted.is_settled and have_same_pins(design, pasted)
   if not keeps_layout { design = pasted }
+}
+
+fn as_pasted(take design: Design, line: Int, text: Str) -> Design {
+  design.set_stops(line, text)
+  design
 }
 
 // This counts the pins that are waiting too.
