@@ -61,8 +61,7 @@ pub data Design {
 pub Design is Json
 
 // Reads a design from the browser's storage or a link. An older one's keys may have any style of
-// apostrophe. Where that makes two spots one, a pin comes before a mere place, and then the
-// earlier.
+// apostrophe. Of spots that now share a key, the first pinned one is kept, or else the first.
 pub fn Design.from_saved(text: Str) -> Design? {
   var design = try json.try_decode<Design>(text)
   var spots = Map<Text, Spot>()

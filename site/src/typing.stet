@@ -1,6 +1,6 @@
 // Makes a run of typing in one row a single correction. Each key is applied to the design as it was
 // when the run began, so the spellings on the way leave no trace.
-import ./design { Design }
+import ./design { Design, Spot }
 import ./edits
 
 pub type Run { start: Design, line: Int, row: Int }
@@ -8,12 +8,15 @@ pub type Run { start: Design, line: Int, row: Int }
 // Takes a line's text after an edit. If that typed one letter, `letter_row` is the row that it's
 // on. Whoever changes the design in another way has to end the run.
 pub fn enter(edit design: Design, edit run: Run?, line: Int, text: Str, letter_row: Int?) {
-  // A key in the run's row leaves the pins that pasting the text would have left when the run
-  // began.
+  // A key in the run's row leaves the same pins as pasting the text when the run began.
   claim if old run is some(it)
       and it.line == line
       and edits.changed_row(old design.lines[line].stops, text) == it.row {
-    identical(run, old run) and have_same_pins(design, as_pasted(it.start, line, text))
+    identical(run, old run) and every spot: Spot {
+      if spot.is_pinned {
+        design.spots.has(spot) == as_pasted(it.start, line, text).spots.has(spot)
+      }
+    }
   }
 
   before = copy design.lines[line].stops
@@ -49,11 +52,14 @@ fn Run.is_overtaken(self, before: Str, after: Str) -> Bool {
 
 fn respell(edit design: Design, start: Design, line: Int, text: Str) {
   pasted = as_pasted(start, line, text)
-  design.set_stops(line, text)
 
   // A new station that has found its place needn't search again at each key.
-  keeps_layout = design.is_settled and not pasted.is_settled and have_same_pins(design, pasted)
-  if not keeps_layout { design = pasted }
+  if design.is_settled and not pasted.is_settled {
+    design.set_stops(line, text)
+    if design.is_settled and have_same_pins(design, pasted) { return }
+  }
+
+  design = pasted
 }
 
 fn as_pasted(take design: Design, line: Int, text: Str) -> Design {

@@ -2,8 +2,7 @@
 import unicode
 
 // Two stops are the same place if they have the same key, whatever their capitals, spacing and
-// apostrophes. Keys are saved with the pins, so `Design.from_saved` has to follow any change to
-// them.
+// apostrophes. Pins are saved by key, so `Design.from_saved` has to follow any change here.
 pub data Stop { name: Text, key: Text }
 
 pub fn Stop.new(typed: Str) -> Stop {
