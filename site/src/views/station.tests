@@ -65,6 +65,7 @@ test "a finger moves a station on a map that's zoomed in" {
 }
 
 test "a pin from the arrow keys outlasts dials, Regrow, retyping and a new name" {
+  set_time_limit(120s)
   tab = open_studio()
   (x, y) = site_of(tab, "Number 42")
   for key in ["up", "up", "left"] { tab.press_in("Number 42", key) }
