@@ -8,6 +8,7 @@ import ./rules/diagram { Diagram }
 import ./rules/grid { Point }
 import ./rules/network { Network, read_stops, with_straight_apostrophes }
 import ./rules/sites { Sites, Wish }
+import ./rules/spots { Spot, Spots, is_in_reach }
 
 pub table Ink | label: Str | color: Literal {
   red         | "Red"      | "#dc2f2a"
@@ -34,18 +35,6 @@ pub fn Line.title(self) -> Text {
   if @name.is_blank() { "{@ink.label} line" } else { @name.trim() }
 }
 
-// How far a remembered station can be from the origin. The router's memory grows with the square of
-// this, and a design can come from a link that anyone wrote.
-pub const reach = 100
-
-pub fn is_in_reach(point: Point) -> Bool {
-  -reach <= point.x <= reach and -reach <= point.y <= reach
-}
-
-// Where the station with this key stands.
-pub data Spot { key: Text, point: Point, is_pinned: Bool = false } where is_in_reach(point)
-pub Spot is Json
-
 pub data Design {
   title: Text = "",
   subtitle: Text = "",
@@ -53,7 +42,7 @@ pub data Design {
   lines: List<Line> = [],
   dials: Dials = Dials {},
   seed: u32 = 1,
-  spots: List<Spot> = [],
+  spots: Spots = Spots(),
   // Whether the spots are the layout's last word. If not, they're where it starts from.
   is_settled: Bool = false,
 }
@@ -64,30 +53,23 @@ pub Design is Json
 // apostrophe. Of spots that now share a key, the first pinned one is kept, or else the first.
 pub fn Design.from_saved(text: Str) -> Design? {
   var design = try json.try_decode<Design>(text)
-  var spots = Map<Text, Spot>()
-  for spot in design.spots {
-    key = with_straight_apostrophes(spot.key)
-    if spots.get(key) is some(earlier) and (earlier.is_pinned or not spot.is_pinned) { continue }
-    spots[key] = Spot { ..spot, key }
-  }
-
-  if spots.size < design.spots.size { design.is_settled = false }
-  design.spots = spots.values()
+  saved = design.spots.list()
+  design.spots =
+    Spots.of(saved.map(spot => Spot { ..spot, key: with_straight_apostrophes(spot.key) }))
+  if design.spots.by_key.size < saved.size { design.is_settled = false }
   design
 }
 
 pub fn Design.network(self) -> Network { Network(@lines.map(line => read_stops(line.stops))) }
 
-pub fn Design.spot(self, key: Str) -> Spot? { @spots.first_where(spot => spot.key == key) }
+pub fn Design.spot(self, key: Str) -> Spot? { @spots.by_key.get(key) }
 
-pub fn Design.is_pinned(self, key: Str) -> Bool {
-  @spots.any(spot => spot.is_pinned and spot.key == key)
-}
+pub fn Design.is_pinned(self, key: Str) -> Bool { @spots.pin_of(key) is not none }
 
 // The pins of the stations that are on the map.
 pub fn Design.pins(self) -> List<Spot> {
   network = @network()
-  @spots.filter(spot => spot.is_pinned and network.find(spot.key) is not none)
+  @spots.list().filter(spot => spot.is_pinned and network.find(spot.key) is not none)
 }
 
 // Places the stations, unless they're settled already, and lays the track between them.
@@ -109,17 +91,12 @@ pub fn Design.grow(self) -> Diagram {
 
 // Remembers where the stations stand, so that the same diagram grows next time.
 pub fn Design.settle(edit self, diagram: Diagram) {
-  var spots = List<Spot>()
+  // A pin waits for its stop to come back, as it will if its row was cut to be pasted elsewhere.
+  @spots.forget_unpinned()
   for i, station in diagram.network.stations {
-    point = diagram.sites.points[i]
-    if is_in_reach(point) {
-      spots.push(Spot { key: station.key, point, is_pinned: @is_pinned(station.key) })
-    }
+    @spots.remember(station.key, diagram.sites.points[i])
   }
 
-  // A pin waits for its stop to come back, as it will if its row was cut to be pasted elsewhere.
-  waiting = @spots.filter(spot => spot.is_pinned and diagram.network.find(spot.key) is none)
-  @spots = spots + waiting
   @is_settled = true
 }
 
@@ -138,19 +115,17 @@ pub fn Design.set_stops(edit self, line: Int, text: Str) {
   spec corrected = edits.correction(old @lines[line].stops, text)
 
   // A name is pinned only if it was already, or if the name that was corrected to it was.
-  claim every spot in @spots {
-    if spot.is_pinned and not (old @spots).has(spot) {
-      corrected is some(it)
-        and spot.key == it.to
-        and (old @spots).has(Spot { ..spot, key: it.from })
+  claim every key: Text {
+    if @is_pinned(key) and @spots.pin_of(key) != (old @spots).pin_of(key) {
+      corrected is some(it) and key == it.to and @spots.pin_of(key) == (old @spots).pin_of(it.from)
     }
   }
 
   // A pin leaves only a corrected name that's no longer listed, and then the new name is pinned.
-  claim every spot in old @spots {
-    if spot.is_pinned and not @spots.has(spot) {
+  claim every key: Text {
+    if (old self).is_pinned(key) and @spots.pin_of(key) != (old @spots).pin_of(key) {
       corrected is some(it)
-        and spot.key == it.from
+        and key == it.from
         and @network().find(it.from) is none
         and @is_pinned(it.to)
     }
@@ -173,25 +148,20 @@ pub fn Design.set_stops(edit self, line: Int, text: Str) {
 // New names change no route, so they take the places of the old ones, though not their pins.
 fn Design.keep_places(edit self, before: Network, after: Network) {
   claim identical(@lines, old @lines)
-  claim every spot: Spot {
-    if spot.is_pinned { @spots.has(spot) == (old @spots).has(spot) }
-  }
+  claim @spots.has_pins_of(old @spots)
 
   for i, station in before.stations {
     key = after.stations[i].key
     if key != station.key and @spot(station.key) is some(spot) {
-      @spots.retain(other => other.is_pinned or other.key != station.key)
-      @spots.push(Spot { key, point: spot.point })
+      @spots.forget(station.key)
+      @spots.remember(key, spot.point)
     }
   }
 }
 
 // A name that has a pin of its own keeps it.
 fn Design.pass_pin(edit self, from: Str, to: Str) {
-  pin = @spots.first_where(spot => spot.is_pinned and spot.key == from) else return
-  if @is_pinned(to) { return }
-  @spots.retain(spot => spot.key != from and spot.key != to)
-  @spots.push(Spot { ..pin, key: to })
+  if @spots.pin_of(from) is some(point) and not @is_pinned(to) { @spots.pin(to, point) }
 }
 
 // Whether only names have changed, and not to ones that have a place already.
@@ -216,7 +186,7 @@ pub fn Design.regrow(edit self) {
 }
 
 fn Design.uproot(edit self) {
-  @spots.retain(spot => spot.is_pinned)
+  @spots.forget_unpinned()
   @is_settled = false
 }
 
@@ -230,16 +200,9 @@ pub fn Design.pin(edit self, key: Str, point: Point) {
   require @can_pin(key, point)
 
   if @spot(key)?.point != point { @is_settled = false }
-  @spots.retain(spot => spot.key != key and spot.point != point)
-  @spots.push(Spot { key, point, is_pinned: true })
+  @spots.pin(key, point)
 }
 
-pub fn Design.unpin(edit self, key: Str) {
-  for edit spot in @spots {
-    if spot.key == key { spot.is_pinned = false }
-  }
-}
+pub fn Design.unpin(edit self, key: Str) { @spots.unpin(key) }
 
-pub fn Design.unpin_all(edit self) {
-  for edit spot in @spots { spot.is_pinned = false }
-}
+pub fn Design.unpin_all(edit self) { @spots.unpin_all() }

@@ -53,7 +53,8 @@ test "a station can take a site from another, unless that one is pinned" {
   point = design.spot("a")?.point else panic("A has been placed")
   design.pin("e", point)
   expect not design.can_pin("a", point) and design.can_pin("e", point)
-  expect settled(design).spots.filter(spot => spot.point == point).map(spot => spot.key) == ["e"]
+  expect settled(design).spots.list().filter(spot => spot.point == point).map(spot => spot.key)
+    == ["e"]
 }
 
 test "a new line gets the color that's least used" {
@@ -98,14 +99,14 @@ test "an older design's stations that differ only in their apostrophes keep the 
   waiting = Spot { key: "jo´s", point: Point(4, 4), is_pinned: true }
   older = Design {
     lines: [line("", :red, "Nan`s"), line("", :blue, "Nan's")],
-    spots: [
+    spots: Spots.of([
       Spot { key: "nan`s", point: Point(0, 0), is_pinned: first },
       Spot { key: "nan's", point: Point(8, 0), is_pinned: second },
       waiting,
-    ],
+    ]),
   }
 
-  expect Design.from_saved(json.encode(older))?.spots == some([
+  expect Design.from_saved(json.encode(older))?.spots.list() == some([
     Spot { key: "nan's", point: Point(x, 0), is_pinned: first or second },
     Spot { ..waiting, key: "jo's" },
   ])

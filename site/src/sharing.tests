@@ -57,3 +57,11 @@ test "an older map opens with its pins, from storage or from a link" {
   expect tab.count(css(".pin")) == 1 and tab.count(css("[aria-label=\"Class of ‘99\"] .pin")) == 1
   expect site_of(tab, "Class of ‘99") == (-1, -2) and site_of(tab, "York") == (0, -1)
 }
+
+test "a link that pins two stations to one place opens with only the first one pinned" {
+  clashing = older_map.replace(`"x":0,"y":-2},"is_pinned":false`, `"x":-2,"y":-4},"is_pinned":true`)
+  tab = open_tab("/#map={codec.base64_url(clashing)}")
+  wait(1s)
+  expect clashing != older_map and tab.count(css(".pin")) == 1
+  expect site_of(tab, "Class of ‘99") == (-1, -2) and site_of(tab, "York") == (0, -2)
+}

@@ -3,9 +3,10 @@ import storage
 import worker
 import extra/undo { History }
 import widgets/toasts
-import ./design { Design, is_in_reach }
+import ./design { Design }
 import ./drawing/chart { Chart, Station }
 import ./rules/grid { Point }
+import ./rules/spots { is_in_reach }
 import ./samples
 import ./typing { Run }
 
@@ -46,9 +47,8 @@ task grow_chart {
   if @chart is not none { await sleep(120ms) }
   asked = copy @design
   grown = await worker.run(() => Chart(asked)) else Chart(asked)
-  if asked.spots.size < grown.stations.size and asked.spots.all(spot => spot.is_pinned) {
-    @plantings += 1
-  }
+  known = asked.spots.list()
+  if known.size < grown.stations.size and known.all(spot => spot.is_pinned) { @plantings += 1 }
 
   @design.settle(grown.diagram)
   if @is_own_work { @saved.set(@design) }

@@ -1,6 +1,6 @@
 // Makes a run of typing in one row a single correction. Each key is applied to the design as it was
 // when the run began, so the spellings on the way leave no trace.
-import ./design { Design, Spot }
+import ./design { Design }
 import ./edits
 
 pub type Run { start: Design, line: Int, row: Int }
@@ -12,11 +12,7 @@ pub fn enter(edit design: Design, edit run: Run?, line: Int, text: Str, letter_r
   claim if old run is some(it)
       and it.line == line
       and edits.changed_row(old design.lines[line].stops, text) == it.row {
-    identical(run, old run) and every spot: Spot {
-      if spot.is_pinned {
-        design.spots.has(spot) == as_pasted(it.start, line, text).spots.has(spot)
-      }
-    }
+    identical(run, old run) and design.spots.has_pins_of(as_pasted(it.start, line, text).spots)
   }
 
   before = copy design.lines[line].stops
@@ -69,6 +65,6 @@ fn as_pasted(take design: Design, line: Int, text: Str) -> Design {
 
 // This counts the pins that are waiting too.
 fn have_same_pins(a: Design, b: Design) -> Bool {
-  a.spots.all(spot => not spot.is_pinned or b.spots.has(spot))
-    and b.spots.all(spot => not spot.is_pinned or a.spots.has(spot))
+  a.spots.by_key.all((key, _) => a.spots.pin_of(key) == b.spots.pin_of(key))
+    and b.spots.by_key.all((key, _) => a.spots.pin_of(key) == b.spots.pin_of(key))
 }

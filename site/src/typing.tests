@@ -99,7 +99,7 @@ fn Desk.change(edit self, make_change: fn(edit Design)) {
 fn Desk.redraw(edit self) { @design.settle(@design.grow()) }
 
 fn Desk.expect_pins(self, pins: Map<Text, Point>) {
-  pinned = @design.spots.filter(spot => spot.is_pinned)
+  pinned = @design.spots.list().filter(spot => spot.is_pinned)
   expect Map.of(pinned, spot => (spot.key, spot.point)) == pins and pinned.size == pins.size
 }
 
@@ -183,7 +183,7 @@ fn pinned_after(texts: [Text]) -> List<Text> {
   desk.design.pin("hull", Point(0, 0))
   for text in texts { desk.enter(0, [text]) }
 
-  desk.design.spots.filter(spot => spot.is_pinned).map(spot => spot.key)
+  desk.design.spots.list().filter(spot => spot.is_pinned).map(spot => spot.key)
 }
 
 test "a key that changes nothing doesn't end the run" {

@@ -1,5 +1,5 @@
-import ../design { Spot }
 import ../layout/dials { Dials }
+import ../rules/spots { Spot, Spots }
 import ../samples
 
 type Name = Int where 0 <= it < 12
@@ -72,10 +72,12 @@ test "in the samples, no name lies on track or on another name" {
 test "any spots can be charted" (places: [(Name, Name, Bool); 4], is_settled: Bool, extra: Text) {
   set_time_limit(120s)
   var design = Design { ..design_of([[0, 1, 2], [3, 1]], Dials {}), is_settled }
+  var list = List<Spot>()
   for i, (x, y, is_pinned) in places {
-    design.spots.push(Spot { key: "stop {i}", point: Point(x - 6, y - 6), is_pinned })
+    list.push(Spot { key: "stop {i}", point: Point(x - 6, y - 6), is_pinned })
   }
 
+  design.spots = Spots.of(list)
   design.lines[0].stops.add("\n{extra}")
   expect Chart(design).stations.size >= 4
 }
