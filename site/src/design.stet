@@ -76,6 +76,11 @@ pub fn Design.pins(self) -> List<Spot> {
 pub fn Design.grow(self) -> Diagram {
   claim identical(result.network, @network())
 
+  // A pinned station stands on its pin.
+  claim every i, station in result.network.stations {
+    if @spots.pin_of(station.key) is some(pin) { result.sites.points[i] == pin }
+  }
+
   network = @network()
   known = network.stations.map(station => @spot(station.key)
     .map(spot => Wish { point: spot.point, is_pinned: spot.is_pinned }))
@@ -84,14 +89,18 @@ pub fn Design.grow(self) -> Diagram {
     wishes = placement.place(network.routes, known, @dials, @seed)
   }
 
-  sites = Sites(wishes)
+  pins = network.stations.map(station => @spots.pin_of(station.key))
+  sites = Sites.on_pins(pins, wishes.map(wish => wish.point))
   legs = router.suggest_legs(network.routes, sites.points, @dials)
   Diagram(network, sites, legs)
 }
 
 // Remembers where the stations stand, so that the same diagram grows next time.
 pub fn Design.settle(edit self, diagram: Diagram) {
-  // A pin waits for its stop to come back, as it will if its row was cut to be pasted elsewhere.
+  // That keeps every pin, even one that waits for a stop that was cut to be pasted elsewhere.
+  claim @spots.has_pins_of(old @spots)
+  claim identical(self, Design { ..old self, spots: @spots, is_settled: true })
+
   @spots.forget_unpinned()
   for i, station in diagram.network.stations {
     @spots.remember(station.key, diagram.sites.points[i])
@@ -101,11 +110,15 @@ pub fn Design.settle(edit self, diagram: Diagram) {
 }
 
 pub fn Design.add_line(edit self) {
+  claim @spots.has_pins_of(old @spots)
+
   ink = Ink.all.min_by(ink => @lines.count(line => line.ink == ink)) else Ink.red
   @lines.push(Line { name: "", ink, stops: "" })
 }
 
 pub fn Design.remove_line(edit self, line: Int) {
+  claim @spots.has_pins_of(old @spots) and @lines == (old @lines).without(line)
+
   _ = @lines.remove(line)
   @is_settled = false
 }
@@ -175,12 +188,16 @@ fn Design.is_renaming(self, before: Network, after: Network) -> Bool {
 }
 
 pub fn Design.set_dials(edit self, dials: Dials) {
+  claim @spots.has_pins_of(old @spots) and @lines == old @lines and @dials == dials
+
   // Bundling only reroutes the track, and leaves the stations alone.
   if Dials { ..dials, bundling: @dials.bundling } != @dials { @uproot() }
   @dials = dials
 }
 
 pub fn Design.regrow(edit self) {
+  claim @spots.has_pins_of(old @spots) and @lines == old @lines and @seed != old @seed
+
   @seed = @seed +% 1
   @uproot()
 }
@@ -191,6 +208,12 @@ fn Design.uproot(edit self) {
 }
 
 pub fn Design.can_pin(self, key: Str, point: Point) -> Bool {
+  // A site in reach is refused only if another station on the map is pinned there.
+  claim result
+    == (point.is_site() and is_in_reach(point) and every station in @network().stations {
+      station.key == key or @spots.pin_of(station.key) != point
+    })
+
   is_taken = @pins().any(spot => spot.point == point and spot.key != key)
   point.is_site() and is_in_reach(point) and not is_taken
 }
@@ -198,11 +221,32 @@ pub fn Design.can_pin(self, key: Str, point: Point) -> Bool {
 // An unpinned station that stood there has to find somewhere else.
 pub fn Design.pin(edit self, key: Str, point: Point) {
   require @can_pin(key, point)
+  claim @spots.pin_of(key) == point and @lines == old @lines
+
+  // The only other pin that can change is one that was waiting in that place, which is dropped.
+  claim every other: Text {
+    if other != key and @spots.pin_of(other) != (old @spots).pin_of(other) {
+      (old @spots).pin_of(other) == point
+        and (old self).network().find(other) is none
+        and not @is_pinned(other)
+    }
+  }
 
   if @spot(key)?.point != point { @is_settled = false }
   @spots.pin(key, point)
 }
 
-pub fn Design.unpin(edit self, key: Str) { @spots.unpin(key) }
+pub fn Design.unpin(edit self, key: Str) {
+  claim not @is_pinned(key)
+  claim every other: Text {
+    other == key or @spots.pin_of(other) == (old @spots).pin_of(other)
+  }
 
-pub fn Design.unpin_all(edit self) { @spots.unpin_all() }
+  @spots.unpin(key)
+}
+
+pub fn Design.unpin_all(edit self) {
+  claim every key: Text { not @is_pinned(key) }
+
+  @spots.unpin_all()
+}

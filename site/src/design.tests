@@ -111,3 +111,20 @@ test "an older design's stations that differ only in their apostrophes keep the 
     Spot { ..waiting, key: "jo's" },
   ])
 }
+
+test "remembering a diagram that grew before a station was pinned leaves the pin alone" {
+  var design = small()
+  stale = design.grow()
+  design.pin("c", Point(20, 20))
+  design.settle(stale)
+  expect design.grow().sites.points[2] == Point(20, 20)
+}
+
+test "a pin that waits is dropped when another station is pinned in its place" {
+  var design = small()
+  design.pin("c", Point(20, 20))
+  design.set_stops(0, "A\nB")
+  design.pin("a", Point(20, 20))
+  design.set_stops(0, "A\nB\nC")
+  expect design.pins() == [Spot { key: "a", point: Point(20, 20), is_pinned: true }]
+}

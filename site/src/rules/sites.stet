@@ -44,6 +44,26 @@ pub fn Sites.new(wishes: [Wish]) -> Sites {
   Sites { points }
 }
 
+// A station that has a pin stands on it, whatever was suggested for it or for any other.
+pub fn Sites.on_pins(pins: [Point?], suggested: [Point]) -> Sites {
+  require suggested.size == pins.size
+  proved require every i, pin in pins {
+    if pin is some(point) {
+      point.is_site() and every j in 0..i { pins[j] != pin }
+    }
+  }
+
+  claim result.points.size == pins.size
+  claim every i, pin in pins {
+    if pin is some(point) { result.points[i] == point }
+  }
+
+  Sites(List.filled_by(pins.size, i => Wish {
+    point: pins[i] else suggested[i],
+    is_pinned: pins[i] is not none,
+  }))
+}
+
 fn column_beyond(wishes: [Wish]) -> Int {
   claim result % 2 == 0 and every wish in wishes { wish.point.x < result }
 
