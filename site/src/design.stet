@@ -6,7 +6,7 @@ import ./layout/placement
 import ./layout/router
 import ./rules/diagram { Diagram }
 import ./rules/grid { Point }
-import ./rules/network { Network, read_stops, with_straight_apostrophes }
+import ./rules/network { Network, lists, read_stops, spells, with_straight_apostrophes }
 import ./rules/sites { Sites, Wish }
 import ./rules/spots { Spot, Spots, is_in_reach }
 
@@ -60,7 +60,21 @@ pub fn Design.from_saved(text: Str) -> Design? {
   design
 }
 
-pub fn Design.network(self) -> Network { Network(@lines.map(line => read_stops(line.stops))) }
+spec fn Design.is_listed(self, key: Str) -> Bool {
+  any line in @lines { lists(line.stops, key) }
+}
+
+pub fn Design.network(self) -> Network {
+  claim result.routes.size == @lines.size
+  claim every i, line in @lines {
+    spells(result.routes[i], result.stations, read_stops(line.stops))
+  }
+
+  // There's a station for each name that's typed on some row, and for no other.
+  claim every key: Text { (result.find(key) is not none) == @is_listed(key) }
+
+  Network(@lines.map(line => read_stops(line.stops)))
+}
 
 pub fn Design.spot(self, key: Str) -> Spot? { @spots.by_key.get(key) }
 

@@ -10,22 +10,79 @@ pub fn Stop.new(typed: Str) -> Stop {
   Stop { key: with_straight_apostrophes(unicode.name_key(name)), name }
 }
 
-// Phones and keyboards differ in which of these marks they type for an apostrophe.
-pub fn with_straight_apostrophes(take text: Text) -> Text {
-  for mark in ["’", "‘", "ʼ", "`", "´"] { text = text.replace(mark, "'") }
+// A name without its capitals and extra spaces, as Stet's Unicode library sees them.
+fn folded(typed: Str) -> Text { unicode.name_key(unicode.words(typed).join(" ")) }
 
-  text
+spec fn is_apostrophe(letter: Int) -> Bool {
+  letter is 0x27 | 0x2019 | 0x2018 | 0x2bc | 0x60 | 0xb4
+}
+
+// Two names match just when they have the same letters, counting all apostrophes as one.
+pub proof fn names_match_letter_for_letter(first: Str, second: Str) {
+  spec a = utf8_chars(folded(first))
+  spec b = utf8_chars(folded(second))
+  claim (Stop(first).key == Stop(second).key)
+    == (a.size == b.size and every i in 0..a.size {
+      a[i] == b[i] or (is_apostrophe(a[i]) and is_apostrophe(b[i]))
+    })
+
+  spec first_key = Stop(first).key
+  spec second_key = Stop(second).key
+  unicode.utf8_round_trips_text(first_key)
+  unicode.utf8_round_trips_text(second_key)
+  prove (first_key == second_key) == (utf8_chars(first_key) == utf8_chars(second_key))
+}
+
+// Phones and keyboards differ in which of these marks they type for an apostrophe.
+pub fn with_straight_apostrophes(text: Str) -> Text {
+  claim utf8_chars(result) == utf8_chars(text).map(it => if is_apostrophe(it) { 0x27 } else { it })
+
+  var straight = ""
+  for letter in text.chars {
+    straight.push_char(if letter is '’' | '‘' | 'ʼ' | '`' | '´' { '\'' } else { letter })
+  }
+
+  straight
 }
 
 // Reads one stop from each row that isn't blank.
 pub fn typed_stops(text: Str) -> List<Stop> {
-  text.lines().map(row => Stop(row)).filter(stop => not stop.key.is_blank())
+  spec rows = text.lines().filter(row => not row.is_blank())
+  claim result.size == rows.size and every i, row in rows { result[i] == Stop(row) }
+
+  text.lines().filter(row => not row.is_blank()).map(row => Stop(row))
+}
+
+// Some row of the text has a name with this key.
+pub spec fn lists(text: Str, key: Str) -> Bool {
+  any row in text.lines() { not row.is_blank() and Stop(row).key == key }
+}
+
+spec fn without_repeats(stops: [Stop]) -> [Stop] {
+  last = stops.last() else return []
+  earlier = stops[..stops.size - 1]
+  without_repeats(earlier) + if earlier.last()?.key == last.key { [] } else { [last] }
 }
 
 // No train runs from a station to itself, so a stop that's typed twice running is one call.
 pub fn read_stops(text: Str) -> List<Stop> {
+  claim result == without_repeats(typed_stops(text))
+  claim every i in 1..result.size { result[i - 1].key != result[i].key }
+
+  // No typed name is lost, and none is invented.
+  claim every key: Text {
+    lists(text, key) == any stop in result { stop.key == key }
+  }
+
   var stops = List<Stop>()
-  for stop in typed_stops(text) {
+  typed = typed_stops(text)
+  for i, stop in typed {
+    invariant stops == without_repeats(typed[..i]) and stops.last()?.key == typed[..i].last()?.key
+    invariant every kept in stops { typed.has(kept) }
+    invariant every j in 0..i {
+      any kept in stops { kept.key == typed[j].key }
+    }
+
     if stops.last()?.key != stop.key { stops.push(stop) }
   }
 
@@ -56,6 +113,11 @@ pub fn Network.new(lines: [List<Stop>]) -> Network {
   claim result.routes.size == lines.size
   claim every i in 0..lines.size { spells(result.routes[i], result.stations, lines[i]) }
 
+  // There's no station but those that were listed.
+  claim every station in result.stations {
+    any stops in lines { stops.has(station) }
+  }
+
   var stations = List<Stop>(), routes = List<List<Int>>()
   for stops in lines { routes.push(add_route(edit stations, stops)) }
 
@@ -80,6 +142,8 @@ pub fn Network.find(self, key: Str) -> Int? { @stations.find_where(station => st
 
 // The lines that call at a station. It's an interchange if there are several.
 pub fn Network.lines_at(self, station: Int) -> List<Int> {
+  claim result == range_list(0, @routes.size).filter(line => @routes[line].has(station))
+
   var lines = List<Int>()
   for line, route in @routes {
     if route.has(station) { lines.push(line) }

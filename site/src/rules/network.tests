@@ -37,3 +37,43 @@ test "a name has its plain key, whatever its capitals, spacing and apostrophes" 
   styled = pieces.map(((piece, style)) => piece.written(style)).join("")
   expect Stop(" {styled} ").key == plain.trim()
 }
+
+// The claims take the Unicode library's word for capitals and spacing. These names are close to
+// each other, and each is written in several ways.
+table Place   | ways: Str {
+  nowhere     | ", ,\t,\u{a0}\u{200b}"
+  elm_road    | "Elm Road,ELM\u{a0}ROAD, elm \t road "
+  elmroad     | "Elmroad,ElmRoad"
+  nans        | "Nans,NANS "
+  nan_s       | "Nan's,nan’s,Nan´S"
+  rose        | "Rose,rose"
+  rose_accent | "Rosé,ROSE\u{301}"
+}
+
+test "the routes are the rows that were typed, however each is written" (
+  lines: List<List<(Place, u8)>>,
+  is_from_windows: Bool,
+) {
+  var texts = List<Text>(), places = List<Place>(), routes = List<List<Int>>()
+  for rows in lines {
+    var route = List<Int>(), written = List<Text>()
+    for (place, style) in rows {
+      ways = place.ways.split(',').list()
+      written.push(ways[Int(style) % ways.size])
+      if place == :nowhere { continue }
+      if not places.has(place) { places.push(place) }
+      station = places.find(place) else panic("it has just been added")
+      if route.last() != station { route.push(station) }
+    }
+
+    texts.push(written.join(if is_from_windows { "\r\n" } else { "\n" }))
+    routes.push(route)
+  }
+
+  network = Network(texts.map(text => read_stops(text)))
+  expect network.routes == routes and network.stations.size == places.size
+}
+
+test "a row that isn't blank has a key that isn't" (row: Text) {
+  expect row.is_blank() == Stop(row).key.is_blank()
+}
