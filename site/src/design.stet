@@ -139,29 +139,31 @@ pub fn Design.remove_line(edit self, line: Int) {
 
 // Makes an edit in one go. For one that comes a key at a time, see typing.stet.
 pub fn Design.set_stops(edit self, line: Int, text: Str) {
-  spec corrected = edits.correction(old @lines[line].stops, text)
+  claim @lines == (old @lines).with_item_at(line, Line { ..old @lines[line], stops: text })
 
-  // A name is pinned only if it was already, or if the name that was corrected to it was.
+  // A corrected name's pin passes to the new name, unless the old name is still listed or the new
+  // one has a pin of its own. Every other pin stays as it was.
+  claim if edits.correction(old @lines[line].stops, text) is some(it)
+      and not @is_listed(it.from)
+      and not (old self).is_pinned(it.to) {
+    @spots.pin_of(it.to) == (old @spots).pin_of(it.from)
+      and not @is_pinned(it.from)
+      and every key: Text {
+        key == it.from or key == it.to or @spots.pin_of(key) == (old @spots).pin_of(key)
+      }
+  } else {
+    @spots.has_pins_of(old @spots)
+  }
+
+  // Whatever the edit was taken for, a pinned name that's still on the map has the pin that it had.
   claim every key: Text {
-    if @is_pinned(key) and @spots.pin_of(key) != (old @spots).pin_of(key) {
-      corrected is some(it) and key == it.to and @spots.pin_of(key) == (old @spots).pin_of(it.from)
+    if (old self).is_pinned(key) and @is_listed(key) {
+      @spots.pin_of(key) == (old @spots).pin_of(key)
     }
   }
 
-  // A pin leaves only a corrected name that's no longer listed, and then the new name is pinned.
-  claim every key: Text {
-    if (old self).is_pinned(key) and @spots.pin_of(key) != (old @spots).pin_of(key) {
-      corrected is some(it)
-        and key == it.from
-        and @network().find(it.from) is none
-        and @is_pinned(it.to)
-    }
-  }
-
-  // And such a name's pin isn't left behind.
-  claim if corrected is some(it) and old @is_pinned(it.from) and @network().find(it.from) is none {
-    @is_pinned(it.to)
-  }
+  // Nor is any pin lost, moved or invented. No place can have two, so none is copied either.
+  claim every point: Point { @spots.has_pin_at(point) == (old @spots).has_pin_at(point) }
 
   correction = edits.correction(@lines[line].stops, text)
   before = @network()
@@ -188,6 +190,18 @@ fn Design.keep_places(edit self, before: Network, after: Network) {
 
 // A name that has a pin of its own keeps it.
 fn Design.pass_pin(edit self, from: Str, to: Str) {
+  claim identical(@lines, old @lines)
+  claim every key: Text {
+    @spots.pin_of(key)
+      == if (old self).is_pinned(to) or (key != from and key != to) {
+        (old @spots).pin_of(key)
+      } else if key == to {
+        (old @spots).pin_of(from)
+      } else {
+        none
+      }
+  }
+
   if @spots.pin_of(from) is some(point) and not @is_pinned(to) { @spots.pin(to, point) }
 }
 

@@ -1,13 +1,25 @@
 // Works out what an edit did to a list of stops, from its text before and after.
-import ./rules/network { typed_stops }
+import ./rules/network { Stop }
 
 // Blank rows count, even at the end.
 fn rows_of(text: Str) -> List<Str> { text.split('\n').list() }
 
-fn keys_of(rows: [Str]) -> List<Text> { typed_stops(rows.join("\n")).map(stop => stop.key) }
+fn keys_of(rows: [Str]) -> List<Text> {
+  rows.filter(row => not row.is_blank()).map(row => Stop(row).key)
+}
+
+spec fn differ_only_at(row: Int, was: [Str], now: [Str]) -> Bool {
+  was.size == now.size
+    and 0 <= row < was.size
+    and every i in 0..was.size { (was[i] != now[i]) == (i == row) }
+}
 
 // This is none unless just one row changed, and none was added or removed.
 pub fn changed_row(before: Str, after: Str) -> Int? {
+  claim every row: Int {
+    (result == row) == differ_only_at(row, rows_of(before), rows_of(after))
+  }
+
   (was, now) = (rows_of(before), rows_of(after))
   row = shared_start(was, now)
   if was.size != now.size or row == was.size or was[row + 1..] != now[row + 1..] { return none }
@@ -20,6 +32,23 @@ pub data Correction { from: Text, to: Text }
 // This is none unless one row's name was replaced by one name, which may have been pasted with a
 // line break.
 pub fn correction(before: Str, after: Str) -> Correction? {
+  // If just one row changed, that's a correction of its name, unless it was blank or is now.
+  claim every row: Int {
+    if differ_only_at(row, rows_of(before), rows_of(after)) {
+      (from, to) = (rows_of(before)[row], rows_of(after)[row])
+      if from.is_blank() or to.is_blank() {
+        result is none
+      } else {
+        result == Correction { from: Stop(from).key, to: Stop(to).key }
+      }
+    }
+  }
+
+  // Any other edit that adds no row is no correction.
+  claim if rows_of(after).size <= rows_of(before).size and result is not none {
+    any row: Int { differ_only_at(row, rows_of(before), rows_of(after)) }
+  }
+
   (was, now) = (rows_of(before), rows_of(after))
   row = shared_start(was, now)
   if now.size < was.size or row == was.size { return none }

@@ -15,6 +15,13 @@ pub fn enter(edit design: Design, edit run: Run?, line: Int, text: Str, letter_r
     identical(run, old run) and design.spots.has_pins_of(as_pasted(it.start, line, text).spots)
   }
 
+  // Any other edit leaves the pins of a paste too, made now or when the run began.
+  claim identical(design, old design)
+    or design.spots.has_pins_of(as_pasted(old design, line, text).spots)
+    or (old run is some(it) and design.spots.has_pins_of(as_pasted(it.start, line, text).spots))
+
+  claim design.lines[line].stops == text
+
   before = copy design.lines[line].stops
 
   // Typing a letter over itself changes nothing, so it doesn't end the run.

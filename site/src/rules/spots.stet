@@ -85,6 +85,10 @@ pub spec fn Spots.has_pins_of(self, other: Spots) -> Bool {
   every key: Text { @pin_of(key) == other.pin_of(key) }
 }
 
+pub spec fn Spots.has_pin_at(self, point: Point) -> Bool {
+  any key: Text { @pin_of(key) == point }
+}
+
 // Notes where a station stands, unless it's pinned or out of reach.
 pub fn Spots.remember(edit self, key: Str, point: Point) {
   claim @has_pins_of(old self)
