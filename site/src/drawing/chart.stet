@@ -4,7 +4,7 @@ import ./labels { Label }
 import ./markers { Marker }
 import ./paths
 import ./rivers { River }
-import ./strokes { Linework, step }
+import ./strokes { Linework, platform_reach, step }
 import ./zones { Zone }
 import ../design { Design, Line }
 import ../rules/diagram { Diagram }
@@ -106,7 +106,8 @@ fn stations_of(diagram: Diagram, work: Linework, fare_zones: [Zone]) -> List<Sta
     // A line with only one stop has no track, and so no platform.
     var platforms = work.platforms[i]
     if platforms.is_empty() { platforms.push(sites[i].times(step)) }
-    Marker(platforms, diagram.network.lines_at(i).size > 1)
+    room = Bounds.around([sites[i].times(step)]).grown(platform_reach)
+    Marker(platforms, room, diagram.network.lines_at(i).size > 1)
   })
 
   names = labels.place(stops.map(stop => stop.name), markers.map(it => it.bounds()), work.strokes)

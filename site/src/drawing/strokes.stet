@@ -10,8 +10,11 @@ pub const step = 400
 const usual_half_lane = 36
 
 // A wide bundle has thinner lines, so that it strays no further than this from its grid line, and
-// stays clear of the stations that it passes.
+// stays clear of the stations that it passes. When they can't get thinner, the outer ones overlap.
 const widest_offset = 108
+
+// A station's platforms, and the box that covers them, are no further than this from its site.
+pub const platform_reach = 174
 
 pub spec fn is_octilinear(a: Point, b: Point) -> Bool {
   a.x == b.x or a.y == b.y or a.x - b.x == a.y - b.y or a.x - b.x == b.y - a.y
@@ -55,7 +58,8 @@ pub fn Linework.new(tracks: [List<Point>], stations: [Point]) -> Linework {
   offsets = lanes.offsets_of(runs, stations)
   widest = offsets.map(offset => offset.abs()).max() else 0
   half_lane = (widest_offset / max(widest, 1)).clamp(2, usual_half_lane)
-  shifts = List.filled_by(runs.size, i => sideways(runs[i].heading(), offsets[i] * half_lane))
+  distances = offsets.map(offset => (offset * half_lane).clamp(-widest_offset, widest_offset))
+  shifts = List.filled_by(runs.size, i => sideways(runs[i].heading(), distances[i]))
 
   var work = Linework {
     strokes: List.filled(tracks.size, Stroke {}),
@@ -64,8 +68,9 @@ pub fn Linework.new(tracks: [List<Point>], stations: [Point]) -> Linework {
   }
 
   for i, run in runs {
-    start = run.from.times(step).plus(shift_at_joint(runs, shifts, i, i - 1))
-    end = run.to.times(step).plus(shift_at_joint(runs, shifts, i, i + 1))
+    start =
+      run.from.times(step).plus(shift_at_joint(runs, shifts, i, i - 1, stations.has(run.from)))
+    end = run.to.times(step).plus(shift_at_joint(runs, shifts, i, i + 1, stations.has(run.to)))
     work.strokes[run.line].draw_to(start)
     work.strokes[run.line].draw_to(end)
 
@@ -94,11 +99,18 @@ fn sideways(heading: Int, distance: Int) -> Point {
 }
 
 // Where a run ends, from its last point on the grid. That's where its lane meets its neighbor's,
-// except at a hairpin, where they would meet too far away.
-fn shift_at_joint(runs: [Run], shifts: [Point], run: Int, neighbor: Int) -> Point {
+// unless that's too far away, as it is at a hairpin, or would make a station's marker too large.
+fn shift_at_joint(
+  runs: [Run],
+  shifts: [Point],
+  run: Int,
+  neighbor: Int,
+  is_station: Bool,
+) -> Point {
   if runs.get(neighbor)?.line != runs[run].line { return shifts[run] }
   if turn(runs[run].heading(), runs[neighbor].heading()).abs() > 2 { return shifts[run] }
   (a, b) = (compass[runs[run].heading()], compass[runs[neighbor].heading()])
   scaled = b.times(a.cross(shifts[run])).minus(a.times(b.cross(shifts[neighbor])))
-  Point(scaled.x / a.cross(b), scaled.y / a.cross(b))
+  meeting = Point(scaled.x / a.cross(b), scaled.y / a.cross(b))
+  if is_station and Point(0, 0).steps_to(meeting) > platform_reach { shifts[run] } else { meeting }
 }

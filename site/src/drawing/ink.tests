@@ -1,0 +1,189 @@
+// Checks the brief's rules against the paths that go into the SVG, with their curves and their
+// width. It shares no geometry with the code that drew them.
+import random { Rng }
+import ./chart { Chart }
+import ./paths
+import ../design { Design, Line }
+import ../layout/dials { Dials }
+import ../rules/grid { Point }
+
+data Place { x: F64, y: F64 }
+
+fn Place.part_way(self, to: Place, share: F64) -> Place {
+  Place { x: @x + (to.x - @x) * share, y: @y + (to.y - @y) * share }
+}
+
+fn Place.distance(self, to: Place) -> F64 { (to.x - @x).hypot(to.y - @y) }
+
+fn place_of(word: Str) -> Place {
+  (x, y) = word.trim_chars(ascii_set("MLQ")).cut(',')
+  Place {
+    x: x.to_float() else panic("no x in {word}"),
+    y: y?.to_float() else panic("no y in {word}"),
+  }
+}
+
+// The path as short straight pieces. Those that aren't part of a curve have to be at a fair angle.
+fn flattened(path: Str) -> List<Place> {
+  var places = List<Place>(), corner: Place? = none
+  for word in path.words() {
+    to = place_of(word)
+    from = copy (places.last() else to)
+    if word.starts_with("Q") {
+      corner = to
+    } else if corner.take() is some(pull) {
+      for eighths in 1..=8 {
+        share = F64(eighths) / 8.0
+        places.push(from.part_way(pull, share).part_way(pull.part_way(to, share), share))
+      }
+    } else {
+      (across, down) = ((to.x - from.x).abs(), (to.y - from.y).abs())
+      expect across == 0.0 or down == 0.0 or across == down
+      expect word.starts_with("M") == places.is_empty()
+      places.push(to)
+    }
+  }
+
+  places
+}
+
+// A marker's ink is all that's within `radius` of the box.
+data Blot { name: Text, box: List<Place>, radius: F64 }
+
+// The distance to the nearest side of the box, or 0 from inside it.
+fn Blot.distance(self, place: Place) -> F64 {
+  var nearest = place.distance(@box[0]), sides_to_the_left = 0
+  for i, a in @box {
+    b = @box[(i + 1) % @box.size]
+    (dx, dy) = (b.x - a.x, b.y - a.y)
+    share = ((place.x - a.x) * dx + (place.y - a.y) * dy) / max(1.0, dx * dx + dy * dy)
+    nearest = min(nearest, place.distance(a.part_way(b, share.clamp(0.0, 1.0))))
+    if dx * (place.y - a.y) > dy * (place.x - a.x) { sides_to_the_left += 1 }
+  }
+
+  if sides_to_the_left == @box.size { 0.0 } else { nearest }
+}
+
+// Names each marker that the line's ink touches, in order. One that doesn't hide the line's whole
+// width is only grazed.
+fn ride(path: Str, width: F64, blots: [Blot]) -> List<Text> {
+  places = flattened(path)
+  var met = List<Text>(), touching = Map<Text, Int>()
+  for i in 1..places.size {
+    (from, to) = (places[i - 1], places[i])
+    ticks = (from.distance(to) / 10.0).ceil().to_int_clamped(1, 100_000)
+    near = blots.filter(blot => blot.distance(from) < from.distance(to) + blot.radius + width)
+    for tick in 0..=ticks {
+      for blot in near {
+        gap = blot.distance(from.part_way(to, F64(tick) / F64(ticks))) - blot.radius
+        if gap > width / 2.0 {
+          _ = touching.swap_remove(blot.name)
+          continue
+        }
+
+        visit = copy touching.get_or_insert(blot.name, met.size)
+        if visit == met.size { met.push("grazes {blot.name}") }
+        if gap <= -width / 2.0 { met[visit] = blot.name }
+      }
+    }
+  }
+
+  met
+}
+
+// The stops are named by numbers, and `pins` has the column and row of some of them.
+fn expect_inked(lines: [List<Int>], pins: [(Int, Int, Int)], dials: Dials) {
+  var design = Design { dials, is_settled: true }
+  for stops in lines {
+    design.lines.push(Line { name: "", ink: :red, stops: stops.map(it => "{it}").join("\n") })
+  }
+
+  for (stop, x, y) in pins { design.pin("{stop}", Point(2 * x, 2 * y)) }
+
+  chart = Chart(design)
+  blots = chart.stations.map(station => Blot {
+    name: station.name,
+    box: paths.closed(station.marker.corners).words().list()[..4].map(word => place_of(word)),
+    radius: F64(station.marker.radius),
+  })
+
+  expect chart.track_width > 0 and blots.size == Set.of(lines.flat_map(stops => stops)).size
+  for i, stops in lines {
+    expect ride(chart.tracks[i], F64(chart.track_width), blots) == stops.map(it => "{it}")
+  }
+
+  for (stop, x, y) in pins {
+    blot = blots.first_where(it => it.name == "{stop}") else continue
+    expect blot.box.all(
+      corner => corner.distance(Place { x: F64(800 * x), y: F64(800 * y) }) < 400.0
+    )
+  }
+}
+
+// Lines of up to 12 stops. Many follow an earlier one for a while, which makes bundles.
+fn tangle(line_count: Int, stop_count: Int, edit rng: Rng) -> List<List<Int>> {
+  var lines = List<List<Int>>()
+  for _ in 0..line_count {
+    var stops = List<Int>()
+    size = rng.between(2, 12)
+    while stops.size < size {
+      earlier = rng.choice(lines) else [0]
+      shared = earlier[rng.below(earlier.size)..]
+      next: List<Int> = if rng.chance(0.4) { shared } else { [rng.below(stop_count)] }
+      if stops.last() != next[0] { stops.extend(next) }
+    }
+
+    lines.push(stops[..size])
+  }
+
+  lines
+}
+
+// Pins the first stops to neighboring sites, in any order.
+fn crowded_pins(count: Int, edit rng: Rng) -> List<(Int, Int, Int)> {
+  var sites = List.filled_by(20, i => (i % 5 - 2, i / 5 - 2))[..min(20, count + 3)].list()
+  rng.shuffle(edit sites)
+  List.filled_by(count, i => (i, sites[i].0, sites[i].1))
+}
+
+test "on a crowded map, each line's ink meets just its own stops, in order" (
+  seed: u32,
+  dials: Dials,
+) {
+  set_time_limit(120s)
+  var rng = random.new(seed)
+  count = rng.between(3, 20)
+  expect_inked(tangle(rng.between(2, 16), count, edit rng), crowded_pins(count, edit rng), dials)
+}
+
+test "a very wide bundle keeps clear of the station that it goes round" {
+  set_time_limit(120s)
+  expect_inked(
+    List.filled(200, [0, 2].list()) + [[1, 3].list()],
+    [(0, 0, 0), (1, 1, 0), (2, 2, 0), (3, 1, 1)],
+    Dials { bundling: 10 },
+  )
+}
+
+// The marker of stop 8 used to reach the last line.
+test "a marker keeps clear of a passing line, though a bundle turns at its station" {
+  lines: List<List<Int>> = [[0, 8], [0, 8, 0], [7, 8, 2, 1, 8], [0, 8, 1, 9, 8, 9], [3, 6, 2]]
+  pins = [
+    (0, 2, -2), (1, 1, -1), (2, -1, -1), (3, -2, 0), (6, 1, -2), (7, -1, 0), (8, 0, -2), (9, 0, 0),
+  ]
+  expect_inked(lines, pins, Dials {})
+}
+
+test "on a map that's grown round a few pins, each line's ink meets just its own stops" (
+  seed: u32,
+  dials: Dials,
+) {
+  set_time_limit(120s)
+  var rng = random.new(seed)
+  count = rng.between(6, 30)
+  expect_inked(
+    tangle(rng.between(2, 12), count, edit rng),
+    crowded_pins(rng.below(6), edit rng),
+    dials,
+  )
+}
