@@ -12,7 +12,7 @@ pub fn Figures.new(chart: Chart) -> Figures {
   Figures {
     stations: chart.stations.size,
     interchanges: chart.stations.count(station => station.lines.size > 1),
-    bends: chart.diagram.tracks.sum(track => max(0, runs_of([track]).size - 1)),
+    bends: chart.diagram.tracks.sum(track => max(0, runs_of(0, track).size - 1)),
     across: first + bounds.width() / 2,
     down: first + bounds.height() / 2,
   }

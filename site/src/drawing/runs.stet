@@ -1,24 +1,60 @@
 // A run is a stretch of one line from a bend to the next. It keeps to one lane all the way, so a
 // line never has to sidestep when another joins or leaves its bundle.
+import ./segments { is_octilinear, is_on, is_straight }
 import ../rules/grid { Point, compass }
+import ../rules/track { is_unbroken }
 
-pub data Run { line: Int, from: Point, to: Point }
+// `first` and `last` are the positions of `from` and `to` in the line's track.
+pub type Run {
+  pub readonly line: Int,
+  pub readonly from: Point,
+  pub readonly to: Point,
+  pub readonly first: Int,
+  pub readonly last: Int,
+}
+  claim @from != @to and is_octilinear(@from, @to)
+  claim @from.x == @to.x or @from.y == @to.y or (@from.x + @from.y) % 2 == 0
 
-// The runs of each line are together, and in order.
-pub fn runs_of(tracks: [List<Point>]) -> List<Run> {
-  var runs = List<Run>()
-  for line, track in tracks {
-    for i in 1..track.size {
-      step = Run { line, from: track[i - 1], to: track[i] }
-      if i > 1 and runs[runs.size - 1].heading() == step.heading() {
-        runs[runs.size - 1].to = step.to
-      } else {
-        runs.push(step)
-      }
-    }
+pub spec fn Run.is_part_of(self, track: [Point]) -> Bool {
+  is_straight(track, @first, @last) and @from == track[@first] and @to == track[@last]
+}
+
+// End to end, the runs are the whole track.
+pub spec fn make_up(runs: [Run], track: [Point]) -> Bool {
+  (every i, run in runs {
+    run.is_part_of(track) and run.first == if i == 0 { 0 } else { runs[i - 1].last }
+  }) and if track.size < 2 { runs.is_empty() } else { runs.last()?.last == track.size - 1 }
+}
+
+pub fn runs_of(line: Int, track: [Point]) -> List<Run> {
+  proved require is_unbroken(track)
+  claim make_up(result, track)
+
+  var runs = List<Run>(), first = 0
+  while first < track.size - 1 {
+    run = run_from(line, track, first)
+    first = run.last
+    runs.push(run)
   }
 
   runs
+}
+
+fn run_from(line: Int, track: [Point], first: Int) -> Run {
+  proved require is_unbroken(track) and 0 <= first < track.size - 1
+  claim result.is_part_of(track) and result.first == first
+
+  from = track[first]
+  direction = track[first + 1].minus(from)
+  var last = first + 1
+  while last + 1 < track.size and track[last + 1].minus(track[last]) == direction {
+    invariant first < last and is_straight(track, first, last)
+    invariant direction == from.toward(track[last])
+
+    last += 1
+  }
+
+  Run { line, from, to: track[last], first, last }
 }
 
 pub fn Run.heading(self) -> Int { @from.heading_to(@to) }

@@ -2,7 +2,9 @@
 // numbers too, in tenths of a pixel, so a diagonal is at exactly forty-five degrees.
 import ./lanes
 import ./runs { Run, runs_of }
+import ./segments { is_octilinear }
 import ../rules/grid { Bounds, Point, compass, turn }
+import ../rules/track { is_unbroken }
 
 // The length on paper of one step of the grid.
 pub const step = 400
@@ -15,10 +17,6 @@ const widest_offset = 108
 
 // A station's platforms, and the box that covers them, are no further than this from its site.
 pub const platform_reach = 174
-
-pub spec fn is_octilinear(a: Point, b: Point) -> Bool {
-  a.x == b.x or a.y == b.y or a.x - b.x == a.y - b.y or a.x - b.x == b.y - a.y
-}
 
 // The corners of a line, as it's drawn.
 pub type Stroke { pub readonly points: List<Point> = [] }
@@ -54,7 +52,9 @@ pub data Linework {
 }
 
 pub fn Linework.new(tracks: [List<Point>], stations: [Point]) -> Linework {
-  runs = runs_of(tracks)
+  proved require every track in tracks { is_unbroken(track) }
+
+  runs = List.filled_by(tracks.size, line => runs_of(line, tracks[line])).flat_map(it => it)
   offsets = lanes.offsets_of(runs, stations)
   widest = offsets.map(offset => offset.abs()).max() else 0
   half_lane = (widest_offset / max(widest, 1)).clamp(2, usual_half_lane)

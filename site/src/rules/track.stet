@@ -6,9 +6,13 @@ import ./sites { Sites }
 // The points that a train passes after leaving one station and before reaching the next.
 pub type Leg = List<Point>
 
-// A step goes to a neighboring point: across, up or down, or at forty-five degrees.
+// A step goes to a neighboring point: across, up or down, or at forty-five degrees. A diagonal has
+// to be one of those that run through sites, since the others would shave a station's corner.
 spec fn is_step(from: Point, to: Point) -> Bool {
-  -1 <= to.x - from.x <= 1 and -1 <= to.y - from.y <= 1 and from != to
+  -1 <= to.x - from.x <= 1
+    and -1 <= to.y - from.y <= 1
+    and from != to
+    and (from.x == to.x or from.y == to.y or (from.x + from.y) % 2 == 0)
 }
 
 pub spec fn is_unbroken(track: [Point]) -> Bool {
@@ -53,10 +57,19 @@ fn sound_leg(suggested: [Point], from: Point, to: Point, sites: Sites) -> Leg {
 fn joins(leg: [Point], from: Point, to: Point) -> Bool {
   first = leg.first() else return false
   for i in 1..leg.size {
-    if leg[i - 1].steps_to(leg[i]) != 1 { return false }
+    if not can_step(leg[i - 1], leg[i]) { return false }
   }
 
-  from.steps_to(first) == 1 and leg[leg.size - 1].steps_to(to) == 1
+  can_step(from, first) and can_step(leg[leg.size - 1], to)
+}
+
+fn can_step(from: Point, to: Point) -> Bool {
+  claim result == is_step(from, to)
+
+  cuts_corner = from.x != to.x
+    and from.y != to.y
+    and (Point(from.x, to.y).is_site() or Point(to.x, from.y).is_site())
+  from.steps_to(to) == 1 and not cuts_corner
 }
 
 // Runs along an odd row and then an odd column, where no station can stand.

@@ -12,10 +12,11 @@ test "a sound suggestion is used as it is" {
   expect lay([0, 2], row(), [above]) == points([(0, 0), (1, -1), (2, -1), (3, -1), (4, 0)])
 }
 
-test "a suggestion that runs through a station, jumps or is missing gives way to a detour" {
+test "a suggestion that hits or shaves a station, jumps or is missing gives way to a detour" {
   leg = each(
     points([(1, 0), (2, 0), (3, 0)]),
     points([(1, -1), (3, -1)]),
+    points([(1, 0), (2, -1), (3, 0)]),
     points([(1, 0)]),
     points([]),
   )
