@@ -4,7 +4,8 @@ import ./labels { Label }
 import ./markers { Marker }
 import ./paths
 import ./rivers { River }
-import ./strokes { Linework, platform_reach, step }
+import ./stretches { platform_reach, step }
+import ./strokes { Linework }
 import ./zones { Zone }
 import ../design { Design, Line }
 import ../rules/diagram { Diagram }

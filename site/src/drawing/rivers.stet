@@ -1,7 +1,7 @@
 // A river that winds across the map from west to east, keeping clear of stations and their names.
 import random
 import ./clutter { Clutter }
-import ./strokes { step }
+import ./stretches { step }
 import ../rules/grid { Bounds, Point }
 
 pub const width = 250

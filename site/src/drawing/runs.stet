@@ -57,6 +57,13 @@ fn run_from(line: Int, track: [Point], first: Int) -> Run {
   Run { line, from, to: track[last], first, last }
 }
 
+pub fn Run.has(self, point: Point) -> Bool {
+  claim result == is_on(point, @from, @to)
+
+  steps = @from.steps_to(point)
+  steps <= @from.steps_to(@to) and @from.plus(@from.toward(@to).times(steps)) == point
+}
+
 pub fn Run.heading(self) -> Int { @from.heading_to(@to) }
 
 // The heading of the run or of its reverse, whichever comes first on the compass.

@@ -1,7 +1,7 @@
 // The lettered and numbered squares that the index refers to, as in a street atlas.
 import unicode
 import ./chart { Chart, Station }
-import ./strokes { step }
+import ./stretches { step }
 import ../rules/grid { Bounds }
 
 // The frame's edges are between the grid's lines, so no station is on the edge of a square.

@@ -5,7 +5,7 @@ import ../drawing/lettering
 import ../drawing/paths
 import ../drawing/rivers { River }
 import ../drawing/squares
-import ../drawing/strokes { step }
+import ../drawing/stretches { step }
 import ../rules/grid { Bounds }
 
 pub view Scenery(chart: Chart, river_name: Str) {

@@ -2,7 +2,7 @@
 import page
 import ./artwork { StationMarker, StationName }
 import ../drawing/chart { Chart, Station }
-import ../drawing/strokes { step }
+import ../drawing/stretches { step }
 import ../rules/grid { Bounds, Point }
 import ../studio
 
