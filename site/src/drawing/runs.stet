@@ -26,6 +26,19 @@ pub spec fn make_up(runs: [Run], track: [Point]) -> Bool {
   }) and if track.size < 2 { runs.is_empty() } else { runs.last()?.last == track.size - 1 }
 }
 
+pub proof fn covers_every_point(runs: [Run], track: [Point], point: Point) {
+  require make_up(runs, track)
+  claim if track.size > 1 and track.has(point) {
+    any run in runs { is_on(point, run.from, run.to) }
+  }
+
+  if track.find(point) is some(position)
+      and runs.find_where(run => position <= run.last) is some(i) {
+    prove runs[i].first <= position
+    prove is_on(point, runs[i].from, runs[i].to)
+  }
+}
+
 pub fn runs_of(line: Int, track: [Point]) -> List<Run> {
   proved require is_unbroken(track)
   claim make_up(result, track)
