@@ -4,11 +4,11 @@ import ./labels { Label }
 import ./markers { Marker }
 import ./paths
 import ./rivers { River }
-import ./stretches { platform_reach, step }
-import ./strokes { Linework }
+import ./stretches { is_within, platform_reach, step }
+import ./strokes { Linework, Stroke, nears_only_sites_on_its_track }
 import ./zones { Zone }
 import ../design { Design, Line }
-import ../rules/diagram { Diagram }
+import ../rules/diagram { Diagram, calls_at_its_stations, passes_only_its_own_stations }
 import ../rules/grid { Bounds, Point, compass }
 
 pub data Station {
@@ -28,7 +28,8 @@ pub data Ring { key number: Int, outline: Text, caption: Point }
 pub data Chart {
   diagram: Diagram,
   lines: List<Line>,
-  // An SVG path for each line.
+  strokes: List<Stroke>,
+  // An SVG path for each stroke.
   tracks: List<Text>,
   track_width: Int,
   stations: List<Station>,
@@ -37,11 +38,50 @@ pub data Chart {
   frame: Bounds,
 }
 
+// The marker is drawn round the station's site on the grid, under the station's own name.
+spec fn Station.stands_for(self, number: Int, diagram: Diagram) -> Bool {
+  stop = diagram.network.stations[number]
+  @key == stop.key
+    and @name == stop.name
+    and @site == diagram.sites.points[number]
+    and @marker.corners.size == 4
+    and every corner in @marker.corners { is_within(platform_reach, corner, @site) }
+}
+
+// The marker hides the whole width of a line that calls there, and doesn't touch any other line.
+spec fn is_marked(marker: Marker, station: Int, route: [Int], stroke: Stroke, width: Int) -> Bool {
+  if route.has(station) {
+    route.size == 1
+      or (marker.radius > width and any point: Point { stroke.has(point) and marker.covers(point) })
+  } else {
+    every point: Point {
+      if stroke.has(point) { marker.is_clear_of(point, width) }
+    }
+  }
+}
+
 pub fn Chart.new(design: Design) -> Chart {
+  claim identical(result.diagram, design.grow()) and result.lines == design.lines
+  claim result.strokes.size == result.diagram.tracks.size
+  claim every line, track in result.diagram.tracks { result.strokes[line].follows(track) }
+
+  claim result.stations.size == result.diagram.network.stations.size
+  claim every i, station in result.stations { station.stands_for(i, result.diagram) }
+  claim every i, station in result.stations {
+    every line, route in result.diagram.network.routes {
+      is_marked(station.marker, i, route, result.strokes[line], result.track_width)
+    }
+  }
+
+  claim every station in result.stations {
+    if design.spots.pin_of(station.key) is some(pin) { station.site == pin }
+  }
+
   diagram = design.grow()
   work = Linework(diagram.tracks, diagram.sites.points)
   fare_zones = zones.around(hub_of(diagram), diagram.sites.points)
-  stations = stations_of(diagram, work, fare_zones)
+  markers = List.filled_by(diagram.sites.points.size, i => marker_of(i, diagram, work))
+  stations = stations_of(diagram, markers, work.strokes, fare_zones)
   var clutter = Clutter {
     markers: stations.map(it => it.marker.bounds()),
     words: stations.map(it => it.label.box),
@@ -54,6 +94,7 @@ pub fn Chart.new(design: Design) -> Chart {
   frame = frame_around(Bounds.around(clutter.bounds().corners() + outskirts))
   Chart {
     lines: design.lines,
+    strokes: work.strokes,
     tracks: track_paths(work),
     track_width: work.width,
     river: River(frame, clutter, design.seed),
@@ -101,17 +142,50 @@ fn ring_of(fare_zones: [Zone], i: Int, clutter: Clutter) -> Ring {
   Ring { number: i + 1, outline: paths.rounded_loop(corners, 260), caption }
 }
 
-fn stations_of(diagram: Diagram, work: Linework, fare_zones: [Zone]) -> List<Station> {
-  (stops, sites) = (diagram.network.stations, diagram.sites.points)
-  markers = List.filled_by(stops.size, i => {
-    // A line with only one stop has no track, and so no platform.
-    var platforms = work.platforms[i]
-    if platforms.is_empty() { platforms.push(sites[i].times(step)) }
-    room = Bounds.around([sites[i].times(step)]).grown(platform_reach)
-    Marker(platforms, room, diagram.network.lines_at(i).size > 1)
-  })
+fn marker_of(station: Int, diagram: Diagram, work: Linework) -> Marker {
+  require 0 <= station < diagram.sites.points.size
+  proved require work.shows(diagram.tracks, diagram.sites.points)
+  claim result.corners.size == 4
+  claim every corner in result.corners {
+    is_within(platform_reach, corner, diagram.sites.points[station])
+  }
 
-  names = labels.place(stops.map(stop => stop.name), markers.map(it => it.bounds()), work.strokes)
+  claim every line, route in diagram.network.routes {
+    is_marked(result, station, route, work.strokes[line], work.width)
+  }
+
+  site = diagram.sites.points[station]
+  middle = site.times(step)
+
+  // A line with only one stop has no track, and so no platform.
+  var platforms = work.platforms[station]
+  if platforms.is_empty() { platforms.push(middle) }
+  room = Bounds { low: middle, high: middle }.grown(platform_reach)
+  marker = Marker(platforms, room, diagram.network.lines_at(station).size > 1)
+
+  prove every line, route in diagram.network.routes {
+    is_marked(marker, station, route, work.strokes[line], work.width)
+  } by {
+    if route.has(station) {
+      calls_at_its_stations(diagram, line, station)
+    } else if diagram.tracks[line].has(site) {
+      passes_only_its_own_stations(diagram, line, station)
+    } else {
+      nears_only_sites_on_its_track(work.strokes[line], diagram.tracks[line], site)
+    }
+  }
+
+  marker
+}
+
+fn stations_of(
+  diagram: Diagram,
+  markers: [Marker],
+  strokes: [Stroke],
+  fare_zones: [Zone],
+) -> List<Station> {
+  (stops, sites) = (diagram.network.stations, diagram.sites.points)
+  names = labels.place(stops.map(stop => stop.name), markers.map(it => it.bounds()), strokes)
   List.filled_by(stops.size, i => Station {
     key: stops[i].key,
     number: i,

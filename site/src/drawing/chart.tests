@@ -22,21 +22,20 @@ fn distance(point: Point, a: Point, b: Point) -> F64 {
   (dx * dx + dy * dy).sqrt()
 }
 
-// The proofs are about the grid. This is about the ink, which has lanes and a width.
+// These networks are small, but a failure shrinks well. ink.tests has larger ones, with pins.
 test "no line's ink touches a station that it doesn't serve" (
   lines: List<[Name; 5]>,
   dials: Dials,
 ) {
   set_time_limit(120s)
   chart = Chart(design_of(lines[..min(lines.size, 7)].map(names => names.list()), dials))
-  work = Linework(chart.diagram.tracks, chart.diagram.sites.points)
   for station in chart.stations {
-    for line, stroke in work.strokes {
+    for line, stroke in chart.strokes {
       if station.lines.has(line) { continue }
       for i in 1..stroke.points.size {
         for corner in station.marker.corners {
           expect distance(corner, stroke.points[i - 1], stroke.points[i])
-            > F64(station.marker.radius + work.width / 2)
+            > F64(station.marker.radius + chart.track_width / 2)
         }
       }
     }
@@ -61,9 +60,8 @@ test "odd networks are charted too" {
 
 test "in the samples, no name lies on track or on another name" {
   chart = Chart(each(samples.maya(), samples.joe(), samples.biscuit()))
-  work = Linework(chart.diagram.tracks, chart.diagram.sites.points)
   for station in chart.stations {
-    expect not work.strokes.any(stroke => stroke.meets(station.label.box))
+    expect not chart.strokes.any(stroke => stroke.meets(station.label.box))
     expect chart.stations.count(other => other.label.box.overlaps(station.label.box)) == 1
   }
 }

@@ -126,24 +126,26 @@ pub data Linework {
   width: Int,
 }
 
+// Each stroke follows its track. A station's platforms are near it, and each line that calls there
+// runs through one.
+pub spec fn Linework.shows(self, tracks: [List<Point>], stations: [Point]) -> Bool {
+  @strokes.size == tracks.size
+    and @platforms.size == stations.size
+    and 0 < @width <= 60
+    and (every line, track in tracks { @strokes[line].follows(track) })
+    and every i, site in stations {
+      (every platform in @platforms[i] { is_within(platform_reach, platform, site) })
+        and every line, track in tracks {
+          if track.size > 1 and track.has(site) {
+            any platform in @platforms[i] { @strokes[line].has(platform) }
+          }
+        }
+    }
+}
+
 pub fn Linework.new(tracks: [List<Point>], stations: [Point]) -> Linework {
   proved require every track in tracks { is_unbroken(track) }
-  claim result.strokes.size == tracks.size and result.platforms.size == stations.size
-  claim 0 < result.width <= 60
-  claim every line, track in tracks { result.strokes[line].follows(track) }
-
-  // A station's platforms are near it, and each line that calls there runs through one.
-  claim every i, site in stations {
-    every platform in result.platforms[i] { is_within(platform_reach, platform, site) }
-  }
-
-  claim every i, site in stations {
-    every line, track in tracks {
-      if track.size > 1 and track.has(site) {
-        any platform in result.platforms[i] { result.strokes[line].has(platform) }
-      }
-    }
-  }
+  claim result.shows(tracks, stations)
 
   runs = List.filled_by(tracks.size, line => runs_of(line, tracks[line]))
   half_lanes = lanes.offsets_of(runs.flat_map(it => it), stations)

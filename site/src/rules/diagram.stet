@@ -27,6 +27,13 @@ pub fn Diagram.new(take network: Network, take sites: Sites, suggested: [List<Le
   Diagram { network, sites, tracks }
 }
 
+// A line's track reaches each of its stations, and has some length if there are several.
+pub proof fn calls_at_its_stations(diagram: Diagram, line: Int, station: Int) {
+  require 0 <= line < diagram.tracks.size and diagram.network.routes[line].has(station)
+  claim diagram.tracks[line].has(diagram.sites.points[station])
+  claim diagram.tracks[line].size >= diagram.network.routes[line].size
+}
+
 // A line never passes through a station that it doesn't serve.
 pub proof fn passes_only_its_own_stations(diagram: Diagram, line: Int, station: Int) {
   require 0 <= line < diagram.tracks.size and 0 <= station < diagram.sites.points.size

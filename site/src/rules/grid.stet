@@ -53,6 +53,14 @@ pub data Bounds { low: Point, high: Point }
 
 // The smallest rectangle that holds the points. With none, it's the origin.
 pub fn Bounds.around(points: [Point]) -> Bounds {
+  claim every point in points { result.has(point) }
+  claim if points.size > 0 {
+    (any point in points { point.x == result.low.x })
+      and (any point in points { point.y == result.low.y })
+      and (any point in points { point.x == result.high.x })
+      and (any point in points { point.y == result.high.y })
+  }
+
   var low = points.first() else Point(0, 0)
   var high = low
   for point in points {
