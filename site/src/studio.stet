@@ -40,6 +40,14 @@ var revision = 0
 var grown_revision = -1
 pub live is_growing = @grown_revision != @revision
 
+// Once it has caught up, the chart has the design's lines, and its pinned stations are on their
+// pins.
+tested claim if not @is_growing and @chart is some(shown) {
+  shown.lines == @design.lines and every station in shown.stations {
+    if @design.spots.pin_of(station.key) is some(point) { station.site == point }
+  }
+}
+
 task grow_chart {
   restart on @revision
 

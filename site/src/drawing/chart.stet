@@ -11,6 +11,9 @@ import ../design { Design, Line }
 import ../rules/diagram { Diagram, calls_at_its_stations, passes_only_its_own_stations }
 import ../rules/grid { Bounds, Point, compass }
 
+// Any more, and a line that goes round a station could cut into its marker.
+pub const bend_radius = 150
+
 pub data Station {
   key key: Text,
   number: Int,
@@ -204,6 +207,6 @@ fn track_paths(work: Linework) -> List<Text> {
   work.strokes.map(stroke => paths.rounded(stroke.points, corner => if platforms.has(corner) {
     30
   } else {
-    150
+    bend_radius
   }))
 }

@@ -1,11 +1,16 @@
 // Checks the brief's rules against the paths that go into the SVG, with their curves and their
 // width. It shares no geometry with the code that drew them.
+import codec
+import json
 import random { Rng }
-import ./chart { Chart }
+import test_tabs { BrowserTab, css, open_tab, wait }
+import ./chart { Chart, bend_radius }
+import ./markers { Marker }
 import ./paths
+import ./stretches { clearance, platform_reach }
 import ../design { Design, Line }
 import ../layout/dials { Dials }
-import ../rules/grid { Point }
+import ../rules/grid { Bounds, Point }
 
 data Place { x: F64, y: F64 }
 
@@ -91,8 +96,60 @@ fn ride(path: Str, width: F64, blots: [Blot]) -> List<Text> {
   met
 }
 
+data Picture { tracks: List<Text>, width: F64, blots: List<Blot> }
+
+fn box_of(path: Str) -> List<Place> { path.words().list()[..4].map(word => place_of(word)) }
+
+fn Picture.of(chart: Chart) -> Picture {
+  blots = chart.stations.map(station => Blot {
+    name: station.name,
+    box: box_of(paths.closed(station.marker.corners)),
+    radius: F64(station.marker.radius),
+  })
+
+  Picture { tracks: chart.tracks, width: F64(chart.track_width), blots }
+}
+
+// Reads the picture back from the page. `svg` is "#map" or "#poster".
+fn Picture.read(tab: BrowserTab, svg: Str) -> Picture {
+  var blots = List<Blot>(), tracks = List<Text>()
+  for i, name in tab.texts(css("{svg} .name")) {
+    station = if svg == "#map" { "#station-{i} .marker" } else { ":nth-child({i + 1} of .marker)" }
+    rim = "{svg} {station} :first-child"
+    blots.push(Blot { name, box: box_of(path_of(tab, rim)), radius: width_of(tab, rim) / 2.0 })
+  }
+
+  for line in 1..=tab.count(css("{svg} .track")) {
+    tracks.push(path_of(tab, "{svg} .track:nth-child({line})"))
+  }
+
+  Picture { tracks, width: width_of(tab, "{svg} g:has(> .track)"), blots }
+}
+
+fn path_of(tab: BrowserTab, selector: Str) -> Text {
+  tab.attribute(css(selector), "d") else panic("{selector} has no path")
+}
+
+fn width_of(tab: BrowserTab, selector: Str) -> F64 {
+  tab.attribute(css(selector), "stroke-width")?.to_float() else panic("{selector} has no width")
+}
+
 // The stops are named by numbers, and `pins` has the column and row of some of them.
-fn expect_inked(lines: [List<Int>], pins: [(Int, Int, Int)], dials: Dials) {
+fn Picture.expect_to_show(self, lines: [List<Int>], pins: [(Int, Int, Int)]) {
+  listed = Set.of(lines.flat_map(stops => stops))
+  expect @width > 0.0 and @tracks.size == lines.size and @blots.size == listed.size
+  for i, stops in lines {
+    expect ride(@tracks[i], @width, @blots) == stops.map(it => "{it}")
+  }
+
+  for (stop, x, y) in pins.filter(pin => listed.has(pin.0)) {
+    blot = @blots.first_where(it => it.name == "{stop}") else panic("{stop} has no marker")
+    pin = Place { x: F64(800 * x), y: F64(800 * y) }
+    expect blot.box.all(corner => corner.distance(pin) < 400.0)
+  }
+}
+
+fn design_of(lines: [List<Int>], pins: [(Int, Int, Int)], dials: Dials) -> Design {
   var design = Design { dials, is_settled: true }
   for stops in lines {
     design.lines.push(Line { name: "", ink: :red, stops: stops.map(it => "{it}").join("\n") })
@@ -100,24 +157,11 @@ fn expect_inked(lines: [List<Int>], pins: [(Int, Int, Int)], dials: Dials) {
 
   for (stop, x, y) in pins { design.pin("{stop}", Point(2 * x, 2 * y)) }
 
-  chart = Chart(design)
-  blots = chart.stations.map(station => Blot {
-    name: station.name,
-    box: paths.closed(station.marker.corners).words().list()[..4].map(word => place_of(word)),
-    radius: F64(station.marker.radius),
-  })
+  design
+}
 
-  expect chart.track_width > 0 and blots.size == Set.of(lines.flat_map(stops => stops)).size
-  for i, stops in lines {
-    expect ride(chart.tracks[i], F64(chart.track_width), blots) == stops.map(it => "{it}")
-  }
-
-  for (stop, x, y) in pins {
-    blot = blots.first_where(it => it.name == "{stop}") else continue
-    expect blot.box.all(
-      corner => corner.distance(Place { x: F64(800 * x), y: F64(800 * y) }) < 400.0
-    )
-  }
+fn expect_inked(lines: [List<Int>], pins: [(Int, Int, Int)], dials: Dials) {
+  Picture.of(Chart(design_of(lines, pins, dials))).expect_to_show(lines, pins)
 }
 
 // Lines of up to 12 stops. Many follow an earlier one for a while, which makes bundles.
@@ -186,4 +230,31 @@ test "on a map that's grown round a few pins, each line's ink meets just its own
     crowded_pins(rng.below(6), edit rng),
     dials,
   )
+}
+
+test "the page and the poster show a generated map, through every dial and Regrow" with test_tabs {
+  set_time_limit(300s)
+  var rng = random.new(each(1, 2, 3))
+  (lines, pins) = (tangle(8, 14, edit rng), crowded_pins(5, edit rng))
+  tab = open_tab("/#map={codec.base64_url(json.encode(design_of(lines, pins, Dials {})))}")
+  wait(1s)
+  for dial in ["Compact", "Straight", "Bundled"] {
+    tab.type(dial, "{rng.between(0, 10)}")
+    wait(1s)
+    Picture.read(tab, "#map").expect_to_show(lines, pins)
+  }
+
+  tab.click("Regrow")
+  wait(1s)
+  tab.click("Poster")
+  for svg in ["#map", "#poster"] { Picture.read(tab, svg).expect_to_show(lines, pins) }
+}
+
+// The proofs are about sharp corners. This is the nearest that they let a bend come to a marker.
+test "a rounded corner clears the largest marker" {
+  (near, reach) = (clearance + 1, F64(platform_reach))
+  corner = Place { x: reach, y: reach }
+  path = paths.rounded([Point(near, -800), Point(near, near), Point(-800, near)], _ => bend_radius)
+  marker = Marker([Point(0, 0)], Bounds.around([]), true)
+  expect ride(path, 60.0, [Blot { name: "", box: [corner], radius: F64(marker.radius) }]) == []
 }
