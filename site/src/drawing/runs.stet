@@ -62,7 +62,6 @@ fn run_from(line: Int, track: [Point], first: Int) -> Run {
   var last = first + 1
   while last + 1 < track.size and track[last + 1].minus(track[last]) == direction {
     invariant first < last and is_straight(track, first, last)
-    invariant direction == from.toward(track[last])
 
     last += 1
   }

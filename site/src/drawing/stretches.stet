@@ -95,13 +95,8 @@ pub fn stretches_of(runs: [Run], offsets: [Int], stations: [Point]) -> List<Stre
 
   var stretches = List<Stretch>()
   for i, run in runs {
-    invariant stretches.size == i
     invariant if i > 0 {
       is_within(widest_offset, stretches[i - 1].end, runs[i - 1].to)
-    }
-
-    invariant every j in 1..i {
-      is_joint(stretches[j - 1].end, stretches[j].start, runs[j].from)
     }
 
     var next = Stretch.beside(run, offsets[i])

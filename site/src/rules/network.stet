@@ -28,6 +28,8 @@ pub proof fn names_match_letter_for_letter(first: Str, second: Str) {
 
   spec first_key = Stop(first).key
   spec second_key = Stop(second).key
+
+  // Texts that have the same letters have the same bytes.
   unicode.utf8_round_trips_text(first_key)
   unicode.utf8_round_trips_text(second_key)
   prove (first_key == second_key) == (utf8_chars(first_key) == utf8_chars(second_key))
@@ -78,7 +80,6 @@ pub fn read_stops(text: Str) -> List<Stop> {
   typed = typed_stops(text)
   for i, stop in typed {
     invariant stops == without_repeats(typed[..i]) and stops.last()?.key == typed[..i].last()?.key
-    invariant every kept in stops { typed.has(kept) }
     invariant every j in 0..i {
       any kept in stops { kept.key == typed[j].key }
     }

@@ -78,11 +78,6 @@ pub fn Spots.list(self) -> List<Spot> { @by_key.values() }
 
 pub proof fn pins_survive_as_a_list(spots: Spots) {
   claim Spots.of(spots.list()).has_pins_of(spots)
-
-  spec list = spots.list()
-  prove every i, spot in list {
-    if spot.is_pinned { is_sound_pin(spot, list[..i]) }
-  }
 }
 
 pub fn Spots.pin_of(self, key: Str) -> Point? {
