@@ -35,3 +35,14 @@ test "a name is one interchange, whatever its style of apostrophe" {
   expect tab.texts(css(".index .stop")) == ["Class of '99", "Hull", "Leeds", "York"]
   expect tab.count(css(".index li:first-child [role=img]")) == 3
 }
+
+test "what can't be seen in a pasted name makes no second station, and no nameless one" {
+  tab = open_studio()
+  tab.click("New map")
+  tab.click("Start from scratch")
+  type_stops(tab, "Leeds, \u{200e}, York")
+  tab.click("Add a line")
+  type_stops(tab, "Leeds\u{200b}, Hull, \u{200e}, \u{202a}York\u{202c}")
+  expect tab.texts(css(".index .stop")) == ["Hull", "Leeds", "York"]
+  expect tab.texts(css(".index .interchange")) == ["Leeds", "York"]
+}
