@@ -77,3 +77,34 @@ test "the routes are the rows that were typed, however each is written" (
 test "a row that isn't blank has a key that isn't" (row: Text) {
   expect row.is_blank() == Stop(row).key.is_blank()
 }
+
+// Unicode's own list of what isn't drawn. It's without the byte order mark, which counts as a
+// space, and the tags that spell out a flag.
+fn undrawn_marks() -> List<Char> {
+  ranges = unicode.property_ranges("Default_Ignorable_Code_Point") else panic("Unicode has this")
+  var marks = List<Char>()
+  for range in ranges.chunks(2) {
+    for code in range[0]..=range[1] {
+      if code is 0xfeff | 0xe0020..=0xe007f { continue }
+      marks.push(Char.of(u32(code)) else panic("none is a surrogate"))
+    }
+  }
+
+  marks
+}
+
+test "no mark that isn't drawn makes a stop, or changes which station a stop is" {
+  plain = "Nan’s Cafe\u{301}\n\nYork \nYork"
+  for mark in undrawn_marks() {
+    var marked = "{mark}"
+    for letter in plain.chars { marked.add("{letter}{mark}") }
+
+    expect Network([plain, marked].map(text => read_stops(text))).routes == [[0, 1], [0, 1]]
+  }
+}
+
+test "the flags of England and Scotland are different names" {
+  england = "🏴\u{e0067}\u{e0062}\u{e0065}\u{e006e}\u{e0067}\u{e007f}"
+  scotland = "🏴\u{e0067}\u{e0062}\u{e0073}\u{e0063}\u{e0074}\u{e007f}"
+  expect Stop(england).key != Stop(scotland).key
+}
