@@ -6,7 +6,8 @@ import ./layout/placement
 import ./layout/router
 import ./rules/diagram { Diagram }
 import ./rules/grid { Point }
-import ./rules/network { Network, lists, read_stops, spells, with_straight_apostrophes }
+import ./rules/invisibles { looks_blank }
+import ./rules/network { Network, Stop, lists, read_stops, spells }
 import ./rules/sites { Sites, Wish }
 import ./rules/spots { Spot, Spots, is_in_reach }
 
@@ -32,7 +33,7 @@ pub data Line { name: Text, ink: Ink, stops: Text }
 pub Line is Json
 
 pub fn Line.title(self) -> Text {
-  if @name.is_blank() { "{@ink.label} line" } else { @name.trim() }
+  if looks_blank(@name) { "{@ink.label} line" } else { @name.trim() }
 }
 
 pub data Design {
@@ -49,13 +50,13 @@ pub data Design {
 
 pub Design is Json
 
-// Reads a design from the browser's storage or a link. An older one's keys may have any style of
-// apostrophe. Of spots that now share a key, the first pinned one is kept, or else the first.
+// Reads a design from the browser's storage or a link. An older one's keys may have invisible
+// marks, or any style of apostrophe. Of spots that now share a key, the first pinned one is kept,
+// or else the first.
 pub fn Design.from_saved(text: Str) -> Design? {
   var design = try json.try_decode<Design>(text)
   saved = design.spots.list()
-  design.spots =
-    Spots.of(saved.map(spot => Spot { ..spot, key: with_straight_apostrophes(spot.key) }))
+  design.spots = Spots.of(saved.map(spot => Spot { ..spot, key: Stop(spot.key).key }))
   if design.spots.by_key.size < saved.size { design.is_settled = false }
   design
 }

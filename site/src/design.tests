@@ -1,3 +1,4 @@
+import unicode
 import ./samples { line }
 
 fn settled(take design: Design) -> Design {
@@ -127,4 +128,16 @@ test "a pin that waits is dropped when another station is pinned in its place" {
   design.pin("a", Point(20, 20))
   design.set_stops(0, "A\nB\nC")
   expect design.pins() == [Spot { key: "a", point: Point(20, 20), is_pinned: true }]
+}
+
+// Keys were saved like this, with their invisible marks, and at first with their own apostrophes.
+test "a pin is still its station's when a design is opened, whichever way its key was saved" (
+  words: List<Text>,
+) {
+  name = "A" + words.join(each("", "\u{200b}", " \u{200e} ", "\u{feff}", "’", "❤\u{fe0f}"))
+  point = Point(4, 4)
+  for key in [unicode.name_key(unicode.words(name).join(" ")), Stop(name).key] {
+    saved = Design { spots: Spots.of([Spot { key, point, is_pinned: true }]) }
+    expect Design.from_saved(json.encode(saved))?.spots.pin_of(Stop(name).key) == point
+  }
 }

@@ -1,11 +1,12 @@
 // Works out what an edit did to a list of stops, from its text before and after.
+import ./rules/invisibles { looks_blank }
 import ./rules/network { Stop }
 
 // Blank rows count, even at the end.
 fn rows_of(text: Str) -> List<Str> { text.split('\n').list() }
 
 fn keys_of(rows: [Str]) -> List<Text> {
-  rows.filter(row => not row.is_blank()).map(row => Stop(row).key)
+  rows.filter(row => not looks_blank(row)).map(row => Stop(row).key)
 }
 
 spec fn differ_only_at(row: Int, was: [Str], now: [Str]) -> Bool {
@@ -36,7 +37,7 @@ pub fn correction(before: Str, after: Str) -> Correction? {
   claim every row: Int {
     if differ_only_at(row, rows_of(before), rows_of(after)) {
       (from, to) = (rows_of(before)[row], rows_of(after)[row])
-      if from.is_blank() or to.is_blank() {
+      if looks_blank(from) or looks_blank(to) {
         result is none
       } else {
         result == Correction { from: Stop(from).key, to: Stop(to).key }

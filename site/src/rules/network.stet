@@ -1,17 +1,23 @@
 // Turns lists of named stops into numbered stations, and says which of them each line calls at.
 import unicode
+import ./invisibles { looks_blank, without_invisibles }
 
-// Two stops are the same place if they have the same key, whatever their capitals, spacing and
-// apostrophes. Pins are saved by key, so `Design.from_saved` has to follow any change here.
+// Two stops are the same place if they have the same key, whatever their capitals, spacing,
+// apostrophes and invisible marks. Pins are saved by key, and `Design.from_saved` reads an old key
+// as a name, so a change here has to give both the same new key.
 pub data Stop { name: Text, key: Text }
 
 pub fn Stop.new(typed: Str) -> Stop {
-  name = unicode.words(typed).join(" ")
-  Stop { key: with_straight_apostrophes(unicode.name_key(name)), name }
+  Stop { key: with_straight_apostrophes(folded(typed)), name: single_spaced(typed) }
 }
 
-// A name without its capitals and extra spaces, as Stet's Unicode library sees them.
-fn folded(typed: Str) -> Text { unicode.name_key(unicode.words(typed).join(" ")) }
+fn single_spaced(text: Str) -> Text { unicode.words(text).join(" ") }
+
+// A name without its capitals, extra spaces and invisible marks. It's spaced first too, since a
+// byte order mark is shown as a space.
+fn folded(typed: Str) -> Text {
+  unicode.name_key(single_spaced(without_invisibles(single_spaced(typed))))
+}
 
 spec fn is_apostrophe(letter: Int) -> Bool {
   letter is 0x27 | 0x2019 | 0x2018 | 0x2bc | 0x60 | 0xb4
@@ -36,7 +42,7 @@ pub proof fn names_match_letter_for_letter(first: Str, second: Str) {
 }
 
 // Phones and keyboards differ in which of these marks they type for an apostrophe.
-pub fn with_straight_apostrophes(text: Str) -> Text {
+fn with_straight_apostrophes(text: Str) -> Text {
   claim utf8_chars(result) == utf8_chars(text).map(it => if is_apostrophe(it) { 0x27 } else { it })
 
   var straight = ""
@@ -49,15 +55,15 @@ pub fn with_straight_apostrophes(text: Str) -> Text {
 
 // Reads one stop from each row that isn't blank.
 pub fn typed_stops(text: Str) -> List<Stop> {
-  spec rows = text.lines().filter(row => not row.is_blank())
+  spec rows = text.lines().filter(row => not looks_blank(row))
   claim result.size == rows.size and every i, row in rows { result[i] == Stop(row) }
 
-  text.lines().filter(row => not row.is_blank()).map(row => Stop(row))
+  text.lines().filter(row => not looks_blank(row)).map(row => Stop(row))
 }
 
 // Some row of the text has a name with this key.
 pub spec fn lists(text: Str, key: Str) -> Bool {
-  any row in text.lines() { not row.is_blank() and Stop(row).key == key }
+  any row in text.lines() { not looks_blank(row) and Stop(row).key == key }
 }
 
 spec fn without_repeats(stops: [Stop]) -> [Stop] {

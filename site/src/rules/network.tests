@@ -75,7 +75,8 @@ test "the routes are the rows that were typed, however each is written" (
 }
 
 test "a row that isn't blank has a key that isn't" (row: Text) {
-  expect row.is_blank() == Stop(row).key.is_blank()
+  expect looks_blank(row) == Stop(row).key.is_blank()
+  expect looks_blank(row) or not row.is_blank()
 }
 
 // Unicode's own list of what isn't drawn. It's without the byte order mark, which counts as a

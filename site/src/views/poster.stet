@@ -9,6 +9,7 @@ import ../drawing/poster_layout {
 }
 import ../drawing/squares { Entry, index_of }
 import ../rules/grid { Point }
+import ../rules/invisibles { looks_blank }
 
 const gray: Literal = "#666b7d"
 
@@ -50,7 +51,7 @@ pub view Poster(design: Design, chart: Chart) {
 
 view Banner(design: Design, entries: [KeyEntry]) {
   live room = width - 3 * margin
-  live title: Text = if design.title.is_blank() { "Subway of Your Life" } else { design.title }
+  live title: Text = if looks_blank(design.title) { "Subway of Your Life" } else { design.title }
 
   <g class="banner">
     <rect width={width} height={banner_height}/>

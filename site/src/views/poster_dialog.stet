@@ -5,6 +5,7 @@ import widgets/toasts
 import ./poster { Poster }
 import ../drawing/chart { Chart }
 import ../drawing/poster_layout { PosterLayout }
+import ../rules/invisibles { looks_blank }
 import ../studio
 
 // Enough to print sharply on A3 paper.
@@ -32,7 +33,7 @@ pub view PosterDialog(chart: Chart, on.close) {
 
 fn file_name(extension: Str) -> Text {
   title = studio.design.title.trim()
-  "{if title.is_empty() { "Subway map" } else { title }}.{extension}"
+  "{if looks_blank(title) { "Subway map" } else { title }}.{extension}"
 }
 
 fn poster_svg() -> Text {
