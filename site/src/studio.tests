@@ -64,3 +64,14 @@ test "the page still works when what's saved is damaged, and storage is full" {
   type_stops(tab, "Leeds, Hull")
   expect_drawn(tab, ["Leeds, Hull"] + maya_lines[1..])
 }
+
+test "a look at a sample doesn't cost someone their own map" {
+  tab = open_studio()
+  type_stops(tab, "Cork, Oslo")
+  tab.click("New map")
+  tab.click("Sample: Biscuit’s Metro")
+  wait(1s)
+  tab.reload()
+  wait(1s)
+  expect tab.value("Stops, one on each row") == "Cork\nOslo"
+}
