@@ -1,4 +1,5 @@
-import test_tabs { css, wait }
+import codec
+import test_tabs { BrowserTab, css, wait }
 import ./reading { drawn_track, expect_drawn, maya_lines, open_studio, type_stops }
 
 with test_tabs
@@ -74,4 +75,65 @@ test "a look at a sample doesn't cost someone their own map" {
   tab.reload()
   wait(1s)
   expect tab.value("Stops, one on each row") == "Cork\nOslo"
+}
+
+type Work = title | dedication | river | line_name | ink | stops | new_line | dial | regrow | pin
+
+fn Work.make(self, tab: BrowserTab) {
+  match self {
+    :title => tab.type("Title", "Mine")
+    :dedication => tab.type("Dedication", "Mine")
+    :river => tab.type("The river’s name", "Mine")
+    :line_name => tab.type("Line name", "Mine")
+    :ink => tab.click("Teal")
+    :stops => type_stops(tab, "Mine")
+    :new_line => tab.click("Add a line")
+    :dial => tab.type("Bundled", "2")
+    :regrow => tab.click("Regrow")
+    :pin => tab.press_in("Leeds", "enter")
+  }
+
+  wait(1s)
+}
+
+// Tries the link, and then each item of the New map menu.
+fn ask_for_another_map(tab: BrowserTab, way: Int) {
+  if way == 0 {
+    tab.visit("/#map={codec.base64_url(`{"title": "Theirs"}`)}")
+  } else {
+    tab.click("New map")
+    tab.click(tab.texts(css("[role=menuitem]"))[way - 1])
+  }
+
+  wait(1s)
+}
+
+const way_count = 5
+
+test "whatever someone has changed, no other map replaces it until they agree" {
+  set_time_limit(120s)
+  tab = open_studio()
+  each(Work.all).make(tab)
+  own = tab.stored(:local, "design")
+  for way in 0..way_count {
+    ask_for_another_map(tab, way)
+    expect tab.stored(:local, "design") == own
+    tab.click("Keep mine")
+    wait(1s)
+    expect tab.stored(:local, "design") == own
+  }
+
+  tab.click("New map")
+  expect own is not none and tab.count(css("[role=menuitem]")) == way_count - 1
+}
+
+test "a map that's replaced by agreement comes back with Undo" {
+  set_time_limit(120s)
+  tab = open_studio()
+  Work.title.make(tab)
+  ask_for_another_map(tab, each(0..way_count))
+  tab.click("Open it")
+  expect tab.value("Title") != "Mine"
+  tab.click("Undo")
+  expect tab.value("Title") == "Mine"
 }
