@@ -2,12 +2,12 @@ import site
 import widgets/shortcuts { Command, Listener }
 import widgets/toasts { ToastList }
 import widgets/tooltips { Tooltips }
-import ./sharing { LinkQuestion }
 import ./studio
 import ./views/console { ControlDesk }
 import ./views/index { StopIndex }
 import ./views/lines { LineList }
 import ./views/map { MapStage }
+import ./views/offer_dialog { OfferDialog }
 import ./views/toolbar { Toolbar }
 
 // Annealing is the page's one heavy job, so it runs as Wasm.
@@ -60,7 +60,7 @@ view Page() {
       <ControlDesk/>
     </section>
     if studio.chart is some(chart) { <StopIndex chart={chart}/> }
-    <LinkQuestion/>
+    <OfferDialog/>
     <ToastList/>
     <Tooltips/>
   </main>

@@ -1,11 +1,20 @@
 // Made-up lives to start from.
 import ./design { Design, Ink, Line }
+import ./rules/spots { Spots }
 
 pub fn line(name: Str, ink: Ink, stops: Str) -> Line {
   Line { name, ink, stops: stops.replace(", ", "\n") }
 }
 
 pub fn blank() -> Design { Design { lines: [line("Homes", :red, "")] } }
+
+pub fn all() -> List<Design> { [maya(), joe(), biscuit()] }
+
+// Whether it's a sample or the blank map, with nothing typed, turned or pinned.
+pub fn is_untouched(design: Design) -> Bool {
+  ungrown = Design { ..design, spots: Spots(), is_settled: false }
+  (ungrown == blank() or all().has(ungrown)) and not design.spots.list().any(spot => spot.is_pinned)
+}
 
 pub fn maya() -> Design {
   Design {

@@ -17,12 +17,15 @@ live saved = storage.slot(
   on.outside_change: follow_other_tab(),
 )
 
-pub live has_saved_work = @saved.found is not none
-
 pub var design = @saved.value
 pub var history = History<Design>.new(200)
 pub var fresh_starts = 0
 var busy_control: Text? = none
+
+pub data Offer { design: Design, question: Text }
+
+// Another map, until the person says whether it may replace their own.
+pub var offered: Offer? = none
 
 // The run of typing in a list of stops. Any other change ends it, and time doesn't.
 var run: Run? = none
@@ -117,9 +120,25 @@ pub fn step_forward() {
   if @history.redo(edit @design) { save_and_grow() }
 }
 
-pub fn start_from(other: Design) {
-  if @has_saved_work and other != @design { toasts.show("Undo brings back the map that was here.") }
+// Only one map is saved, and Undo doesn't outlast a reload. So this asks before it replaces
+// someone's own.
+pub fn offer(other: Design, question: Text) {
+  if other == @design or samples.is_untouched(@design) {
+    start_from(other)
+  } else {
+    @offered = Offer { design: other, question }
+  }
+}
 
+pub fn accept_offer() {
+  accepted = @offered.take() else return
+  start_from(accepted.design)
+  toasts.show("Undo brings back the map that was here.")
+}
+
+pub fn decline_offer() { @offered = none }
+
+fn start_from(other: Design) {
   change((edit it) => it = other)
   @fresh_starts += 1
 }
