@@ -40,3 +40,13 @@ test "the poster downloads as an SVG that stands alone, and as a PNG" {
   expect svg.text().contains(`xmlns="http://www.w3.org/2000/svg"`)
   expect png.body[1..4] == "PNG".bytes and png.body.be32(16) == 3500
 }
+
+test "a poster that's downloaded at the first chance has the stop that was just typed" {
+  set_time_limit(120s)
+  tab = open_crossroads()
+  tab.type("Stops, one on each row", "Attic\nHub\nWedding")
+  tab.click("Poster")
+  expect becomes_true(30s, () => not tab.is_disabled("Download SVG"))
+  tab.click("Download SVG")
+  expect tab.downloads().map(file => file.text().contains(">Wedding<")) == [true]
+}
