@@ -1,4 +1,4 @@
-import test_tabs { becomes_true, css, wait }
+import test_tabs { BrowserTab, becomes_true, css, wait }
 import ../reading { open_crossroads, open_studio, type_stops }
 
 with test_tabs
@@ -49,4 +49,54 @@ test "a poster that's downloaded at the first chance has the stop that was just 
   expect becomes_true(30s, () => not tab.is_disabled("Download SVG"))
   tab.click("Download SVG")
   expect tab.downloads().map(file => file.text().contains(">Wedding<")) == [true]
+}
+
+type Change = stop | line_name | ink | removed_line | pin | dial | regrow | undo | other_tab
+
+fn Change.make(self, tab: BrowserTab) {
+  match self {
+    :stop => tab.type("Stops, one on each row", "Attic\nHub\nWedding")
+    :line_name => tab.type("Line name", "Houses")
+    :ink => tab.click("Teal")
+    :removed_line => tab.click("Remove this line")
+    :pin => tab.press_in("Zoo", "up")
+    :dial => tab.type("Compact", "10")
+    :regrow => tab.click("Regrow")
+    :undo => {
+      type_stops(tab, "Cork")
+      tab.click("Undo")
+    }
+    :other_tab => {
+      tab.click("Poster")
+      tab.store(:local, "design", `{"lines": [{"name": "", "ink": "red", "stops": "A\nB"}]}`)
+      return
+    }
+  }
+
+  tab.click("Poster")
+}
+
+// The poster's words, and the color and path of its first line. It's none if there's no poster.
+fn shown_poster(tab: BrowserTab) -> List<Text>? {
+  if tab.count(css("#poster")) == 0 { return none }
+  track = css("#poster .track:first-child")
+  tab.texts(css("#poster text")) + ["stroke", "d"].filter_map(name => tab.attribute(track, name))
+}
+
+test "after any change, the only poster that can be seen, saved or printed is the finished one" {
+  set_time_limit(120s)
+  tab = open_crossroads()
+  each(Change.all).make(tab)
+  var shown = Set<List<Text>>()
+  for _ in 0..20 {
+    poster = shown_poster(tab)
+    if poster is some(it) { _ = shown.add(it) }
+    for button in ["Download PNG", "Download SVG", "Print"] {
+      expect tab.is_disabled(button) == (poster is none)
+    }
+
+    wait(50ms)
+  }
+
+  expect shown.size == 1 and shown_poster(tab) is not none
 }
