@@ -94,6 +94,7 @@ test "the river's name and the dedication reach the poster" {
   tab.type("The river’s name", "The Lee")
   tab.type("Dedication", "Fifty!")
   tab.click("Poster")
+  wait(1s)
   expect tab.texts(css(".river-name")) == ["The Lee", "The Lee"]
   expect tab.texts(css(".banner text")) == ["Subway of Your Life", "Fifty!"]
 }

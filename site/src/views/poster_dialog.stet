@@ -16,18 +16,29 @@ pub view PosterDialog(chart: Chart, on.close) {
     <div class="row actions">
       <button
         class="primary"
-        disabled={download_png.running}
+        disabled={studio.is_growing or download_png.running}
         on.click={download_png(PosterLayout(chart).height)}
       >
         <Icon name={icons.download}/>"Download PNG"
       </button>
-      <button on.click={Files.download(File([poster_svg()], file_name("svg")))}>
+      <button
+        disabled={studio.is_growing}
+        on.click={Files.download(File([poster_svg()], file_name("svg")))}
+      >
         "Download SVG"
       </button>
-      <button on.click={Window.print()}><Icon name={icons.printer}/>"Print"</button>
+      <button disabled={studio.is_growing} on.click={Window.print()}>
+        <Icon name={icons.printer}/>"Print"
+      </button>
       <button class="ghost end" on.click={on.close()}>"Close"</button>
     </div>
-    <Poster design={studio.design} chart={chart}/>
+
+    // Until the new chart has grown, this one lacks the latest change.
+    if studio.is_growing {
+      <p role="status">"Laying track…"</p>
+    } else {
+      <Poster design={studio.design} chart={chart}/>
+    }
   </Dialog>
 }
 
