@@ -100,3 +100,21 @@ test "after any change, the only poster that can be seen, saved or printed is th
 
   expect shown.size == 1 and shown_poster(tab) is not none
 }
+
+// The PNG is made by the browser from the SVG, so it's only there if the browser can read that.
+fn downloaded_svg(tab: BrowserTab) -> Text {
+  tab.click("Poster")
+  tab.click("Download SVG")
+  tab.click("Download PNG")
+  expect becomes_true(30s, () => tab.downloads().size == 2)
+  tab.downloads()[0].text()
+}
+
+// Word processors and slides use a vertical tab for a line break within a paragraph.
+test "a dedication that's pasted with a soft line break can be downloaded" {
+  set_time_limit(120s)
+  tab = open_crossroads()
+  tab.paste("Dedication", "Happy\u{b}birthday")
+  wait(1s)
+  expect downloaded_svg(tab).contains(">Happy birthday<")
+}
