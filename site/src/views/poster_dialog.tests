@@ -1,4 +1,7 @@
-import test_tabs { BrowserTab, becomes_true, css, wait }
+import codec
+import json
+import test_tabs { BrowserTab, becomes_true, css, open_tab, wait }
+import ../design { Design, Line }
 import ../reading { open_crossroads, open_studio, type_stops }
 
 with test_tabs
@@ -117,4 +120,20 @@ test "a dedication that's pasted with a soft line break can be downloaded" {
   tab.paste("Dedication", "Happy\u{b}birthday")
   wait(1s)
   expect downloaded_svg(tab).contains(">Happy birthday<")
+}
+
+test "the poster can be downloaded with any awkward character, in any field" {
+  set_time_limit(120s)
+  codes = List.filled_by(256, code => code) + [0x2028, 0xfdd0, 0xfeff, 0xfffe, 0xffff, 0x10ffff]
+  var words = "First"
+  for letter in codes.filter_map(code => Char.of(u32(code))) { words.push_char(letter) }
+
+  words.add("🎂 Last")
+  line = Line { name: words, ink: :red, stops: words }
+  design = Design { title: words, subtitle: words, river: words, lines: [line] }
+  tab = open_tab("/#map={codec.base64_url(json.encode(design))}")
+  wait(1s)
+
+  // It ends the four names, the line's route in the key, and the last stop's row of the index.
+  expect downloaded_svg(tab).split_text("🎂 Last<").list().size - 1 == 6
 }
