@@ -5,6 +5,7 @@ import widgets/toasts
 import ./poster { Poster }
 import ../drawing/chart { Chart }
 import ../drawing/poster_layout { PosterLayout }
+import ../drawing/xml_text { with_only_xml_chars }
 import ../rules/invisibles { looks_blank }
 import ../studio
 
@@ -48,8 +49,8 @@ fn file_name(extension: Str) -> Text {
 }
 
 fn poster_svg() -> Text {
-  XMLSerializer()
-    .serialize_to_string(document.get_element_by_id("poster") else panic("the poster is showing"))
+  poster = document.get_element_by_id("poster") else panic("the poster is showing")
+  with_only_xml_chars(XMLSerializer().serialize_to_string(poster))
 }
 
 action download_png(poster_height: Int) {
