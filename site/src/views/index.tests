@@ -46,3 +46,16 @@ test "what can't be seen in a pasted name makes no second station, and no namele
   expect tab.texts(css(".index .stop")) == ["Hull", "Leeds", "York"]
   expect tab.texts(css(".index .interchange")) == ["Leeds", "York"]
 }
+
+test "letters with strokes and numbers are in their places, in the index and the other stops" {
+  tab = open_studio()
+  tab.click("New map")
+  tab.click("Start from scratch")
+  type_stops(tab, "Zürich, Łódź, Flat 10, Ørsted, Leeds, Flat 9, École, Paris, Đà Nẵng")
+  expected = "Đà Nẵng, École, Flat 9, Flat 10, Leeds, Łódź, Ørsted, Paris, Zürich"
+  expect tab.texts(css(".index .stop")).join(", ") == expected
+
+  tab.click("Add a line")
+  tab.press_in("Add a stop from another line", "down")
+  expect tab.texts(css("[role=option]")).join(", ") == expected
+}
