@@ -1,5 +1,5 @@
 // The lettered and numbered squares that the index refers to, as in a street atlas.
-import unicode
+import locale
 import ./chart { Chart, Station }
 import ./stretches { step }
 import ../rules/grid { Bounds }
@@ -30,9 +30,11 @@ fn letters(index: Int) -> Text {
 
 pub data Entry { station: Station, square: Text }
 
-// Every station in alphabetical order, taking no notice of capitals or accents.
+// Every station in the reader's alphabetical order.
 pub fn index_of(chart: Chart) -> List<Entry> {
-  chart.stations.sorted_by(station => unaccented(station.key)).map(station => {
+  var stations = chart.stations
+  locale.sort_by(edit stations, station => station.key)
+  stations.map(station => {
     at = station.site.times(step)
     Entry {
       station,
@@ -45,16 +47,6 @@ fn band_at(all: [Band], position: Int) -> Text {
   (all.first_where(band => position < band.to) else panic("stations are inside the frame")).name
 }
 
-fn unaccented(text: Str) -> Text {
-  var plain = ""
-  for c in unicode.nfd(text).chars {
-    if c is not '\u{300}'..='\u{36f}' { plain.push_char(c) }
-  }
-
-  plain
-}
-
 expect [0, 25, 26, 52].map(letters) == ["A", "Z", "AA", "BA"]
 expect bands(0, 3600, letters).map(band => band.to) == [1600, 3600]
-expect unaccented("école") == "ecole"
 expect [200, 1400, 1800].map(it => band_at(bands(0, 3600, letters), it)) == ["A", "A", "B"]

@@ -1,5 +1,6 @@
 // The lists of stops.
 import icons { Icon }
+import locale
 import unicode
 import widgets/combobox { Combobox }
 import ../design { Ink, Line }
@@ -106,11 +107,16 @@ fn letter_row(input: TextEvent, text: Str) -> Int? {
   text.bytes[..caret].count(byte => byte == '\n')
 }
 
+fn alphabetical(take stops: List<Stop>) -> List<Stop> {
+  locale.sort_by(edit stops, stop => stop.key)
+  stops
+}
+
 // Offers the stops of the other lines, so that nobody has to remember how they spelled one.
 view Connector(index: Int, line: Line, network: Network) {
   var query = ""
   live own = read_stops(line.stops).map(stop => stop.key)
-  live others = network.stations.filter(stop => not @own.has(stop.key)).sorted_by(stop => stop.key)
+  live others = alphabetical(network.stations.filter(stop => not @own.has(stop.key)))
   live matches = @others.filter(stop => stop.key.contains(Stop(@query).key)).map(stop => stop.name)
 
   fn add_stop(name: Str) {
