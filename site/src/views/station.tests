@@ -1,5 +1,7 @@
 import test_tabs { BrowserTab, css, wait }
-import ../reading { drawn_track, expect_drawn, lift, maya_lines, open_studio, site_of, type_stops }
+import ../reading {
+  drawn_track, expect_drawn, lift, maya_lines, open_crossroads, open_studio, site_of, type_stops,
+}
 
 with test_tabs
 
@@ -79,4 +81,15 @@ test "a pin from the arrow keys outlasts dials, Regrow, retyping and a new name"
   expect pinned(tab).size == 1 and site_of(tab, "Number 42b") == (x - 1, y - 2)
   tab.click("Unpin 1 station")
   expect pinned(tab) == []
+}
+
+test "a station keeps the focus when an arrow key takes it to the last unpinned one's place" {
+  tab = open_crossroads()
+  for name in ["École", "Eden", "Hub", "Zoo", "Attic", "bus"] { tab.press_in(name, "enter") }
+
+  tab.press("right")
+  wait(1s)
+  tab.press("up")
+  wait(1s)
+  expect site_of(tab, "bus") == (2, -1)
 }
