@@ -93,3 +93,26 @@ test "a station keeps the focus when an arrow key takes it to the last unpinned 
   wait(1s)
   expect site_of(tab, "bus") == (2, -1)
 }
+
+type Upheaval = regrow | compact | bundled | new_stop | all_new_stops | undo | other_tab
+
+test "however the map is changing, a station that stays on it keeps the focus" {
+  set_time_limit(120s)
+  tab = open_crossroads()
+  match each(Upheaval.all) {
+    :regrow => tab.click("Regrow")
+    :compact => tab.type("Compact", "9")
+    :bundled => tab.type("Bundled", "0")
+    :new_stop => tab.type("Stops, one on each row", "Ely\nAttic\nHub\nbus\nPier\nZoo")
+    :all_new_stops => tab.type("Stops, one on each row", "A\nB\nC\nD\nE")
+    :undo => for button in ["Regrow", "Regrow", "Undo"] { tab.click(button) }
+    :other_tab =>
+      tab.store(:local, "design", `{"lines": [{"name": "", "ink": "red", "stops": "Eden\nB"}]}`)
+  }
+
+  eden = css("#map [aria-label=Eden]")
+  tab.focus(eden)
+  expect tab.is_visible("Laying track…")
+  wait(1s)
+  expect tab.is_focused(eden) and not tab.is_visible("Laying track…")
+}
