@@ -45,12 +45,14 @@ view SubwayMap(chart: Chart, highlighted_line: Int?) {
     font-family={typeface}
     viewBox={view_box(chart.sheet())}
   >
+    <Scenery chart={chart} river_name={studio.design.river}/>
+
+    // The stations stay out of this, since one that's drawn afresh would lose the focus.
     <g class="planting" key={studio.plantings}>
-      <Scenery chart={chart} river_name={studio.design.river}/>
       <Tracks chart={chart} highlighted={highlighted_line}/>
-      for station in chart.stations {
-        <MovableStation chart={chart} station={station}/>
-      }
     </g>
+    for station in chart.stations {
+      <MovableStation chart={chart} station={station}/>
+    }
   </svg>
 }
