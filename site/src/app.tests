@@ -98,3 +98,9 @@ test "the river's name and the dedication reach the poster" {
   expect tab.texts(css(".river-name")) == ["The Lee", "The Lee"]
   expect tab.texts(css(".banner text")) == ["Subway of Your Life", "Fifty!"]
 }
+
+test "tabbing to a line's heading dims the others" {
+  tab = open_studio()
+  tab.press_in("Edit Work", "tab")
+  expect tab.is_focused("Edit Music") and tab.count(css(".track[opacity='1']")) == 1
+}
