@@ -1,4 +1,4 @@
-import test_tabs { css, wait }
+import test_tabs { BrowserTab, css, wait }
 import ./reading {
   drawn_station, expect_drawn, maya_lines, open_crossroads, open_studio, type_stops,
 }
@@ -103,4 +103,39 @@ test "tabbing to a line's heading dims the others" {
   tab = open_studio()
   tab.press_in("Edit Work", "tab")
   expect tab.is_focused("Edit Music") and tab.count(css(".track[opacity='1']")) == 1
+}
+
+// For each line, whether it's at full strength.
+fn bright_lines(tab: BrowserTab) -> List<Bool> {
+  List.filled_by(
+    tab.count(css(".track")),
+    i => tab.attribute(css(".track:nth-child({i + 1})"), "opacity") == "1",
+  )
+}
+
+test "wherever Tab stops among the lines, the map shows what the pointer would show there" {
+  tab = open_crossroads()
+  tab.click("Edit Homes")
+  stops = ["Edit Homes", "Edit Unused", "Edit Jobs", "Add a line"]
+  pointed = stops.map(label => {
+    tab.hover(label)
+    bright_lines(tab)
+  })
+
+  expect Set.of(pointed).size == stops.size
+  for i in [1, 2, 3, 2, 1, 0] {
+    tab.press(if i > 0 and tab.is_focused(stops[i - 1]) { "tab" } else { "shift+tab" })
+    expect tab.is_focused(stops[i]) and bright_lines(tab) == pointed[i]
+  }
+}
+
+test "the map isn't left dim when Undo removes the line that was picked out" {
+  tab = open_crossroads()
+  tab.click("Add a line")
+  tab.press("shift+tab")
+  wait(1s)
+  expect bright_lines(tab) == [false, false, false, true]
+  tab.press("ctrl+z")
+  wait(1s)
+  expect bright_lines(tab) == [true, true, true]
 }
