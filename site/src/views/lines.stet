@@ -7,10 +7,23 @@ import ../design { Ink, Line }
 import ../rules/network { Network, Stop, read_stops, typed_stops }
 import ../studio
 
-// `on.point` says which line the pointer is over, if any.
+// `on.point` says which line's heading the pointer or the keyboard has reached, if any.
 pub view LineList(on.point: Int?) {
   var open: Int? = 0
+  var pointed: Int? = none
   live network = studio.design.network()
+
+  fn point(line: Int?) {
+    @pointed = line
+    on.point(line)
+  }
+
+  // A heading that's removed isn't told that it has lost the focus.
+  task stop_pointing {
+    restart on studio.design.lines.size
+
+    point(none)
+  }
 
   fn add_line() {
     studio.change((edit design) => design.add_line())
@@ -21,7 +34,6 @@ pub view LineList(on.point: Int?) {
   fn remove_line(index: Int) {
     studio.change((edit design) => design.remove_line(index))
     @open = none
-    on.point(none)
   }
 
   <ul class="lines" aria-label="Lines" tabindex="-1">
@@ -32,8 +44,10 @@ pub view LineList(on.point: Int?) {
           aria-label="Edit {line.title()}"
           aria-expanded={@open == i}
           on.click={@open = if @open == i { none } else { i }}
-          on.pointerenter={if not event.touch { on.point(i) }}
-          on.pointerleave={on.point(none)}
+          on.pointerenter={if not event.touch { point(i) }}
+          on.pointerleave={point(none)}
+          on.keyup={if event.key == "Tab" { point(i) }}
+          on.blur={if @pointed == i { point(none) }}
         >
           <strong>{line.title()}</strong>
           <small>{read_stops(line.stops).size.with_noun("stop", "stops")}</small>
