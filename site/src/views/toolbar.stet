@@ -31,9 +31,13 @@ pub view Toolbar() {
     </button>
     <Menu class="ghost">
       view label() { <Icon name={icons.file_plus}/>"New map" }
-      <MenuItem on.click={studio.offer(samples.blank(), "Open a blank map?")}>"Start from scratch"</MenuItem>
+      <MenuItem on.click={studio.offer(samples.blank(), "Open a blank map?")}>
+        "Start from scratch"
+      </MenuItem>
       for sample in samples.all() key sample.title {
-        <MenuItem on.click={studio.offer(sample, "Open this sample?")}>"Sample: {sample.title}"</MenuItem>
+        <MenuItem on.click={studio.offer(sample, "Open this sample?")}>
+          "Sample: {sample.title}"
+        </MenuItem>
       }
     </Menu>
     <button
