@@ -1,5 +1,5 @@
 import test_tabs { BrowserTab, css, open_blank_tab, open_tab, wait }
-import ./reading { drawn_track, open_studio, site_of }
+import ./reading { drawn_track, open_studio, site_of, type_stops }
 
 with test_tabs
 
@@ -64,4 +64,63 @@ test "a link that pins two stations to one place opens with only the first one p
   wait(1s)
   expect clashing != older_map and tab.count(css(".pin")) == 1
   expect site_of(tab, "Class of ‘99") == (-1, -2) and site_of(tab, "York") == (0, -2)
+}
+
+fn inside(link: Str) -> Text {
+  bytes = codec.from_base64(link["/#{prefix}".size..]) else panic("a link is in base 64")
+  bytes.utf8_lossy()
+}
+
+fn press(tab: BrowserTab, keys: Str) {
+  for key in keys.words() { tab.press_in("Stops, one on each row", key) }
+}
+
+// Love's list is the one that's open.
+fn open_courtship() -> BrowserTab {
+  tab = open_studio()
+  tab.click("New map")
+  tab.click("Start from scratch")
+  tab.type("Line name", "Love")
+  type_stops(tab, "School Disco, Dating Sam, Wedding")
+  tab.click("Add a line")
+  tab.type("Line name", "Work")
+  type_stops(tab, "Shop, Wedding")
+  tab.click("Edit Love")
+  tab
+}
+
+fn add_dating_sam(tab: BrowserTab) {
+  press(tab, "ctrl+end enter")
+  tab.paste("Stops, one on each row", "Dating Sam")
+  wait(1s)
+  expect tab.is_visible("4 stations")
+}
+
+test "a pinned stop that's deleted isn't in the link, and its pin still waits at home" {
+  set_time_limit(120s)
+  mine = open_courtship()
+  mine.press_in("Dating Sam", "up")
+  wait(1s)
+  site = site_of(mine, "Dating Sam")
+  press(mine, "ctrl+home down shift+down delete")
+  wait(each(0s, 1s))
+  link = link_from(mine)
+  expect inside(link).contains("School Disco") and not inside(link).lower_ascii().contains("sam")
+
+  theirs = open_tab(link, browser: "friend")
+  wait(1s)
+  expect theirs.texts(css(".index .stop")) == ["School Disco", "Shop", "Wedding"]
+  for line in 1..=2 { expect drawn_track(theirs, line) == drawn_track(mine, line) }
+
+  add_dating_sam(theirs)
+  expect theirs.count(css(".pin")) == 0
+
+  mine.visit(link)
+  wait(1s)
+  expect not mine.is_visible("Keep mine")
+  mine.reload()
+  wait(1s)
+  add_dating_sam(mine)
+  expect mine.count(css("[aria-label='Dating Sam'] .pin")) == 1
+  expect site_of(mine, "Dating Sam") == site
 }
