@@ -124,3 +124,62 @@ test "a pinned stop that's deleted isn't in the link, and its pin still waits at
   expect mine.count(css("[aria-label='Dating Sam'] .pin")) == 1
   expect site_of(mine, "Dating Sam") == site
 }
+
+type Removal = rows | renamed | merged | whole_line
+
+// Takes Dating Sam off the map.
+fn Removal.make(self, tab: BrowserTab) {
+  match self {
+    :rows => tab.type("Stops, one on each row", "Wedding")
+    :renamed => tab.type("Stops, one on each row", "School Disco\nGap Year\nWedding")
+    :merged => tab.type("Stops, one on each row", "School Disco\nShop\nWedding")
+    :whole_line => tab.click("Remove this line")
+  }
+}
+
+// The paths of the track, the markers and the pins, and the names in the index.
+fn picture(tab: BrowserTab) -> List<Text?> {
+  var parts = List<Text?>()
+  for line in 1..=tab.count(css(".track")) {
+    parts.push(tab.attribute(css(".track:nth-child({line})"), "d"))
+  }
+
+  for name in tab.texts(css(".index .stop")) {
+    station = "#map [aria-label='{name}']"
+    parts.push(name)
+    parts.push(tab.attribute(css("{station} .marker :first-child"), "d"))
+    parts.push(tab.attribute(css(station), "aria-pressed"))
+  }
+
+  parts
+}
+
+test "however a stop goes, and however soon the link is copied, it holds the map and no more" {
+  set_time_limit(120s)
+  mine = open_courtship()
+  if each(false, true) {
+    for name in ["Dating Sam", "Shop"] { mine.press_in(name, "enter") }
+  }
+
+  wait(1s)
+  each(Removal.all).make(mine)
+  wait(each(0s, 1s))
+  link = link_from(mine)
+  theirs = open_tab(link, browser: "friend")
+  wait(1s)
+  expect picture(theirs) == picture(mine)
+
+  // Wherever a name might hide in the link, it's there just if it's on the map.
+  listed = mine.texts(css(".index .stop")).join("\n").lower_ascii()
+  for word in ["disco", "dating", "sam", "gap", "shop", "wedding"] {
+    expect inside(link).lower_ascii().contains(word) == listed.contains(word)
+  }
+
+  saved = mine.stored(:local, "design")
+  mine.visit(link)
+  for tab in [mine, open_tab(link)] {
+    wait(1s)
+    expect not tab.is_visible("Keep mine") and tab.stored(:local, "design") == saved
+    expect picture(tab) == picture(theirs)
+  }
+}
