@@ -97,6 +97,12 @@ pub fn Design.grow(self) -> Diagram {
   }
 
   network = @network()
+  sites = @sites(network)
+  legs = router.suggest_legs(network.routes, sites.points, @dials)
+  Diagram(network, sites, legs)
+}
+
+fn Design.sites(self, network: Network) -> Sites {
   known = network.stations.map(station => @spot(station.key)
     .map(spot => Wish { point: spot.point, is_pinned: spot.is_pinned }))
   var wishes = known.filter_map(wish => wish)
@@ -105,9 +111,32 @@ pub fn Design.grow(self) -> Diagram {
   }
 
   pins = network.stations.map(station => @spots.pin_of(station.key))
-  sites = Sites.on_pins(pins, wishes.map(wish => wish.point))
-  legs = router.suggest_legs(network.routes, sites.points, @dials)
-  Diagram(network, sites, legs)
+  Sites.on_pins(pins, wishes.map(wish => wish.point))
+}
+
+// What goes in a link. It leaves out the pins that wait, and the places of stops that have only
+// just gone, since each has a name that someone deleted.
+pub fn Design.for_link(self) -> Design {
+  claim identical(result, Design { ..self, spots: result.spots })
+  claim every key: Text {
+    result.spot(key) == if @is_listed(key) { @spot(key) } else { none }
+  }
+
+  var linked = self
+  linked.spots.keep_only(@network().stations.map(station => station.key))
+  linked
+}
+
+// Whether the link has this very map, and no waiting pin. It may have been copied before the map
+// had grown, so this compares where the stations would stand, and not what's remembered of that.
+pub fn Design.is_source_of(self, link: Design) -> Bool {
+  network = @network()
+  uprooted(@for_link()) == uprooted(link) and @sites(network) == link.sites(network)
+}
+
+fn uprooted(take design: Design) -> Design {
+  design.uproot()
+  design
 }
 
 // Remembers where the stations stand, so that the same diagram grows next time.

@@ -141,3 +141,27 @@ test "a pin is still its station's when a design is opened, whichever way its ke
     expect Design.from_saved(json.encode(saved))?.spots.pin_of(Stop(name).key) == point
   }
 }
+
+test "a link is a design's own only if opening it would change nothing on the map" {
+  var mine = small()
+  mine.pin("c", Point(20, 20))
+  older = copy mine
+  mine.set_stops(0, "A\nB")
+  expect settled(mine).is_source_of(mine.for_link()) and mine.is_source_of(settled(mine).for_link())
+
+  mine = settled(mine)
+  var moved = mine.for_link(), pinned = mine.for_link()
+  moved.pin("a", Point(-20, 20))
+  moved.unpin("a")
+  pinned.pin("a", mine.spot("a")?.point else panic("A has been placed"))
+  with_waiting_pin = copy mine
+  for other in [
+    older,
+    moved,
+    pinned,
+    with_waiting_pin,
+    Design { ..mine.for_link(), title: "New" },
+  ] {
+    expect not mine.is_source_of(other)
+  }
+}

@@ -1,4 +1,4 @@
-// A link carries a whole design after its #, which browsers don't send to any server.
+// A link carries a design after its #, which browsers don't send to any server.
 import browser
 import codec
 import json
@@ -13,7 +13,7 @@ pub action copy_link() {
   skip if running
 
   page_address = window.location.href.cut('#').0
-  link = "{page_address}#{prefix}{codec.base64_url(json.encode(studio.design))}"
+  link = "{page_address}#{prefix}{codec.base64_url(json.encode(studio.design.for_link()))}"
   if await Clipboard.write(link) {
     toasts.show("Link copied. Anyone who has it can open this map.", kind: :success)
   } else {
@@ -32,7 +32,11 @@ task open_link {
   fragment = router.fragment()
   code = fragment.strip_prefix(prefix) else return
   match decoded(code) {
-    some(shared) => studio.offer(shared, "Open the map in this link?")
+    some(shared) => {
+      // Someone's own link lacks their waiting pins, so they keep the design that has them.
+      is_own = studio.design.is_source_of(shared)
+      studio.offer(if is_own { studio.design } else { shared }, "Open the map in this link?")
+    }
     none => toasts.show("That link is damaged, or has been cut short.", kind: :error)
   }
 

@@ -1,5 +1,6 @@
 import test_tabs { BrowserTab, css, open_blank_tab, open_tab, wait }
-import ./reading { drawn_track, open_studio, site_of, type_stops }
+import ./reading { drawn_track, open_studio, site_of }
+import ./samples
 
 with test_tabs
 
@@ -75,17 +76,11 @@ fn press(tab: BrowserTab, keys: Str) {
   for key in keys.words() { tab.press_in("Stops, one on each row", key) }
 }
 
-// Love's list is the one that's open.
 fn open_courtship() -> BrowserTab {
-  tab = open_studio()
-  tab.click("New map")
-  tab.click("Start from scratch")
-  tab.type("Line name", "Love")
-  type_stops(tab, "School Disco, Dating Sam, Wedding")
-  tab.click("Add a line")
-  tab.type("Line name", "Work")
-  type_stops(tab, "Shop, Wedding")
-  tab.click("Edit Love")
+  love = samples.line("Love", :pink, "School Disco, Dating Sam, Wedding")
+  design = Design { lines: [love, samples.line("Work", :blue, "Shop, Wedding")] }
+  tab = open_tab("/#map={codec.base64_url(json.encode(design))}")
+  wait(1s)
   tab
 }
 
@@ -182,4 +177,15 @@ test "however a stop goes, and however soon the link is copied, it holds the map
     expect not tab.is_visible("Keep mine") and tab.stored(:local, "design") == saved
     expect picture(tab) == picture(theirs)
   }
+}
+
+test "an older link still brings its waiting pin, even to a map that's otherwise the same" {
+  waiting = older_map.replace(`Class of ‘99\nYork`, "York")
+  tab = open_tab("/#map={codec.base64_url(waiting.replace("true},", "false},"))}")
+  wait(1s)
+  tab.visit("/#map={codec.base64_url(waiting)}")
+  tab.click("Open it")
+  tab.paste("Stops, one on each row", "\nClass of '99")
+  wait(1s)
+  expect tab.count(css(".pin")) == 1 and site_of(tab, "Class of '99") == (-1, -2)
 }

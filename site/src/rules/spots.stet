@@ -113,6 +113,11 @@ pub fn Spots.forget_unpinned(edit self) {
   @by_key.retain((_, spot) => spot.is_pinned)
 }
 
+// Every other key goes, pinned or not.
+pub fn Spots.keep_only(edit self, keys: [Text]) {
+  @by_key.retain((key, _) => keys.has(key))
+}
+
 // Whatever was at that point loses its place.
 pub fn Spots.pin(edit self, key: Str, point: Point) {
   require point.is_site() and is_in_reach(point)
