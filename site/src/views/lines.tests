@@ -127,14 +127,9 @@ test "a pin that's waiting isn't taken by a name that begins like its own" {
   expect_pins(tab, [("Choir", site)])
 }
 
-// Its one line is Hull, York and Bath.
-fn open_short_line() -> BrowserTab {
+fn open_short_line(stops: Str = `Hull\nYork\nBath`) -> BrowserTab {
   tab = open_blank_tab()
-  tab.store(
-    :local,
-    "design",
-    `{"lines": [{"name": "", "ink": "red", "stops": "Hull\nYork\nBath"}]}`,
-  )
+  tab.store(:local, "design", `{"lines": [{"name": "", "ink": "red", "stops": "` + stops + `"}]}`)
   tab.visit("/")
   tab.set_frame_rate(4)
   wait(1s)
@@ -194,4 +189,19 @@ test "a name that's typed over several rows doesn't take the pin of its first le
   expect_pins(tab, [])
   press(tab, "enter B")
   expect_pins(tab, [("B", site)])
+}
+
+test "a name that's corrected, cut at once and pasted lower down keeps its pin" {
+  set_time_limit(120s)
+  tab = open_short_line(stops: `Leeds\nNumber 42\nYork\nBath`)
+  site = drag_two_down(tab, "Number 42")
+  press(tab, "ctrl+home down shift+end")
+  spell(tab, "Rose Cottage")
+  press(tab, "home {each("shift+down", "shift+end")} ctrl+x ctrl+end enter ctrl+v")
+  expect_pins(tab, [("Rose Cottage", site)])
+
+  press(tab, "ctrl+end enter")
+  spell(tab, "Number 42")
+  expect_pins(tab, [("Rose Cottage", site)])
+  expect tab.is_visible("5 stations")
 }
