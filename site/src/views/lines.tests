@@ -205,3 +205,54 @@ test "a name that's corrected, cut at once and pasted lower down keeps its pin" 
   expect_pins(tab, [("Rose Cottage", site)])
   expect tab.is_visible("5 stations")
 }
+
+// Each selects all of the middle row's name, starting from the end of it.
+table Selection   | keys: Str {
+  name            | "shift+home"
+  with_next_break | "home shift+down"
+  with_last_break | "shift+home shift+left"
+  with_next_row   | "home ctrl+shift+end"
+  with_some_more  | "right right shift+home shift+up shift+left shift+left"
+  everything      | "ctrl+a"
+}
+
+// York is pinned, and has just been corrected to Yorks.
+fn open_correction() -> (BrowserTab, (Int, Int)) {
+  tab = open_short_line()
+  site = pin(tab, "York")
+  press(tab, "ctrl+home down end s")
+  (tab, site)
+}
+
+test "whatever is cut with a corrected name, its pin waits for that name and not the old one" {
+  set_time_limit(120s)
+  (tab, site) = open_correction()
+  press(tab, "{each(Selection.all).keys} ctrl+x")
+  expect not tab.value(field).contains("Y")
+  press(tab, "ctrl+end enter")
+  tab.paste(field, "York")
+  expect_pins(tab, [])
+  press(tab, "enter")
+  tab.paste(field, "Yorks")
+  expect_pins(tab, [("Yorks", site)])
+}
+
+test "whatever is deleted with a corrected name, its pin waits for the old one" {
+  set_time_limit(120s)
+  (tab, site) = open_correction()
+  press(tab, "{each(Selection.all).keys} delete ctrl+end enter")
+  tab.paste(field, "Yorks")
+  expect_pins(tab, [])
+  press(tab, "enter")
+  tab.paste(field, "York")
+  expect_pins(tab, [("York", site)])
+}
+
+test "copying a name, or cutting only some of it, doesn't end the run" {
+  set_time_limit(120s)
+  (tab, site) = open_correction()
+  press(tab, each("shift+home ctrl+c", "shift+left shift+left ctrl+x", "ctrl+x"))
+  press(tab, "end shift+home backspace ctrl+end enter")
+  tab.paste(field, "York")
+  expect_pins(tab, [("York", site)])
+}
