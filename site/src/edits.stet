@@ -66,6 +66,18 @@ pub fn removes_row(before: Str, after: Str, row: Int) -> Bool {
   now.size < was.size and not in_place_of(row, was, now).any(it => it.contains(was[row]))
 }
 
+// Whether taking out these bytes would leave nothing of some row's name.
+pub fn has_whole_name(text: Str, from: Int, to: Int) -> Bool {
+  var start = 0
+  for row in rows_of(text) {
+    rest = row[..(from - start).clamp(0, row.size)] + row[(to - start).clamp(0, row.size)..]
+    if looks_blank(rest) and not looks_blank(row) { return true }
+    start += row.size + 1
+  }
+
+  false
+}
+
 // Whether the row has come apart, and given back a name that stood there in `original`.
 pub fn restores_name(original: Str, before: Str, after: Str, row: Int) -> Bool {
   was = rows_of(before)

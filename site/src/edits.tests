@@ -37,3 +37,14 @@ test removes_row {
   "A\nB\nC", "AB\nC", 1          => false
   "A\nBC", "A\nB\nC", 1          => false
 }
+
+test "a selection has a whole name just if it reaches from the start of one to its end" {
+  text = "Ely\n\n  St Ives\u{200b} \nA"
+  names = [(0, 3), (7, 14), (19, 20)]
+  edges = List.filled_by(text.size + 1, at => at).filter(at => at is not 15 | 16)
+  for from in edges {
+    for to in edges.filter(at => at >= from) {
+      expect has_whole_name(text, from, to) == names.any(name => from <= name.0 and name.1 <= to)
+    }
+  }
+}

@@ -86,6 +86,8 @@ pub fn enter_stops(line: Int, text: Str, letter_row: Int?) {
   @run = next_run
 }
 
+pub fn end_run() { @run = none }
+
 action note_use(control: Text?) {
   restart if running
 

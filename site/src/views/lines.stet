@@ -4,6 +4,7 @@ import locale
 import unicode
 import widgets/combobox { Combobox }
 import ../design { Ink, Line }
+import ../edits
 import ../rules/network { Network, Stop, read_stops, typed_stops }
 import ../studio
 
@@ -103,6 +104,7 @@ view LineEditor(index: Int, line: Line, network: Network, on.remove) {
         spellcheck="false"
         placeholder="Where it all began\nThe next place\nAnd the next"
         value={line.stops}
+        on.beforeinput={if cuts_whole_name(event, value) { studio.end_run() }}
         on.input={studio.enter_stops(index, value, letter_row(event, value))}
       ></textarea>
     </label>
@@ -119,6 +121,13 @@ fn letter_row(input: TextEvent, text: Str) -> Int? {
   if input.text.char_count() != 1 or input.text == "\n" { return none }
   (caret, _) = try input.selection
   text.bytes[..caret].count(byte => byte == '\n')
+}
+
+// A name that's cut is meant to come back as it is, so it's no spelling on the way. Dragging it
+// elsewhere is a cut and a paste too.
+fn cuts_whole_name(input: TextEvent, text: Str) -> Bool {
+  (from, to) = input.selection else return false
+  input.input_type is "deleteByCut" | "deleteByDrag" and edits.has_whole_name(text, from, to)
 }
 
 fn alphabetical(take stops: List<Stop>) -> List<Stop> {

@@ -256,3 +256,19 @@ test "copying a name, or cutting only some of it, doesn't end the run" {
   tab.paste(field, "York")
   expect_pins(tab, [("York", site)])
 }
+
+test "a corrected name that's dragged to another row keeps its pin" {
+  set_time_limit(120s)
+  tab = open_short_line(stops: `Hull\nYork\nBath\n`)
+  site = pin(tab, "York")
+  press(tab, "ctrl+home down end s shift+home")
+
+  // The rows are 24 pixels apart, and the last is blank.
+  tab.point_at(field, 50.0, 37.0)
+  tab.pointer_down()
+  for y in [49.0, 61.0, 85.0] { tab.point_at(field, 50.0, y) }
+
+  tab.pointer_up()
+  expect tab.value(field) == "Hull\nBath\nYorks"
+  expect_pins(tab, [("Yorks", site)])
+}
