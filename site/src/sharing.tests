@@ -189,3 +189,23 @@ test "an older link still brings its waiting pin, even to a map that's otherwise
   wait(1s)
   expect tab.count(css(".pin")) == 1 and site_of(tab, "Class of '99") == (-1, -2)
 }
+
+// The page saved this when the two styles of quotes still made two stations.
+const older_sheds = `{"lines":[{"name":"Homes","ink":"red","stops":"\"The Shed\"\nYork"},`
+  + `{"name":"Work","ink":"blue","stops":"“The Shed”\nBank"}],`
+  + `"spots":[{"key":"\"the shed\"","point":{"x":0,"y":0},"is_pinned":false},`
+  + `{"key":"york","point":{"x":2,"y":0},"is_pinned":false},`
+  + `{"key":"“the shed”","point":{"x":4,"y":4},"is_pinned":true},`
+  + `{"key":"bank","point":{"x":6,"y":4},"is_pinned":false}],"is_settled":true}`
+
+test "an older map's stations that differ only in their quotes open as one, on the pin" {
+  tab = open_blank_tab()
+  is_link = each(false, true)
+  if not is_link { tab.store(:local, "design", older_sheds) }
+  tab.visit(if is_link { "/#map={codec.base64_url(older_sheds)}" } else { "/" })
+  wait(1s)
+  expect tab.texts(css(".figures li"))[..2] == ["3 stations", "1 interchange"]
+  expect tab.texts(css(".index .interchange")) == [`"The Shed"`]
+  expect tab.texts(css(".station:has(.pin)")) == [`"The Shed"`]
+  expect site_of(tab, `\"The Shed\"`) == (2, 2)
+}

@@ -59,3 +59,14 @@ test "letters with strokes and numbers are in their places, in the index and the
   tab.press_in("Add a stop from another line", "down")
   expect tab.texts(css("[role=option]")).join(", ") == expected
 }
+
+test "a name is one interchange, whatever its style of quotes or dashes" {
+  tab = open_studio()
+  tab.click("New map")
+  tab.click("Start from scratch")
+  type_stops(tab, `"The Shed", Stoke-on-Trent, Izmir`)
+  tab.click("Add a line")
+  type_stops(tab, "“The Shed”, Stoke–on—Trent, İzmir, The Shed")
+  expect tab.texts(css(".figures li"))[..2] == ["5 stations", "2 interchanges"]
+  expect tab.texts(css(".index .interchange")) == [`"The Shed"`, "Stoke-on-Trent"]
+}
