@@ -130,11 +130,11 @@ test "a pin that waits is dropped when another station is pinned in its place" {
   expect design.pins() == [Spot { key: "a", point: Point(20, 20), is_pinned: true }]
 }
 
-// Keys were saved like this, with their invisible marks, and at first with their own apostrophes.
+// Keys were saved like this, with their invisible marks, and at first with their own punctuation.
 test "a pin is still its station's when a design is opened, whichever way its key was saved" (
   words: List<Text>,
 ) {
-  name = "A" + words.join(each("", "\u{200b}", " \u{200e} ", "\u{feff}", "’", "❤\u{fe0f}"))
+  name = "A" + words.join(each("", "\u{200b}", " \u{200e} ", "\u{feff}", "’", "“", "–", "❤\u{fe0f}"))
   point = Point(4, 4)
   for key in [unicode.name_key(unicode.words(name).join(" ")), Stop(name).key] {
     saved = Design { spots: Spots.of([Spot { key, point, is_pinned: true }]) }

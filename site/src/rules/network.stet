@@ -23,14 +23,23 @@ spec fn is_apostrophe(letter: Int) -> Bool {
   letter is 0x27 | 0x2019 | 0x2018 | 0x2bc | 0x60 | 0xb4
 }
 
-// Two names match just when they have the same letters, counting all apostrophes as one.
+spec fn is_double_quote(letter: Int) -> Bool { letter is 0x22 | 0x201c | 0x201d | 0x201e }
+spec fn is_dash(letter: Int) -> Bool { letter is 0x2d | 0x2010 | 0x2013 | 0x2014 }
+
+spec fn are_alike(a: Int, b: Int) -> Bool {
+  a == b
+    or (is_apostrophe(a) and is_apostrophe(b))
+    or (is_double_quote(a) and is_double_quote(b))
+    or (is_dash(a) and is_dash(b))
+}
+
+// Two names match just when they have the same letters, counting all apostrophes as one mark, the
+// double quotes as another, and the dashes as a third.
 pub proof fn names_match_letter_for_letter(first: Str, second: Str) {
   spec a = utf8_chars(folded(first))
   spec b = utf8_chars(folded(second))
   claim (Stop(first).key == Stop(second).key)
-    == (a.size == b.size and every i in 0..a.size {
-      a[i] == b[i] or (is_apostrophe(a[i]) and is_apostrophe(b[i]))
-    })
+    == (a.size == b.size and every i in 0..a.size { are_alike(a[i], b[i]) })
 
   spec first_key = Stop(first).key
   spec second_key = Stop(second).key

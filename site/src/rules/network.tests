@@ -22,6 +22,8 @@ table Piece  | ways: Str {
   letter     | "n,N"
   accented   | "é,É,e\u{301}"
   apostrophe | "',’,‘,ʼ,`,´"
+  quote      | `",“,”,„`
+  dash       | "-,‐,–,—"
   next_word  | " x,   X,\tx,\u{a0}x"
 }
 
@@ -30,7 +32,7 @@ fn Piece.written(self, style: u8) -> Text {
   ways[Int(style) % ways.size]
 }
 
-test "a name has its plain key, whatever its capitals, spacing and apostrophes" (
+test "a name has its plain key, whatever its capitals, spacing, quotes and dashes" (
   pieces: List<(Piece, u8)>,
 ) {
   plain = pieces.map(((piece, _)) => piece.written(0)).join("")
