@@ -51,8 +51,8 @@ pub data Design {
 pub Design is Json
 
 // Reads a design from the browser's storage or a link. An older one's keys may have invisible
-// marks, or any style of apostrophe. Of spots that now share a key, the first pinned one is kept,
-// or else the first.
+// marks, or any style of quotes and dashes. Of spots that now share a key, the first pinned one is
+// kept, or else the first.
 pub fn Design.from_saved(text: Str) -> Design? {
   var design = try json.try_decode<Design>(text)
   saved = design.spots.list()

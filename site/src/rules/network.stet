@@ -3,12 +3,12 @@ import unicode
 import ./invisibles { looks_blank, without_invisibles }
 
 // Two stops are the same place if they have the same key, whatever their capitals, spacing,
-// apostrophes and invisible marks. Pins are saved by key, and `Design.from_saved` reads an old key
-// as a name, so a change here has to give both the same new key.
+// invisible marks and style of quotes or dashes. Pins are saved by key, and `Design.from_saved`
+// reads an old key as a name, so a change here has to give both the same new key.
 pub data Stop { name: Text, key: Text }
 
 pub fn Stop.new(typed: Str) -> Stop {
-  Stop { key: with_straight_apostrophes(folded(typed)), name: single_spaced(typed) }
+  Stop { key: with_plain_marks(folded(typed)), name: single_spaced(typed) }
 }
 
 fn single_spaced(text: Str) -> Text { unicode.words(text).join(" ") }
@@ -50,16 +50,29 @@ pub proof fn names_match_letter_for_letter(first: Str, second: Str) {
   prove (first_key == second_key) == (utf8_chars(first_key) == utf8_chars(second_key))
 }
 
-// Phones and keyboards differ in which of these marks they type for an apostrophe.
-fn with_straight_apostrophes(text: Str) -> Text {
-  claim utf8_chars(result) == utf8_chars(text).map(it => if is_apostrophe(it) { 0x27 } else { it })
+// Phones and word processors swap these marks unasked.
+table plain_mark(letter: Char) -> Char {
+  '’' or '‘' or 'ʼ' or '`' or '´' => '\''
+  '“' or '”' or '„'               => '"'
+  '‐' or '–' or '—'               => '-'
+  else                            => letter
+}
 
-  var straight = ""
-  for letter in text.chars {
-    straight.push_char(if letter is '’' | '‘' | 'ʼ' | '`' | '´' { '\'' } else { letter })
-  }
+fn with_plain_marks(text: Str) -> Text {
+  claim utf8_chars(result) == utf8_chars(text).map(it => if is_apostrophe(it) {
+    0x27
+  } else if is_double_quote(it) {
+    0x22
+  } else if is_dash(it) {
+    0x2d
+  } else {
+    it
+  })
 
-  straight
+  var plain = ""
+  for letter in text.chars { plain.push_char(plain_mark(letter)) }
+
+  plain
 }
 
 // Reads one stop from each row that isn't blank.
