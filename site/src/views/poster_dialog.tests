@@ -137,3 +137,22 @@ test "the poster can be downloaded with any awkward character, in any field" {
   // It ends the four names, the line's route in the key, and the last stop's row of the index.
   expect downloaded_svg(tab).split_text("🎂 Last<").list().size - 1 == 6
 }
+
+test "a control character is a space in the preview, the print, the download and a stop's name" {
+  set_time_limit(120s)
+  lines: List<Line> = [
+    Line { name: "Homes", ink: :red, stops: "Leeds\nNew\u{1}York\n\u{2}" },
+    Line { name: "Work", ink: :blue, stops: "New York\nBank" },
+  ]
+  design = Design { title: "The Tom\u{b}Line", lines }
+  tab = open_tab("/#map={codec.base64_url(json.encode(design))}")
+  wait(1s)
+  expect tab.texts(css(".index .stop")) == ["Bank", "Leeds", "New York"]
+  expect tab.texts(css(".index .interchange")) == ["New York"]
+  expect tab.count(css("#map [aria-label='New York']")) == 1
+
+  expect downloaded_svg(tab).contains(">The Tom Line<")
+  expect tab.downloads().map(file => file.name) == ["The Tom Line.svg", "The Tom Line.png"]
+  tab.set_printing(each(false, true))
+  expect tab.texts(css(".banner text"))[0] == "The Tom Line"
+}
