@@ -135,7 +135,7 @@ test "a pin is still its station's when a design is opened, whichever way its ke
   words: List<Text>,
 ) {
   name =
-    "A" + words.join(each("", "\u{200b}", " \u{200e} ", "\u{feff}", "’", "“", "–", "❤\u{fe0f}"))
+    "A" + words.join(each("", "\u{200b}", " \u{200e} ", "\u{feff}", "’", "“", "–", "\u{1}", "❤\u{fe0f}"))
   point = Point(4, 4)
   for key in [unicode.name_key(unicode.words(name).join(" ")), Stop(name).key] {
     saved = Design { spots: Spots.of([Spot { key, point, is_pinned: true }]) }

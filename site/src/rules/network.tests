@@ -24,7 +24,7 @@ table Piece  | ways: Str {
   apostrophe | "',’,‘,ʼ,`,´"
   quote      | `",“,”,„`
   dash       | "-,‐,–,—"
-  next_word  | " x,   X,\tx,\u{a0}x"
+  next_word  | " x,   X,\tx,\u{a0}x,\u{1}x, \u{9f}\u{b}X"
 }
 
 fn Piece.written(self, style: u8) -> Text {
@@ -103,6 +103,17 @@ test "no mark that isn't drawn makes a stop, or changes which station a stop is"
     for letter in plain.chars { marked.add("{letter}{mark}") }
 
     expect Network([plain, marked].map(text => read_stops(text))).routes == [[0, 1], [0, 1]]
+  }
+}
+
+test "no control character makes a stop, and each is a space in a name" {
+  ranges = unicode.category_ranges("Cc") else panic("Unicode has this")
+  for range in ranges.chunks(2) {
+    for code in range[0]..=range[1] {
+      control = Char.of(u32(code)) else panic("none is a surrogate")
+      if control == '\n' { continue }
+      expect read_stops("{control}\n{control}New{control}York {control}") == [Stop("New York")]
+    }
   }
 }
 

@@ -156,3 +156,45 @@ test "a control character is a space in the preview, the print, the download and
   tab.set_printing(each(false, true))
   expect tab.texts(css(".banner text"))[0] == "The Tom Line"
 }
+
+// All that's shown outside the boxes, and all that's downloaded, of a map that has each of these
+// gaps between the words of every field. One line's name and one row have nothing else.
+fn shown_with(gaps: [Char], browser: Str) -> List<Text> {
+  words = gaps.map(gap => "{gap}W").join("")
+  (row, blank) = (words.replace("\n", " "), gaps.map(gap => "{gap}").join(""))
+  lines: List<Line> = [
+    Line { name: words, ink: :red, stops: "Leeds\n{blank}" },
+    Line { name: blank, ink: :blue, stops: "Leeds\n{row}" },
+    Line { name: "Work", ink: :green, stops: "Bank\n{"W ".repeat(gaps.size)}" },
+  ]
+  design = Design { title: words, subtitle: words, river: words, lines }
+  tab = open_tab("/#map={codec.base64_url(json.encode(design))}", browser: browser)
+  wait(1s)
+  tab.press_in("Add a stop from another line", "down")
+  expect tab.count(css("[role=option]")) == 2
+
+  // `screen` writes a box as <Label: "text">.
+  var shown = tab.screen().split('<').list().map(part => "{part.cut_last('>').1 else part}")
+  shown.append(tab.texts(css("#map text")))
+  tab.press("escape")
+  shown.push(downloaded_svg(tab))
+  shown.append(tab.downloads().map(file => file.name))
+  for is_printing in [false, true] {
+    tab.set_printing(is_printing)
+    shown.append(tab.texts(css("#poster text")))
+
+    // `texts` reads some control characters as spaces, but a box is wider than one.
+    shown.append(tab.bounding_boxes(css("#poster text")).map(box => box.width.to_fixed(1)))
+  }
+
+  shown
+}
+
+test "outside its box, any control character in any field is just what a space would be" {
+  set_time_limit(120s)
+
+  // A downloaded file can't have the last two either.
+  codes = List.filled_by(0xa0, code => code).filter(code => code is not 0x20..=0x7e)
+  controls = (codes + [0xfffe, 0xffff]).filter_map(code => Char.of(u32(code)))
+  expect shown_with(controls, "pasted") == shown_with(controls.map(_ => ' '), "typed")
+}
