@@ -6,7 +6,7 @@ import ./layout/placement
 import ./layout/router
 import ./rules/diagram { Diagram }
 import ./rules/grid { Point }
-import ./rules/invisibles { looks_blank }
+import ./rules/invisibles { controls_as_spaces, looks_blank }
 import ./rules/network { Network, Stop, lists, read_stops, spells }
 import ./rules/sites { Sites, Wish }
 import ./rules/spots { Spot, Spots, is_in_reach }
@@ -33,7 +33,7 @@ pub data Line { name: Text, ink: Ink, stops: Text }
 pub Line is Json
 
 pub fn Line.title(self) -> Text {
-  if looks_blank(@name) { "{@ink.label} line" } else { @name.trim() }
+  if looks_blank(@name) { "{@ink.label} line" } else { controls_as_spaces(@name).trim() }
 }
 
 pub data Design {
@@ -51,8 +51,8 @@ pub data Design {
 pub Design is Json
 
 // Reads a design from the browser's storage or a link. An older one's keys may have invisible
-// marks, or any style of quotes and dashes. Of spots that now share a key, the first pinned one is
-// kept, or else the first.
+// marks, control characters, or any style of quotes and dashes. Of spots that now share a key, the
+// first pinned one is kept, or else the first.
 pub fn Design.from_saved(text: Str) -> Design? {
   var design = try json.try_decode<Design>(text)
   saved = design.spots.list()

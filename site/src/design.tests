@@ -134,8 +134,9 @@ test "a pin that waits is dropped when another station is pinned in its place" {
 test "a pin is still its station's when a design is opened, whichever way its key was saved" (
   words: List<Text>,
 ) {
-  name =
-    "A" + words.join(each("", "\u{200b}", " \u{200e} ", "\u{feff}", "’", "“", "–", "\u{1}", "❤\u{fe0f}"))
+  name = "A" + words.join(
+    each("", "\u{200b}", " \u{200e} ", "\u{feff}", "’", "“", "–", "\u{1}", "❤\u{fe0f}")
+  )
   point = Point(4, 4)
   for key in [unicode.name_key(unicode.words(name).join(" ")), Stop(name).key] {
     saved = Design { spots: Spots.of([Spot { key, point, is_pinned: true }]) }

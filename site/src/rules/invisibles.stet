@@ -1,4 +1,5 @@
-// Pasted text often has marks that don't show, such as zero-width spaces and soft hyphens.
+// Pasted text often has marks that don't show, such as zero-width spaces and soft hyphens, and
+// control characters, which show as boxes.
 import unicode
 
 // Tags can't be seen either, but they're all that tells Scotland's flag from England's.
@@ -15,6 +16,19 @@ pub fn without_invisibles(text: Str) -> Text {
   visible
 }
 
+// The last two aren't characters at all. They count too, since a downloaded poster can't have them.
+fn is_control(letter: Char) -> Bool {
+  letter is '\u{0}'..='\u{1f}' | '\u{7f}'..='\u{9f}' | '\u{fffe}' | '\u{ffff}'
+}
+
+// Typed text goes through this wherever it's shown outside its box.
+pub fn controls_as_spaces(text: Str) -> Text {
+  var spaced = ""
+  for letter in text.chars { spaced.push_char(if is_control(letter) { ' ' } else { letter }) }
+
+  spaced
+}
+
 pub fn looks_blank(text: Str) -> Bool {
-  text.chars.all(letter => letter.is_space() or is_invisible(letter))
+  text.chars.all(letter => letter.is_space() or is_control(letter) or is_invisible(letter))
 }

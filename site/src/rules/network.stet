@@ -1,6 +1,6 @@
 // Turns lists of named stops into numbered stations, and says which of them each line calls at.
 import unicode
-import ./invisibles { looks_blank, without_invisibles }
+import ./invisibles { controls_as_spaces, looks_blank, without_invisibles }
 
 // Two stops are the same place if they have the same key, whatever their capitals, spacing,
 // invisible marks and style of quotes or dashes. Pins are saved by key, and `Design.from_saved`
@@ -11,7 +11,7 @@ pub fn Stop.new(typed: Str) -> Stop {
   Stop { key: with_plain_marks(folded(typed)), name: single_spaced(typed) }
 }
 
-fn single_spaced(text: Str) -> Text { unicode.words(text).join(" ") }
+fn single_spaced(text: Str) -> Text { unicode.words(controls_as_spaces(text)).join(" ") }
 
 // A name without its capitals, extra spaces and invisible marks. It's spaced first too, since a
 // byte order mark is shown as a space.

@@ -9,7 +9,7 @@ import ../drawing/poster_layout {
 }
 import ../drawing/squares { Entry, index_of }
 import ../rules/grid { Point }
-import ../rules/invisibles { looks_blank }
+import ../rules/invisibles { controls_as_spaces, looks_blank }
 
 const gray: Literal = "#666b7d"
 
@@ -51,7 +51,8 @@ pub view Poster(design: Design, chart: Chart) {
 
 view Banner(design: Design, entries: [KeyEntry]) {
   live room = width - 3 * margin
-  live title: Text = if looks_blank(design.title) { "Subway of Your Life" } else { design.title }
+  live title: Text = if looks_blank(design.title) { "Subway of Your Life" } else { controls_as_spaces(design.title) }
+  live subtitle = controls_as_spaces(design.subtitle)
 
   <g class="banner">
     <rect width={width} height={banner_height}/>
@@ -64,8 +65,8 @@ view Banner(design: Design, entries: [KeyEntry]) {
     >
       {@title}
     </text>
-    <text x={margin} y="1300" font-size={size_to_fit(design.subtitle, 270, @room)} fill="#cdd2e4">
-      {design.subtitle}
+    <text x={margin} y="1300" font-size={size_to_fit(@subtitle, 270, @room)} fill="#cdd2e4">
+      {@subtitle}
     </text>
     for i, entry in entries key i {
       left = width * i / entries.size

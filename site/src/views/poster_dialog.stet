@@ -6,7 +6,7 @@ import ./poster { Poster }
 import ../drawing/chart { Chart }
 import ../drawing/poster_layout { PosterLayout }
 import ../drawing/xml_text { with_only_xml_chars }
-import ../rules/invisibles { looks_blank }
+import ../rules/invisibles { controls_as_spaces, looks_blank }
 import ../studio
 
 // Enough to print sharply on A3 paper.
@@ -44,7 +44,7 @@ pub view PosterDialog(chart: Chart, on.close) {
 }
 
 fn file_name(extension: Str) -> Text {
-  title = studio.design.title.trim()
+  title = controls_as_spaces(studio.design.title).trim()
   "{if looks_blank(title) { "Subway map" } else { title }}.{extension}"
 }
 

@@ -7,10 +7,11 @@ import ../drawing/rivers { River }
 import ../drawing/squares
 import ../drawing/stretches { step }
 import ../rules/grid { Bounds }
+import ../rules/invisibles { controls_as_spaces }
 
 pub view Scenery(chart: Chart, river_name: Str) {
   <Zones chart={chart}/>
-  <Water river={chart.river} name={river_name}/>
+  <Water river={chart.river} name={controls_as_spaces(river_name)}/>
   <Squares frame={chart.frame}/>
 }
 
