@@ -122,3 +122,47 @@ test "the flags of England and Scotland are different names" {
   scotland = "🏴\u{e0067}\u{e0062}\u{e0073}\u{e0063}\u{e0074}\u{e007f}"
   expect Stop(england).key != Stop(scotland).key
 }
+
+test "a stop can be called ???, and Why? isn't Why" {
+  network = Network(["Leeds\n???\nYork", "Why?\nWhy"].map(text => read_stops(text)))
+  expect network.stations.map(station => station.name) == ["Leeds", "???", "York", "Why?", "Why"]
+  expect network.routes == [[0, 1, 2], [3, 4]]
+}
+
+// Every letter, accent, number, punctuation mark and symbol that Unicode says is drawn.
+fn visible_marks() -> List<Char> {
+  var marks = List<Char>()
+  for code in 0x21..=0x10ffff {
+    mark = Char.of(u32(code)) else continue
+    if unicode.is_printable(mark) and not unicode.is_default_ignorable(mark) { marks.push(mark) }
+  }
+
+  marks
+}
+
+test "any visible mark is a stop by itself, and counts wherever it is in a name" {
+  set_time_limit(120s)
+  for mark in visible_marks() {
+    rows: List<Text> = [
+      "{mark}",
+      "{mark}{mark}",
+      "{mark}Home",
+      "Ho{mark}me",
+      "Home{mark}",
+      "Home",
+      "Ho me",
+    ]
+    expect Network([read_stops(rows.join("\n"))]).stations.map(station => station.name) == rows
+  }
+}
+
+test "two visible marks match only if they're one letter, or one kind of quote or dash" {
+  set_time_limit(120s)
+  var spellings = Map<Text, Set<Text>>()
+  for mark in visible_marks() {
+    _ = spellings.get_or_insert(Stop("{mark}").key, Set()).add(unicode.name_key("{mark}"))
+  }
+
+  merged = spellings.values().filter(marks => marks.size > 1).map(marks => marks.keys().join(""))
+  expect merged == [`"“”„`, "'`´ʼ‘’", "-‐–—"]
+}
