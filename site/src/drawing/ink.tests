@@ -149,6 +149,53 @@ fn Picture.expect_to_show(self, lines: [List<Int>], pins: [(Int, Int, Int)]) {
   }
 }
 
+// A straight stretch of a line, from corner to corner.
+data Piece { from: Place, to: Place }
+
+// These leave out the sidestep at a sharp bend, where a line crosses its bundle to another lane. No
+// bundle is over 216 wide.
+fn pieces_of(path: Str) -> List<Piece> {
+  words = path.words().list()
+  corners = (
+    [words[0]] + words.filter(word => word.starts_with("Q")) + [words[words.size - 1]]
+  ).map(word => place_of(word))
+  List
+    .filled_by(corners.size - 1, i => Piece { from: corners[i], to: corners[i + 1] })
+    .filter(it => max((it.to.x - it.from.x).abs(), (it.to.y - it.from.y).abs()) > 216.0)
+}
+
+// How far along the piece a place is, and how far to its side.
+fn Piece.bearings(self, place: Place) -> (F64, F64) {
+  (dx, dy, length) = (@to.x - @from.x, @to.y - @from.y, @from.distance(@to))
+  (x, y) = (place.x - @from.x, place.y - @from.y)
+  ((x * dx + y * dy) / length, (y * dx - x * dy) / length)
+}
+
+// If the two are in one lane, this is where they start and stop overlapping, or else the ends of
+// the small gap between them.
+fn Piece.shared_with(self, other: Piece, width: F64) -> List<Place>? {
+  ((a, a_side), (b, b_side)) = (@bearings(other.from), @bearings(other.to))
+
+  // A diagonal's lane is rounded to whole units.
+  if a_side != b_side or a_side.abs() > width - 1.0 { return none }
+  length = @from.distance(@to)
+  (start, end) = (max(0.0, min(a, b)), min(length, max(a, b)))
+  if start - end > 150.0 { return none }
+  [start, end].map(along => @from.part_way(@to, along / length))
+}
+
+fn Picture.expect_own_lanes(self) {
+  lines = @tracks.map(path => pieces_of(path))
+  for i, line in lines {
+    earlier = lines[..i].flat_map(pieces => pieces)
+    for piece in line {
+      for ends in earlier.filter_map(other => piece.shared_with(other, @width)) {
+        expect @blots.any(blot => ends.all(end => blot.distance(end) <= blot.radius))
+      }
+    }
+  }
+}
+
 fn design_of(lines: [List<Int>], pins: [(Int, Int, Int)], dials: Dials) -> Design {
   var design = Design { dials, is_settled: true }
   for stops in lines {
@@ -161,7 +208,11 @@ fn design_of(lines: [List<Int>], pins: [(Int, Int, Int)], dials: Dials) -> Desig
 }
 
 fn expect_inked(lines: [List<Int>], pins: [(Int, Int, Int)], dials: Dials) {
-  Picture.of(Chart(design_of(lines, pins, dials))).expect_to_show(lines, pins)
+  picture = Picture.of(Chart(design_of(lines, pins, dials)))
+  picture.expect_to_show(lines, pins)
+
+  // With lines this thin, a bundle may have over 55 lanes. That limit has a test of its own.
+  if picture.width > 3.0 { picture.expect_own_lanes() }
 }
 
 // Lines of up to 12 stops. Many follow an earlier one for a while, which makes bundles.
@@ -190,7 +241,7 @@ fn crowded_pins(count: Int, edit rng: Rng) -> List<(Int, Int, Int)> {
   List.filled_by(count, i => (i, sites[i].0, sites[i].1))
 }
 
-test "on a crowded map, each line's ink meets just its own stops, in order" (
+test "on a crowded map, each line has its own lane, and its ink meets just its own stops, in order" (
   seed: u32,
   dials: Dials,
 ) {
@@ -207,6 +258,34 @@ test "a very wide bundle keeps clear of the station that it goes round" {
     [(0, 0, 0), (1, 1, 0), (2, 2, 0), (3, 1, 1)],
     Dials { bundling: 10 },
   )
+}
+
+test "up to 55 lines that share the way have a lane each, whichever way they run" {
+  set_time_limit(120s)
+  (x, y) = each((1, 0), (1, 1), (0, 1), (-1, 1))
+  for count in [2, 4, 5, 12, 37, 38, 55] {
+    lines = List.filled_by(count, i => [i % 2, 1 - i % 2].list())
+    design = design_of(lines, [(0, 0, 0), (1, x, y)], Dials { bundling: 10 })
+    picture = Picture.of(Chart(design))
+    expect picture.tracks.all(path => pieces_of(path).size == 1)
+    picture.expect_own_lanes()
+  }
+}
+
+// Stops 0 to 3 are York, Leeds, Peterborough and Bath.
+test "two lines that bend at one place don't seem to turn into each other" {
+  lines: List<List<Int>> = [[3, 0], [1, 3], [0, 2, 1]]
+  pins = [(0, 0, 0), (1, 1, 0), (2, 0, 1), (3, 1, 2)]
+  dials = Dials { compactness: 5, straightness: 5, bundling: 7 }
+  expect_inked(lines, pins, dials)
+
+  chart = Chart(design_of(lines, pins, dials))
+  for line in [0, 2] { expect chart.diagram.tracks[line].has(Point(2, 2)) }
+
+  upright = chart.tracks
+    .flat_map(path => pieces_of(path))
+    .filter(piece => piece.from.x == piece.to.x and piece.from.x > 400.0)
+  expect upright.map(piece => piece.from.x).sorted() == [728.0, 800.0, 872.0]
 }
 
 // The marker of stop 8 used to reach the last line.
@@ -247,7 +326,11 @@ test "the page and the poster show a generated map, through every dial and Regro
   tab.click("Regrow")
   wait(1s)
   tab.click("Poster")
-  for svg in ["#map", "#poster"] { Picture.read(tab, svg).expect_to_show(lines, pins) }
+  for svg in ["#map", "#poster"] {
+    picture = Picture.read(tab, svg)
+    picture.expect_to_show(lines, pins)
+    picture.expect_own_lanes()
+  }
 }
 
 // The proofs are about sharp corners. This is the nearest that they let a bend come to a marker.

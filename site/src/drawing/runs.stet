@@ -81,8 +81,27 @@ pub fn Run.heading(self) -> Int { @from.heading_to(@to) }
 // The heading of the run or of its reverse, whichever comes first on the compass.
 pub fn Run.axis(self) -> Int { @heading() % 4 }
 
-// Whether the two would be drawn on top of each other if they had the same lane.
+spec fn Run.is_parallel_to(self, other: Run) -> Bool {
+  (@to.x - @from.x).clamp(-1, 1) * (other.to.y - other.from.y).clamp(-1, 1)
+    == (@to.y - @from.y).clamp(-1, 1) * (other.to.x - other.from.x).clamp(-1, 1)
+}
+
+// Whether the two would be drawn on top of each other, or end to end, if they had the same lane.
 pub fn Run.overlaps(self, other: Run, stations: [Point]) -> Bool {
+  // Parallel runs that share a point need lanes of their own, unless a marker stands there.
+  // No others do.
+  claim every point: Point {
+    if @is_parallel_to(other) and is_on(point, @from, @to) and is_on(point, other.from, other.to) {
+      result or stations.has(point)
+    }
+  }
+
+  claim if result {
+    @is_parallel_to(other) and any point in [@from, @to, other.from, other.to] {
+      is_on(point, @from, @to) and is_on(point, other.from, other.to)
+    }
+  }
+
   along = compass[@axis()]
   if other.axis() != @axis() or along.cross(other.from.minus(@from)) != 0 { return false }
   (first, last) = @ends()

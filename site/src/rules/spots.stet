@@ -114,9 +114,7 @@ pub fn Spots.forget_unpinned(edit self) {
 }
 
 // Every other key goes, pinned or not.
-pub fn Spots.keep_only(edit self, keys: [Text]) {
-  @by_key.retain((key, _) => keys.has(key))
-}
+pub fn Spots.keep_only(edit self, keys: [Text]) { @by_key.retain((key, _) => keys.has(key)) }
 
 // Whatever was at that point loses its place.
 pub fn Spots.pin(edit self, key: Str, point: Point) {

@@ -51,7 +51,12 @@ pub view Poster(design: Design, chart: Chart) {
 
 view Banner(design: Design, entries: [KeyEntry]) {
   live room = width - 3 * margin
-  live title: Text = if looks_blank(design.title) { "Subway of Your Life" } else { controls_as_spaces(design.title) }
+  live title: Text = if looks_blank(design.title) {
+    "Subway of Your Life"
+  } else {
+    controls_as_spaces(design.title)
+  }
+
   live subtitle = controls_as_spaces(design.subtitle)
 
   <g class="banner">
