@@ -1,6 +1,6 @@
 // Everything that the views draw, worked out once from a design.
 import ./clutter { Clutter }
-import ./labels { Label }
+import ./labels { Label, Sign }
 import ./markers { Marker }
 import ./paths
 import ./rivers { River }
@@ -188,7 +188,13 @@ fn stations_of(
   fare_zones: [Zone],
 ) -> List<Station> {
   (stops, sites) = (diagram.network.stations, diagram.sites.points)
-  names = labels.place(stops.map(stop => stop.name), markers.map(it => it.bounds()), strokes)
+  signs = List.filled_by(stops.size, i => Sign {
+    name: stops[i].name,
+    is_bold: diagram.network.lines_at(i).size > 1,
+    marker: markers[i].bounds(),
+  })
+
+  names = labels.place(signs, strokes)
   List.filled_by(stops.size, i => Station {
     key: stops[i].key,
     number: i,

@@ -14,7 +14,13 @@ const clash_cost = 100
 // These are SVG's names for the ways to align text.
 pub type Anchor = start | middle | end
 
-pub data Label { rows: List<Text>, box: Bounds, anchor: Anchor }
+// A row is drawn to the width of its box, so that what's measured is what's seen.
+pub data Row { text: Text, box: Bounds }
+
+pub data Label { rows: List<Row>, box: Bounds, anchor: Anchor }
+
+// What a label is for: a station's name, and its marker.
+pub data Sign { name: Text, is_bold: Bool, marker: Bounds }
 
 pub fn Label.x(self) -> Int {
   match @anchor {
@@ -24,7 +30,7 @@ pub fn Label.x(self) -> Int {
   }
 }
 
-pub fn Label.baseline(self, row: Int) -> Int { @box.low.y + row * row_height + 138 }
+pub fn Row.baseline(self) -> Int { @box.low.y + 140 }
 
 data Choice { label: Label, cost: Int }
 
@@ -34,8 +40,9 @@ const sides: List<Point> = [
   Point(1, -1), Point(1, 1), Point(-1, -1), Point(-1, 1),
 ]
 
-pub fn place(names: [Text], markers: [Bounds], strokes: [Stroke]) -> List<Label> {
-  choices = List.filled_by(names.size, i => choices_for(names[i], markers[i], markers, strokes))
+pub fn place(signs: [Sign], strokes: [Stroke]) -> List<Label> {
+  markers = signs.map(sign => sign.marker)
+  choices = signs.map(sign => choices_for(sign, markers, strokes))
   var chosen = choices.map(own => own[0])
   for _ in 0..4 {
     for i, own in choices { chosen[i] = best(own, i, chosen) }
@@ -80,14 +87,14 @@ fn make_room(station: Int, choices: [List<Choice>], edit chosen: List<Choice>) {
 }
 
 // Every side and way of wrapping, with the cheapest first.
-fn choices_for(name: Str, marker: Bounds, markers: [Bounds], strokes: [Stroke]) -> List<Choice> {
-  shown = unicode.truncate(name, longest_name)
+fn choices_for(sign: Sign, markers: [Bounds], strokes: [Stroke]) -> List<Choice> {
+  (shown, marker) = (unicode.truncate(sign.name, longest_name), sign.marker)
   var choices = List<Choice>()
   for rows in Set.of([1600, 950, 550].map(width => lettering.wrap(shown, font_size, width))) {
     for rank, side in sides {
       // Standing further off lets a name fit in the wedge between two diagonals.
       for distance in [0, 80] {
-        label = label_beside(marker.grown(distance), side, rows)
+        label = label_beside(marker.grown(distance), side, rows, sign.is_bold)
         awkwardness = rank + 3 * rows.size + distance / 4
         choices.push(Choice {
           cost: awkwardness + obstacle_cost(label.box, marker, markers, strokes),
@@ -100,9 +107,9 @@ fn choices_for(name: Str, marker: Bounds, markers: [Bounds], strokes: [Stroke]) 
   choices.sorted_by(choice => choice.cost)
 }
 
-fn label_beside(marker: Bounds, side: Point, rows: List<Text>) -> Label {
-  size =
-    Point(rows.map(row => lettering.width(row, font_size)).max() else 0, rows.size * row_height)
+fn label_beside(marker: Bounds, side: Point, texts: [Text], is_bold: Bool) -> Label {
+  widths = texts.map(text => lettering.name_width(text, font_size, is_bold))
+  size = Point(widths.max() else 0, texts.size * row_height)
 
   // A marker's corners are round, so a name there needs less of a gap.
   around = marker.grown(if side.x != 0 and side.y != 0 { 0 } else { 35 })
@@ -111,6 +118,14 @@ fn label_beside(marker: Bounds, side: Point, rows: List<Text>) -> Label {
     start_beside(around.low.y, around.high.y, side.y, size.y),
   )
   anchor = [Anchor.end, Anchor.middle, Anchor.start][side.x + 1]
+  rows = List.filled_by(texts.size, i => {
+    start = low.plus(Point((size.x - widths[i]) * Int(anchor) / 2, i * row_height))
+    Row {
+      text: texts[i],
+      box: Bounds { low: start, high: start.plus(Point(widths[i], row_height)) },
+    }
+  })
+
   Label { rows, box: Bounds { low, high: low.plus(size) }, anchor }
 }
 

@@ -4,7 +4,8 @@ import ./strokes { Linework }
 fn labels_along(step: Point, names: [Text]) -> List<Label> {
   track = List.filled_by(9, i => step.times(i - 2))
   markers = [0, 800, 1600].map(far => Bounds.around([step.times(far)]).grown(62))
-  place(names, markers, Linework([track], []).strokes)
+  signs = List.filled_by(3, i => Sign { name: names[i], is_bold: false, marker: markers[i] })
+  place(signs, Linework([track], []).strokes)
 }
 
 test "short names go above a level line, and to the right of an upright one" {

@@ -20,6 +20,36 @@ pub fn width(text: Str, font_size: Int) -> Int {
   total * font_size / 100
 }
 
+// Helvetica's own widths, regular and bold, in hundredths of the font's size.
+fn helvetica_widths(c: Char) -> (Int, Int)? {
+  match c {
+    'i' | 'j' | 'l' | '\'' | '’' | '‘' => (22, 28)
+    ' ' | ',' | '.' | '/' | 'I' => (28, 28)
+    'f' | 't' | '!' | ':' | ';' => (28, 33)
+    'r' | '(' | ')' | '-' | '"' | '“' | '”' => (33, 39)
+    'c' | 'k' | 's' | 'v' | 'x' | 'y' | 'z' | 'J' => (50, 56)
+    'a' | 'e' | '0'..='9' => (56, 56)
+    'b' | 'd' | 'g' | 'h' | 'n' | 'o' | 'p' | 'q' | 'u' | 'L' | '?' => (56, 61)
+    'F' | 'T' | 'Z' => (61, 61)
+    'E' | 'P' | 'S' | 'V' | 'X' | 'Y' => (67, 67)
+    'A' | 'B' | 'K' | '&' => (67, 72)
+    'G' | 'O' | 'Q' | 'w' => (76, 78)
+    'm' | 'M' => (83, 87)
+    else => none
+  }
+}
+
+// A station's name is stretched or squeezed to this width in any font, so it's a closer guess.
+pub fn name_width(text: Str, font_size: Int, is_bold: Bool) -> Int {
+  var total = 0
+  for c in text.chars {
+    (regular, bold) = helvetica_widths(c) else (char_width(c), char_width(c))
+    total += if is_bold { bold } else { regular }
+  }
+
+  total * font_size / 100
+}
+
 // The usual font size, or a smaller one if the text wouldn't fit at that.
 pub fn size_to_fit(text: Str, usual: Int, room: Int) -> Int {
   min(usual, room * 100 / max(1, width(text, 100)))
@@ -30,5 +60,6 @@ pub fn wrap(text: Str, font_size: Int, most_width: Int) -> List<Text> {
 }
 
 expect width("Mill", 100) == 176 and width("東京", 100) == 232
+expect [false, true].map(is_bold => name_width("Mill 東", 100, is_bold)) == [293, 315]
 expect size_to_fit("Mill", 100, 88) == 50 and size_to_fit("", 100, 88) == 100
 expect wrap("The Damp Flat", 100, 500) == ["The Damp", "Flat"]

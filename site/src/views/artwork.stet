@@ -50,7 +50,14 @@ pub view StationName(station: Station) {
     paint-order="stroke"
   >
     for i, row in station.label.rows key i {
-      <tspan x={station.label.x()} y={station.label.baseline(i)}>{row}</tspan>
+      <tspan
+        x={station.label.x()}
+        y={row.baseline()}
+        textLength={row.box.width()}
+        lengthAdjust="spacingAndGlyphs"
+      >
+        {row.text}
+      </tspan>
     }
   </text>
 }
