@@ -7,14 +7,35 @@ pub fn closed(points: [Point]) -> Text { "M{points.map(pair).join(" L")} Z" }
 pub fn rounded(points: [Point], radius: fn(Point) -> Int) -> Text {
   var path = "M{pair(points.first() else return "")}"
   for i in 1..points.size - 1 {
-    (before, corner, after) = (points[i - 1], points[i], points[i + 1])
-    reach = min(radius(corner), min(corner.steps_to(before), corner.steps_to(after)) / 2)
-    path.add(
-      " L{pair(along(corner, before, reach))} Q{pair(corner)} {pair(along(corner, after, reach))}"
-    )
+    (start, end) = curve_at(i, points, radius(points[i]))
+    path.add(" L{pair(start)} Q{pair(points[i])} {pair(end)}")
   }
 
   path + " L{pair(points[points.size - 1])}"
+}
+
+// The same path in straight pieces, of which each curve has four.
+pub fn straightened(points: [Point], radius: fn(Point) -> Int) -> List<Point> {
+  var path: List<Point> = [points.first() else return []]
+  for i in 1..points.size - 1 {
+    (start, end) = curve_at(i, points, radius(points[i]))
+    for done in 0..=4 {
+      left = 4 - done
+      sum = start.times(left * left)
+        .plus(points[i].times(2 * left * done))
+        .plus(end.times(done * done))
+      path.push(Point(sum.x / 16, sum.y / 16))
+    }
+  }
+
+  path + [points[points.size - 1]]
+}
+
+// Where the curve round one of the corners starts and ends.
+fn curve_at(i: Int, points: [Point], radius: Int) -> (Point, Point) {
+  (before, corner, after) = (points[i - 1], points[i], points[i + 1])
+  reach = min(radius, min(corner.steps_to(before), corner.steps_to(after)) / 2)
+  (along(corner, before, reach), along(corner, after, reach))
 }
 
 // A closed shape whose corners are all eased. It starts halfway along a side.
@@ -40,3 +61,6 @@ expect rounded([Point(0, 0), Point(400, 0), Point(800, 400)], _ => 100)
 
 expect rounded([Point(0, 0), Point(40, 0), Point(40, 400)], _ => 100)
   == "M0,0 L20,0 Q40,0 40,20 L40,400"
+
+expect straightened([Point(0, 0), Point(400, 0), Point(400, 400)], _ => 160).map(pair).join(" ")
+  == "0,0 240,0 310,10 360,40 390,90 400,160 400,400"
