@@ -1,9 +1,11 @@
 // Everything that the views draw, worked out once from a design.
 import ./clutter { Clutter }
+import ./label_search
 import ./labels { Label, Sign }
 import ./markers { Marker }
 import ./paths
 import ./rivers { River }
+import ./shapes { Shape }
 import ./stretches { is_within, platform_reach, step }
 import ./strokes { Linework, Stroke, nears_only_sites_on_its_track }
 import ./zones { Zone }
@@ -22,6 +24,7 @@ pub data Station {
   lines: List<Int>,
   marker: Marker,
   label: Label,
+  is_clear: Bool,
   zone: Int,
 }
 
@@ -84,7 +87,7 @@ pub fn Chart.new(design: Design) -> Chart {
   work = Linework(diagram.tracks, diagram.sites.points)
   fare_zones = zones.around(hub_of(diagram), diagram.sites.points)
   markers = List.filled_by(diagram.sites.points.size, i => marker_of(i, diagram, work))
-  stations = stations_of(diagram, markers, work.strokes, fare_zones)
+  stations = stations_of(diagram, markers, track_shapes(work), fare_zones)
   var clutter = Clutter {
     markers: stations.map(it => it.marker.bounds()),
     words: stations.map(it => it.label.box),
@@ -184,17 +187,19 @@ fn marker_of(station: Int, diagram: Diagram, work: Linework) -> Marker {
 fn stations_of(
   diagram: Diagram,
   markers: [Marker],
-  strokes: [Stroke],
+  lines: [List<Shape>],
   fare_zones: [Zone],
 ) -> List<Station> {
   (stops, sites) = (diagram.network.stations, diagram.sites.points)
   signs = List.filled_by(stops.size, i => Sign {
     name: stops[i].name,
     is_bold: diagram.network.lines_at(i).size > 1,
-    marker: markers[i].bounds(),
+    site: sites[i].times(step),
+    marker: markers[i].shape(),
   })
 
-  names = labels.place(signs, strokes)
+  names = label_search.place(signs, lines)
+  shapes = signs.map(sign => sign.marker)
   List.filled_by(stops.size, i => Station {
     key: stops[i].key,
     number: i,
@@ -203,16 +208,26 @@ fn stations_of(
     lines: diagram.network.lines_at(i),
     marker: markers[i],
     label: names[i],
+    is_clear: labels.is_clear(i, names, shapes, lines),
     zone: zones.number_at(fare_zones, sites[i]),
   })
 }
 
-// A bend at a station is tight, so that it stays under the station's marker.
 fn track_paths(work: Linework) -> List<Text> {
   platforms = Set.of(work.platforms.flat_map(points => points))
-  work.strokes.map(stroke => paths.rounded(stroke.points, corner => if platforms.has(corner) {
-    30
-  } else {
-    bend_radius
-  }))
+  work.strokes.map(stroke => paths.rounded(stroke.points, corner => radius_at(corner, platforms)))
+}
+
+// The ink of those same paths, for the names to keep clear of.
+fn track_shapes(work: Linework) -> List<List<Shape>> {
+  platforms = Set.of(work.platforms.flat_map(points => points))
+  work.strokes.map(stroke => {
+    path = paths.straightened(stroke.points, corner => radius_at(corner, platforms))
+    List.filled_by(max(0, path.size - 1), i => Shape(path[i..i + 2], work.width / 2))
+  })
+}
+
+// A bend at a station is tight, so that it stays under the station's marker.
+fn radius_at(corner: Point, platforms: Set<Point>) -> Int {
+  if platforms.has(corner) { 30 } else { bend_radius }
 }

@@ -12,13 +12,13 @@ import ../design { Design, Line }
 import ../layout/dials { Dials }
 import ../rules/grid { Bounds, Point }
 
-data Place { x: F64, y: F64 }
+pub data Place { x: F64, y: F64 }
 
-fn Place.part_way(self, to: Place, share: F64) -> Place {
+pub fn Place.part_way(self, to: Place, share: F64) -> Place {
   Place { x: @x + (to.x - @x) * share, y: @y + (to.y - @y) * share }
 }
 
-fn Place.distance(self, to: Place) -> F64 { (to.x - @x).hypot(to.y - @y) }
+pub fn Place.distance(self, to: Place) -> F64 { (to.x - @x).hypot(to.y - @y) }
 
 fn place_of(word: Str) -> Place {
   (x, y) = word.trim_chars(ascii_set("MLQ")).cut(',')
@@ -29,7 +29,7 @@ fn place_of(word: Str) -> Place {
 }
 
 // The path as short straight pieces. Those that aren't part of a curve have to be at a fair angle.
-fn flattened(path: Str) -> List<Place> {
+pub fn flattened(path: Str) -> List<Place> {
   var places = List<Place>(), corner: Place? = none
   for word in path.words() {
     to = place_of(word)
@@ -53,10 +53,10 @@ fn flattened(path: Str) -> List<Place> {
 }
 
 // A marker's ink is all that's within `radius` of the box.
-data Blot { name: Text, box: List<Place>, radius: F64 }
+pub data Blot { name: Text, box: List<Place>, radius: F64 }
 
 // The distance to the nearest side of the box, or 0 from inside it.
-fn Blot.distance(self, place: Place) -> F64 {
+pub fn Blot.distance(self, place: Place) -> F64 {
   var nearest = place.distance(@box[0]), sides_to_the_left = 0
   for i, a in @box {
     b = @box[(i + 1) % @box.size]
@@ -96,11 +96,11 @@ fn ride(path: Str, width: F64, blots: [Blot]) -> List<Text> {
   met
 }
 
-data Picture { tracks: List<Text>, width: F64, blots: List<Blot> }
+pub data Picture { tracks: List<Text>, width: F64, blots: List<Blot> }
 
 fn box_of(path: Str) -> List<Place> { path.words().list()[..4].map(word => place_of(word)) }
 
-fn Picture.of(chart: Chart) -> Picture {
+pub fn Picture.of(chart: Chart) -> Picture {
   blots = chart.stations.map(station => Blot {
     name: station.name,
     box: box_of(paths.closed(station.marker.corners)),
@@ -111,7 +111,7 @@ fn Picture.of(chart: Chart) -> Picture {
 }
 
 // Reads the picture back from the page. `svg` is "#map" or "#poster".
-fn Picture.read(tab: BrowserTab, svg: Str) -> Picture {
+pub fn Picture.read(tab: BrowserTab, svg: Str) -> Picture {
   var blots = List<Blot>(), tracks = List<Text>()
   for i, name in tab.texts(css("{svg} .name")) {
     station = if svg == "#map" { "#station-{i} .marker" } else { ":nth-child({i + 1} of .marker)" }
@@ -216,7 +216,7 @@ fn expect_inked(lines: [List<Int>], pins: [(Int, Int, Int)], dials: Dials) {
 }
 
 // Lines of up to 12 stops. Many follow an earlier one for a while, which makes bundles.
-fn tangle(line_count: Int, stop_count: Int, edit rng: Rng) -> List<List<Int>> {
+pub fn tangle(line_count: Int, stop_count: Int, edit rng: Rng) -> List<List<Int>> {
   var lines = List<List<Int>>()
   for _ in 0..line_count {
     var stops = List<Int>()
@@ -235,7 +235,7 @@ fn tangle(line_count: Int, stop_count: Int, edit rng: Rng) -> List<List<Int>> {
 }
 
 // Pins the first stops to neighboring sites, in any order.
-fn crowded_pins(count: Int, edit rng: Rng) -> List<(Int, Int, Int)> {
+pub fn crowded_pins(count: Int, edit rng: Rng) -> List<(Int, Int, Int)> {
   var sites = List.filled_by(20, i => (i % 5 - 2, i / 5 - 2))[..min(20, count + 3)].list()
   rng.shuffle(edit sites)
   List.filled_by(count, i => (i, sites[i].0, sites[i].1))

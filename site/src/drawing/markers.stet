@@ -1,4 +1,5 @@
 // The shape that's drawn for a station: a dot, a capsule across a bundle, or a rounded box.
+import ./shapes { Shape }
 import ../rules/grid { Bounds, Point }
 
 // The marker is everything within `radius` of the box that has these corners.
@@ -47,3 +48,5 @@ pub fn Marker.new(platforms: [Point], room: Bounds, is_interchange: Bool) -> Mar
 }
 
 pub fn Marker.bounds(self) -> Bounds { Bounds.around(@corners).grown(@radius) }
+
+pub fn Marker.shape(self) -> Shape { Shape(@corners, @radius) }

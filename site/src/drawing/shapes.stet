@@ -55,7 +55,7 @@ pub fn Shape.gap_to(self, other: Shape) -> Int {
   max(0, length(@way_to(other)) - @radius - other.radius)
 }
 
-pub fn length(way: (Point, Point)) -> Int {
+fn length(way: (Point, Point)) -> Int {
   F64(squared_length(way)).sqrt().round().to_int() else panic("a length is finite")
 }
 

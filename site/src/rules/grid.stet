@@ -78,6 +78,10 @@ pub fn Bounds.grown(self, margin: Int) -> Bounds {
   Bounds { low: @low.minus(Point(margin, margin)), high: @high.plus(Point(margin, margin)) }
 }
 
+pub fn Bounds.shifted(self, offset: Point) -> Bounds {
+  Bounds { low: @low.plus(offset), high: @high.plus(offset) }
+}
+
 pub fn Bounds.has(self, point: Point) -> Bool {
   @low.x <= point.x <= @high.x and @low.y <= point.y <= @high.y
 }

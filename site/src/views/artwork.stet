@@ -1,6 +1,6 @@
 // The map's layers. They're styled by attributes, so that they look the same in a downloaded file.
 import ../drawing/chart { Chart, Station }
-import ../drawing/labels
+import ../drawing/labels { Label }
 import ../drawing/paths
 import ../rules/grid { Bounds }
 
@@ -36,12 +36,15 @@ pub view StationMarker(chart: Chart, station: Station) {
   </g>
 }
 
-pub view StationName(station: Station) {
+pub view StationName(station: Station, label: Label) {
+  if label.leader?.corners is some([from, to]) {
+    <line class="leader" x1={from.x} y1={from.y} x2={to.x} y2={to.y} stroke={ink} stroke-width={labels.leader_width} stroke-linecap="round" pointer-events="none"/>
+  }
   <text
     class="name"
     font-size={labels.font_size}
     font-weight={if station.lines.size > 1 { "700" } else { "400" }}
-    text-anchor={station.label.anchor.name}
+    text-anchor={label.place.anchor.name}
     fill={ink}
     stroke={paper}
     stroke-opacity="0.75"
@@ -49,9 +52,9 @@ pub view StationName(station: Station) {
     stroke-linejoin="round"
     paint-order="stroke"
   >
-    for i, row in station.label.rows key i {
+    for i, row in label.rows key i {
       <tspan
-        x={station.label.x()}
+        x={label.x()}
         y={row.baseline()}
         textLength={row.box.width()}
         lengthAdjust="spacingAndGlyphs"

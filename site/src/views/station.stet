@@ -20,7 +20,7 @@ pub view MovableStation(chart: Chart, station: Station) {
   live middle = station.marker.bounds().middle()
 
   // A pin leans away from the station's name.
-  live pin_tilt = match station.label.anchor {
+  live pin_tilt = match station.label.place.anchor {
     :start => -35
     :middle if station.label.box.low.y < @middle.y => 145
     else => 35
@@ -98,7 +98,7 @@ pub view MovableStation(chart: Chart, station: Station) {
   >
     <circle class="halo" cx={@middle.x} cy={@middle.y} r="240"/>
     <StationMarker chart={chart} station={station}/>
-    <StationName station={station}/>
+    <StationName station={station} label={station.label}/>
     if @is_pinned {
       <path
         class="pin"
