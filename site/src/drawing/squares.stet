@@ -43,6 +43,11 @@ pub fn index_of(chart: Chart) -> List<Entry> {
   })
 }
 
+// The stations whose names aren't clear, in the index's order.
+pub fn unclear_in(chart: Chart) -> List<Station> {
+  index_of(chart).map(entry => entry.station).filter(station => not station.is_clear)
+}
+
 fn band_at(all: [Band], position: Int) -> Text {
   (all.first_where(band => position < band.to) else panic("stations are inside the frame")).name
 }

@@ -1,6 +1,7 @@
 // The controls under the map.
 import icons { Icon }
 import ./dial { Dial }
+import ./unclear { UnclearList }
 import ../drawing/figures { Figures }
 import ../layout/dials { Dials }
 import ../studio
@@ -14,6 +15,7 @@ pub view ControlDesk() {
   }
 
   <footer>
+    if studio.chart is some(chart) { <UnclearList chart={chart}/> }
     <div class="readout">
       if studio.chart is some(chart) { <Readout figures={Figures(chart)}/> }
       <p>

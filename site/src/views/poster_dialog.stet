@@ -3,6 +3,7 @@ import icons { Icon }
 import widgets/dialog { Dialog }
 import widgets/toasts
 import ./poster { Poster }
+import ./unclear { UnclearWarning }
 import ../drawing/chart { Chart }
 import ../drawing/poster_layout { PosterLayout }
 import ../drawing/xml_text { with_only_xml_chars }
@@ -38,6 +39,7 @@ pub view PosterDialog(chart: Chart, on.close) {
     if studio.is_growing {
       <p role="status">"Laying track…"</p>
     } else {
+      <UnclearWarning chart={chart}/>
       <Poster design={studio.design} chart={chart}/>
     }
   </Dialog>
