@@ -10,8 +10,8 @@ import ./views/map { MapStage }
 import ./views/offer_dialog { OfferDialog }
 import ./views/toolbar { Toolbar }
 
-// Annealing is the page's one heavy job, so it runs as Wasm.
-const config = site.Config { base: "./", wasm: ["site/src/layout/placement"] }
+// Annealing and placing the names are the page's heavy jobs, so they run as Wasm.
+const config = site.Config { base: "./", wasm: ["site/src/layout/placement", "site/src/drawing/label_search"] }
 
 type Shortcut = undo | redo
 

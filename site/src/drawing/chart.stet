@@ -28,6 +28,12 @@ pub data Station {
   zone: Int,
 }
 
+pub fn Station.sign(self) -> Sign { sign_of(@name, @lines, @site, @marker) }
+
+fn sign_of(name: Str, lines: [Int], site: Point, marker: Marker) -> Sign {
+  Sign { name, is_bold: lines.size > 1, site: site.times(step), marker: marker.shape() }
+}
+
 // A fare zone as it's drawn. `caption` is where its number goes.
 pub data Ring { key number: Int, outline: Text, caption: Point }
 
@@ -191,14 +197,9 @@ fn stations_of(
   fare_zones: [Zone],
 ) -> List<Station> {
   (stops, sites) = (diagram.network.stations, diagram.sites.points)
-  signs = List.filled_by(stops.size, i => Sign {
-    name: stops[i].name,
-    is_bold: diagram.network.lines_at(i).size > 1,
-    site: sites[i].times(step),
-    marker: markers[i].shape(),
-  })
-
-  names = label_search.place(signs, lines)
+  signs = List.filled_by(stops.size, i => sign_of(stops[i].name, diagram.network.lines_at(i), sites[i], markers[i]))
+  places = label_search.suggest_places(signs, lines)
+  names = List.filled_by(stops.size, i => Label.at(places[i], i, signs))
   shapes = signs.map(sign => sign.marker)
   List.filled_by(stops.size, i => Station {
     key: stops[i].key,

@@ -1,8 +1,10 @@
-// Finds a place for each station's name that's clear of track, markers and other names.
-import ./labels { Label, Layout, Sign }
+// Finds a place for each station's name that's clear of track, markers and other names. It tries
+// the usual places beside the marker first, and looks further only for the names that need it.
+import ./labels { Label, Layout, Sign, close_gap }
+import ./openings { Band, Ground }
 import ./shapes { Shape }
 import ../rules/grid { Bounds, Point }
-import ../rules/name_places { Anchor, Wrap }
+import ../rules/name_places { Anchor, NamePlace, Wrap, reach }
 
 // A leader costs more than any awkwardness, and a clash more than any leader.
 const leader_cost = 1000
@@ -20,12 +22,20 @@ const sides: List<Point> = [
   Point(1, -1), Point(1, 1), Point(-1, -1), Point(-1, 1),
 ]
 
+// The wider search goes outward from the marker.
+const bands: List<Band> = [
+  Band { from: 0, to: close_gap, spacing: 25 },
+  Band { from: close_gap, to: 700, spacing: 40 },
+  Band { from: 700, to: 2 * reach, spacing: 50 },
+]
+
 // The cost leaves out the other names. Anything that the label affects overlaps `extent`.
 data Choice { label: Label, cost: Int, extent: Bounds }
 
 // Each line is given as the pieces of its ink.
-pub fn place(signs: [Sign], lines: [List<Shape>]) -> List<Label> {
-  choices = List.filled_by(signs.size, i => Scene(i, 80, signs, lines).choices_beside([0, 80]))
+export fn suggest_places(signs: [Sign], lines: [List<Shape>]) -> List<NamePlace> {
+  paper = Paper { signs, lines, layouts: signs.map(sign => layouts_of(sign)) }
+  choices = List.filled_by(signs.size, i => paper.scene(i, 80).choices_beside([0, 80]))
   var chosen = choices.map(own => own[0])
   for _ in 0..4 {
     for i, own in choices { chosen[i] = best(own, i, chosen) }
@@ -33,7 +43,79 @@ pub fn place(signs: [Sign], lines: [List<Shape>]) -> List<Label> {
 
   for i in 0..chosen.size { make_room(i, choices, edit chosen) }
 
-  chosen.map(choice => choice.label)
+  paper.look_further(edit chosen)
+  chosen.map(choice => choice.label.place)
+}
+
+data Paper { signs: [Sign], lines: [List<Shape>], layouts: List<List<Layout>> }
+
+// Every way of wrapping and aligning the name, with the widest first.
+fn layouts_of(sign: Sign) -> List<Layout> {
+  var layouts = List<Layout>()
+  for wrap in Wrap.all {
+    centered = Layout(sign, wrap, :middle)
+    if layouts.any(wider => wider.rows == centered.rows) { continue }
+    layouts.append(Anchor.all.map(anchor => Layout(sign, wrap, anchor)))
+  }
+
+  layouts
+}
+
+// A name that has a leader or a clash takes the best place in its reach, and looks again whenever a
+// neighbor's moves. Each move lowers the cost of the whole map, so this ends.
+fn Paper.look_further(self, edit chosen: List<Choice>) {
+  var ground = Ground(@signs.map(sign => sign.marker) + @lines.flat_map(pieces => pieces))
+  var should_look = List.filled(chosen.size, true)
+  areas = List.filled_by(chosen.size, i => @area(i, reach))
+  while should_look.has(true) {
+    for station in 0..chosen.size {
+      if not replace(edit should_look[station], false) { continue }
+      better = @better_place(station, chosen, edit ground) else continue
+      before = replace(edit chosen[station], better)
+      for i, area in areas {
+        if i != station
+            and (area.overlaps(before.extent) or chosen[i].extent.overlaps(better.extent)) {
+          should_look[i] = true
+        }
+      }
+    }
+  }
+}
+
+fn Paper.better_place(self, station: Int, chosen: [Choice], edit ground: Ground) -> Choice? {
+  var found: Choice? = none, least = cost_among(chosen[station], station, chosen)
+  if least < leader_cost { return none }
+  for band in bands {
+    if least <= least_cost(band.from) { break }
+    (scene, area) = (@scene(station, band.to), @area(station, band.to))
+    var neighbors = List<Choice>()
+    for i, other in chosen {
+      if i != station and other.extent.overlaps(area) { neighbors.push(other) }
+    }
+
+    names = neighbors.flat_map(it => it.label.shapes) + neighbors.filter_map(it => it.label.leader)
+    for opening in ground.openings(scene.sign, scene.layouts, band, names) {
+      if least <= least_cost(opening.distance) { break }
+      choice = scene.choice(scene.layouts[opening.layout], opening.middle, opening.distance / 4)
+      cost = choice.cost + neighbors.sum(other => cost_between(choice, other))
+      if cost < least { (found, least) = (choice, cost) }
+    }
+
+    // With nowhere clear, it can at least keep off the other names.
+    if band.to > reach and least >= clash_cost {
+      for choice in scene.choices_beside([0, 80, 300, 600, 1200]) {
+        cost = choice.cost + neighbors.sum(other => cost_between(choice, other))
+        if cost < least { (found, least) = (choice, cost) }
+      }
+    }
+  }
+
+  found
+}
+
+// No name costs less than this, if its box is this far from the marker's.
+fn least_cost(distance: Int) -> Int {
+  if distance > close_gap { leader_cost + distance } else { distance / 4 }
 }
 
 // It's the same either way round.
@@ -53,8 +135,16 @@ fn cost_among(choice: Choice, station: Int, chosen: [Choice]) -> Int {
   cost
 }
 
+// The choices are in order of their own costs.
 fn best(choices: [Choice], station: Int, chosen: [Choice]) -> Choice {
-  choices.min_by(choice => cost_among(choice, station, chosen)) else panic("a name has choices")
+  var found = 0, least = Int.max_value()
+  for i, choice in choices {
+    if choice.cost >= least { break }
+    cost = cost_among(choice, station, chosen)
+    if cost < least { (found, least) = (i, cost) }
+  }
+
+  choices[found]
 }
 
 // A name that's boxed in may fit if a neighbor's moves too.
@@ -76,38 +166,26 @@ fn make_room(station: Int, choices: [List<Choice>], edit chosen: List<Choice>) {
   }
 }
 
-// One station's name, and what matters to it while it stays within some distance of its marker.
-data Scene { sign: Sign, layouts: List<Layout>, markers: List<Shape>, lines: List<List<Shape>> }
-
-fn Scene.new(station: Int, distance: Int, signs: [Sign], lines: [List<Shape>]) -> Scene {
-  sign = signs[station]
-  layouts = layouts_of(sign)
-  size = Bounds.around(layouts.flat_map(it => it.box.corners())).high.times(2)
-  around = sign.marker.bounds.grown(distance + elbow_room)
-  area = Bounds { low: around.low.minus(size), high: around.high.plus(size) }
-
-  // The name is within this of its own marker, so one that's further off can't be as near.
-  further = area.grown(max(area.width(), area.height()))
-  Scene {
-    sign,
-    layouts,
-    markers: signs
-      .filter(it => it.site != sign.site and it.marker.bounds.overlaps(further))
-      .map(it => it.marker),
-    lines: lines.map(pieces => pieces.filter(piece => piece.bounds.overlaps(area))),
-  }
+// All that can matter to a station's name, while it stays within this distance of its marker.
+fn Paper.area(self, station: Int, distance: Int) -> Bounds {
+  half = Bounds.around(@layouts[station].map(it => it.box.high)).high
+  far = Point(min(distance + half.x, reach) + half.x, min(distance + half.y, reach) + half.y)
+  around = @signs[station].marker.bounds.grown(close_gap + elbow_room)
+  Bounds { low: around.low.minus(far), high: around.high.plus(far) }
 }
 
-// Every way of wrapping and aligning the name, with the widest first.
-fn layouts_of(sign: Sign) -> List<Layout> {
-  var layouts = List<Layout>()
-  for wrap in Wrap.all {
-    centered = Layout(sign, wrap, :middle)
-    if layouts.any(wider => wider.rows == centered.rows) { continue }
-    layouts.append(Anchor.all.map(anchor => Layout(sign, wrap, anchor)))
-  }
+// One station's name, and the other markers and the track in its area.
+data Scene { sign: Sign, layouts: List<Layout>, markers: List<Shape>, lines: List<List<Shape>> }
 
-  layouts
+fn Paper.scene(self, station: Int, distance: Int) -> Scene {
+  (sign, area) = (@signs[station], @area(station, distance))
+  others = @signs.filter(it => it.site != sign.site and it.marker.bounds.overlaps(area))
+  Scene {
+    sign,
+    layouts: @layouts[station],
+    markers: others.map(it => it.marker),
+    lines: @lines.map(pieces => pieces.filter(piece => piece.bounds.overlaps(area))),
+  }
 }
 
 // Every side and way of wrapping, with the cheapest first. Standing further off lets a name fit in
@@ -141,8 +219,14 @@ fn Scene.choice(self, layout: Layout, middle: Point, awkwardness: Int) -> Choice
   label = Label(@sign, layout, middle.minus(@sign.site), @markers)
   extent = Bounds.around(label.box.corners() + (label.leader?.corners else [])).grown(elbow_room)
   near = label.box.grown(doubtful_gap)
-  var cost = 3 * layout.rows.size
-    + if label.leader is none { awkwardness } else { leader_cost + label.gap }
+
+  var cost = 3 * layout.rows.size + match label.leader {
+    none => awkwardness
+
+    // Of two leaders that are as long, the better starts nearer the middle of the name.
+    some(leader) => leader_cost + label.gap + leader.corners[0].minus(middle).length() / 25
+  }
+
   if label.touches(@sign.marker) { cost += 8 * clash_cost }
   for marker in @markers {
     if label.leader_touches(marker) { cost += 3 * clash_cost }

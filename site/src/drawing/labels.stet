@@ -66,6 +66,12 @@ pub fn Label.new(sign: Sign, layout: Layout, offset: Point, others: [Shape]) -> 
   Label { place, rows, box: layout.box.shifted(middle), shapes, gap, leader }
 }
 
+pub fn Label.at(place: NamePlace, station: Int, signs: [Sign]) -> Label {
+  sign = signs[station]
+  others = (signs[..station] + signs[station + 1..]).map(other => other.marker)
+  Label(sign, Layout(sign, place.wrap, place.anchor), place.offset, others)
+}
+
 pub fn Label.x(self) -> Int {
   match @place.anchor {
     :start => @box.low.x

@@ -1,10 +1,14 @@
 // A slow model of the rules for names and leaders. It walks along the ink a few units at a time,
 // and shares no geometry with the code that drew it.
+import codec
 import random
+import sha256
 import ./chart { Chart }
+import ./paths
 import ./ink { Blot, Picture, Place, crowded_pins, flattened, tangle }
 import ../design { Design, Line }
 import ../rules/grid { Point }
+import ../samples
 
 data Area { left: F64, top: F64, right: F64, bottom: F64 }
 
@@ -129,4 +133,44 @@ pub fn crowded_design(seed: u32) -> Design {
 test "a name has a leader, and is listed, just when the rules say so" (seed: u32) {
   set_time_limit(120s)
   expect_legible_chart(Chart(crowded_design(seed)))
+}
+
+fn busy_life() -> Design {
+  lines: List<Text> = [
+    "St Mary's Hospital, 14 Acacia Avenue, Manchester, Rusholme House Share, 14 Acacia Avenue, "
+      + "Berlin, Brixton, Walthamstow, The Forever House",
+    "Little Acorns Nursery, 14 Acacia Avenue, King Edward's Grammar, University of Manchester, "
+      + "Manchester, Graduation, Berlin, Night School",
+    "Saturday Job at Woolworths, Student Union Bar, Graduation, Call Centre, Berlin, "
+      + "SoundCloud, BBC Radio 6, Redundancy, Own Podcast",
+    "Back Garden, King Edward's Grammar, Manchester, Old Trafford, "
+      + "Sunday League, Broken Ankle, Walthamstow, Coaching the Under-8s",
+    "School Disco, Student Union Bar, The One Who Got Away, Berlin, Met Priya, "
+      + "Brixton, Wedding in Kerala, Walthamstow, Twins!, The Forever House",
+    "Butlins, French Exchange, Graduation, Thailand, "
+      + "Berlin, New York, Wedding in Kerala, Center Parcs",
+    "First Guitar, School Disco, Rusholme House Share, Student Union Bar, "
+      + "SoundCloud, Met Priya, BBC Radio 6, Dad Rock",
+  ]
+  Design { lines: lines.map(stops => samples.line("", :red, stops)) }
+}
+
+test "all 37 names of a busy life are clear, on the stations and track that it had before" {
+  set_time_limit(120s)
+  chart = Chart(busy_life())
+  expect chart.stations.size == 37 and chart.stations.all(station => station.is_clear)
+  expect_legible_chart(chart)
+
+  // This was taken from the page before it had leaders.
+  drawn = chart.tracks + chart.stations.map(station => paths.closed(station.marker.corners))
+  expect codec.hex(sha256.sha256(drawn.join("\n")))
+    == "87827cd4498fb5034883fa9a4a7755b1b01fa6ac3da9f3a01722e8ad925869d8"
+}
+
+test "after each of ten Regrows, any name that isn't clear is listed" {
+  set_time_limit(120s)
+  var design = busy_life()
+  for _ in 0..each(1..=10) { design.regrow() }
+
+  expect_legible_chart(Chart(design))
 }

@@ -49,4 +49,5 @@ pub fn Marker.new(platforms: [Point], room: Bounds, is_interchange: Bool) -> Mar
 
 pub fn Marker.bounds(self) -> Bounds { Bounds.around(@corners).grown(@radius) }
 
-pub fn Marker.shape(self) -> Shape { Shape(@corners, @radius) }
+// A dot's corners are all in one place, and a capsule's in two.
+pub fn Marker.shape(self) -> Shape { Shape(Set.of(@corners).keys(), @radius) }

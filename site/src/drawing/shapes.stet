@@ -7,11 +7,7 @@ import ../rules/grid { Bounds, Point }
 pub const least_gap = 22
 
 // The corners go round a core that has no dents. `bounds` includes the radius.
-pub type Shape {
-  pub readonly corners: List<Point>,
-  pub readonly radius: Int,
-  pub readonly bounds: Bounds,
-}
+pub data Shape { corners: List<Point>, radius: Int, bounds: Bounds }
 
 pub fn Shape.new(take corners: List<Point>, radius: Int) -> Shape {
   Shape { bounds: Bounds.around(corners).grown(radius), corners, radius }
@@ -52,11 +48,8 @@ fn nearest_between(start: Point, end: Point, point: Point) -> Point {
 // It's 0 if they overlap.
 pub fn Shape.gap_to(self, other: Shape) -> Int {
   if @core_meets(other) { return 0 }
-  max(0, length(@way_to(other)) - @radius - other.radius)
-}
-
-fn length(way: (Point, Point)) -> Int {
-  F64(squared_length(way)).sqrt().round().to_int() else panic("a length is finite")
+  (from, to) = @way_to(other)
+  max(0, to.minus(from).length() - @radius - other.radius)
 }
 
 fn Shape.core_meets(self, other: Shape) -> Bool {
@@ -80,3 +73,24 @@ pub fn Shape.is_within(self, distance: Int, other: Shape) -> Bool {
 }
 
 pub fn Shape.touches(self, other: Shape) -> Bool { @is_within(least_gap - 1, other) }
+
+// A box with this top and bottom is sure to touch the shape if it reaches between these two x's.
+pub fn Shape.span_between(self, top: Int, bottom: Int) -> (Int, Int)? {
+  if @bounds.high.y + least_gap < top or @bounds.low.y - least_gap > bottom { return none }
+
+  // Going this far both across and down stays in touch.
+  margin = (@radius + least_gap - 3) * 7 / 10
+  var span: (Int, Int)? = none
+  for i, start in @corners {
+    end = @corner_after(i)
+    (from, to) = (max(top - margin, min(start.y, end.y)), min(bottom + margin, max(start.y, end.y)))
+    if from > to { continue }
+    (run, rise) = (end.x - start.x, end.y - start.y)
+    a = if rise == 0 { start.x } else { start.x + run * (from - start.y) / rise }
+    b = if rise == 0 { end.x } else { start.x + run * (to - start.y) / rise }
+    (left, right) = (min(a, b) - margin, max(a, b) + margin)
+    span = (min(left, span?.0 else left), max(right, span?.1 else right))
+  }
+
+  span
+}

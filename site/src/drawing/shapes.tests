@@ -54,3 +54,13 @@ test "a gap is the least distance between any two points of the shapes" (seed: u
     expect (F64(gap) - max(0.0, least - 4.0)).abs() < 2.0
   }
 }
+
+test "a box that reaches into a shape's span touches it" (seed: u32) {
+  var rng = random.new(seed)
+  (shape, top) = (Patch.any(edit rng).shape(), rng.between(-60, 120))
+  if shape.span_between(top, top + 10) is some((left, right)) {
+    for x in left..=right { expect box(x, top, 0, 10).touches(shape) }
+  } else {
+    expect box(-500, top, 1000, 10).gap_to(shape) > 10
+  }
+}

@@ -18,6 +18,11 @@ pub fn Point.is_site(self) -> Bool { @x % 2 == 0 and @y % 2 == 0 }
 
 pub fn Point.steps_to(self, other: Point) -> Int { max((other.x - @x).abs(), (other.y - @y).abs()) }
 
+// To the nearest whole number.
+pub fn Point.length(self) -> Int {
+  F64(@dot(self)).sqrt().round().to_int() else panic("a length is finite")
+}
+
 // The one step that leads most directly to `other`.
 pub fn Point.toward(self, other: Point) -> Point {
   Point((other.x - @x).clamp(-1, 1), (other.y - @y).clamp(-1, 1))
