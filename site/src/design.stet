@@ -7,6 +7,7 @@ import ./layout/router
 import ./rules/diagram { Diagram }
 import ./rules/grid { Point }
 import ./rules/invisibles { controls_as_spaces, looks_blank }
+import ./rules/name_places { NamePlace, NamePlaces }
 import ./rules/network { Network, Stop, lists, read_stops, spells }
 import ./rules/sites { Sites, Wish }
 import ./rules/spots { Spot, Spots, is_in_reach }
@@ -46,6 +47,7 @@ pub data Design {
   spots: Spots = Spots(),
   // Whether the spots are the layout's last word. If not, they're where it starts from.
   is_settled: Bool = false,
+  moved_names: NamePlaces = NamePlaces(),
 }
 
 pub Design is Json
@@ -114,21 +116,28 @@ fn Design.sites(self, network: Network) -> Sites {
   Sites.on_pins(pins, wishes.map(wish => wish.point))
 }
 
-// What goes in a link. It leaves out the pins that wait, and the places of stops that have only
-// just gone, since each has a name that someone deleted.
+// What goes in a link. It leaves out the pins and the names' places that wait, and the places of
+// stops that have only just gone, since each has a name that someone deleted.
 pub fn Design.for_link(self) -> Design {
-  claim identical(result, Design { ..self, spots: result.spots })
+  claim identical(result, Design { ..self, spots: result.spots, moved_names: result.moved_names })
+  claim every key: Text {
+    result.moved_names.get(key) == if @is_listed(key) { @moved_names.get(key) } else { none }
+  }
+
   claim every key: Text {
     result.spot(key) == if @is_listed(key) { @spot(key) } else { none }
   }
 
   var linked = self
-  linked.spots.keep_only(@network().stations.map(station => station.key))
+  keys = @network().stations.map(station => station.key)
+  linked.spots.keep_only(keys)
+  linked.moved_names.keep_only(keys)
   linked
 }
 
-// Whether the link has this very map, and no waiting pin. It may have been copied before the map
-// had grown, so this compares where the stations would stand, and not what's remembered of that.
+// Whether the link has this very map, and nothing that waits. It may have been copied before the
+// map had grown, so this compares where the stations would stand, and not what's remembered of
+// that.
 pub fn Design.is_source_of(self, link: Design) -> Bool {
   network = @network()
   uprooted(@for_link()) == uprooted(link) and @sites(network) == link.sites(network)
@@ -155,6 +164,7 @@ pub fn Design.settle(edit self, diagram: Diagram) {
 
 pub fn Design.add_line(edit self) {
   claim @spots.has_pins_of(old @spots)
+  claim @moved_names.is_same_as(old @moved_names)
 
   ink = Ink.all.min_by(ink => @lines.count(line => line.ink == ink)) else Ink.red
   @lines.push(Line { name: "", ink, stops: "" })
@@ -162,6 +172,7 @@ pub fn Design.add_line(edit self) {
 
 pub fn Design.remove_line(edit self, line: Int) {
   claim @spots.has_pins_of(old @spots) and @lines == (old @lines).without(line)
+  claim @moved_names.is_same_as(old @moved_names)
 
   _ = @lines.remove(line)
   @is_settled = false
@@ -195,18 +206,41 @@ pub fn Design.set_stops(edit self, line: Int, text: Str) {
   // Nor is any pin lost, moved or invented. No place can have two, so none is copied either.
   claim every point: Point { @spots.has_pin_at(point) == (old @spots).has_pin_at(point) }
 
+  // A moved name's place passes on in the same way, whether or not its station is pinned.
+  claim if edits.correction(old @lines[line].stops, text) is some(it)
+      and not @is_listed(it.from)
+      and (old @moved_names).get(it.to) is none {
+    @moved_names.get(it.to) == (old @moved_names).get(it.from)
+      and @moved_names.get(it.from) is none
+      and every key: Text {
+        key == it.from or key == it.to or @moved_names.get(key) == (old @moved_names).get(key)
+      }
+  } else {
+    @moved_names.is_same_as(old @moved_names)
+  }
+
+  // Whatever the edit was taken for, a moved name that's still on the map stays where it was left.
+  claim every key: Text {
+    if (old @moved_names).get(key) is some(place) and @is_listed(key) {
+      @moved_names.get(key) == place
+    }
+  }
+
   correction = edits.correction(@lines[line].stops, text)
   before = @network()
   @lines[line].stops = text
   after = @network()
   if @is_renaming(before, after) { @keep_places(before, after) } else { @is_settled = false }
 
-  if correction is some(it) and after.find(it.from) is none { @pass_pin(it.from, it.to) }
+  if correction is some(it) and after.find(it.from) is none {
+    @pass_pin(it.from, it.to)
+    @moved_names.pass(it.from, it.to)
+  }
 }
 
 // New names change no route, so they take the places of the old ones, though not their pins.
 fn Design.keep_places(edit self, before: Network, after: Network) {
-  claim identical(@lines, old @lines)
+  claim identical(@lines, old @lines) and identical(@moved_names, old @moved_names)
   claim @spots.has_pins_of(old @spots)
 
   for i, station in before.stations {
@@ -220,7 +254,7 @@ fn Design.keep_places(edit self, before: Network, after: Network) {
 
 // A name that has a pin of its own keeps it.
 fn Design.pass_pin(edit self, from: Str, to: Str) {
-  claim identical(@lines, old @lines)
+  claim identical(@lines, old @lines) and identical(@moved_names, old @moved_names)
   claim every key: Text {
     @spots.pin_of(key)
       == if (old self).is_pinned(to) or (key != from and key != to) {
@@ -247,16 +281,35 @@ fn Design.is_renaming(self, before: Network, after: Network) -> Bool {
 
 pub fn Design.set_dials(edit self, dials: Dials) {
   claim @spots.has_pins_of(old @spots) and @lines == old @lines and @dials == dials
+  claim if dials.compactness == old @dials.compactness
+      and dials.straightness == old @dials.straightness {
+    @moved_names.is_same_as(old @moved_names)
+  } else {
+    @has_only_pinned_names_of(old self)
+  }
 
   // Bundling only reroutes the track, and leaves the stations alone.
-  if Dials { ..dials, bundling: @dials.bundling } != @dials { @uproot() }
+  if Dials { ..dials, bundling: @dials.bundling } != @dials { @start_afresh() }
   @dials = dials
 }
 
 pub fn Design.regrow(edit self) {
   claim @spots.has_pins_of(old @spots) and @lines == old @lines and @seed != old @seed
+  claim @has_only_pinned_names_of(old self)
 
   @seed = @seed +% 1
+  @start_afresh()
+}
+
+spec fn Design.has_only_pinned_names_of(self, before: Design) -> Bool {
+  every key: Text {
+    @moved_names.get(key) == if before.is_pinned(key) { before.moved_names.get(key) } else { none }
+  }
+}
+
+// A name's place suited the layout that it was moved in, so it goes with its station's.
+fn Design.start_afresh(edit self) {
+  @moved_names.keep_only(@moved_names.by_key.keys().filter(key => @is_pinned(key)))
   @uproot()
 }
 
@@ -280,6 +333,7 @@ pub fn Design.can_pin(self, key: Str, point: Point) -> Bool {
 pub fn Design.pin(edit self, key: Str, point: Point) {
   require @can_pin(key, point)
   claim @spots.pin_of(key) == point and @lines == old @lines
+  claim @moved_names.is_same_as(old @moved_names)
 
   // The only other pin that can change is one that was waiting in that place, which is dropped.
   claim every other: Text {
@@ -296,6 +350,7 @@ pub fn Design.pin(edit self, key: Str, point: Point) {
 
 pub fn Design.unpin(edit self, key: Str) {
   claim not @is_pinned(key)
+  claim @moved_names.is_same_as(old @moved_names)
   claim every other: Text {
     other == key or @spots.pin_of(other) == (old @spots).pin_of(other)
   }
@@ -305,6 +360,34 @@ pub fn Design.unpin(edit self, key: Str) {
 
 pub fn Design.unpin_all(edit self) {
   claim every key: Text { not @is_pinned(key) }
+  claim @moved_names.is_same_as(old @moved_names)
 
   @spots.unpin_all()
+}
+
+// The name stops at the edge of its reach.
+pub fn Design.move_name(edit self, key: Str, place: NamePlace) {
+  claim @differs_only_in_name(key, old self)
+  claim @moved_names.get(key) == place.moved_to(place.offset)
+
+  @moved_names.set(key, place.moved_to(place.offset))
+}
+
+pub fn Design.put_back_name(edit self, key: Str) {
+  claim @differs_only_in_name(key, old self) and @moved_names.get(key) is none
+
+  @moved_names.forget(key)
+}
+
+spec fn Design.differs_only_in_name(self, key: Str, before: Design) -> Bool {
+  identical(self, Design { ..before, moved_names: @moved_names }) and every other: Text {
+    other == key or @moved_names.get(other) == before.moved_names.get(other)
+  }
+}
+
+pub fn Design.put_back_names(edit self) {
+  claim identical(self, Design { ..old self, moved_names: @moved_names })
+  claim every key: Text { @moved_names.get(key) is none }
+
+  @moved_names = NamePlaces()
 }

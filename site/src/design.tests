@@ -167,3 +167,47 @@ test "a link is a design's own only if opening it would change nothing on the ma
     expect not mine.is_source_of(other)
   }
 }
+
+const below = NamePlace { offset: Point(0, 800), wrap: :narrow, anchor: :end }
+
+test "only Compact, Straight and Regrow put names back, and not those of pinned stations" {
+  var design = small()
+  design.pin("a", Point(20, 20))
+  for key in ["a", "c"] { design.move_name(key, below) }
+
+  design.set_dials(Dials { bundling: 0 })
+  design.add_line()
+  design.remove_line(1)
+  design.pin("c", Point(-20, 20))
+  design.unpin("c")
+  expect settled(design).moved_names.by_key.keys() == ["a", "c"]
+  match each(0..3) {
+    0 => design.set_dials(Dials { ..design.dials, compactness: 6 })
+    1 => design.set_dials(Dials { ..design.dials, straightness: 6 })
+    else => design.regrow()
+  }
+
+  expect design.moved_names.by_key.keys() == ["a"] and design.moved_names.get("a") == below
+}
+
+test "a saved name's place is kept if it's within three blocks, and ignored if it isn't" {
+  (y, is_kept) =
+    each((2400, true), (-2400, true), (2401, false), (-7200, false), (Int.max_value(), false))
+  var design = small()
+  design.move_name("a", below)
+  var expected = small()
+  if is_kept { expected.move_name("a", below.moved_to(Point(0, y))) }
+  expect Design.from_saved(json.encode(design).replace(`"y":800`, "\"y\":{y}")) == expected
+}
+
+test "a link leaves out a name's place that waits, and isn't one's own if a name is elsewhere" {
+  var mine = small()
+  for key in ["a", "c"] { mine.move_name(key, below) }
+
+  mine.set_stops(0, "A\nB")
+  mine = settled(mine)
+  var link = mine.for_link()
+  expect link.moved_names.by_key.keys() == ["a"] and mine.is_source_of(link)
+  link.put_back_name("a")
+  expect not mine.is_source_of(link)
+}

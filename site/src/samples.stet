@@ -10,7 +10,7 @@ pub fn blank() -> Design { Design { lines: [line("Homes", :red, "")] } }
 
 pub fn all() -> List<Design> { [maya(), joe(), biscuit()] }
 
-// Whether it's a sample or the blank map, with nothing typed, turned or pinned.
+// Whether it's a sample or the blank map, with nothing typed, turned, pinned or moved.
 pub fn is_untouched(design: Design) -> Bool {
   ungrown = Design { ..design, spots: Spots(), is_settled: false }
   (ungrown == blank() or all().has(ungrown)) and not design.spots.list().any(spot => spot.is_pinned)

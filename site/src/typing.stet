@@ -8,17 +8,18 @@ pub type Run { start: Design, line: Int, row: Int }
 // Takes a line's text after an edit. If that typed one letter, `letter_row` is the row that it's
 // on. Whoever changes the design in another way has to end the run.
 pub fn enter(edit design: Design, edit run: Run?, line: Int, text: Str, letter_row: Int?) {
-  // A key in the run's row leaves the same pins as pasting the text when the run began.
+  // A key in the run's row leaves the same pins and moved names as pasting the text when the run
+  // began.
   claim if old run is some(it)
       and it.line == line
       and edits.changed_row(old design.lines[line].stops, text) == it.row {
-    identical(run, old run) and design.spots.has_pins_of(as_pasted(it.start, line, text).spots)
+    identical(run, old run) and has_choices_of(design, as_pasted(it.start, line, text))
   }
 
-  // Any other edit leaves the pins of a paste too, made now or when the run began.
+  // Any other edit leaves those of a paste too, made now or when the run began.
   claim identical(design, old design)
-    or design.spots.has_pins_of(as_pasted(old design, line, text).spots)
-    or (old run is some(it) and design.spots.has_pins_of(as_pasted(it.start, line, text).spots))
+    or has_choices_of(design, as_pasted(old design, line, text))
+    or (old run is some(it) and has_choices_of(design, as_pasted(it.start, line, text)))
 
   claim design.lines[line].stops == text
 
@@ -43,6 +44,10 @@ pub fn enter(edit design: Design, edit run: Run?, line: Int, text: Str, letter_r
   run = (changed_row else letter_row).map(row => Run { start, line, row })
 }
 
+spec fn has_choices_of(design: Design, other: Design) -> Bool {
+  design.spots.has_pins_of(other.spots) and design.moved_names.is_same_as(other.moved_names)
+}
+
 // Whether the edit that ends the run shows that the row's last spelling wasn't its new name: the
 // row has been removed, or Enter has parted two names that were run together.
 fn Run.is_overtaken(self, before: Str, after: Str) -> Bool {
@@ -59,6 +64,7 @@ fn respell(edit design: Design, start: Design, line: Int, text: Str) {
   // A new station that has found its place needn't search again at each key.
   if design.is_settled and not pasted.is_settled {
     design.set_stops(line, text)
+    design.moved_names = pasted.moved_names
     if design.is_settled and have_same_pins(design, pasted) { return }
   }
 

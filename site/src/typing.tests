@@ -1,6 +1,7 @@
-// Compares the pins with a plain model of README.md's rule. The model is told each whole name, and
-// the design only sees the text after each key.
+// Compares the pins, and the places of moved names, with a plain model of README.md's rule. The
+// model is told each whole name, and the design only sees the text after each key.
 import ./rules/grid { Point }
+import ./rules/name_places { NamePlace }
 import ./samples
 
 // The names begin like each other, so that typing one spells others on the way.
@@ -22,6 +23,7 @@ type Step =
   | add_row(Name)
   | remove_row
   | pin(Name)
+  | move(Name)
   | regrow
   | redraw
 
@@ -31,6 +33,8 @@ type Model {
   lines: List<List<Name>> = [[:ab_c, :ab, :ba], [:ab, :b]],
   // The pins when the last run ended.
   kept: Map<Text, Point> = Map(),
+  // The offsets of the moved names at that time.
+  moved: Map<Text, Point> = Map(),
   // The line and row of the run that's going on, and the name that the row had.
   run: (Int, Int, Name)? = none,
 }
@@ -38,8 +42,9 @@ type Model {
 fn Model.is_listed(self, key: Str) -> Bool { @lines.any(rows => rows.any(name => name.key == key)) }
 
 // The pins if the run were to end now, including those that wait.
-fn Model.pins(self) -> Map<Text, Point> {
-  var pins = @kept
+fn Model.pins(self) -> Map<Text, Point> { @passed_on(@kept) }
+
+fn Model.passed_on(self, take pins: Map<Text, Point>) -> Map<Text, Point> {
   (line, row, was) = @run else return pins
   now = @lines[line][row]
   if @is_listed(was.key) or now == :blank or pins.has(now.key) { return pins }
@@ -50,6 +55,7 @@ fn Model.pins(self) -> Map<Text, Point> {
 
 fn Model.end_run(edit self) {
   @kept = @pins()
+  @moved = @passed_on(@moved)
   @run = none
 }
 
@@ -107,7 +113,7 @@ fn compare_with_model(steps: [Step]) {
   var model = Model {}, line = 0, row = 0
   lines = [0, 1].map(it => samples.line("", :red, model.rows(it).join("\n")))
   var desk = Desk { design: Design { lines } }
-  for i, step in [Step.pin(:ab_c), :pin(:ab)] + steps {
+  for i, step in [Step.pin(:ab_c), :pin(:ab), :move(:ab_c), :move(:ba)] + steps {
     match step {
       :retype(name, manner, is_slow) => {
         var rows = model.rows(line)
@@ -139,24 +145,34 @@ fn compare_with_model(steps: [Step]) {
         model.kept[name.key] = Point(2 * i, 0)
         desk.change((edit it) => it.pin(name.key, Point(2 * i, 0)))
       }
+      :move(name) => if name != :blank and model.is_listed(name.key) {
+        model.end_run()
+        model.moved[name.key] = Point(i, 500)
+        desk.change((edit it) => it.move_name(name.key, NamePlace { offset: Point(i, 500) }))
+      }
       :regrow => {
         model.end_run()
+        model.moved.retain((key, _) => model.kept.has(key))
         desk.change((edit it) => it.regrow())
       }
       :redraw => desk.redraw()
     }
 
     desk.expect_pins(model.pins())
+    places = desk.design.moved_names.by_key
+    expect Map.of(places.keys(), key => (key, places[key].offset)) == model.passed_on(model.moved)
   }
 }
 
-test "however names are typed, the pins are those that the rule gives" (steps: Steps) {
+test "however names are typed, the pins and moved names are those that the rule gives" (
+  steps: Steps,
+) {
   set_time_limit(120s)
   compare_with_model(steps + [Step.redraw])
 }
 
 // Generated steps seldom stay on one pinned row for this long.
-test "the pins follow the rule through every pair of edits at one row" {
+test "the pins and moved names follow the rule through every pair of edits at one row" {
   set_time_limit(120s)
   retypings = Name.all.flat_map(name => Manner.all.map(manner => Step.retype(name, manner, false)))
   start = Step.go_to(0, each(0, 1, 2))
