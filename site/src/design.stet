@@ -89,6 +89,12 @@ pub fn Design.pins(self) -> List<Spot> {
   @spots.list().filter(spot => spot.is_pinned and network.find(spot.key) is not none)
 }
 
+// How many of the names on the map have been moved.
+pub fn Design.moved_name_count(self) -> Int {
+  if @moved_names.by_key.is_empty() { return 0 }
+  @network().stations.count(station => @moved_names.get(station.key) is not none)
+}
+
 // Places the stations, unless they're settled already, and lays the track between them.
 pub fn Design.grow(self) -> Diagram {
   claim identical(result.network, @network())
@@ -383,6 +389,10 @@ spec fn Design.differs_only_in_name(self, key: Str, before: Design) -> Bool {
   identical(self, Design { ..before, moved_names: @moved_names }) and every other: Text {
     other == key or @moved_names.get(other) == before.moved_names.get(other)
   }
+}
+
+pub fn Design.differs_only_in_names(self, other: Design) -> Bool {
+  self == Design { ..other, moved_names: @moved_names }
 }
 
 pub fn Design.put_back_names(edit self) {

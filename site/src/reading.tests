@@ -1,5 +1,5 @@
 // Helpers for the page tests. They read the map back from its SVG, and share no code with the page.
-import test_tabs { BrowserTab, css, open_tab, wait }
+import test_tabs { BrowserTab, css, open_blank_tab, open_tab, wait }
 
 pub data Place { x: F64, y: F64 }
 
@@ -121,4 +121,47 @@ pub fn open_crossroads() -> BrowserTab {
   )
   wait(1s)
   tab
+}
+
+// Leeds, York and Bath are pinned in a row, at 0, 1 and 3 blocks across.
+pub fn open_three_homes() -> BrowserTab {
+  spots = [("leeds", 0), ("york", 2), ("bath", 6)].map(
+    ((key, x)) => "\{\"key\": \"{key}\", \"point\": \{\"x\": {x}, \"y\": 0}, \"is_pinned\": true}"
+  )
+  line = `{"name": "Homes", "ink": "red", "stops": "Leeds\nYork\nBath"}`
+  tab = open_blank_tab()
+  tab.store(:local, "design", "\{\"lines\": [{line}], \"spots\": [{spots.join(",")}]}")
+  tab.visit("/")
+  tab.set_frame_rate(4)
+  wait(1s)
+  tab
+}
+
+pub fn number_of(tab: BrowserTab, selector: Str, attribute: Str) -> F64 {
+  tab.attribute(css(selector), attribute)?.to_float() else panic("{selector} has no {attribute}")
+}
+
+// The middle of a name, in blocks. A row is 170 high, and its baseline is 140 down.
+pub fn name_middle(tab: BrowserTab, name: Str) -> (F64, F64) {
+  text = "#map [aria-label=\"{name}\"] .name"
+  rows = List.filled_by(tab.count(css("{text} tspan")), i => "{text} :nth-child({i + 1})")
+  width = rows.map(row => number_of(tab, row, "textLength")).max() else panic("a name has a row")
+  share = match tab.attribute(css(text), "text-anchor") else "" {
+    "start" => 0.5
+    "end" => -0.5
+    else => 0.0
+  }
+
+  top = number_of(tab, rows[0], "y") - 140.0
+  ((number_of(tab, rows[0], "x") + share * width) / 800.0, (top + 85.0 * F64(rows.size)) / 800.0)
+}
+
+// The names that have leaders.
+pub fn led_names(tab: BrowserTab) -> List<Text> { tab.texts(css(".station:has(.leader) .name")) }
+
+// The paths of all the track and markers.
+pub fn drawn_network(tab: BrowserTab) -> List<Text?> {
+  tracks = List.filled_by(tab.count(css("#map .track")), i => "#map .track:nth-child({i + 1})")
+  markers = List.filled_by(tab.count(css(".station")), i => "#station-{i} .marker :first-child")
+  (tracks + markers).map(selector => tab.attribute(css(selector), "d"))
 }

@@ -5,7 +5,9 @@ import extra/undo { History }
 import widgets/toasts
 import ./design { Design }
 import ./drawing/chart { Chart, Station }
+import ./rules/diagram { Diagram }
 import ./rules/grid { Point }
+import ./rules/name_places { NamePlace }
 import ./rules/spots { is_in_reach }
 import ./samples
 import ./typing { Run }
@@ -36,6 +38,9 @@ var is_own_work = false
 // It lags behind the design while a new one grows, so it has its own copy of the lines.
 pub var chart: Chart? = none
 
+// The design as it was when the chart last caught up with it.
+var charted: Design? = none
+
 // Counts the maps that grew from scratch, each of which is drawn with a flourish.
 pub var plantings = 0
 
@@ -43,11 +48,12 @@ var revision = 0
 var grown_revision = -1
 pub live is_growing = @grown_revision != @revision
 
-// Once it has caught up, the chart has the design's lines, and its pinned stations are on their
-// pins.
+// Once it has caught up, the chart has the design's lines, its pinned stations are on their
+// pins, and its moved names are where they were left.
 tested claim if not @is_growing and @chart is some(shown) {
   shown.lines == @design.lines and every station in shown.stations {
-    if @design.spots.pin_of(station.key) is some(point) { station.site == point }
+    (if @design.spots.pin_of(station.key) is some(point) { station.site == point })
+      and if @design.moved_names.get(station.key) is some(place) { station.label.place == place }
   }
 }
 
@@ -57,14 +63,22 @@ task grow_chart {
   // Typing, or a dial that's still turning, gets a moment to finish.
   if @chart is not none { await sleep(120ms) }
   asked = copy @design
-  grown = await worker.run(() => Chart(asked)) else Chart(asked)
+
+  // Growing again would move any station that's beyond the edge, and moving a name mustn't.
+  kept = if @charted is some(it) and asked.differs_only_in_names(it) { @chart?.diagram } else { none }
+  grown = await worker.run(() => chart_of(asked, kept)) else chart_of(asked, kept)
   known = asked.spots.list()
   if known.size < grown.stations.size and known.all(spot => spot.is_pinned) { @plantings += 1 }
 
   @design.settle(grown.diagram)
   if @is_own_work { @saved.set(@design) }
   @chart = grown
+  @charted = @design
   @grown_revision = @revision
+}
+
+fn chart_of(asked: Design, kept: Diagram?) -> Chart {
+  if kept is some(diagram) { Chart.of(diagram, asked) } else { Chart(asked) }
 }
 
 // Changes to the same `control` that come in quick succession are undone together.
@@ -162,3 +176,9 @@ pub fn toggle_pin(station: Station) {
     pin(station, station.site)
   }
 }
+
+pub fn move_name(station: Station, place: NamePlace) {
+  change((edit it) => it.move_name(station.key, place))
+}
+
+pub fn put_back_name(station: Station) { change((edit it) => it.put_back_name(station.key)) }

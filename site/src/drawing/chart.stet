@@ -12,6 +12,7 @@ import ./zones { Zone }
 import ../design { Design, Line }
 import ../rules/diagram { Diagram, calls_at_its_stations, passes_only_its_own_stations }
 import ../rules/grid { Bounds, Point, compass }
+import ../rules/name_places { NamePlace, NamePlaces }
 
 // Any more, and a line that goes round a station could cut into its marker.
 pub const bend_radius = 150
@@ -74,6 +75,16 @@ spec fn is_marked(marker: Marker, station: Int, route: [Int], stroke: Stroke, wi
 
 pub fn Chart.new(design: Design) -> Chart {
   claim identical(result.diagram, design.grow()) and result.lines == design.lines
+  claim every station in result.stations {
+    if design.spots.pin_of(station.key) is some(pin) { station.site == pin }
+  }
+
+  Chart.of(design.grow(), design)
+}
+
+// Draws a diagram that has been grown for the design.
+pub fn Chart.of(take diagram: Diagram, design: Design) -> Chart {
+  claim identical(result.diagram, diagram) and result.lines == design.lines
   claim result.strokes.size == result.diagram.tracks.size
   claim every line, track in result.diagram.tracks { result.strokes[line].follows(track) }
 
@@ -85,19 +96,15 @@ pub fn Chart.new(design: Design) -> Chart {
     }
   }
 
-  claim every station in result.stations {
-    if design.spots.pin_of(station.key) is some(pin) { station.site == pin }
-  }
-
-  diagram = design.grow()
   work = Linework(diagram.tracks, diagram.sites.points)
   fare_zones = zones.around(hub_of(diagram), diagram.sites.points)
   markers = List.filled_by(diagram.sites.points.size, i => marker_of(i, diagram, work))
-  stations = stations_of(diagram, markers, track_shapes(work), fare_zones)
+  stations = stations_of(diagram, markers, track_shapes(work), design.moved_names, fare_zones)
   var clutter = Clutter {
     markers: stations.map(it => it.marker.bounds()),
     words: stations.map(it => it.label.box),
     strokes: work.strokes,
+    leaders: stations.filter_map(it => it.label.leader),
   }
 
   rings = List.filled_by(fare_zones.size, i => ring_of(fare_zones, i, clutter))
@@ -119,6 +126,11 @@ pub fn Chart.new(design: Design) -> Chart {
 
 // The frame, and a margin for the letters and numbers of its squares.
 pub fn Chart.sheet(self) -> Bounds { @frame.grown(220) }
+
+// A station's name as it would be in another place.
+pub fn Chart.label_at(self, place: NamePlace, station: Int) -> Label {
+  Label.at(place, station, @stations.map(it => it.sign()))
+}
 
 // Even a map of one station gets a fair sheet. Its edges fall halfway between the grid's lines.
 fn frame_around(content: Bounds) -> Bounds {
@@ -194,12 +206,14 @@ fn stations_of(
   diagram: Diagram,
   markers: [Marker],
   lines: [List<Shape>],
+  moved_names: NamePlaces,
   fare_zones: [Zone],
 ) -> List<Station> {
   (stops, sites) = (diagram.network.stations, diagram.sites.points)
   signs = List.filled_by(stops.size, i => sign_of(stops[i].name, diagram.network.lines_at(i), sites[i], markers[i]))
-  places = label_search.suggest_places(signs, lines)
-  names = List.filled_by(stops.size, i => Label.at(places[i], i, signs))
+  moved = stops.map(stop => moved_names.get(stop.key))
+  suggested = label_search.suggest_places(signs, moved, lines)
+  names = List.filled_by(stops.size, i => Label.at(moved[i] else suggested[i], i, signs))
   shapes = signs.map(sign => sign.marker)
   List.filled_by(stops.size, i => Station {
     key: stops[i].key,

@@ -30,12 +30,21 @@ const bands: List<Band> = [
 ]
 
 // The cost leaves out the other names. Anything that the label affects overlaps `extent`.
-data Choice { label: Label, cost: Int, extent: Bounds }
+data Choice { label: Label, cost: Int, extent: Bounds, is_moved: Bool = false }
 
-// Each line is given as the pieces of its ink.
-export fn suggest_places(signs: [Sign], lines: [List<Shape>]) -> List<NamePlace> {
+// `moved` has the place of each name that someone has moved. Each line is given as the pieces of
+// its ink.
+export fn suggest_places(
+  signs: [Sign],
+  moved: [NamePlace?],
+  lines: [List<Shape>],
+) -> List<NamePlace> {
   paper = Paper { signs, lines, layouts: signs.map(sign => layouts_of(sign)) }
-  choices = List.filled_by(signs.size, i => paper.scene(i, 80).choices_beside([0, 80]))
+  choices = List.filled_by(signs.size, i => match moved[i] {
+    some(place) => [paper.scene(i, reach).choice_as_moved(place)].list()
+    none => paper.scene(i, 80).choices_beside([0, 80])
+  })
+
   var chosen = choices.map(own => own[0])
   for _ in 0..4 {
     for i, own in choices { chosen[i] = best(own, i, chosen) }
@@ -84,7 +93,7 @@ fn Paper.look_further(self, edit chosen: List<Choice>) {
 
 fn Paper.better_place(self, station: Int, chosen: [Choice], edit ground: Ground) -> Choice? {
   var found: Choice? = none, least = cost_among(chosen[station], station, chosen)
-  if least < leader_cost { return none }
+  if least < leader_cost or chosen[station].is_moved { return none }
   for band in bands {
     if least <= least_cost(band.from) { break }
     (scene, area) = (@scene(station, band.to), @area(station, band.to))
@@ -121,8 +130,11 @@ fn least_cost(distance: Int) -> Int {
 // It's the same either way round.
 fn cost_between(a: Choice, b: Choice) -> Int {
   if not a.extent.overlaps(b.extent) { return 0 }
-  if a.label.touches_name(b.label) { return 6 * clash_cost }
-  if a.label.crosses(b.label) { return 3 * clash_cost }
+
+  // The page's own names would rather spoil each other than one that someone has moved.
+  weight = if a.is_moved or b.is_moved { 20 * clash_cost } else { clash_cost }
+  if a.label.touches_name(b.label) { return 6 * weight }
+  if a.label.crosses(b.label) { return 3 * weight }
   if a.label.box.grown(elbow_room).overlaps(b.label.box) { 30 } else { 0 }
 }
 
@@ -213,6 +225,11 @@ fn Scene.choices_beside(self, distances: [Int]) -> List<Choice> {
 
 fn middle_beside(low: Int, high: Int, side: Int, half: Int) -> Int {
   if side < 0 { low - half } else if side > 0 { high + half } else { (low + high) / 2 }
+}
+
+fn Scene.choice_as_moved(self, place: NamePlace) -> Choice {
+  layout = Layout(@sign, place.wrap, place.anchor)
+  Choice { ..@choice(layout, @sign.site.plus(place.offset), 0), is_moved: true }
 }
 
 fn Scene.choice(self, layout: Layout, middle: Point, awkwardness: Int) -> Choice {

@@ -9,7 +9,8 @@ fn labels_along(step: Point, names: [Text]) -> List<Label> {
     Sign { name: names[i], is_bold: false, site, marker: Shape([site], 62) }
   })
 
-  places = suggest_places(signs, [[Shape([step.times(-800), step.times(2400)], 30)]])
+  places =
+    suggest_places(signs, [none, none, none], [[Shape([step.times(-800), step.times(2400)], 30)]])
   List.filled_by(3, i => Label.at(places[i], i, signs))
 }
 
@@ -35,7 +36,7 @@ test "a name that has no room beside its marker takes the nearest clear place, w
     17,
     i => [Shape([Point(-4000, 100 * i - 1000), Point(4000, 100 * i - 1000)], 30)].list(),
   )
-  label = Label.at(suggest_places([sign], lines)[0], 0, [sign])
+  label = Label.at(suggest_places([sign], [none], lines)[0], 0, [sign])
   expect label.leader is not none and 652 <= label.box.low.y < 692 and label.box.has(Point(0, 700))
 }
 
@@ -43,7 +44,8 @@ test "a name that has no room beside its marker takes the nearest clear place, w
 // the search goes in steps.
 test "no name is left with a clash, or a leader, that a clear place would save" (seed: u32) {
   set_time_limit(120s)
-  chart = Chart(crowded_design(seed))
+  design = crowded_design(seed)
+  chart = Chart(design)
   signs = chart.stations.map(station => station.sign())
   markers = signs.map(sign => sign.marker)
 
@@ -54,6 +56,7 @@ test "no name is left with a clash, or a leader, that a clear place would save" 
   var rng = random.new(seed)
   for i, station in chart.stations {
     own = station.label
+    if design.moved_names.get(station.key) is not none { continue }
     if station.is_clear and own.leader is none { continue }
     var drawn = chart.stations.map(it => it.label)
     for attempt in 0..200 {

@@ -8,6 +8,7 @@ import ./paths
 import ./ink { Blot, Picture, Place, crowded_pins, flattened, tangle }
 import ../design { Design, Line }
 import ../rules/grid { Point }
+import ../rules/name_places { Anchor, NamePlace, Wrap }
 import ../samples
 
 data Area { left: F64, top: F64, right: F64, bottom: F64 }
@@ -115,6 +116,7 @@ pub fn expect_legible_chart(chart: Chart) { expect_legible(names_of(chart), Pict
 const words: List<Text> = ["Elm", "St Mary's", "Grammar School", "Llandrindod", "The Old Damp Flat"]
 
 // Stations that are pinned close together, in a tangle of track, with names of all lengths.
+// Some names have been left wherever they fell.
 pub fn crowded_design(seed: u32) -> Design {
   var rng = random.new(seed), design = Design { is_settled: true }
   count = rng.between(3, 12)
@@ -125,6 +127,13 @@ pub fn crowded_design(seed: u32) -> Design {
 
   for (i, x, y) in crowded_pins(count, edit rng) {
     design.pin(names[i].lower_ascii(), Point(2 * x, 2 * y))
+  }
+
+  for name in names[..rng.below(count)] {
+    far = [400, 1000, 2400][rng.below(3)]
+    offset = Point(rng.between(-far, far), rng.between(-far, far))
+    place = NamePlace { offset, wrap: Wrap.all[rng.below(3)], anchor: Anchor.all[rng.below(3)] }
+    design.move_name(name.lower_ascii(), place)
   }
 
   design

@@ -9,6 +9,7 @@ import ../studio
 pub view ControlDesk() {
   live dials = studio.design.dials
   live pin_count = studio.design.pins().size
+  live moved_count = studio.design.moved_name_count()
 
   fn turn(to: Dials) {
     studio.change((edit design) => design.set_dials(to), control: "dials")
@@ -23,6 +24,15 @@ pub view ControlDesk() {
         if @pin_count > 0 {
           <button class="link" on.click={studio.change((edit design) => design.unpin_all())}>
             "Unpin {@pin_count.with_noun("station", "stations")}"
+          </button>
+        }
+      </p>
+      <p class="names">
+        "Move a name by dragging it, or with Shift and an arrow on its station. "
+        "To put it back, drop it on its marker or press Delete. "
+        if @moved_count > 0 {
+          <button class="link" on.click={studio.change((edit design) => design.put_back_names())}>
+            "Put back {@moved_count.with_noun("name", "names")}"
           </button>
         }
       </p>

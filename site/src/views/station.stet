@@ -1,4 +1,5 @@
-// A station that can be pinned by a click, or moved and pinned by a drag or the arrow keys.
+// A station that can be pinned by a click, or moved and pinned by a drag or the arrow keys. Its
+// name can be moved too.
 import page
 import ./artwork { StationMarker, StationName }
 import ../drawing/chart { Chart, Station }
@@ -8,6 +9,9 @@ import ../studio
 
 // A press that wanders fewer pixels than this is still a click.
 const drag_threshold = 6.0
+
+// An eighth of a block.
+const nudge = step / 4
 
 // Where a press began, and how many units of the paper there were to a pixel.
 data Press { pointer: Int, x: F64, y: F64, scale: F64 }
@@ -19,11 +23,17 @@ pub view MovableStation(chart: Chart, station: Station) {
   live is_pinned = studio.design.is_pinned(station.key)
   live middle = station.marker.bounds().middle()
 
+  // The chart may not have caught up with the name's last move yet.
+  live place = studio.design.moved_names.get(station.key) else station.label.place
+  live label = if @place == station.label.place { station.label } else { chart.label_at(@place, station.number) }
+
   // A pin leans away from the station's name.
-  live pin_tilt = match station.label.place.anchor {
-    :start => -35
-    :middle if station.label.box.low.y < @middle.y => 145
-    else => 35
+  live pin_tilt = if @label.box.low.x > @middle.x {
+    -35
+  } else if @label.box.high.x >= @middle.x and @label.box.low.y < @middle.y {
+    145
+  } else {
+    35
   }
 
   fn grab(pointer: PointerEvent) {
@@ -55,15 +65,26 @@ pub view MovableStation(chart: Chart, station: Station) {
     let_go()
   }
 
+  fn press_arrow(way: Point, moves_name: Bool) {
+    if moves_name {
+      studio.move_name(station, @place.moved_to(@place.offset.plus(way.times(nudge))))
+    } else {
+      // The chart may not have caught up with the last key yet.
+      from = studio.design.spot(station.key)?.point else station.site
+      studio.pin(station, from.plus(way.times(2)))
+    }
+  }
+
   fn press_key(key: KeyEvent) {
-    // The chart may not have caught up with the last key yet.
-    from = studio.design.spot(station.key)?.point else station.site
     match key.key {
       "Enter" | " " => studio.toggle_pin(station)
-      "ArrowLeft" => studio.pin(station, from.plus(Point(-2, 0)))
-      "ArrowRight" => studio.pin(station, from.plus(Point(2, 0)))
-      "ArrowUp" => studio.pin(station, from.plus(Point(0, -2)))
-      "ArrowDown" => studio.pin(station, from.plus(Point(0, 2)))
+      "ArrowLeft" => press_arrow(Point(-1, 0), key.shift)
+      "ArrowRight" => press_arrow(Point(1, 0), key.shift)
+      "ArrowUp" => press_arrow(Point(0, -1), key.shift)
+      "ArrowDown" => press_arrow(Point(0, 1), key.shift)
+
+      // A Mac's Delete key is Backspace.
+      "Delete" | "Backspace" => studio.put_back_name(station)
       "Escape" => let_go()
       else => return
     }
@@ -98,7 +119,7 @@ pub view MovableStation(chart: Chart, station: Station) {
   >
     <circle class="halo" cx={@middle.x} cy={@middle.y} r="240"/>
     <StationMarker chart={chart} station={station}/>
-    <StationName station={station} label={station.label}/>
+    <StationName station={station} label={@label}/>
     if @is_pinned {
       <path
         class="pin"
