@@ -165,3 +165,24 @@ pub fn drawn_network(tab: BrowserTab) -> List<Text?> {
   markers = List.filled_by(tab.count(css(".station")), i => "#station-{i} .marker :first-child")
   (tracks + markers).map(selector => tab.attribute(css(selector), "d"))
 }
+
+fn point_at_block(tab: BrowserTab, at: (F64, F64)) { tab.point_at(css("#map"), 800.0 * at.0, 800.0 * at.1) }
+
+// Takes a name by its middle, and holds it there. The place is in blocks.
+pub fn lift_name(tab: BrowserTab, name: Str, to: (F64, F64)) {
+  point_at_block(tab, name_middle(tab, name))
+  tab.pointer_down()
+  point_at_block(tab, to)
+}
+
+pub fn drag_name(tab: BrowserTab, name: Str, to: (F64, F64)) {
+  lift_name(tab, name, to)
+  tab.pointer_up()
+  wait(1s)
+}
+
+// A pointer is good to about a pixel, and a block has some 50 at least.
+pub fn expect_name_at(tab: BrowserTab, name: Str, at: (F64, F64)) {
+  (x, y) = name_middle(tab, name)
+  expect (x - at.0).abs() < 0.02 and (y - at.1).abs() < 0.02
+}

@@ -80,6 +80,12 @@ pub fn Label.x(self) -> Int {
   }
 }
 
+// Whether a name that's held at `grip` would be dropped on the marker: either it's held over the
+// marker, or its middle is so near that a row would cover some of it.
+pub fn Label.is_dropped_on(self, marker: Shape, grip: Point) -> Bool {
+  marker.touches(Shape([grip], 0)) or marker.is_within(row_height / 2, Shape([@box.middle()], 0))
+}
+
 pub fn Label.touches(self, shape: Shape) -> Bool { @shapes.any(row => row.touches(shape)) }
 
 pub fn Label.leader_touches(self, shape: Shape) -> Bool {

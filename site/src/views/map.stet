@@ -1,7 +1,7 @@
 import extra/zoomable { Zoom, Zoomable }
 import ./artwork { Tracks, typeface, view_box }
 import ./scenery { Scenery }
-import ./station { MovableStation }
+import ./station { BetweenNames, MovableStation }
 import ../drawing/chart { Chart, Station }
 import ../studio
 
@@ -51,6 +51,7 @@ view SubwayMap(chart: Chart, highlighted_line: Int?) {
     <g class="planting" key={studio.plantings}>
       <Tracks chart={chart} highlighted={highlighted_line}/>
     </g>
+    <BetweenNames chart={chart}/>
     for station in chart.stations {
       <MovableStation chart={chart} station={station}/>
     }

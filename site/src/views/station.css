@@ -1,5 +1,7 @@
 .station { cursor: grab; outline: 0 }
-.halo { fill: var(--signal); opacity: 0; transition: opacity 0.15s }
+.halo { fill: var(--signal); opacity: 0; transition: opacity 0.15s; pointer-events: none }
+.reach { fill: none; pointer-events: all }
+.movable { cursor: move }
 .station:hover .halo { opacity: 0.3 }
 .station:focus .halo { opacity: 1; fill-opacity: 0.45 }
 .station:focus-visible .halo { stroke: var(--ink); stroke-width: 24 }

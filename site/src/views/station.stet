@@ -3,8 +3,10 @@
 import page
 import ./artwork { StationMarker, StationName }
 import ../drawing/chart { Chart, Station }
+import ../drawing/paths
 import ../drawing/stretches { step }
 import ../rules/grid { Bounds, Point }
+import ../rules/name_places { NamePlace }
 import ../studio
 
 // A press that wanders fewer pixels than this is still a click.
@@ -13,19 +15,29 @@ const drag_threshold = 6.0
 // An eighth of a block.
 const nudge = step / 4
 
-// Where a press began, and how many units of the paper there were to a pixel.
-data Press { pointer: Int, x: F64, y: F64, scale: F64 }
+// Where a press began, and how many units of the paper there were to a pixel. If it was on the
+// name, `grip` leads from the name's middle to the pointer.
+data Press { pointer: Int, x: F64, y: F64, scale: F64, grip: Point? }
 
 pub view MovableStation(chart: Chart, station: Station) {
   var press: Press? = none
   var target: Point? = none
+  var carried: NamePlace? = none
   var was_dragged = false
   live is_pinned = studio.design.is_pinned(station.key)
   live middle = station.marker.bounds().middle()
 
   // The chart may not have caught up with the name's last move yet.
-  live place = studio.design.moved_names.get(station.key) else station.label.place
-  live label = if @place == station.label.place { station.label } else { chart.label_at(@place, station.number) }
+  live place = @carried else (studio.design.moved_names.get(station.key) else station.label.place)
+  live label = if @place == station.label.place {
+    station.label
+  } else {
+    chart.label_at(@place, station.number)
+  }
+
+  live is_going_back = @carried is not none
+    and @press?.grip is some(grip)
+    and @label.is_dropped_on(station.marker.shape(), @label.box.middle().plus(grip))
 
   // A pin leans away from the station's name.
   live pin_tilt = if @label.box.low.x > @middle.x {
@@ -36,13 +48,13 @@ pub view MovableStation(chart: Chart, station: Station) {
     35
   }
 
-  fn grab(pointer: PointerEvent) {
+  fn grab(pointer: PointerEvent, is_on_name: Bool) {
     // Otherwise the map would pan too.
     pointer.stop_propagation()
     if pointer.button != 0 { return }
-    map = page.rect("#map") else return
-    scale = max(F64(chart.sheet().width()) / map.width, F64(chart.sheet().height()) / map.height)
-    @press = Press { pointer: pointer.id, x: pointer.client_x, y: pointer.client_y, scale }
+    (at, scale) = on_paper(pointer, chart.sheet()) else return
+    grip = if is_on_name { at.minus(@label.box.middle()) } else { none }
+    @press = Press { pointer: pointer.id, x: pointer.client_x, y: pointer.client_y, scale, grip }
     @was_dragged = false
   }
 
@@ -52,16 +64,29 @@ pub view MovableStation(chart: Chart, station: Station) {
     if pointer.id != start.pointer { return }
     if not @was_dragged and max(across.abs(), down.abs()) < drag_threshold { return }
     @was_dragged = true
-    @target = station.site.plus(Point(snapped(across * start.scale), snapped(down * start.scale)))
+    if start.grip is some(grip) {
+      // It's measured afresh, since the sheet may have grown for the name that was moved before.
+      (at, _) = on_paper(pointer, chart.sheet()) else return
+      @carried = @place.moved_to(at.minus(grip).minus(station.site.times(step)))
+    } else {
+      @target = station.site.plus(Point(snapped(across * start.scale), snapped(down * start.scale)))
+    }
   }
 
   fn let_go() {
     @press = none
     @target = none
+    @carried = none
   }
 
   fn drop() {
     if @target is some(site) { studio.pin(station, site) }
+    if @is_going_back {
+      studio.put_back_name(station)
+    } else if @carried is not none {
+      studio.move_name(station, @place)
+    }
+
     let_go()
   }
 
@@ -108,7 +133,7 @@ pub view MovableStation(chart: Chart, station: Station) {
     tabindex="0"
     aria-label={station.name}
     aria-pressed={@is_pinned}
-    on.pointerdown={grab(event)}
+    on.pointerdown={grab(event, false)}
     on.pointermove={drag(event)}
     on.pointerup={drop()}
     on.pointercancel={let_go()}
@@ -118,8 +143,14 @@ pub view MovableStation(chart: Chart, station: Station) {
     on.keydown={press_key(event)}
   >
     <circle class="halo" cx={@middle.x} cy={@middle.y} r="240"/>
+    <circle class="reach" cx={@middle.x} cy={@middle.y} r="240" clip-path="url(#between-names)"/>
     <StationMarker chart={chart} station={station}/>
-    <StationName station={station} label={@label}/>
+    <g class="movable" on.pointerdown={grab(event, true)} on.pointermove={}>
+      <StationName station={station} label={@label}/>
+    </g>
+    if @is_going_back {
+      <g class="guide"><circle class="landing" cx={@middle.x} cy={@middle.y} r="150"/></g>
+    }
     if @is_pinned {
       <path
         class="pin"
@@ -128,6 +159,27 @@ pub view MovableStation(chart: Chart, station: Station) {
       />
     }
   </g>
+}
+
+// A marker can be grabbed from a little way off, but not through another station's name.
+pub view BetweenNames(chart: Chart) {
+  live boxes = chart.stations.flat_map(station => station.label.rows.map(row => row.box))
+
+  <clipPath id="between-names">
+    <path
+      clip-rule="evenodd"
+      d={([chart.sheet()] + @boxes).map(box => paths.closed(box.corners())).join(" ")}
+    />
+  </clipPath>
+}
+
+// Where the pointer is on the paper, and how many of its units there are to a pixel.
+fn on_paper(pointer: PointerEvent, sheet: Bounds) -> (Point, F64)? {
+  map = try page.rect("#map")
+  scale = max(F64(sheet.width()) / map.width, F64(sheet.height()) / map.height)
+  across = (pointer.client_x - map.x - map.width / 2.0) * scale
+  down = (pointer.client_y - map.y - map.height / 2.0) * scale
+  (sheet.middle().plus(Point(try across.round().to_int(), try down.round().to_int())), scale)
 }
 
 // A distance on the paper, as the nearest even number of steps.
