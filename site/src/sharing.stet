@@ -33,7 +33,8 @@ task open_link {
   code = fragment.strip_prefix(prefix) else return
   match decoded(code) {
     some(shared) => {
-      // Someone's own link lacks the pins and places that wait, so they keep the design that has them.
+      // Someone's own link lacks the pins and places that wait, so they keep the design that has
+      // them.
       is_own = studio.design.is_source_of(shared)
       studio.offer(if is_own { studio.design } else { shared }, "Open the map in this link?")
     }

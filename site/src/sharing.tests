@@ -1,5 +1,7 @@
-import test_tabs { BrowserTab, css, open_blank_tab, open_tab, wait }
-import ./reading { drawn_track, open_studio, site_of }
+import test_tabs { BrowserTab, becomes_true, css, open_blank_tab, open_tab, wait }
+import ./reading {
+  drag_name, drawn_track, expect_name_at, name_middle, open_studio, open_three_homes, site_of,
+}
 import ./samples
 
 with test_tabs
@@ -208,4 +210,123 @@ test "an older map's stations that differ only in their quotes open as one, on t
   expect tab.texts(css(".index .interchange")) == [`"The Shed"`]
   expect tab.texts(css(".station:has(.pin)")) == [`"The Shed"`]
   expect site_of(tab, `\"The Shed\"`) == (2, 2)
+}
+
+fn expect_a_block_below(tab: BrowserTab, name: Str) {
+  (x, y) = site_of(tab, name)
+  expect_name_at(tab, name, (F64(x), F64(y + 1)))
+}
+
+test "an unpinned name's place passes to its new spelling, and then waits at home but not in a link" {
+  set_time_limit(120s)
+  tab = open_three_homes()
+  tab.press_in("York", "enter")
+  drag_name(tab, "York", (1.0, 1.0))
+  press(tab, "ctrl+home down shift+end")
+  for letter in "Old York".chars {
+    tab.press("{letter}")
+    wait(200ms)
+  }
+
+  wait(1s)
+  expect_name_at(tab, "Old York", (1.0, 1.0))
+  expect tab.attribute("Old York", "aria-pressed") == "false"
+
+  tab.type("Title", "Mine")
+  press(tab, "ctrl+home down shift+down delete")
+  link = link_from(tab)
+  expect inside(link).contains("Leeds") and not inside(link).lower_ascii().contains("york")
+  tab.visit(link)
+  wait(1s)
+  expect not tab.is_visible("Keep mine")
+
+  tab.reload()
+  wait(1s)
+  press(tab, "ctrl+end enter")
+  for letter in "Old York".chars { tab.press("{letter}") }
+
+  wait(1s)
+  expect_a_block_below(tab, "Old York")
+}
+
+// Where each name's rows and each leader are, as the attributes in a poster's SVG give them.
+fn names_in(svg: Str) -> List<Text> {
+  tags =
+    svg.split('<').list().filter(tag => tag.starts_with("tspan") or tag.contains(`class="leader"`))
+  tags.flat_map(tag => ["x", "y", "textLength", "x1", "y1", "x2", "y2"].filter_map(name => {
+    rest = try tag.cut_text(" {name}=\"").1
+    "{rest.cut('"').0}"
+  }))
+}
+
+// The same, from the page. `svg` is "#map" or "#poster".
+fn names_on(tab: BrowserTab, svg: Str) -> List<Text> {
+  var values = List<Text>()
+  for i in 0..tab.count(css("{svg} .name")) {
+    name = if svg == "#map" { "#station-{i} .name" } else { "#poster :nth-child({i + 1} of .name)" }
+    leader = if svg == "#map" {
+      "#station-{i} .leader"
+    } else {
+      "#poster .leader:has(+ :nth-child({i + 1} of .name))"
+    }
+
+    if tab.count(css(leader)) == 1 {
+      values.append(["x1", "y1", "x2", "y2"].filter_map(it => tab.attribute(css(leader), it)))
+    }
+
+    for row in 1..=tab.count(css("{name} tspan")) {
+      values.append(
+        ["x", "y", "textLength"].filter_map(
+          it => tab.attribute(css("{name} :nth-child({row})"), it)
+        )
+      )
+    }
+  }
+
+  values
+}
+
+test "a moved name, and every other, is in the same place wherever the map is shown" {
+  set_time_limit(300s)
+  tab = open_studio()
+  (x, y) = name_middle(tab, "Lisbon")
+  drag_name(tab, "Lisbon", (x, y - 2.0))
+  expect_name_at(tab, "Lisbon", (x, y - 2.0))
+  expect tab.count(css("[aria-label=Lisbon] .leader")) == 1 and tab.count(css(".pin")) == 0
+  shown = names_on(tab, "#map")
+
+  tab.reload()
+  wait(1s)
+  theirs = open_tab(link_from(tab), browser: "friend")
+  wait(1s)
+  expect names_on(tab, "#map") == shown and names_on(theirs, "#map") == shown
+
+  tab.click("Poster")
+  expect names_on(tab, "#poster") == shown
+  tab.set_printing(true)
+  expect names_on(tab, "#poster") == shown and tab.is_visible(css("#poster .leader"))
+  tab.set_printing(false)
+
+  // The PNG is made from the SVG.
+  tab.click("Download SVG")
+  tab.click("Download PNG")
+  expect becomes_true(30s, () => tab.downloads().size == 2)
+  expect names_in(tab.downloads()[0].text()) == shown
+}
+
+test "a saved map or a link with a name nine blocks up opens with it put back" {
+  tab = open_studio()
+  home = name_middle(tab, "Lisbon")
+  (up, is_kept) = each((1600, true), (7200, false))
+  moved = json.encode(samples.maya())
+    .replace(`"moved_names":{}`, `"moved_names":{"lisbon":{"offset":{"x":0,"y":-` + "{up}" + "}}}")
+  if each(false, true) {
+    tab.store(:local, "design", moved)
+  } else {
+    tab.visit("/#map={codec.base64_url(moved)}")
+  }
+
+  wait(1s)
+  expect (name_middle(tab, "Lisbon") != home) == is_kept and tab.count(css(".station")) == 30
+  expect not tab.is_visible("That link is damaged, or has been cut short.")
 }

@@ -65,7 +65,12 @@ task grow_chart {
   asked = copy @design
 
   // Growing again would move any station that's beyond the edge, and moving a name mustn't.
-  kept = if @charted is some(it) and asked.differs_only_in_names(it) { @chart?.diagram } else { none }
+  kept = if @charted is some(it) and asked.differs_only_in_names(it) {
+    @chart?.diagram
+  } else {
+    none
+  }
+
   grown = await worker.run(() => chart_of(asked, kept)) else chart_of(asked, kept)
   known = asked.spots.list()
   if known.size < grown.stations.size and known.all(spot => spot.is_pinned) { @plantings += 1 }

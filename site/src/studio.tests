@@ -77,7 +77,18 @@ test "a look at a sample doesn't cost someone their own map" {
   expect tab.value("Stops, one on each row") == "Cork\nOslo"
 }
 
-type Work = title | dedication | river | line_name | ink | stops | new_line | dial | regrow | pin
+type Work =
+  | title
+  | dedication
+  | river
+  | line_name
+  | ink
+  | stops
+  | new_line
+  | dial
+  | regrow
+  | pin
+  | moved_name
 
 fn Work.make(self, tab: BrowserTab) {
   match self {
@@ -91,6 +102,7 @@ fn Work.make(self, tab: BrowserTab) {
     :dial => tab.type("Bundled", "2")
     :regrow => tab.click("Regrow")
     :pin => tab.press_in("Leeds", "enter")
+    :moved_name => tab.press_in("Lisbon", "shift+up")
   }
 
   wait(1s)
