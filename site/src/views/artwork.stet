@@ -36,9 +36,23 @@ pub view StationMarker(chart: Chart, station: Station) {
   </g>
 }
 
-pub view StationName(station: Station, label: Label) {
+pub view StationName(chart: Chart, station: Station, label: Label) {
+  // A leader is at most half as wide as the track, or else it's dotted, so as not to look like it.
+  live width = (chart.track_width / 2).clamp(8, labels.leader_width)
+
   if label.leader?.corners is some([from, to]) {
-    <line class="leader" x1={from.x} y1={from.y} x2={to.x} y2={to.y} stroke={ink} stroke-width={labels.leader_width} stroke-linecap="round" pointer-events="none"/>
+    <line
+      class="leader"
+      x1={from.x}
+      y1={from.y}
+      x2={to.x}
+      y2={to.y}
+      stroke={ink}
+      stroke-width={@width}
+      stroke-dasharray={if chart.track_width < 2 * @width { "8 20" } else { "none" }}
+      stroke-linecap="round"
+      pointer-events="none"
+    />
   }
   <text
     class="name"

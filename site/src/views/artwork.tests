@@ -2,6 +2,10 @@ import codec
 import json
 import test_tabs { css, open_tab, wait }
 import ../design { Design }
+import ../layout/dials { Dials }
+import ../reading { number_of }
+import ../rules/grid { Point }
+import ../rules/name_places { NamePlace }
 import ../samples
 
 with test_tabs
@@ -32,4 +36,20 @@ test "each row of a name fills the box that was measured for it, in any script" 
     // That's an eightieth of a block, or about a pixel.
     expect misses.all(miss => miss.abs() <= 10.0)
   }
+}
+
+test "a leader is thinner than the track, or dotted if the track is very thin" {
+  set_time_limit(120s)
+  (count, is_dotted) = each((1, false), (9, false), (30, true))
+  var design = Design {
+    lines: List.filled(count, samples.line("", :red, "A, B")),
+    dials: Dials { bundling: 10 },
+  }
+
+  design.move_name("a", NamePlace { offset: Point(1200, 1200) })
+  tab = open_tab("/#map={codec.base64_url(json.encode(design))}")
+  wait(1s)
+  track = number_of(tab, "g:has(> .track)", "stroke-width")
+  expect (tab.attribute(css(".leader"), "stroke-dasharray") != "none") == is_dotted
+  expect is_dotted or 2.0 * number_of(tab, ".leader", "stroke-width") <= track
 }

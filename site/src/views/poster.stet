@@ -37,7 +37,7 @@ pub view Poster(design: Design, chart: Chart) {
       <Tracks chart={chart}/>
       for station in chart.stations {
         <StationMarker chart={chart} station={station}/>
-        <StationName station={station} label={station.label}/>
+        <StationName chart={chart} station={station} label={station.label}/>
       }
     </svg>
     <Heading words="Key to lines" top={@layout.lines.top}/>

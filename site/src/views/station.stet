@@ -146,7 +146,7 @@ pub view MovableStation(chart: Chart, station: Station) {
     <circle class="reach" cx={@middle.x} cy={@middle.y} r="240" clip-path="url(#between-names)"/>
     <StationMarker chart={chart} station={station}/>
     <g class="movable" on.pointerdown={grab(event, true)} on.pointermove={}>
-      <StationName station={station} label={@label}/>
+      <StationName chart={chart} station={station} label={@label}/>
     </g>
     if @is_going_back {
       <g class="guide"><circle class="landing" cx={@middle.x} cy={@middle.y} r="150"/></g>
