@@ -11,7 +11,10 @@ import ./views/offer_dialog { OfferDialog }
 import ./views/toolbar { Toolbar }
 
 // Annealing and placing the names are the page's heavy jobs, so they run as Wasm.
-const config = site.Config { base: "./", wasm: ["site/src/layout/placement", "site/src/drawing/label_search"] }
+const config = site.Config {
+  base: "./",
+  wasm: ["site/src/layout/placement", "site/src/drawing/label_search"],
+}
 
 type Shortcut = undo | redo
 

@@ -401,3 +401,8 @@ pub fn Design.put_back_names(edit self) {
 
   @moved_names = NamePlaces()
 }
+
+// The stations and the track don't depend on where the names are.
+pub proof fn names_move_nothing(design: Design, moved_names: NamePlaces) {
+  claim identical(Design { ..design, moved_names }.grow(), design.grow())
+}

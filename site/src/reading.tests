@@ -166,7 +166,9 @@ pub fn drawn_network(tab: BrowserTab) -> List<Text?> {
   (tracks + markers).map(selector => tab.attribute(css(selector), "d"))
 }
 
-fn point_at_block(tab: BrowserTab, at: (F64, F64)) { tab.point_at(css("#map"), 800.0 * at.0, 800.0 * at.1) }
+fn point_at_block(tab: BrowserTab, at: (F64, F64)) {
+  tab.point_at(css("#map"), 800.0 * at.0, 800.0 * at.1)
+}
 
 // Takes a name by its middle, and holds it there. The place is in blocks.
 pub fn lift_name(tab: BrowserTab, name: Str, to: (F64, F64)) {

@@ -1,7 +1,7 @@
 // Everything that the views draw, worked out once from a design.
 import ./clutter { Clutter }
 import ./label_search
-import ./labels { Label, Sign }
+import ./labels { Label, Sign, touches_nothing }
 import ./markers { Marker }
 import ./paths
 import ./rivers { River }
@@ -73,6 +73,20 @@ spec fn is_marked(marker: Marker, station: Int, route: [Int], stroke: Stroke, wi
   }
 }
 
+// Each name is plainly its own station's and within its reach, and is where it was left if it has
+// been moved. It's marked as clear just if it is.
+spec fn are_named(stations: [Station], lines: [List<Shape>], moved_names: NamePlaces) -> Bool {
+  opaque
+
+  markers = stations.map(station => station.marker.shape())
+  every i, station in stations {
+    station.label.belongs_to(markers[i], markers.without(i))
+      and station.label.stands_off(station.site.times(step))
+      and (if moved_names.get(station.key) is some(place) { station.label.place == place })
+      and station.is_clear == touches_nothing(i, stations.map(it => it.label), markers, lines)
+  }
+}
+
 pub fn Chart.new(design: Design) -> Chart {
   claim identical(result.diagram, design.grow()) and result.lines == design.lines
   claim every station in result.stations {
@@ -83,7 +97,7 @@ pub fn Chart.new(design: Design) -> Chart {
 }
 
 // Draws a diagram that has been grown for the design.
-pub fn Chart.of(take diagram: Diagram, design: Design) -> Chart {
+pub fn Chart.of(diagram: Diagram, design: Design) -> Chart {
   claim identical(result.diagram, diagram) and result.lines == design.lines
   claim result.strokes.size == result.diagram.tracks.size
   claim every line, track in result.diagram.tracks { result.strokes[line].follows(track) }
@@ -96,10 +110,16 @@ pub fn Chart.of(take diagram: Diagram, design: Design) -> Chart {
     }
   }
 
+  spec ink = track_shapes(Linework(diagram.tracks, diagram.sites.points))
+  claim are_named(result.stations, ink, design.moved_names)
+
   work = Linework(diagram.tracks, diagram.sites.points)
   fare_zones = zones.around(hub_of(diagram), diagram.sites.points)
   markers = List.filled_by(diagram.sites.points.size, i => marker_of(i, diagram, work))
-  stations = stations_of(diagram, markers, track_shapes(work), design.moved_names, fare_zones)
+  lines = track_shapes(work)
+  prove identical(lines, ink)
+  stations = stations_of(diagram, markers, lines, design.moved_names, fare_zones)
+  prove are_named(stations, ink, design.moved_names)
   var clutter = Clutter {
     markers: stations.map(it => it.marker.bounds()),
     words: stations.map(it => it.label.box),
@@ -209,13 +229,26 @@ fn stations_of(
   moved_names: NamePlaces,
   fare_zones: [Zone],
 ) -> List<Station> {
+  claim are_named(result, lines, moved_names)
+  claim result.size == diagram.network.stations.size
+  claim every i, station in result {
+    stop = diagram.network.stations[i]
+    station.key == stop.key
+      and station.name == stop.name
+      and station.site == diagram.sites.points[i]
+      and identical(station.marker, markers[i])
+  }
+
   (stops, sites) = (diagram.network.stations, diagram.sites.points)
-  signs = List.filled_by(stops.size, i => sign_of(stops[i].name, diagram.network.lines_at(i), sites[i], markers[i]))
+  signs = List.filled_by(
+    stops.size,
+    i => sign_of(stops[i].name, diagram.network.lines_at(i), sites[i], markers[i]),
+  )
   moved = stops.map(stop => moved_names.get(stop.key))
   suggested = label_search.suggest_places(signs, moved, lines)
   names = List.filled_by(stops.size, i => Label.at(moved[i] else suggested[i], i, signs))
   shapes = signs.map(sign => sign.marker)
-  List.filled_by(stops.size, i => Station {
+  stations = List.filled_by(stops.size, i => Station {
     key: stops[i].key,
     number: i,
     name: stops[i].name,
@@ -226,6 +259,18 @@ fn stations_of(
     is_clear: labels.is_clear(i, names, shapes, lines),
     zone: zones.number_at(fare_zones, sites[i]),
   })
+
+  prove identical(stations.map(station => station.marker.shape()), shapes)
+  prove identical(stations.map(station => station.label), names)
+  prove every i, station in stations { station.label.belongs_to(shapes[i], shapes.without(i)) } by {
+    prove identical(signs.without(i).map(other => other.marker), shapes.without(i))
+  }
+
+  prove every i, station in stations {
+    station.is_clear == touches_nothing(i, names, shapes, lines)
+  }
+
+  stations
 }
 
 fn track_paths(work: Linework) -> List<Text> {

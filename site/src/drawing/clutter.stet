@@ -3,7 +3,12 @@ import ./shapes { Shape }
 import ./strokes { Stroke }
 import ../rules/grid { Bounds, Point }
 
-pub data Clutter { markers: List<Bounds>, words: List<Bounds>, strokes: List<Stroke>, leaders: List<Shape> = [] }
+pub data Clutter {
+  markers: List<Bounds>,
+  words: List<Bounds>,
+  strokes: List<Stroke>,
+  leaders: List<Shape> = [],
+}
 
 // How much would be hidden, or hard to read, if something were put within `distance` of a point.
 pub fn Clutter.cost_near(self, point: Point, distance: Int) -> Int {

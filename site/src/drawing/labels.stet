@@ -3,7 +3,7 @@ import unicode
 import ./lettering
 import ./shapes { Shape }
 import ../rules/grid { Bounds, Point }
-import ../rules/name_places { Anchor, NamePlace, Wrap }
+import ../rules/name_places { Anchor, NamePlace, Wrap, is_in_reach }
 
 pub const font_size = 160
 pub const row_height = 170
@@ -27,6 +27,9 @@ pub fn Row.baseline(self) -> Int { @box.low.y + 140 }
 pub data Layout { wrap: Wrap, anchor: Anchor, rows: List<Row>, box: Bounds }
 
 pub fn Layout.new(sign: Sign, wrap: Wrap, anchor: Anchor) -> Layout {
+  claim result.wrap == wrap and result.anchor == anchor
+  claim result.box.low.x == -result.box.high.x and result.box.low.y == -result.box.high.y
+
   texts = lettering.wrap(unicode.truncate(sign.name, longest_name), font_size, wrap.width)
   halves = texts.map(text => lettering.name_width(text, font_size, sign.is_bold) / 2)
   high = Point(halves.max() else 0, texts.size * row_height / 2)
@@ -49,8 +52,37 @@ pub data Label {
   leader: Shape?,
 }
 
+// The name's middle is at its place, and that's within three blocks of the site.
+pub spec fn Label.stands_off(self, site: Point) -> Bool {
+  is_in_reach(@place.offset)
+    and @box.low.x + @box.high.x == 2 * (site.x + @place.offset.x)
+    and @box.low.y + @box.high.y == 2 * (site.y + @place.offset.y)
+}
+
+// Anyone can tell whose name it is. Either it's within a quarter of a block of its marker, and no
+// other is as near, or else it has a leader from one of its rows to its marker. It's never both.
+pub spec fn Label.belongs_to(self, marker: Shape, others: [Shape]) -> Bool {
+  is_beside = @gap <= 200 and every other in others {
+    every row in @shapes { not row.is_within(@gap, other) }
+  }
+
+  @shapes == @rows.map(row => Shape.of(row.box))
+    and (any row in @shapes { row.gap_to(marker) == @gap })
+    and (every row in @shapes { row.gap_to(marker) >= @gap })
+    and match @leader {
+      none => is_beside
+      some(leader) => not is_beside
+        and leader.corners.size == 2
+        and any row in @shapes { row.way_to(marker) == (leader.corners[0], leader.corners[1]) }
+    }
+}
+
 // `others` has every other station's marker that could be as near as its own.
 pub fn Label.new(sign: Sign, layout: Layout, offset: Point, others: [Shape]) -> Label {
+  claim result.belongs_to(sign.marker, others)
+  claim result.place == NamePlace { wrap: layout.wrap, anchor: layout.anchor }.moved_to(offset)
+  claim result.box == layout.box.shifted(sign.site.plus(result.place.offset))
+
   place = NamePlace { wrap: layout.wrap, anchor: layout.anchor }.moved_to(offset)
   middle = sign.site.plus(place.offset)
   rows = layout.rows.map(row => Row { ..row, box: row.box.shifted(middle) })
@@ -67,6 +99,11 @@ pub fn Label.new(sign: Sign, layout: Layout, offset: Point, others: [Shape]) -> 
 }
 
 pub fn Label.at(place: NamePlace, station: Int, signs: [Sign]) -> Label {
+  require 0 <= station < signs.size
+  claim result.belongs_to(signs[station].marker, signs.without(station).map(other => other.marker))
+  claim result.stands_off(signs[station].site)
+  claim if is_in_reach(place.offset) { result.place == place }
+
   sign = signs[station]
   others = (signs[..station] + signs[station + 1..]).map(other => other.marker)
   Label(sign, Layout(sign, place.wrap, place.anchor), place.offset, others)
@@ -99,8 +136,42 @@ pub fn Label.crosses(self, other: Label) -> Bool {
   other.shapes.any(row => @leader_touches(row)) or @shapes.any(row => other.leader_touches(row))
 }
 
+// The name touches no track, marker, other name or other leader, and its own leader touches no
+// other marker or name.
+pub spec fn touches_nothing(
+  station: Int,
+  labels: [Label],
+  markers: [Shape],
+  lines: [List<Shape>],
+) -> Bool {
+  opaque
+
+  own = labels[station]
+  (every row in own.shapes {
+    (every pieces in lines {
+      every piece in pieces { not row.touches(piece) }
+    }) and every marker in markers { not row.touches(marker) }
+  })
+    and every i, other in labels {
+      i == station
+        or ((every row in own.shapes {
+          every theirs in other.shapes { not row.touches(theirs) }
+        })
+          and (if other.leader is some(leader) {
+            every row in own.shapes { not leader.touches(row) }
+          })
+          and if own.leader is some(leader) {
+            not leader.touches(markers[i])
+              and every theirs in other.shapes { not leader.touches(theirs) }
+          })
+    }
+}
+
 // Each line is given as the pieces of its ink.
 pub fn is_clear(station: Int, labels: [Label], markers: [Shape], lines: [List<Shape>]) -> Bool {
+  require 0 <= station < labels.size and markers.size == labels.size
+  claim result == touches_nothing(station, labels, markers, lines)
+
   label = labels[station]
   for i, marker in markers {
     if label.touches(marker) { return false }

@@ -45,6 +45,9 @@ pub fn index_of(chart: Chart) -> List<Entry> {
 
 // The stations whose names aren't clear, in the index's order.
 pub fn unclear_in(chart: Chart) -> List<Station> {
+  claim every station in chart.stations { station.is_clear or result.has(station) }
+  claim every station in result { not station.is_clear and chart.stations.has(station) }
+
   index_of(chart).map(entry => entry.station).filter(station => not station.is_clear)
 }
 

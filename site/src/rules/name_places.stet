@@ -14,7 +14,12 @@ pub type Anchor = start | middle | end
 pub Anchor is Json
 
 // How wide a row may be before it's wrapped.
-pub table Wrap | width: Int { wide | 1600; medium | 950; narrow | 550 }
+pub table Wrap | width: Int {
+  wide         | 1600
+  medium       | 950
+  narrow       | 550
+}
+
 pub Wrap is Json
 
 // `offset` leads from the station to the name's middle.
@@ -29,7 +34,8 @@ pub fn NamePlace.moved_to(self, offset: Point) -> NamePlace {
   NamePlace { ..self, offset: Point(offset.x.clamp(-reach, reach), offset.y.clamp(-reach, reach)) }
 }
 
-// The places of the names that someone has moved, including those that wait for a stop to come back.
+// The places of the names that someone has moved, including those that wait for a stop to come
+// back.
 pub type NamePlaces { pub readonly by_key: Map<Text, NamePlace> = Map() }
   claim every _, place in @by_key { is_in_reach(place.offset) }
 
@@ -43,7 +49,12 @@ pub fn NamePlaces.new() -> NamePlaces { NamePlaces {} }
 
 pub fn NamePlaces.of(saved: Map<Text, NamePlace>) -> NamePlaces {
   claim every key: Text {
-    result.get(key) == if saved.get(key) is some(place) and is_in_reach(place.offset) { saved.get(key) } else { none }
+    result.get(key)
+      == if saved.get(key) is some(place) and is_in_reach(place.offset) {
+        saved.get(key)
+      } else {
+        none
+      }
   }
 
   var by_key = saved
