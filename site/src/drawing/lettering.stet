@@ -42,12 +42,27 @@ fn helvetica_widths(c: Char) -> (Int, Int)? {
 // A station's name is stretched or squeezed to this width in any font, so it's a closer guess.
 pub fn name_width(text: Str, font_size: Int, is_bold: Bool) -> Int {
   var total = 0
-  for c in text.chars {
-    (regular, bold) = helvetica_widths(c) else (char_width(c), char_width(c))
-    total += if is_bold { bold } else { regular }
-  }
+
+  // An accent adds nothing to its letter's width.
+  for sign in unicode.graphemes(unicode.nfd(text)) { total += sign_width(sign, is_bold) }
 
   total * font_size / 100
+}
+
+// An emoji or a Korean syllable is one square, however many characters spell it.
+fn sign_width(sign: Str, is_bold: Bool) -> Int {
+  var total = 0, is_square = false
+  for c in sign.chars {
+    if c is '\u{fe0f}' | '\u{1f000}'..='\u{1ffff}' { return 120 }
+    if unicode.char_width(c) == 2 { is_square = true }
+    (regular, bold) = helvetica_widths(c) else (char_width(c), char_width(c))
+
+    // From Hebrew to Sinhala, most letters are joined up or narrow.
+    is_narrow = c is '\u{590}'..='\u{dff}'
+    total += if is_narrow { regular * 4 / 5 } else if is_bold { bold } else { regular }
+  }
+
+  if is_square { 100 } else { total }
 }
 
 // The usual font size, or a smaller one if the text wouldn't fit at that.
@@ -60,6 +75,10 @@ pub fn wrap(text: Str, font_size: Int, most_width: Int) -> List<Text> {
 }
 
 expect width("Mill", 100) == 176 and width("東京", 100) == 232
-expect [false, true].map(is_bold => name_width("Mill 東", 100, is_bold)) == [293, 315]
+expect [false, true].map(is_bold => name_width("Mill 東", 100, is_bold)) == [277, 299]
+
+expect ["í", "서울", "👨‍👩‍👧‍👦", "🇵🇹", "❤️"].map(it => name_width(it, 100, false))
+  == [22, 200, 120, 120, 120]
+
 expect size_to_fit("Mill", 100, 88) == 50 and size_to_fit("", 100, 88) == 100
 expect wrap("The Damp Flat", 100, 500) == ["The Damp", "Flat"]
