@@ -34,14 +34,25 @@ data Choice { label: Label, cost: Int, extent: Bounds, is_moved: Bool = false }
 
 // `moved` has the place of each name that someone has moved. Each line is given as the pieces of
 // its ink.
-export fn suggest_places(
+pub fn suggest_places(signs: [Sign], moved: [NamePlace?], lines: [List<Shape>]) -> List<NamePlace> {
+  layouts = List.filled_by(signs.size, i => match moved[i] {
+    some(place) => [Layout(signs[i], place.wrap, place.anchor)].list()
+    none => layouts_of(signs[i])
+  })
+
+  search(signs, layouts, moved.map(place => place?.offset), lines)
+}
+
+// This part runs as Wasm. It's given the layouts, which keeps Unicode's tables out of its download.
+export fn search(
   signs: [Sign],
-  moved: [NamePlace?],
+  layouts: [List<Layout>],
+  offsets: [Point?],
   lines: [List<Shape>],
 ) -> List<NamePlace> {
-  paper = Paper { signs, lines, layouts: signs.map(sign => layouts_of(sign)) }
-  choices = List.filled_by(signs.size, i => match moved[i] {
-    some(place) => [paper.scene(i, reach).choice_as_moved(place)].list()
+  paper = Paper { signs, lines, layouts }
+  choices = List.filled_by(signs.size, i => match offsets[i] {
+    some(offset) => [paper.scene(i, reach).choice_as_moved(offset)].list()
     none => paper.scene(i, 80).choices_beside([0, 80])
   })
 
@@ -56,7 +67,7 @@ export fn suggest_places(
   chosen.map(choice => choice.label.place)
 }
 
-data Paper { signs: [Sign], lines: [List<Shape>], layouts: List<List<Layout>> }
+data Paper { signs: [Sign], lines: [List<Shape>], layouts: [List<Layout>] }
 
 // Every way of wrapping and aligning the name, with the widest first.
 fn layouts_of(sign: Sign) -> List<Layout> {
@@ -227,9 +238,8 @@ fn middle_beside(low: Int, high: Int, side: Int, half: Int) -> Int {
   if side < 0 { low - half } else if side > 0 { high + half } else { (low + high) / 2 }
 }
 
-fn Scene.choice_as_moved(self, place: NamePlace) -> Choice {
-  layout = Layout(@sign, place.wrap, place.anchor)
-  Choice { ..@choice(layout, @sign.site.plus(place.offset), 0), is_moved: true }
+fn Scene.choice_as_moved(self, offset: Point) -> Choice {
+  Choice { ..@choice(@layouts[0], @sign.site.plus(offset), 0), is_moved: true }
 }
 
 fn Scene.choice(self, layout: Layout, middle: Point, awkwardness: Int) -> Choice {
