@@ -144,7 +144,7 @@ test "a name has a leader, and is listed, just when the rules say so" (seed: u32
   expect_legible_chart(Chart(crowded_design(seed)))
 }
 
-fn busy_life() -> Design {
+pub fn busy_life() -> Design {
   lines: List<Text> = [
     "St Mary's Hospital, 14 Acacia Avenue, Manchester, Rusholme House Share, 14 Acacia Avenue, "
       + "Berlin, Brixton, Walthamstow, The Forever House",

@@ -4,7 +4,8 @@ import ./invisibles { controls_as_spaces, looks_blank, without_invisibles }
 
 // Two stops are the same place if they have the same key, whatever their capitals, spacing,
 // invisible marks and style of quotes or dashes. Pins are saved by key, and `Design.from_saved`
-// reads an old key as a name, so a change here has to give both the same new key.
+// reads an old key as a name, so a change here has to give both the same new key. Moved names are
+// saved by key too, and would then need the same care.
 pub data Stop { name: Text, key: Text }
 
 pub fn Stop.new(typed: Str) -> Stop {

@@ -4,7 +4,7 @@ import json
 import test_tabs { BrowserTab, css, open_tab, wait }
 import ../design { Design }
 import ../reading {
-  drawn_network, drawn_station, led_names, name_middle, number_of, open_three_homes,
+  drawn_network, drawn_station, led_names, name_middle, number_of, open_three_homes, type_stops,
 }
 import ../rules/grid { Point }
 import ../samples
@@ -86,4 +86,17 @@ test "moving a name moves no station, even on a map that runs over the edge" {
     nudge(tab, "Stop 5", "up", 1)
     expect drawn_network(tab) == network
   }
+}
+
+test "a moved name keeps its rows, even where one would do, and when it becomes an interchange" {
+  tab = open_three_homes()
+  type_stops(tab, "Leeds, Old Town Hall York, Bath")
+  rows = css("[aria-label='Old Town Hall York'] tspan")
+  before = tab.texts(rows)
+  nudge(tab, "Old Town Hall York", "up", 12)
+  middle = name_middle(tab, "Old Town Hall York")
+  expect before.size == 2 and tab.texts(rows) == before
+  tab.click("Add a line")
+  type_stops(tab, "Bath, Old Town Hall York")
+  expect tab.texts(rows) == before and name_middle(tab, "Old Town Hall York") == middle
 }

@@ -2,7 +2,9 @@ import codec
 import json
 import test_tabs { BrowserTab, css, open_tab, wait }
 import ../design { Design }
-import ../reading { open_crossroads }
+import ../drawing/chart { Chart }
+import ../drawing/legibility { busy_life, crowded_design }
+import ../reading { open_crossroads, open_studio }
 import ../rules/grid { Point }
 import ../samples
 
@@ -40,4 +42,16 @@ test "when every name is clear, there's no list and no warning" {
   tab = open_crossroads()
   tab.click("Poster")
   expect tab.count(css(".unclear, dialog .alert")) == 0
+}
+
+test "the page lists just the names that its chart finds unclear, and none of a busy life's" {
+  set_time_limit(120s)
+  seed = each(0..4)
+  design = if seed == 0 { busy_life() } else { crowded_design(u32(seed)) }
+  unclear = Chart(design).stations.filter(it => not it.is_clear).map(it => it.name)
+  tab = open_studio()
+  tab.store(:local, "design", json.encode(design))
+  wait(1s)
+  expect tab.texts(css(".unclear li")).sorted() == unclear.sorted()
+  expect unclear.is_empty() == (seed == 0) and tab.count(css(".unclear")) == min(1, unclear.size)
 }
