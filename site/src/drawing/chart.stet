@@ -12,7 +12,7 @@ import ./zones { Zone }
 import ../design { Design, Line }
 import ../rules/diagram { Diagram, calls_at_its_stations, passes_only_its_own_stations }
 import ../rules/grid { Bounds, Point, compass }
-import ../rules/name_places { NamePlace, NamePlaces }
+import ../rules/name_places { NamePlace, NamePlaces, is_in_reach }
 
 // Any more, and a line that goes round a station could cut into its marker.
 pub const bend_radius = 150
@@ -244,9 +244,7 @@ fn stations_of(
     stops.size,
     i => sign_of(stops[i].name, diagram.network.lines_at(i), sites[i], markers[i]),
   )
-  moved = stops.map(stop => moved_names.get(stop.key))
-  suggested = label_search.suggest_places(signs, moved, lines)
-  names = List.filled_by(stops.size, i => Label.at(moved[i] else suggested[i], i, signs))
+  names = labels_for(signs, stops.map(stop => moved_names.get(stop.key)), lines)
   shapes = signs.map(sign => sign.marker)
   stations = List.filled_by(stops.size, i => Station {
     key: stops[i].key,
@@ -271,6 +269,20 @@ fn stations_of(
   }
 
   stations
+}
+
+// The search only suggests where the names go that nobody has moved.
+fn labels_for(signs: [Sign], moved: [NamePlace?], lines: [List<Shape>]) -> List<Label> {
+  require moved.size == signs.size
+  claim result.size == signs.size
+  claim every i, label in result {
+    label.belongs_to(signs[i].marker, signs.without(i).map(other => other.marker))
+      and label.stands_off(signs[i].site)
+      and if moved[i] is some(place) and is_in_reach(place.offset) { label.place == place }
+  }
+
+  suggested = label_search.suggest_places(signs, moved, lines)
+  List.filled_by(signs.size, i => Label.at(moved[i] else suggested[i], i, signs))
 }
 
 fn track_paths(work: Linework) -> List<Text> {

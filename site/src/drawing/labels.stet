@@ -62,6 +62,8 @@ pub spec fn Label.stands_off(self, site: Point) -> Bool {
 // Anyone can tell whose name it is. Either it's within a quarter of a block of its marker, and no
 // other is as near, or else it has a leader from one of its rows to its marker. It's never both.
 pub spec fn Label.belongs_to(self, marker: Shape, others: [Shape]) -> Bool {
+  opaque
+
   is_beside = @gap <= 200 and every other in others {
     every row in @shapes { not row.is_within(@gap, other) }
   }
