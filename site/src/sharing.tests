@@ -267,7 +267,7 @@ fn names_on(tab: BrowserTab, svg: Str) -> List<Text> {
     leader = if svg == "#map" {
       "#station-{i} .leader"
     } else {
-      "#poster .leader:has(+ :nth-child({i + 1} of .name))"
+      "#poster .leader:has(+ :nth-child({i + 1} of .marker))"
     }
 
     if tab.count(css(leader)) == 1 {

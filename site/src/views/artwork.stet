@@ -26,17 +26,19 @@ pub view Tracks(chart: Chart, highlighted: Int? = none) {
   </g>
 }
 
-pub view StationMarker(chart: Chart, station: Station) {
+// The name's leader is drawn first, so that the marker hides its end.
+pub view StationMarker(chart: Chart, station: Station, label: Label) {
   live outline = paths.closed(station.marker.corners)
   live rim = if station.lines is [line] { chart.lines[line].ink.color } else { ink }
 
+  <Leader chart={chart} label={label}/>
   <g class="marker" stroke-linecap="round" stroke-linejoin="round">
     <path d={@outline} stroke={@rim} stroke-width={2 * station.marker.radius}/>
     <path d={@outline} fill="white" stroke="white" stroke-width={2 * station.marker.radius - 56}/>
   </g>
 }
 
-pub view StationName(chart: Chart, station: Station, label: Label) {
+view Leader(chart: Chart, label: Label) {
   // A leader is at most half as wide as the track, or else it's dotted, so as not to look like it.
   live width = (chart.track_width / 2).clamp(8, labels.leader_width)
 
@@ -54,6 +56,9 @@ pub view StationName(chart: Chart, station: Station, label: Label) {
       pointer-events="none"
     />
   }
+}
+
+pub view StationName(station: Station, label: Label) {
   <text
     class="name"
     font-size={labels.font_size}

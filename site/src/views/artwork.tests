@@ -3,7 +3,7 @@ import json
 import test_tabs { css, open_tab, wait }
 import ../design { Design }
 import ../layout/dials { Dials }
-import ../reading { number_of }
+import ../reading { drag_name, number_of, open_three_homes }
 import ../rules/grid { Point }
 import ../rules/name_places { NamePlace }
 import ../samples
@@ -52,4 +52,39 @@ test "a leader is thinner than the track, or dotted if the track is very thin" {
   track = number_of(tab, "g:has(> .track)", "stroke-width")
   expect (tab.attribute(css(".leader"), "stroke-dasharray") != "none") == is_dotted
   expect is_dotted or 2.0 * number_of(tab, ".leader", "stroke-width") <= track
+}
+
+// An SVG is painted in order, so what comes before the marker is hidden by it.
+test "a leader runs under its marker, and neither it nor the pin is painted inside" {
+  set_time_limit(120s)
+  tab = open_three_homes()
+  drag_name(tab, "York", (1.0, 1.0))
+  tab.click("Poster")
+  for svg in ["#map", "#poster"] {
+    expect tab.count(css("{svg} .leader")) == 1
+    expect ["x2", "y2"].map(end => number_of(tab, "{svg} .leader", end)) == [800.0, 0.0]
+    inside = css("{svg} .leader + .marker :last-child[fill=white][stroke=white]")
+    expect tab.attribute(inside, "d") == "M800,0 L800,0 L800,0 L800,0 Z"
+  }
+
+  expect tab.count(css(".pin")) == 3 and tab.count(css(".pin ~ .marker")) == 3
+}
+
+test "a pin stands out from any marker, however wide its bundle" {
+  set_time_limit(120s)
+  var design = Design {
+    lines: List.filled(each(1, 3, 9), samples.line("", :red, "A, B")),
+    dials: Dials { bundling: 10 },
+  }
+
+  design.pin("a", Point(0, 0))
+  design.pin("b", each(Point(4, 0), Point(4, -4)))
+  tab = open_tab("/#map={codec.base64_url(json.encode(design))}")
+  wait(1s)
+  for station in ["#station-0", "#station-1"] {
+    (pin, core) =
+      (tab.bounding_box(css("{station} .pin")), tab.bounding_box(css("{station} .marker")))
+    (x, y) = (pin.x + pin.width / 2.0, pin.y + pin.height / 2.0)
+    expect not (core.x <= x <= core.x + core.width and core.y <= y <= core.y + core.height)
+  }
 }

@@ -36,8 +36,8 @@ pub view Poster(design: Design, chart: Chart) {
       <Scenery chart={chart} river_name={design.river}/>
       <Tracks chart={chart}/>
       for station in chart.stations {
-        <StationMarker chart={chart} station={station}/>
-        <StationName chart={chart} station={station} label={station.label}/>
+        <StationMarker chart={chart} station={station} label={station.label}/>
+        <StationName station={station} label={station.label}/>
       }
     </svg>
     <Heading words="Key to lines" top={@layout.lines.top}/>

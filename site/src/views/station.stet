@@ -3,6 +3,7 @@
 import page
 import ./artwork { StationMarker, StationName }
 import ../drawing/chart { Chart, Station }
+import ../drawing/markers { Marker }
 import ../drawing/paths
 import ../drawing/stretches { step }
 import ../rules/grid { Bounds, Point }
@@ -144,21 +145,28 @@ pub view MovableStation(chart: Chart, station: Station) {
   >
     <circle class="halo" cx={@middle.x} cy={@middle.y} r="240"/>
     <circle class="reach" cx={@middle.x} cy={@middle.y} r="240" clip-path="url(#between-names)"/>
-    <StationMarker chart={chart} station={station}/>
+    if @is_pinned { <Pin marker={station.marker} tilt={@pin_tilt}/> }
+    <StationMarker chart={chart} station={station} label={@label}/>
     <g class="movable" on.pointerdown={grab(event, true)} on.pointermove={}>
-      <StationName chart={chart} station={station} label={@label}/>
+      <StationName station={station} label={@label}/>
     </g>
     if @is_going_back {
       <g class="guide"><circle class="landing" cx={@middle.x} cy={@middle.y} r="150"/></g>
     }
-    if @is_pinned {
-      <path
-        class="pin"
-        transform="translate({@middle.x} {@middle.y}) rotate({@pin_tilt})"
-        d="M0,0 L-66,-120 A76,76 0 1 1 66,-120 Z"
-      />
-    }
   </g>
+}
+
+// Its tip goes under the marker's rim. It's tilted clockwise from upright, in degrees.
+view Pin(marker: Marker, tilt: Int) {
+  live angle = F64(tilt).to_radians()
+  live corner = marker.corners.max_by(it => F64(it.x) * @angle.sin() - F64(it.y) * @angle.cos())
+    else panic("a marker has corners")
+
+  <path
+    class="pin"
+    transform="translate({@corner.x} {@corner.y}) rotate({tilt}) translate(0 {35 - marker.radius})"
+    d="M0,0 L-66,-120 A76,76 0 1 1 66,-120 Z"
+  />
 }
 
 // A marker can be grabbed from a little way off, but not through another station's name.
