@@ -53,13 +53,28 @@ pub fn controls_as_spaces(text: Str) -> Text {
   spaced
 }
 
+fn is_blank(letter: Char) -> Bool { letter.is_space() or is_control(letter) or is_invisible(letter) }
+
+// The characters that leave some ink.
+pub fn marks_in(text: Str) -> List<Char> {
+  claim result.map(mark => Int(mark))
+    == utf8_chars(text).filter(it => not (is_space_code(it) or is_control_code(it) or is_undrawn(it)))
+
+  var marks = List<Char>()
+  for letter in text.chars {
+    if not is_blank(letter) { marks.push(letter) }
+  }
+
+  marks
+}
+
 pub fn looks_blank(text: Str) -> Bool {
   claim result == every code in utf8_chars(text) {
     is_space_code(code) or is_control_code(code) or is_undrawn(code)
   }
 
   for letter in text.chars {
-    if not (letter.is_space() or is_control(letter) or is_invisible(letter)) { return false }
+    if not is_blank(letter) { return false }
   }
 
   true

@@ -25,7 +25,7 @@ spec fn is_apostrophe(letter: Int) -> Bool {
 }
 
 spec fn is_double_quote(letter: Int) -> Bool { letter is 0x22 | 0x201c | 0x201d | 0x201e }
-spec fn is_dash(letter: Int) -> Bool { letter is 0x2d | 0x2010 | 0x2013 | 0x2014 }
+pub spec fn is_dash(letter: Int) -> Bool { letter is 0x2d | 0x2010 | 0x2013 | 0x2014 }
 
 spec fn are_alike(a: Int, b: Int) -> Bool {
   a == b

@@ -1,0 +1,57 @@
+// Parts a row such as "York (1998-2003)" into its name and its year. Here a span counts as a year.
+import ./invisibles { looks_blank, marks_in }
+import ./network { is_dash }
+
+// `name` is as it was typed, and `year` is as it's shown.
+pub data Dated { name: Str, year: Text? }
+
+pub fn Dated.new(row: Str) -> Dated {
+  claim if row.cut_last('(') is (before, some(rest))
+      and not looks_blank(before)
+      and closes_a_year(marks_in(rest)) {
+    result.name == before and result.year is some(year) and shows(year, marks_in(rest))
+  } else {
+    result.name == row and result.year is none
+  }
+
+  (name, some(rest)) = row.cut_last('(') else return Dated { name: row, year: none }
+  year = if looks_blank(name) { none } else { year_of(marks_in(rest)) }
+  Dated { name: if year is none { row } else { name }, year }
+}
+
+// Four digits and a bracket, or four digits, a dash, four more and a bracket.
+spec fn closes_a_year(marks: [Char]) -> Bool {
+  (marks.size == 5 or marks.size == 10) and every i, mark in marks {
+    if i == marks.size - 1 {
+      mark == ')'
+    } else if i == 4 {
+      is_dash(Int(mark))
+    } else {
+      '0' <= mark <= '9'
+    }
+  }
+}
+
+// It has the same digits, with an en dash and no bracket.
+spec fn shows(year: Str, marks: [Char]) -> Bool {
+  utf8_chars(year)
+    == marks[..marks.size - 1].map(it => if is_dash(Int(it)) { 0x2013 } else { Int(it) })
+}
+
+// The marks are those after the opening bracket.
+fn year_of(marks: [Char]) -> Text? {
+  claim (result is not none) == closes_a_year(marks)
+  claim if result is some(year) { shows(year, marks) }
+
+  if marks.size is not 5 | 10 or marks.last() != ')' { return none }
+  var year = ""
+  for i, mark in marks[..marks.size - 1] {
+    match mark {
+      '-' | '‐' | '–' | '—' if i == 4 => year.push_char('–')
+      '0'..='9' if i != 4 => year.push_char(mark)
+      else => return none
+    }
+  }
+
+  year
+}
