@@ -11,6 +11,7 @@ import ./rules/name_places { NamePlace, NamePlaces }
 import ./rules/network { Network, Stop, lists, read_stops, spells }
 import ./rules/sites { Sites, Wish }
 import ./rules/spots { Spot, Spots, is_in_reach }
+import ./rules/years { Dated }
 
 pub table Ink | label: Str | color: Literal {
   red         | "Red"      | "#dc2f2a"
@@ -77,6 +78,38 @@ pub fn Design.network(self) -> Network {
   claim every key: Text { (result.find(key) is not none) == @is_listed(key) }
 
   Network(@lines.map(line => read_stops(line.stops)))
+}
+
+// Some row gives this year to the name with this key.
+pub spec fn Design.is_dated(self, key: Str, year: Str) -> Bool {
+  any line in @lines {
+    any row in line.stops.lines() { Stop(row).key == key and Dated(row).year == year }
+  }
+}
+
+// The years of each key that has any, in the order of the lines and their rows. A stop that's typed
+// twice running is one call, but both its years count.
+pub fn Design.years(self) -> Map<Text, List<Text>> {
+  claim every key: Text {
+    every year: Text { (result.get(key) else []).has(year) == @is_dated(key, year) }
+  }
+
+  var by_key = Map<Text, List<Text>>()
+  for line in @lines {
+    for row in line.stops.lines() {
+      year = Dated(row).year else continue
+      edit years = by_key.get_or_insert(Stop(row).key, [])
+      if not years.has(year) { years.push(year) }
+    }
+  }
+
+  by_key
+}
+
+// A row that calls at the station with this name. One such as "Class (1999)" needs a year of its
+// own after it, or it would be read as "Class".
+pub fn Design.row_for(self, name: Str) -> Text {
+  if Dated(name).year is none { name } else { "{name} ({@years()[Stop.named(name).key][0]})" }
 }
 
 pub fn Design.spot(self, key: Str) -> Spot? { @spots.by_key.get(key) }

@@ -211,3 +211,17 @@ test "a link leaves out a name's place that waits, and isn't one's own if a name
   link.put_back_name("a")
   expect not mine.is_source_of(link)
 }
+
+test "a station has the years of all its rows, each once, in the order that they're listed" {
+  design = Design {
+    lines: [
+      line("", :red, "Leeds (2003), LEEDS (1990-1991), York, Leeds (1985), Bath (1985)"),
+      line("", :blue, "York (1998), leeds(1990—1991), Ely"),
+    ],
+  }
+
+  expect design.network().routes == [[0, 1, 0, 2], [1, 0, 3]]
+  years = design.years()
+  expect years.keys() == ["leeds", "bath", "york"] and years["york"] == ["1998"]
+  expect years["leeds"] == ["2003", "1990–1991", "1985"] and years["bath"] == ["1985"]
+}

@@ -1,6 +1,7 @@
 // Works out what an edit did to a list of stops, from its text before and after.
 import ./rules/invisibles { looks_blank }
 import ./rules/network { Stop }
+import ./rules/years { Dated }
 
 // Blank rows count, even at the end.
 fn rows_of(text: Str) -> List<Str> { text.split('\n').list() }
@@ -70,8 +71,9 @@ pub fn removes_row(before: Str, after: Str, row: Int) -> Bool {
 pub fn has_whole_name(text: Str, from: Int, to: Int) -> Bool {
   var start = 0
   for row in rows_of(text) {
-    rest = row[..(from - start).clamp(0, row.size)] + row[(to - start).clamp(0, row.size)..]
-    if looks_blank(rest) and not looks_blank(row) { return true }
+    name = Dated(row).name
+    rest = name[..(from - start).clamp(0, name.size)] + name[(to - start).clamp(0, name.size)..]
+    if looks_blank(rest) and not looks_blank(name) { return true }
     start += row.size + 1
   }
 

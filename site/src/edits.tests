@@ -48,3 +48,9 @@ test "a selection has a whole name just if it reaches from the start of one to i
     }
   }
 }
+
+test has_whole_name {
+  "York (1998)", 0, 4  => true
+  "York (1998)", 1, 11 => false
+  "York (1998)", 4, 11 => false
+}

@@ -14,6 +14,16 @@ pub fn type_stops(tab: BrowserTab, stops: Str) {
   wait(1s)
 }
 
+// A map whose one line is Homes.
+pub fn open_homes(stops: Str) -> BrowserTab {
+  tab = open_blank_tab()
+  tab.store(:local, "design", `{"lines": [{"name": "Homes", "ink": "red", "stops": ""}]}`)
+  tab.visit("/")
+  tab.set_frame_rate(4)
+  type_stops(tab, stops)
+  tab
+}
+
 fn place_of(word: Str) -> Place? {
   (x, y) = word.replace("M", "").replace("L", "").replace("Q", "").cut(',')
   Place { x: try x.to_float(), y: try (try y).to_float() }

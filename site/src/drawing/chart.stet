@@ -21,6 +21,7 @@ pub data Station {
   key key: Text,
   number: Int,
   name: Text,
+  years: List<Text>,
   site: Point,
   lines: List<Int>,
   marker: Marker,
@@ -118,7 +119,7 @@ pub fn Chart.of(diagram: Diagram, design: Design) -> Chart {
   markers = List.filled_by(diagram.sites.points.size, i => marker_of(i, diagram, work))
   lines = track_shapes(work)
   prove identical(lines, ink)
-  stations = stations_of(diagram, markers, lines, design.moved_names, fare_zones)
+  stations = stations_of(diagram, design.years(), markers, lines, design.moved_names, fare_zones)
   prove are_named(stations, ink, design.moved_names)
   var clutter = Clutter {
     markers: stations.map(it => it.marker.bounds()),
@@ -224,6 +225,7 @@ fn marker_of(station: Int, diagram: Diagram, work: Linework) -> Marker {
 
 fn stations_of(
   diagram: Diagram,
+  years: Map<Text, List<Text>>,
   markers: [Marker],
   lines: [List<Shape>],
   moved_names: NamePlaces,
@@ -250,6 +252,7 @@ fn stations_of(
     key: stops[i].key,
     number: i,
     name: stops[i].name,
+    years: years.get(stops[i].key) else [],
     site: sites[i],
     lines: diagram.network.lines_at(i),
     marker: markers[i],

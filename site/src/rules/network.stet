@@ -1,6 +1,7 @@
 // Turns lists of named stops into numbered stations, and says which of them each line calls at.
 import unicode
 import ./invisibles { controls_as_spaces, looks_blank, without_invisibles }
+import ./years { Dated }
 
 // Two stops are the same place if they have the same key, whatever their capitals, spacing,
 // invisible marks and style of quotes or dashes. Pins are saved by key, and `Design.from_saved`
@@ -8,7 +9,10 @@ import ./invisibles { controls_as_spaces, looks_blank, without_invisibles }
 // saved by key too, and would then need the same care.
 pub data Stop { name: Text, key: Text }
 
-pub fn Stop.new(typed: Str) -> Stop {
+// A row's year is no part of its stop, so the network is the same without it.
+pub fn Stop.new(row: Str) -> Stop { Stop.named(Dated(row).name) }
+
+pub fn Stop.named(typed: Str) -> Stop {
   Stop { key: with_plain_marks(folded(typed)), name: single_spaced(typed) }
 }
 
@@ -34,11 +38,11 @@ spec fn are_alike(a: Int, b: Int) -> Bool {
     or (is_dash(a) and is_dash(b))
 }
 
-// Two names match just when they have the same letters, counting all apostrophes as one mark, the
-// double quotes as another, and the dashes as a third.
+// Two rows match just when their names have the same letters, counting all apostrophes as one mark,
+// the double quotes as another, and the dashes as a third.
 pub proof fn names_match_letter_for_letter(first: Str, second: Str) {
-  spec a = utf8_chars(folded(first))
-  spec b = utf8_chars(folded(second))
+  spec a = utf8_chars(folded(Dated(first).name))
+  spec b = utf8_chars(folded(Dated(second).name))
   claim (Stop(first).key == Stop(second).key)
     == (a.size == b.size and every i in 0..a.size { are_alike(a[i], b[i]) })
 

@@ -108,6 +108,7 @@ view LineEditor(index: Int, line: Line, network: Network, on.remove) {
         on.input={studio.enter_stops(index, value, letter_row(event, value))}
       ></textarea>
     </label>
+    <small>"To add a year, put it in brackets after the name: Cork (1972) or Oslo (1974–1977)."</small>
     if typed_stops(line.stops).size > read_stops(line.stops).size {
       <small role="status">"A stop that’s typed twice in a row counts once."</small>
     }
@@ -143,7 +144,7 @@ view Connector(index: Int, line: Line, network: Network) {
   live matches = @others.filter(stop => stop.key.contains(Stop(@query).key)).map(stop => stop.name)
 
   fn add_stop(name: Str) {
-    stops = "{unicode.trim(line.stops)}\n{name}"
+    stops = "{unicode.trim(line.stops)}\n{studio.design.row_for(name)}"
     studio.change((edit design) => design.set_stops(index, stops.trim()))
     @query = ""
   }

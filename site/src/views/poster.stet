@@ -107,15 +107,21 @@ view KeyRow(entry: KeyEntry, at: Point) {
 
 view IndexRow(chart: Chart, entry: Entry, at: Point) {
   live station = entry.station
+  live years: Text = if @station.years.is_empty() { "" } else { " {@station.years.join(", ")}" }
   live dots_at = column_width - 780 - 110 * min(@station.lines.size, 8)
   live dot_spacing = min(110, 880 / @station.lines.size)
 
   <g class="index-row" transform="translate({at.x} {at.y})">
     <text
-      font-size={size_to_fit(@station.name, 160, @dots_at - 100)}
+      font-size={size_to_fit(@station.name + @years, 160, @dots_at - 100)}
       font-weight={if @station.lines.size > 1 { "700" } else { "400" }}
     >
       {@station.name}
+
+      // Otherwise a name that's read from the right would turn a span round.
+      if not @years.is_empty() {
+        <tspan class="years" font-weight="400" fill={gray} unicode-bidi="isolate">{@years}</tspan>
+      }
     </text>
     for i, line in @station.lines key i {
       <circle cx={@dots_at + i * @dot_spacing} cy="-50" r="45" fill={chart.lines[line].ink.color}/>

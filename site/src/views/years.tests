@@ -1,0 +1,56 @@
+// Years, as they're typed and shown.
+import test_tabs { BrowserTab, css, wait }
+import ../reading { expect_drawn, open_homes, type_stops }
+
+with test_tabs
+
+// Each entry's name, and then its years if it has any.
+fn indexed(tab: BrowserTab) -> List<Text> { tab.texts(css(".index .stop, .index .stop + .years")) }
+
+test "the index gives a year after its name, and the key gives names alone" {
+  tab = open_homes("Leeds (1985), York (1998-2003), Bath")
+  expect tab.has_text(css(".editor"), "To add a year, put it in brackets after the name")
+  expect_drawn(tab, ["Leeds, York, Bath"])
+  expect indexed(tab) == ["Bath", "Leeds", "1985", "York", "1998–2003"]
+  tab.click("Poster")
+  expect tab.texts(css(".index-row text:first-child")) == ["Bath", "Leeds 1985", "York 1998–2003"]
+  expect tab.texts(css(".key-row text")) == ["Homes", "Leeds to Bath"]
+}
+
+test "spaces and dashes make no difference to a year, and nothing warns of their order" {
+  tab = open_homes("Hull( 2001 — 2004 ), Ely (2010), Rye (1990–1980)")
+  expect indexed(tab) == ["Ely", "2010", "Hull", "2001–2004", "Rye", "1990–1980"]
+  expect tab.count(css("[role=status], [role=alert], .unclear")) == 0
+}
+
+test "anything else in brackets is part of the name" {
+  stops = "Flat (2), Paris (Texas), (1999), Summer (1999) Tour, Oslo (19999), Class of 1999"
+  tab = open_homes(stops)
+  expect_drawn(tab, [stops])
+  expect tab.count(css(".years")) == 0
+  type_stops(tab, "{stops}, Paris (Texas) Diner (2005)")
+  expect_drawn(tab, ["{stops}, Paris (Texas) Diner"])
+  expect tab.texts(css(".index li:has(.years) :is(.stop, .years)"))
+    == ["Paris (Texas) Diner", "2005"]
+}
+
+test "a name with several years is one station that has them all, in its name's place in the index" {
+  tab = open_homes("Ely (2010), Ely (1990), Ely & Soham, Rye")
+  tab.click("Add a line")
+  type_stops(tab, "Rye (1970), ELY (2010), Hull, Ely (1980-1981)")
+  expect_drawn(tab, ["Ely, Ely & Soham, Rye", "Rye, Ely, Hull, Ely"])
+  expect indexed(tab) == ["Ely", "2010, 1990, 1980–1981", "Ely & Soham", "Hull", "Rye", "1970"]
+}
+
+test "a stop that's picked from another line is that very station, and gains no year" {
+  tab = open_homes("Leeds (1985), Class (1999) (2005)")
+  tab.click("Add a line")
+  for query in ["lee", "cla"] {
+    tab.type("Add a stop from another line", query)
+    tab.press("enter")
+  }
+
+  wait(1s)
+  expect tab.value("Stops, one on each row") == "Leeds\nClass (1999) (2005)"
+  expect indexed(tab) == ["Class (1999)", "2005", "Leeds", "1985"]
+}
