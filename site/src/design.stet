@@ -49,19 +49,46 @@ pub data Design {
   // Whether the spots are the layout's last word. If not, they're where it starts from.
   is_settled: Bool = false,
   moved_names: NamePlaces = NamePlaces(),
+  // This is always true, and is there to be saved. See Edition.
+  keys_omit_years: Bool = true,
 }
 
 pub Design is Json
+
+// A design that was saved without this field has years in its keys. The keys can't show that, since
+// a row such as "Class (1999) (2005)" still has a name that ends in a year.
+data Edition { keys_omit_years: Bool = false }
+Edition is Json
 
 // Reads a design from the browser's storage or a link. An older one's keys may have invisible
 // marks, control characters, or any style of quotes and dashes. Of spots that now share a key, the
 // first pinned one is kept, or else the first.
 pub fn Design.from_saved(text: Str) -> Design? {
-  var design = try json.try_decode<Design>(text)
+  var design = Design { ..try json.try_decode<Design>(text), keys_omit_years: true }
   saved = design.spots.list()
-  design.spots = Spots.of(saved.map(spot => Spot { ..spot, key: Stop(spot.key).key }))
+  design.spots = Spots.of(saved.map(spot => Spot { ..spot, key: Stop.named(spot.key).key }))
   if design.spots.by_key.size < saved.size { design.is_settled = false }
+  if not (try json.try_decode<Edition>(text)).keys_omit_years { design.drop_years_from_keys() }
   design
+}
+
+// Stations that differed only in their years become one. It gets the pin and the name's place of
+// the first that was pinned, or else of the first that has one. Those that were waiting come last.
+fn Design.drop_years_from_keys(edit self) {
+  rows = @lines.flat_map(line => line.stops.lines().filter(row => not looks_blank(row)))
+  listed = rows.map(row => Stop.named(row).key)
+  if @network().stations.size < Set.of(listed).size { @is_settled = false }
+
+  moved = @moved_names.by_key.keys()
+    .sorted_by(key => (not listed.has(key), not @is_pinned(key), listed.find(key) else 0))
+  var places = Map<Text, NamePlace>()
+  for key in moved {
+    _ = places.get_or_insert(Stop(key).key, @moved_names.by_key[key])
+  }
+
+  spots = @spots.list().sorted_by(spot => listed.find(spot.key) else listed.size)
+  @spots = Spots.of(spots.map(spot => Spot { ..spot, key: Stop(spot.key).key }))
+  @moved_names = NamePlaces.of(places)
 }
 
 spec fn Design.is_listed(self, key: Str) -> Bool {

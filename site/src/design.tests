@@ -225,3 +225,50 @@ test "a station has the years of all its rows, each once, in the order that they
   expect years.keys() == ["leeds", "bath", "york"] and years["york"] == ["1998"]
   expect years["leeds"] == ["2003", "1990–1991", "1985"] and years["bath"] == ["1985"]
 }
+
+// Opens the design as the page saved it before there were years.
+fn opened_as_older(design: Design) -> Design {
+  saved = json.encode(design).replace(`,"keys_omit_years":true`, "")
+  Design.from_saved(saved) else panic("it can be read")
+}
+
+test "a pin and a name's place stay with their stop, whether or not it was saved with its year" (
+  name: Text,
+) {
+  row = "A{name.replace("\n", "")}"
+    + each("", " (1998)", "( 1998 — 2003\u{200b})", " (1999) (2005)")
+  (is_older, is_waiting) = (each(false, true), each(false, true))
+  key = if is_older { Stop.named(row).key } else { Stop(row).key }
+  var design = Design {
+    lines: [Line { name: "", ink: :red, stops: if is_waiting { "" } else { row } }],
+  }
+
+  design.pin(key, Point(4, 4))
+  design.move_name(key, below)
+  opened = if is_older {
+    some(opened_as_older(design))
+  } else {
+    Design.from_saved(json.encode(design))
+  }
+
+  expect opened?.spots.pin_of(Stop(row).key) == Point(4, 4)
+  expect opened?.moved_names.get(Stop(row).key) == below
+}
+
+test "an older design's stations that differ only in their years keep the first pin and its name" {
+  keys: List<Text> = ["york", "york (2003)", "york (1998)"]
+  pinned = each([0, 1, 2].list(), [0, 1].list(), [1].list(), List<Int>())
+  var older = Design { lines: [line("", :red, "York (1998), Bath, York (2003)")], is_settled: true }
+  for i, key in keys {
+    older.spots.remember(key, Point(2 * i, 0))
+    if pinned.has(i) { older.pin(key, Point(2 * i, 0)) }
+    older.move_name(key, below.moved_to(Point(i, 800)))
+  }
+
+  opened = opened_as_older(older)
+  kept = pinned.last() else 2
+  expect opened.spots.list()
+    == [Spot { key: "york", point: Point(2 * kept, 0), is_pinned: not pinned.is_empty() }]
+  expect opened.moved_names.by_key.keys() == ["york"] and not opened.is_settled
+  expect opened.moved_names.get("york")?.offset == Point(kept, 800)
+}

@@ -330,3 +330,28 @@ test "a saved map or a link with a name nine blocks up opens with it put back" {
   expect (name_middle(tab, "Lisbon") != home) == is_kept and tab.count(css(".station")) == 30
   expect not tab.is_visible("That link is damaged, or has been cut short.")
 }
+
+// The page saved this when a year was part of a name. A pin is waiting for plain York too.
+const older_year = `{"title":"","subtitle":"","river":"River of Time",`
+  + `"lines":[{"name":"Homes","ink":"red","stops":"Leeds\nYork (1998)\nBath"}],`
+  + `"dials":{"compactness":5,"straightness":5,"bundling":7},"seed":1,`
+  + `"spots":[{"key":"leeds","point":{"x":0,"y":0},"is_pinned":false},`
+  + `{"key":"york","point":{"x":2,"y":0},"is_pinned":true},`
+  + `{"key":"bath","point":{"x":6,"y":0},"is_pinned":false},`
+  + `{"key":"york (1998)","point":{"x":2,"y":2},"is_pinned":true}],"is_settled":true,`
+  + `"moved_names":{"york (1998)":{"offset":{"x":0,"y":800},"wrap":"wide","anchor":"middle"}}}`
+
+test "an older map's stop that has a year keeps its pin and its name's place" {
+  tab = open_blank_tab()
+  is_link = each(false, true)
+  if not is_link { tab.store(:local, "design", older_year) }
+  tab.visit(if is_link { "/#map={codec.base64_url(older_year)}" } else { "/" })
+  for _ in 0..2 {
+    wait(1s)
+    expect tab.texts(css(".station:has(.pin) .name")) == ["York"]
+    expect ["Leeds", "York", "Bath"].map(name => site_of(tab, name)) == [(0, 0), (1, 1), (3, 0)]
+    expect name_middle(tab, "York") == (1.0, 2.0)
+    tab.type("Title", "Mine")
+    tab.reload()
+  }
+}

@@ -4,9 +4,8 @@ import ./invisibles { controls_as_spaces, looks_blank, without_invisibles }
 import ./years { Dated }
 
 // Two stops are the same place if they have the same key, whatever their capitals, spacing,
-// invisible marks and style of quotes or dashes. Pins are saved by key, and `Design.from_saved`
-// reads an old key as a name, so a change here has to give both the same new key. Moved names are
-// saved by key too, and would then need the same care.
+// invisible marks and style of quotes or dashes. Pins and moved names are saved by key, and
+// `Design.from_saved` works out a new key from an old one, so a change here needs one there too.
 pub data Stop { name: Text, key: Text }
 
 // A row's year is no part of its stop, so the network is the same without it.
