@@ -166,6 +166,21 @@ pub fn name_middle(tab: BrowserTab, name: Str) -> (F64, F64) {
   ((number_of(tab, rows[0], "x") + share * width) / 800.0, (top + 85.0 * F64(rows.size)) / 800.0)
 }
 
+// A station's years, each of which has to be on a row of its own under the name.
+pub fn years_under(tab: BrowserTab, name: Str) -> List<Text> {
+  station = "#map [aria-label=\"{name}\"]"
+  years = tab.texts(css("{station} .years tspan"))
+  var above = "{station} .name :last-child"
+  for i in 1..=years.size {
+    row = "{station} .years :nth-child({i})"
+    expect 100.0 < number_of(tab, row, "y") - number_of(tab, above, "y") < 170.0
+    expect number_of(tab, row, "x") == number_of(tab, above, "x")
+    above = row
+  }
+
+  years
+}
+
 // The names that have leaders.
 pub fn led_names(tab: BrowserTab) -> List<Text> { tab.texts(css(".station:has(.leader) .name")) }
 

@@ -1,6 +1,7 @@
 import test_tabs { BrowserTab, becomes_true, css, open_blank_tab, open_tab, wait }
 import ./reading {
-  drag_name, drawn_track, expect_name_at, name_middle, open_studio, open_three_homes, site_of,
+  drag_name, drawn_network, drawn_track, expect_name_at, name_middle, open_studio, open_three_homes,
+  site_of, years_under,
 }
 import ./samples
 
@@ -350,8 +351,51 @@ test "an older map's stop that has a year keeps its pin and its name's place" {
     wait(1s)
     expect tab.texts(css(".station:has(.pin) .name")) == ["York"]
     expect ["Leeds", "York", "Bath"].map(name => site_of(tab, name)) == [(0, 0), (1, 1), (3, 0)]
-    expect name_middle(tab, "York") == (1.0, 2.0)
+    expect name_middle(tab, "York") == (1.0, 2.0) and years_under(tab, "York") == ["1998"]
     tab.type("Title", "Mine")
     tab.reload()
   }
+}
+
+// Each name that has a year, and then that year.
+fn dated_in(tab: BrowserTab, part: Str) -> Text {
+  tab.texts(css("{part} :has(+ .years), {part} .years")).join(", ")
+}
+
+test "years move nothing in a sample, and are the same wherever the map is shown" {
+  set_time_limit(300s)
+  tab = open_studio()
+  network = drawn_network(tab)
+  tab.click("Edit Work")
+  for (keys, year) in [("ctrl+end up up end", " (2011)"), ("ctrl+end", " (2019-2024)")] {
+    press(tab, keys)
+    for letter in year.chars { tab.press("{letter}") }
+  }
+
+  wait(1s)
+  expect drawn_network(tab) == network
+  tab.reload()
+  theirs = open_tab(link_from(tab), browser: "friend")
+  wait(1s)
+  dated = "Burnout, 2011, Own Studio, 2019–2024"
+  for one in [tab, theirs] {
+    expect dated_in(one, "#map") == dated and dated_in(one, ".index") == dated
+    expect drawn_network(one) == network
+  }
+
+  tab.click("Poster")
+  for is_printing in [true, false] {
+    tab.set_printing(is_printing)
+    expect dated_in(tab, "#poster svg") == dated
+    expect tab.texts(css(".index-row text:has(.years)")) == ["Burnout 2011", "Own Studio 2019–2024"]
+    expect tab.texts(css(".key-row text")).has("Paper Round to Own Studio")
+  }
+
+  // The PNG is made from the SVG.
+  tab.click("Download SVG")
+  tab.click("Download PNG")
+  expect becomes_true(30s, () => tab.downloads().size == 2)
+  words =
+    tab.downloads()[0].text().split('<').list().map(tag => "{(tag.cut('>').1 else "").trim()}")
+  expect words.filter(it => it.contains("201")) == ["2011", "2019–2024", "2011", "2019–2024"]
 }

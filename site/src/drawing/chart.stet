@@ -30,10 +30,10 @@ pub data Station {
   zone: Int,
 }
 
-pub fn Station.sign(self) -> Sign { sign_of(@name, @lines, @site, @marker) }
+pub fn Station.sign(self) -> Sign { sign_of(@name, @years, @lines, @site, @marker) }
 
-fn sign_of(name: Str, lines: [Int], site: Point, marker: Marker) -> Sign {
-  Sign { name, is_bold: lines.size > 1, site: site.times(step), marker: marker.shape() }
+fn sign_of(name: Str, years: [Text], lines: [Int], site: Point, marker: Marker) -> Sign {
+  Sign { name, years, is_bold: lines.size > 1, site: site.times(step), marker: marker.shape() }
 }
 
 // A fare zone as it's drawn. `caption` is where its number goes.
@@ -244,7 +244,13 @@ fn stations_of(
   (stops, sites) = (diagram.network.stations, diagram.sites.points)
   signs = List.filled_by(
     stops.size,
-    i => sign_of(stops[i].name, diagram.network.lines_at(i), sites[i], markers[i]),
+    i => sign_of(
+      stops[i].name,
+      years.get(stops[i].key) else [],
+      diagram.network.lines_at(i),
+      sites[i],
+      markers[i],
+    ),
   )
   names = labels_for(signs, stops.map(stop => moved_names.get(stop.key)), lines)
   shapes = signs.map(sign => sign.marker)
@@ -252,7 +258,7 @@ fn stations_of(
     key: stops[i].key,
     number: i,
     name: stops[i].name,
-    years: years.get(stops[i].key) else [],
+    years: signs[i].years,
     site: sites[i],
     lines: diagram.network.lines_at(i),
     marker: markers[i],

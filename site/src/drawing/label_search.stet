@@ -191,7 +191,7 @@ fn make_room(station: Int, choices: [List<Choice>], edit chosen: List<Choice>) {
 
 // All that can matter to a station's name, while it stays within this distance of its marker.
 fn Paper.area(self, station: Int, distance: Int) -> Bounds {
-  half = Bounds.around(@layouts[station].map(it => it.box.high)).high
+  half = Bounds.around(@layouts[station].flat_map(it => [it.box.high, it.box.low.times(-1)])).high
   far = Point(min(distance + half.x, reach) + half.x, min(distance + half.y, reach) + half.y)
   around = @signs[station].marker.bounds.grown(close_gap + elbow_room)
   Bounds { low: around.low.minus(far), high: around.high.plus(far) }
@@ -222,10 +222,8 @@ fn Scene.choices_beside(self, distances: [Int]) -> List<Choice> {
         // A marker's corners are round, so a name there needs less of a gap.
         around =
           @sign.marker.bounds.grown(distance + if side.x != 0 and side.y != 0 { 0 } else { 35 })
-        middle = Point(
-          middle_beside(around.low.x, around.high.x, side.x, layout.box.high.x),
-          middle_beside(around.low.y, around.high.y, side.y, layout.box.high.y),
-        )
+        (low, high) = (around.low.minus(layout.box.high), around.high.minus(layout.box.low))
+        middle = Point(middle_beside(low.x, high.x, side.x), middle_beside(low.y, high.y, side.y))
         choices.push(@choice(layout, middle, rank + distance / 4))
       }
     }
@@ -234,8 +232,8 @@ fn Scene.choices_beside(self, distances: [Int]) -> List<Choice> {
   choices.sorted_by(choice => choice.cost)
 }
 
-fn middle_beside(low: Int, high: Int, side: Int, half: Int) -> Int {
-  if side < 0 { low - half } else if side > 0 { high + half } else { (low + high) / 2 }
+fn middle_beside(low: Int, high: Int, side: Int) -> Int {
+  if side < 0 { low } else if side > 0 { high } else { (low + high) / 2 }
 }
 
 fn Scene.choice_as_moved(self, offset: Point) -> Choice {

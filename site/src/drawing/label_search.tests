@@ -1,6 +1,6 @@
 import random
 import ./chart { Chart }
-import ./legibility { crowded_design }
+import ./legibility { crowded_design, dated_design }
 
 // Three stations, on a straight line that runs this way.
 fn labels_along(step: Point, names: [Text]) -> List<Label> {
@@ -19,6 +19,16 @@ test "short names go above a level line, and to the right of an upright one" {
   expect labels_along(Point(1, 0), names)
     .all(it => it.box.high.y < 0 and it.place.anchor == :middle)
   expect labels_along(Point(0, 1), names).all(it => it.x() > 0 and it.place.anchor == :start)
+}
+
+test "years are between a name and the marker below it, and as near to that as the name would be" {
+  site = Point(0, 0)
+  plain = Sign { name: "Ely", is_bold: false, site, marker: Shape([site], 62) }
+  [bare, dated] = [plain, Sign { ..plain, years: ["1998–2003", "1985"] }].map(
+    sign => Label.at(suggest_places([sign], [none], [])[0], 0, [sign])
+  ) else panic("there are two")
+  expect dated.rows.map(row => row.text) == ["Ely", "1998–2003", "1985"] and dated.gap == bare.gap
+  expect dated.rows.map(row => row.box.high.y - bare.box.high.y) == [-260, -130, 0]
 }
 
 test "long names take turns above and below" {
@@ -44,7 +54,7 @@ test "a name that has no room beside its marker takes the nearest clear place, w
 // the search goes in steps.
 test "no name is left with a clash, or a leader, that a clear place would save" (seed: u32) {
   set_time_limit(120s)
-  design = crowded_design(seed)
+  design = each(crowded_design(seed), dated_design(seed))
   chart = Chart(design)
   signs = chart.stations.map(station => station.sign())
   markers = signs.map(sign => sign.marker)

@@ -7,6 +7,8 @@ import ../rules/name_places { Anchor, NamePlace, Wrap, is_in_reach }
 
 pub const font_size = 160
 pub const row_height = 170
+pub const year_font_size = 120
+const year_row_height = 130
 pub const leader_width = 14
 
 // A quarter of a block. A name that's any further from its marker has a leader.
@@ -16,35 +18,65 @@ pub const close_gap = 200
 const longest_name = 48
 
 // What a label is for. `site` is on the paper.
-pub data Sign { name: Text, is_bold: Bool, site: Point, marker: Shape }
+pub data Sign { name: Text, years: List<Text> = [], is_bold: Bool, site: Point, marker: Shape }
 
 // A row is drawn to the width of its box, so that what's measured is what's seen.
-pub data Row { text: Text, box: Bounds }
+pub data Row { text: Text, box: Bounds, is_year: Bool = false }
 
-pub fn Row.baseline(self) -> Int { @box.low.y + 140 }
+pub fn Row.baseline(self) -> Int {
+  @box.low.y + if @is_year { 106 } else { 140 }
+}
 
-// A name in its rows, with its middle at the origin.
-pub data Layout { wrap: Wrap, anchor: Anchor, rows: List<Row>, box: Bounds }
+// The rows give these years and no others, and each is under the name.
+pub spec fn give_years(rows: [Row], years: [Text], name_box: Bounds) -> Bool {
+  rows.filter(row => row.is_year).map(row => row.text) == years and every row in rows {
+    if row.is_year { row.box.low.y >= name_box.high.y }
+  }
+}
+
+// A name in its rows, with its middle at the origin. Its years hang under it, so they don't move
+// it. They're in `box`, and not in `name_box`.
+pub data Layout { wrap: Wrap, anchor: Anchor, rows: List<Row>, box: Bounds, name_box: Bounds }
 
 pub fn Layout.new(sign: Sign, wrap: Wrap, anchor: Anchor) -> Layout {
   claim result.wrap == wrap and result.anchor == anchor
-  claim result.box.low.x == -result.box.high.x and result.box.low.y == -result.box.high.y
+  claim result.name_box.low == result.name_box.high.times(-1)
+  claim give_years(result.rows, sign.years, result.name_box)
 
   texts = lettering.wrap(unicode.truncate(sign.name, longest_name), font_size, wrap.width)
   halves = texts.map(text => lettering.name_width(text, font_size, sign.is_bold) / 2)
   high = Point(halves.max() else 0, texts.size * row_height / 2)
-  rows = List.filled_by(texts.size, i => {
-    low = Point((high.x - halves[i]) * Int(anchor), i * row_height).minus(high)
-    Row { text: texts[i], box: Bounds { low, high: low.plus(Point(2 * halves[i], row_height)) } }
+  name_box = Bounds { low: high.times(-1), high }
+  var rows = List.filled_by(texts.size, i => Row {
+    text: texts[i],
+    box: aligned(name_box, anchor, halves[i], i * row_height - high.y, row_height),
   })
 
-  Layout { wrap, anchor, rows, box: Bounds { low: high.times(-1), high } }
+  for i, year in sign.years {
+    half = lettering.name_width(year, year_font_size, false) / 2
+    box = aligned(name_box, anchor, half, high.y + i * year_row_height, year_row_height)
+    rows.push(Row { text: year, box, is_year: true })
+  }
+
+  Layout {
+    wrap,
+    anchor,
+    box: Bounds.around(rows.flat_map(row => row.box.corners())),
+    rows,
+    name_box,
+  }
+}
+
+fn aligned(name_box: Bounds, anchor: Anchor, half_width: Int, top: Int, height: Int) -> Bounds {
+  low = Point(name_box.low.x + (name_box.high.x - half_width) * Int(anchor), top)
+  Bounds { low, high: low.plus(Point(2 * half_width, height)) }
 }
 
 pub data Label {
   place: NamePlace,
   rows: List<Row>,
   box: Bounds,
+  name_box: Bounds,
   // The box round each row.
   shapes: List<Shape>,
   // How far the nearest row is from the station's marker.
@@ -55,8 +87,8 @@ pub data Label {
 // The name's middle is at its place, and that's within three blocks of the site.
 pub spec fn Label.stands_off(self, site: Point) -> Bool {
   is_in_reach(@place.offset)
-    and @box.low.x + @box.high.x == 2 * (site.x + @place.offset.x)
-    and @box.low.y + @box.high.y == 2 * (site.y + @place.offset.y)
+    and @name_box.low.x + @name_box.high.x == 2 * (site.x + @place.offset.x)
+    and @name_box.low.y + @name_box.high.y == 2 * (site.y + @place.offset.y)
 }
 
 // Anyone can tell whose name it is. Either it's within a quarter of a block of its marker, and no
@@ -84,6 +116,7 @@ pub fn Label.new(sign: Sign, layout: Layout, offset: Point, others: [Shape]) -> 
   claim result.belongs_to(sign.marker, others)
   claim result.place == NamePlace { wrap: layout.wrap, anchor: layout.anchor }.moved_to(offset)
   claim result.box == layout.box.shifted(sign.site.plus(result.place.offset))
+  claim result.name_box == layout.name_box.shifted(sign.site.plus(result.place.offset))
 
   place = NamePlace { wrap: layout.wrap, anchor: layout.anchor }.moved_to(offset)
   middle = sign.site.plus(place.offset)
@@ -97,13 +130,15 @@ pub fn Label.new(sign: Sign, layout: Layout, offset: Point, others: [Shape]) -> 
     leader = Shape([from, to], leader_width / 2)
   }
 
-  Label { place, rows, box: layout.box.shifted(middle), shapes, gap, leader }
+  (box, name_box) = (layout.box.shifted(middle), layout.name_box.shifted(middle))
+  Label { place, rows, box, name_box, shapes, gap, leader }
 }
 
 pub fn Label.at(place: NamePlace, station: Int, signs: [Sign]) -> Label {
   require 0 <= station < signs.size
   claim result.belongs_to(signs[station].marker, signs.without(station).map(other => other.marker))
   claim result.stands_off(signs[station].site)
+  claim give_years(result.rows, signs[station].years, result.name_box)
   claim if is_in_reach(place.offset) { result.place == place }
 
   sign = signs[station]
@@ -113,16 +148,17 @@ pub fn Label.at(place: NamePlace, station: Int, signs: [Sign]) -> Label {
 
 pub fn Label.x(self) -> Int {
   match @place.anchor {
-    :start => @box.low.x
-    :middle => @box.middle().x
-    :end => @box.high.x
+    :start => @name_box.low.x
+    :middle => @name_box.middle().x
+    :end => @name_box.high.x
   }
 }
 
 // Whether a name that's held at `grip` would be dropped on the marker: either it's held over the
 // marker, or its middle is so near that a row would cover some of it.
 pub fn Label.is_dropped_on(self, marker: Shape, grip: Point) -> Bool {
-  marker.touches(Shape([grip], 0)) or marker.is_within(row_height / 2, Shape([@box.middle()], 0))
+  marker.touches(Shape([grip], 0))
+    or marker.is_within(row_height / 2, Shape([@name_box.middle()], 0))
 }
 
 pub fn Label.touches(self, shape: Shape) -> Bool { @shapes.any(row => row.touches(shape)) }

@@ -139,9 +139,25 @@ pub fn crowded_design(seed: u32) -> Design {
   design
 }
 
+// The same, with a year or a span on about half of the rows.
+pub fn dated_design(seed: u32) -> Design {
+  var rng = random.new(seed), design = crowded_design(seed)
+  for edit line in design.lines {
+    line.stops = line.stops.lines()
+      .map(row => match rng.below(4) {
+        0 => "{row} ({rng.between(1950, 2030)})"
+        1 => "{row} ({rng.between(1950, 2030)}-{rng.between(1950, 2030)})"
+        else => "{row}"
+      })
+      .join("\n")
+  }
+
+  design
+}
+
 test "a name has a leader, and is listed, just when the rules say so" (seed: u32) {
   set_time_limit(120s)
-  expect_legible_chart(Chart(crowded_design(seed)))
+  expect_legible_chart(Chart(each(crowded_design(seed), dated_design(seed))))
 }
 
 pub fn busy_life() -> Design {

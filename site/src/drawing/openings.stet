@@ -11,20 +11,21 @@ pub data Band { from: Int, to: Int, spacing: Int }
 // A place for one of a name's layouts.
 pub data Opening { layout: Int, middle: Point, distance: Int }
 
-// Some obstacles, and for each top that a row has been tried at, the spans that they block.
-pub type Ground { obstacles: List<Shape>, spans: Map<Int, List<(Int, Int)>> = Map() }
+// Some obstacles, and for each top and bottom that a row has been tried at, the spans that they
+// block.
+pub type Ground { obstacles: List<Shape>, spans: Map<(Int, Int), List<(Int, Int)>> = Map() }
 
 pub fn Ground.new(take obstacles: List<Shape>) -> Ground { Ground { obstacles } }
 
 // Adds the spans of x, as far as they're `wanted`, where a name's middle would have this row
 // blocked.
 fn Ground.block(edit self, row: Bounds, wanted: (Int, Int), edit blocked: List<(Int, Int)>) {
-  top = row.low.y
-  if not @spans.has(top) {
-    @spans[top] = joined(@obstacles.filter_map(it => it.span_between(top, row.high.y)))
+  level = (row.low.y, row.high.y)
+  if not @spans.has(level) {
+    @spans[level] = joined(@obstacles.filter_map(it => it.span_between(level.0, level.1)))
   }
 
-  for (left, right) in @spans[top] {
+  for (left, right) in @spans[level] {
     (from, to) = (left - row.high.x, right - row.low.x)
     if from <= wanted.1 and to >= wanted.0 { blocked.push((from, to)) }
   }
@@ -58,8 +59,11 @@ pub fn Ground.openings(
   for i, layout in layouts {
     // A name of one row looks the same however it's aligned.
     if layout.rows.size == 1 and layout.anchor != :middle { continue }
-    half = layout.box.high
-    beside = Bounds { low: marker.low.minus(half), high: marker.high.plus(half) }
+    beside = Bounds {
+      low: marker.low.minus(layout.box.high),
+      high: marker.high.minus(layout.box.low),
+    }
+
     wanted =
       (max(site.x - reach, beside.low.x - band.to), min(site.x + reach, beside.high.x + band.to))
     for y in site.y - reach..=site.y + reach by band.spacing {

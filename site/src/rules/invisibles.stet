@@ -53,12 +53,14 @@ pub fn controls_as_spaces(text: Str) -> Text {
   spaced
 }
 
-fn is_blank(letter: Char) -> Bool { letter.is_space() or is_control(letter) or is_invisible(letter) }
+fn is_blank(letter: Char) -> Bool {
+  letter.is_space() or is_control(letter) or is_invisible(letter)
+}
 
 // The characters that leave some ink.
 pub fn marks_in(text: Str) -> List<Char> {
-  claim result.map(mark => Int(mark))
-    == utf8_chars(text).filter(it => not (is_space_code(it) or is_control_code(it) or is_undrawn(it)))
+  claim result.map(mark => Int(mark)) == utf8_chars(text)
+    .filter(it => not (is_space_code(it) or is_control_code(it) or is_undrawn(it)))
 
   var marks = List<Char>()
   for letter in text.chars {

@@ -1,6 +1,6 @@
 // The map's layers. They're styled by attributes, so that they look the same in a downloaded file.
 import ../drawing/chart { Chart, Station }
-import ../drawing/labels { Label }
+import ../drawing/labels { Label, Row }
 import ../drawing/paths
 import ../rules/grid { Bounds }
 
@@ -59,10 +59,29 @@ view Leader(chart: Chart, label: Label) {
 }
 
 pub view StationName(station: Station, label: Label) {
-  <text
+  live years = label.rows.filter(row => row.is_year)
+
+  <Words
     class="name"
     font-size={labels.font_size}
     font-weight={if station.lines.size > 1 { "700" } else { "400" }}
+    label={label}
+    rows={label.rows.filter(row => not row.is_year)}
+  />
+  if not @years.is_empty() {
+    <Words
+      class="years"
+      font-size={labels.year_font_size}
+      font-weight="400"
+      label={label}
+      rows={@years}
+    />
+  }
+}
+
+view Words(label: Label, rows: [Row], ...text) {
+  <text
+    ...
     text-anchor={label.place.anchor.name}
     fill={ink}
     stroke={paper}
@@ -71,7 +90,7 @@ pub view StationName(station: Station, label: Label) {
     stroke-linejoin="round"
     paint-order="stroke"
   >
-    for i, row in label.rows key i {
+    for i, row in rows key i {
       <tspan
         x={label.x()}
         y={row.baseline()}

@@ -10,9 +10,9 @@ import ../samples
 
 with test_tabs
 
-test "each row of a name fills the box that was measured for it, in any script" {
+test "each row of a name, and each year, fills the box that was measured for it, in any script" {
   set_time_limit(120s)
-  stops = "The Illicit Little Still, Шишкин Щит, القاهرة, 東京 🎸, WWW Wimbledon Common"
+  stops = "The Illicit Little Still (1111), Шишкин Щит (2020), القاهرة (1998-2003), 東京 🎸, WWW Wimbledon Common"
   design = Design { lines: [samples.line("", :red, stops), samples.line("", :blue, "Шишкин Щит")] }
   chart = Chart(design)
   tab = open_tab("/#map={codec.base64_url(json.encode(design))}")

@@ -108,7 +108,9 @@ view LineEditor(index: Int, line: Line, network: Network, on.remove) {
         on.input={studio.enter_stops(index, value, letter_row(event, value))}
       ></textarea>
     </label>
-    <small>"To add a year, put it in brackets after the name: Cork (1972) or Oslo (1974–1977)."</small>
+    <small>
+      "To add a year, put it in brackets after the name: Cork (1972) or Oslo (1974–1977)."
+    </small>
     if typed_stops(line.stops).size > read_stops(line.stops).size {
       <small role="status">"A stop that’s typed twice in a row counts once."</small>
     }

@@ -38,12 +38,12 @@ pub view MovableStation(chart: Chart, station: Station) {
 
   live is_going_back = @carried is not none
     and @press?.grip is some(grip)
-    and @label.is_dropped_on(station.marker.shape(), @label.box.middle().plus(grip))
+    and @label.is_dropped_on(station.marker.shape(), @label.name_box.middle().plus(grip))
 
   // A pin leans away from the station's name.
-  live pin_tilt = if @label.box.low.x > @middle.x {
+  live pin_tilt = if @label.name_box.low.x > @middle.x {
     -35
-  } else if @label.box.high.x >= @middle.x and @label.box.low.y < @middle.y {
+  } else if @label.name_box.high.x >= @middle.x and @label.name_box.low.y < @middle.y {
     145
   } else {
     35
@@ -54,7 +54,7 @@ pub view MovableStation(chart: Chart, station: Station) {
     pointer.stop_propagation()
     if pointer.button != 0 { return }
     (at, scale) = on_paper(pointer, chart.sheet()) else return
-    grip = if is_on_name { at.minus(@label.box.middle()) } else { none }
+    grip = if is_on_name { at.minus(@label.name_box.middle()) } else { none }
     @press = Press { pointer: pointer.id, x: pointer.client_x, y: pointer.client_y, scale, grip }
     @was_dragged = false
   }

@@ -1,16 +1,20 @@
 // Years, as they're typed and shown.
 import test_tabs { BrowserTab, css, wait }
-import ../reading { expect_drawn, open_homes, type_stops }
+import ../reading {
+  expect_drawn, expect_name_at, name_middle, number_of, open_homes, type_stops, years_under,
+}
 
 with test_tabs
 
 // Each entry's name, and then its years if it has any.
 fn indexed(tab: BrowserTab) -> List<Text> { tab.texts(css(".index .stop, .index .stop + .years")) }
 
-test "the index gives a year after its name, and the key gives names alone" {
+test "a year is under its name on the map, after it in the index, and not in the key" {
   tab = open_homes("Leeds (1985), York (1998-2003), Bath")
   expect tab.has_text(css(".editor"), "To add a year, put it in brackets after the name")
   expect_drawn(tab, ["Leeds, York, Bath"])
+  expect years_under(tab, "Leeds") == ["1985"] and years_under(tab, "York") == ["1998–2003"]
+  expect years_under(tab, "Bath") == []
   expect indexed(tab) == ["Bath", "Leeds", "1985", "York", "1998–2003"]
   tab.click("Poster")
   expect tab.texts(css(".index-row text:first-child")) == ["Bath", "Leeds 1985", "York 1998–2003"]
@@ -19,6 +23,8 @@ test "the index gives a year after its name, and the key gives names alone" {
 
 test "spaces and dashes make no difference to a year, and nothing warns of their order" {
   tab = open_homes("Hull( 2001 — 2004 ), Ely (2010), Rye (1990–1980)")
+  expect ["Hull", "Ely", "Rye"].flat_map(name => years_under(tab, name))
+    == ["2001–2004", "2010", "1990–1980"]
   expect indexed(tab) == ["Ely", "2010", "Hull", "2001–2004", "Rye", "1990–1980"]
   expect tab.count(css("[role=status], [role=alert], .unclear")) == 0
 }
@@ -30,6 +36,7 @@ test "anything else in brackets is part of the name" {
   expect tab.count(css(".years")) == 0
   type_stops(tab, "{stops}, Paris (Texas) Diner (2005)")
   expect_drawn(tab, ["{stops}, Paris (Texas) Diner"])
+  expect years_under(tab, "Paris (Texas) Diner") == ["2005"]
   expect tab.texts(css(".index li:has(.years) :is(.stop, .years)"))
     == ["Paris (Texas) Diner", "2005"]
 }
@@ -40,6 +47,12 @@ test "a name with several years is one station that has them all, in its name's 
   type_stops(tab, "Rye (1970), ELY (2010), Hull, Ely (1980-1981)")
   expect_drawn(tab, ["Ely, Ely & Soham, Rye", "Rye, Ely, Hull, Ely"])
   expect indexed(tab) == ["Ely", "2010, 1990, 1980–1981", "Ely & Soham", "Hull", "Rye", "1970"]
+  expect years_under(tab, "Ely") == ["2010", "1990", "1980–1981"]
+
+  // It's an interchange, so its name is bold.
+  (name, years) = ("[aria-label=Ely] .name", "[aria-label=Ely] .years")
+  expect [name, years].map(it => number_of(tab, it, "font-weight")) == [700.0, 400.0]
+  expect number_of(tab, years, "font-size") < number_of(tab, name, "font-size")
 }
 
 test "a stop that's picked from another line is that very station, and gains no year" {
@@ -53,4 +66,21 @@ test "a stop that's picked from another line is that very station, and gains no 
   wait(1s)
   expect tab.value("Stops, one on each row") == "Leeds\nClass (1999) (2005)"
   expect indexed(tab) == ["Class (1999)", "2005", "Leeds", "1985"]
+}
+
+test "dragging a year moves its name too and pins nothing, and Delete puts both back" {
+  set_time_limit(120s)
+  tab = open_homes("Leeds (1985), York (1998-2003), Bath")
+  home = name_middle(tab, "Leeds")
+  (x, y) = (800.0 * home.0, number_of(tab, "[aria-label=Leeds] .years tspan", "y") - 40.0)
+  tab.point_at(css("#map"), x, y)
+  tab.pointer_down()
+  tab.point_at(css("#map"), x, y + 800.0)
+  tab.pointer_up()
+  wait(1s)
+  expect_name_at(tab, "Leeds", (home.0, home.1 + 1.0))
+  expect years_under(tab, "Leeds") == ["1985"] and tab.count(css(".pin")) == 0
+  tab.press_in("Leeds", "delete")
+  wait(1s)
+  expect name_middle(tab, "Leeds") == home and years_under(tab, "Leeds") == ["1985"]
 }
