@@ -182,6 +182,11 @@ fn Design.sites(self, network: Network) -> Sites {
   Sites.on_pins(pins, wishes.map(wish => wish.point))
 }
 
+// Whether it grows without a search. It doesn't if a station is beyond the edge.
+pub fn Design.remembers_layout(self) -> Bool {
+  @is_settled and @network().stations.all(station => @spot(station.key) is not none)
+}
+
 // What goes in a link. It leaves out the pins and the names' places that wait, and the places of
 // stops that have only just gone, since each has a name that someone deleted.
 pub fn Design.for_link(self) -> Design {
@@ -451,8 +456,10 @@ spec fn Design.differs_only_in_name(self, key: Str, before: Design) -> Bool {
   }
 }
 
-pub fn Design.differs_only_in_names(self, other: Design) -> Bool {
-  self == Design { ..other, moved_names: @moved_names }
+// They may differ in their years, their lines' names and colors, and their names' places.
+pub fn Design.has_layout_of(self, other: Design) -> Bool {
+  self == Design { ..other, lines: @lines, moved_names: @moved_names }
+    and @network() == other.network()
 }
 
 pub fn Design.put_back_names(edit self) {

@@ -38,8 +38,12 @@ var is_own_work = false
 // It lags behind the design while a new one grows, so it has its own copy of the lines.
 pub var chart: Chart? = none
 
-// The design as it was when the chart last caught up with it.
-var charted: Design? = none
+// A design as it was when the chart caught up with it.
+data Charted { design: Design, diagram: Diagram }
+
+// The latest is last. Before it may be the one that the run began with, since a year that's half
+// typed is part of a name, and the map has to come back to that one once the year is whole.
+var charted = List<Charted>()
 
 // Counts the maps that grew from scratch, each of which is drawn with a flourish.
 pub var plantings = 0
@@ -64,21 +68,18 @@ task grow_chart {
   if @chart is not none { await sleep(120ms) }
   asked = copy @design
 
-  // Growing again would move any station that's beyond the edge, and moving a name mustn't.
-  kept = if @charted is some(it) and asked.differs_only_in_names(it) {
-    @chart?.diagram
-  } else {
-    none
-  }
-
+  // Growing again would move any station that's beyond the edge. A year, or moving a name, mustn't.
+  kept = copy @charted.last_where(it => it.design.has_layout_of(asked))?.diagram
   grown = await worker.run(() => chart_of(asked, kept)) else chart_of(asked, kept)
   known = asked.spots.list()
   if known.size < grown.stations.size and known.all(spot => spot.is_pinned) { @plantings += 1 }
 
   @design.settle(grown.diagram)
   if @is_own_work { @saved.set(@design) }
+  @charted.retain(it => @run is some(current) and it.design.has_layout_of(current.start))
+  @charted.truncate(1)
+  @charted.push(Charted { design: @design, diagram: grown.diagram })
   @chart = grown
-  @charted = @design
   @grown_revision = @revision
 }
 

@@ -3,7 +3,7 @@
 import ./design { Design }
 import ./edits
 
-pub type Run { start: Design, line: Int, row: Int }
+pub type Run { pub readonly start: Design, line: Int, row: Int }
 
 // Takes a line's text after an edit. If that typed one letter, `letter_row` is the row that it's
 // on. Whoever changes the design in another way has to end the run.
@@ -61,11 +61,12 @@ fn Run.is_overtaken(self, before: Str, after: Str) -> Bool {
 fn respell(edit design: Design, start: Design, line: Int, text: Str) {
   pasted = as_pasted(start, line, text)
 
-  // A new station that has found its place needn't search again at each key.
+  // A new station that has found its place needn't search again at each key. Any that's beyond the
+  // edge has to, and then each search starts from the same design, so that it ends the same way.
   if design.is_settled and not pasted.is_settled {
     design.set_stops(line, text)
     design.moved_names = pasted.moved_names
-    if design.is_settled and have_same_pins(design, pasted) { return }
+    if design.remembers_layout() and have_same_pins(design, pasted) { return }
   }
 
   design = pasted

@@ -109,7 +109,8 @@ fn Desk.expect_pins(self, pins: Map<Text, Point>) {
   expect Map.of(pinned, spot => (spot.key, spot.point)) == pins and pinned.size == pins.size
 }
 
-fn compare_with_model(steps: [Step]) {
+// Returns the desk after the steps, and the line and row that they ended on.
+fn compare_with_model(steps: [Step]) -> (Desk, Int, Int) {
   var model = Model {}, line = 0, row = 0
   lines = [0, 1].map(it => samples.line("", :red, model.rows(it).join("\n")))
   var desk = Desk { design: Design { lines } }
@@ -162,13 +163,38 @@ fn compare_with_model(steps: [Step]) {
     places = desk.design.moved_names.by_key
     expect Map.of(places.keys(), key => (key, places[key].offset)) == model.passed_on(model.moved)
   }
+
+  (desk, line, row)
 }
 
 test "however names are typed, the pins and moved names are those that the rule gives" (
   steps: Steps,
 ) {
   set_time_limit(120s)
-  compare_with_model(steps + [Step.redraw])
+  _ = compare_with_model(steps + [Step.redraw])
+}
+
+// The steps may leave a run going, so the year can follow straight on from a new name.
+test "however a year is typed, changed and removed, nothing is left anywhere else" (
+  steps: Steps,
+  manners: [Manner; 3],
+) {
+  set_time_limit(120s)
+  (ready, line, row) = compare_with_model(steps + [Step.redraw])
+  var desk = copy ready, rows = ready.design.lines[line].stops.split('\n').list().map(it => "{it}")
+  name = copy rows[row]
+  if name.is_empty() { return }
+  years: List<Text> = ["", " (1998)", "(2001-2004)", ""]
+  for i, manner in manners {
+    for spelling in spellings(years[i], years[i + 1], manner) {
+      rows[row] = name + spelling
+      desk.enter(line, rows)
+      desk.redraw()
+    }
+
+    expect Design { ..desk.design, lines: ready.design.lines } == ready.design
+    expect desk.design.grow() == ready.design.grow()
+  }
 }
 
 // Generated steps seldom stay on one pinned row for this long.
@@ -178,7 +204,7 @@ test "the pins and moved names follow the rule through every pair of edits at on
   start = Step.go_to(0, each(0, 1, 2))
   for first in retypings {
     for second in retypings + Name.all.map(name => Step.add_row(name)) {
-      compare_with_model([start, first, second, :remove_row])
+      _ = compare_with_model([start, first, second, :remove_row])
     }
   }
 }

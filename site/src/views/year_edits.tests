@@ -1,0 +1,91 @@
+// Years move nothing, even when they're typed so slowly that the map is redrawn at each key.
+import codec
+import json
+import test_tabs { BrowserTab, css, open_tab, wait }
+import ../design { Design }
+import ../reading {
+  drag_name, drawn_network, drawn_station, expect_name_at, name_middle, open_studio,
+  open_three_homes, years_under,
+}
+import ../rules/grid { Point }
+import ../samples
+
+with test_tabs
+
+fn press(tab: BrowserTab, keys: Str) {
+  for key in keys.words() {
+    tab.press_in("Stops, one on each row", key)
+    wait(200ms)
+  }
+}
+
+fn spell(tab: BrowserTab, text: Str) {
+  for letter in text.chars {
+    tab.press(if letter == '\n' { "enter" } else { "{letter}" })
+    wait(200ms)
+  }
+}
+
+test "a year that's typed, changed and rubbed out leaves the pins and a moved name as they were" {
+  set_time_limit(120s)
+  tab = open_three_homes()
+  drag_name(tab, "York", (1.0, 1.0))
+  expect_name_at(tab, "York", (1.0, 1.0))
+  names: List<Text> = ["Leeds", "York", "Bath"]
+  (network, places) = (drawn_network(tab), names.map(name => name_middle(tab, name)))
+  saved = tab.stored(:local, "design")
+  press(tab, "ctrl+home down end")
+  spell(tab, " (1998)")
+  expect drawn_network(tab) == network and tab.count(css(".pin")) == 3
+  expect name_middle(tab, "York") == places[1] and years_under(tab, "York") == ["1998"]
+
+  press(tab, "left backspace 9")
+  expect drawn_network(tab) == network and name_middle(tab, "York") == places[1]
+  expect years_under(tab, "York") == ["1999"] and not tab.screen().contains("1998")
+
+  press(tab, "end {"backspace ".repeat(7)}")
+  expect drawn_network(tab) == network and names.map(name => name_middle(tab, name)) == places
+  expect tab.count(css(".years")) == 0 and tab.stored(:local, "design") == saved
+}
+
+test "an interchange that comes apart while its year is half typed is put back as it was" {
+  set_time_limit(120s)
+  tab = open_studio()
+  tab.press_in("London", "shift+up")
+  wait(1s)
+  (network, place) = (drawn_network(tab), name_middle(tab, "London"))
+  press(tab, "ctrl+end up up up end")
+  spell(tab, "(2007")
+  expect tab.is_visible("31 stations")
+  spell(tab, ")")
+  expect drawn_network(tab) == network and name_middle(tab, "London") == place
+  expect years_under(tab, "London") == ["2007"]
+}
+
+// A station that's beyond the edge isn't remembered in its place.
+test "a year moves no station, even on a map that runs over the edge" {
+  set_time_limit(120s)
+  stops = List.filled_by(12, i => "Stop {i}")
+  var design = Design {
+    lines: [samples.line("", :red, stops.join("\n")), samples.line("", :blue, "Stop 11, Stop 2")],
+  }
+
+  design.pin("stop 5", Point(100, 100))
+  tab = open_tab("/#map={codec.base64_url(json.encode(design))}")
+  wait(1s)
+  expect stops.any(stop => max(drawn_station(tab, stop).x, drawn_station(tab, stop).y) > 40_400.0)
+
+  // The year is for a plain stop, an interchange, or a stop that has only just been typed.
+  (keys, name) = each(("ctrl+home end", ""), ("ctrl+end", ""), ("ctrl+end", "\nEly"))
+  press(tab, keys)
+  spell(tab, name)
+  network = drawn_network(tab)
+  spell(tab, " (1998)")
+  expect drawn_network(tab) == network and tab.texts(css("#map .years")) == ["1998"]
+
+  // This ends the run, and loses the caret.
+  tab.click("Undo")
+  tab.click("Redo")
+  press(tab, "{keys} {"backspace ".repeat(7)}")
+  expect drawn_network(tab) == network and tab.count(css(".years")) == 0
+}
