@@ -1,5 +1,6 @@
 // Where things go on the poster. From the top, it has a banner, the map, the key and the index.
-import ./chart { Chart }
+import ./chart { Chart, Station }
+import ./squares { index_of }
 import ../design { Line }
 import ../rules/grid { Point }
 
@@ -12,7 +13,7 @@ const column_count = 4
 const gutter = 400
 const heading_height = 750
 const key_row_height = 520
-const index_row_height = 260
+pub const index_row_height = 260
 
 pub data KeyEntry { line: Line, ends: Text }
 
@@ -36,17 +37,29 @@ pub fn key_of(chart: Chart) -> List<KeyEntry> {
   entries
 }
 
-// A list in columns, under a heading.
-pub data Listing { top: Int, rows: Int, row_height: Int }
+// In the index, one year goes beside its name. Several would shrink it, so they go on these rows
+// under it.
+pub fn year_rows(station: Station) -> List<Text> {
+  if station.years.size < 2 { [] } else { station.years.chunks(3).map(years => years.join(", ")) }
+}
 
-fn Listing.bottom(self) -> Int { @top + heading_height + @rows * @row_height }
+// A list in columns, under a heading. `places` has the start of each item's first baseline.
+pub data Listing { top: Int, bottom: Int, places: List<Point> }
 
-// The start of an item's baseline. Items run down each column in turn.
-pub fn Listing.place(self, item: Int) -> Point {
-  Point(
-    margin + item / @rows * (column_width + gutter),
-    @top + heading_height + item % @rows * @row_height,
-  )
+// Items run down each column in turn, and none is split between two.
+fn Listing.new(top: Int, row_height: Int, row_counts: [Int]) -> Listing {
+  share = row_counts.sum().ceil_div(column_count)
+  var places = List<Point>(), column = 0, row = 0, longest = 0
+  for count in row_counts {
+    if row >= share { (column, row) = (column + 1, 0) }
+    places.push(
+      Point(margin + column * (column_width + gutter), top + heading_height + row * row_height)
+    )
+    row += count
+    longest = max(longest, row)
+  }
+
+  Listing { top, bottom: top + heading_height + longest * row_height, places }
 }
 
 pub data PosterLayout { map_height: Int, lines: Listing, stops: Listing, height: Int }
@@ -54,17 +67,8 @@ pub data PosterLayout { map_height: Int, lines: Listing, stops: Listing, height:
 pub fn PosterLayout.new(chart: Chart) -> PosterLayout {
   sheet = chart.sheet()
   map_height = min(width, (width - margin) * sheet.height() / sheet.width())
-  lines = Listing {
-    top: banner_height + margin + map_height,
-    rows: key_of(chart).size.ceil_div(column_count),
-    row_height: key_row_height,
-  }
-
-  stops = Listing {
-    top: lines.bottom(),
-    rows: chart.stations.size.ceil_div(column_count),
-    row_height: index_row_height,
-  }
-
-  PosterLayout { map_height, lines, stops, height: stops.bottom() + margin / 2 }
+  lines = Listing(banner_height + margin + map_height, key_row_height, key_of(chart).map(_ => 1))
+  row_counts = index_of(chart).map(entry => 1 + year_rows(entry.station).size)
+  stops = Listing(lines.bottom, index_row_height, row_counts)
+  PosterLayout { map_height, lines, stops, height: stops.bottom + margin / 2 }
 }

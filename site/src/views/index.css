@@ -6,8 +6,9 @@ p { margin: 0.2rem 0 1rem }
 li { margin: 0; break-inside: avoid; border-bottom: 1px dotted #cfc8b5 }
 button { display: flex; align-items: center; gap: 0.5rem; width: 100%; padding: 0.3rem 0.2rem; text-align: start }
 button:hover { background: var(--stone) }
-.stop { overflow-wrap: anywhere; white-space: normal }
-.years { font-size: 0.85em; font-weight: 400; white-space: normal }
+.words { overflow-wrap: anywhere; white-space: normal }
+.years { font-size: 0.85em; color: var(--muted-foreground); unicode-bidi: isolate }
+.years span { white-space: nowrap }
 .interchange { font-weight: 700 }
 .served { flex: 1; display: flex; gap: 2px }
 .served span { width: 0.6rem; height: 0.6rem; border-radius: 50% }

@@ -22,11 +22,20 @@ pub view StopIndex(chart: Chart) {
 
 view IndexRow(chart: Chart, entry: Entry) {
   <button class="plain" on.click={show_station(entry.station)}>
-    <span class="stop" class.interchange={entry.station.lines.size > 1}>{entry.station.name}</span>
-    if not entry.station.years.is_empty() {
-      <span class="years">{entry.station.years.join(", ")}</span>
-    }
-
+    <span class="words">
+      <span class="stop" class.interchange={entry.station.lines.size > 1}>
+        {entry.station.name}
+      </span>
+      if not entry.station.years.is_empty() {
+        " "
+        <span class="years">
+          for i, year in entry.station.years key i {
+            if i > 0 { ", " }
+            <span>{year}</span>
+          }
+        </span>
+      }
+    </span>
     <span class="served">
       for line in entry.station.lines {
         <span

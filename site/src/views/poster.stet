@@ -5,7 +5,8 @@ import ../design { Design }
 import ../drawing/chart { Chart }
 import ../drawing/lettering { size_to_fit }
 import ../drawing/poster_layout {
-  KeyEntry, PosterLayout, banner_height, column_width, key_of, margin, width,
+  KeyEntry, PosterLayout, banner_height, column_width, index_row_height, key_of, margin, width,
+  year_rows,
 }
 import ../drawing/squares { Entry, index_of }
 import ../rules/grid { Point }
@@ -41,10 +42,10 @@ pub view Poster(design: Design, chart: Chart) {
       }
     </svg>
     <Heading words="Key to lines" top={@layout.lines.top}/>
-    for i, entry in key_of(chart) key i { <KeyRow entry={entry} at={@layout.lines.place(i)}/> }
+    for i, entry in key_of(chart) key i { <KeyRow entry={entry} at={@layout.lines.places[i]}/> }
     <Heading words="Index of stops" top={@layout.stops.top}/>
     for i, entry in index_of(chart) key i {
-      <IndexRow chart={chart} entry={entry} at={@layout.stops.place(i)}/>
+      <IndexRow chart={chart} entry={entry} at={@layout.stops.places[i]}/>
     }
   </svg>
 }
@@ -107,22 +108,28 @@ view KeyRow(entry: KeyEntry, at: Point) {
 
 view IndexRow(chart: Chart, entry: Entry, at: Point) {
   live station = entry.station
-  live years: Text = if @station.years.is_empty() { "" } else { " {@station.years.join(", ")}" }
+  live year: Text = if @station.years is [only] { " {only}" } else { "" }
+  live below = year_rows(@station)
   live dots_at = column_width - 780 - 110 * min(@station.lines.size, 8)
   live dot_spacing = min(110, 880 / @station.lines.size)
 
   <g class="index-row" transform="translate({at.x} {at.y})">
     <text
-      font-size={size_to_fit(@station.name + @years, 160, @dots_at - 100)}
+      font-size={size_to_fit(@station.name + @year, 160, @dots_at - 100)}
       font-weight={if @station.lines.size > 1 { "700" } else { "400" }}
     >
       {@station.name}
 
       // Otherwise a name that's read from the right would turn a span round.
-      if not @years.is_empty() {
-        <tspan class="years" font-weight="400" fill={gray} unicode-bidi="isolate">{@years}</tspan>
+      if not @year.is_empty() {
+        <tspan class="years" font-weight="400" fill={gray} unicode-bidi="isolate">{@year}</tspan>
       }
     </text>
+    for i, years in @below key i {
+      <text class="years" x="120" y={(i + 1) * index_row_height - 40} font-size="145" fill={gray}>
+        {years}
+      </text>
+    }
     for i, line in @station.lines key i {
       <circle cx={@dots_at + i * @dot_spacing} cy="-50" r="45" fill={chart.lines[line].ink.color}/>
     }
@@ -130,6 +137,6 @@ view IndexRow(chart: Chart, entry: Entry, at: Point) {
       "Zone {@station.zone}"
     </text>
     <text x={column_width} font-size="150" font-weight="700" text-anchor="end">{entry.square}</text>
-    <rect y="70" width={column_width} height="8" fill="#e4dfd0"/>
+    <rect y={70 + @below.size * index_row_height} width={column_width} height="8" fill="#e4dfd0"/>
   </g>
 }

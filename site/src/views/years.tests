@@ -84,3 +84,24 @@ test "dragging a year moves its name too and pins nothing, and Delete puts both 
   wait(1s)
   expect name_middle(tab, "Leeds") == home and years_under(tab, "Leeds") == ["1985"]
 }
+
+test "in the poster's index, several years go under their name, and no entry runs into another" {
+  set_time_limit(120s)
+  stays = List.filled_by(7, i => "Hull ({1990 + i}-2000)").join(", ")
+  tab = open_homes("Ash, Bath (1985), Ely (1970), Ely (1971), {stays}, Rye, Tring, Wells, York")
+  tab.click("Poster")
+  expect tab.texts(css(".index-row .years")) == [
+    "1985",
+    "1970, 1971",
+    "1990–2000, 1991–2000, 1992–2000",
+    "1993–2000, 1994–2000, 1995–2000",
+    "1996–2000",
+  ]
+  (sheet, entries) =
+    (tab.bounding_box(css("#poster > rect:first-child")), tab.bounding_boxes(css(".index-row")))
+  for entry in entries {
+    expect entries.count(other => other.overlaps(entry)) == 1
+    expect entry.x + entry.width < sheet.x + sheet.width
+      and entry.y + entry.height < sheet.y + sheet.height
+  }
+}
