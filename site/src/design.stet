@@ -109,9 +109,11 @@ pub fn Design.network(self) -> Network {
 
 // Some row gives this year to the name with this key.
 pub spec fn Design.is_dated(self, key: Str, year: Str) -> Bool {
-  any line in @lines {
-    any row in line.stops.lines() { Stop(row).key == key and Dated(row).year == year }
-  }
+  any line in @lines { dates(line.stops.lines(), key, year) }
+}
+
+spec fn dates(rows: [Str], key: Str, year: Str) -> Bool {
+  any row in rows { Stop(row).key == key and Dated(row).year == year }
 }
 
 // The years of each key that has any, in the order of the lines and their rows. A stop that's typed
@@ -122,15 +124,48 @@ pub fn Design.years(self) -> Map<Text, List<Text>> {
   }
 
   var by_key = Map<Text, List<Text>>()
-  for line in @lines {
-    for row in line.stops.lines() {
-      year = Dated(row).year else continue
-      edit years = by_key.get_or_insert(Stop(row).key, [])
-      if not years.has(year) { years.push(year) }
+  for done, line in @lines {
+    invariant every key: Text {
+      every year: Text {
+        (by_key.get(key) else []).has(year)
+          == any earlier in @lines[..done] { dates(earlier.stops.lines(), key, year) }
+      }
     }
+
+    add_years(edit by_key, line.stops.lines())
   }
 
   by_key
+}
+
+fn add_years(edit by_key: Map<Text, List<Text>>, rows: [Str]) {
+  claim every key: Text {
+    every year: Text {
+      (by_key.get(key) else []).has(year)
+        == (((old by_key).get(key) else []).has(year) or dates(rows, key, year))
+    }
+  }
+
+  for done, row in rows {
+    invariant every key: Text {
+      every year: Text {
+        (by_key.get(key) else []).has(year)
+          == (((old by_key).get(key) else []).has(year) or dates(rows[..done], key, year))
+      }
+    }
+
+    year = Dated(row).year else continue
+    edit years = by_key.get_or_insert(Stop(row).key, [])
+    if not years.has(year) { years.push(year) }
+  }
+}
+
+// A row that has a year isn't blank, so its name has a station.
+pub proof fn dated_stops_are_stations(design: Design, key: Text, year: Text) {
+  require design.is_dated(key, year)
+  claim design.network().find(key) is not none
+
+  prove design.is_listed(key)
 }
 
 // A row that calls at the station with this name. One such as "Class (1999)" needs a year of its
@@ -158,13 +193,17 @@ pub fn Design.moved_name_count(self) -> Int {
 // Places the stations, unless they're settled already, and lays the track between them.
 pub fn Design.grow(self) -> Diagram {
   claim identical(result.network, @network())
+  claim identical(result, @diagram_of(@network()))
 
   // A pinned station stands on its pin.
   claim every i, station in result.network.stations {
     if @spots.pin_of(station.key) is some(pin) { result.sites.points[i] == pin }
   }
 
-  network = @network()
+  @diagram_of(@network())
+}
+
+fn Design.diagram_of(self, take network: Network) -> Diagram {
   sites = @sites(network)
   legs = router.suggest_legs(network.routes, sites.points, @dials)
   Diagram(network, sites, legs)
@@ -249,6 +288,12 @@ pub fn Design.remove_line(edit self, line: Int) {
   @is_settled = false
 }
 
+// The text has the same stops as the line, and corrects no name to another.
+pub spec fn Design.keeps_stops(self, line: Int, text: Str) -> Bool {
+  read_stops(text) == read_stops(@lines[line].stops)
+    and if edits.correction(@lines[line].stops, text) is some(it) { it.from == it.to }
+}
+
 // Makes an edit in one go. For one that comes a key at a time, see typing.stet.
 pub fn Design.set_stops(edit self, line: Int, text: Str) {
   claim @lines == (old @lines).with_item_at(line, Line { ..old @lines[line], stops: text })
@@ -297,10 +342,20 @@ pub fn Design.set_stops(edit self, line: Int, text: Str) {
     }
   }
 
+  // An edit that leaves the stops as they were, as one to a year does, changes nothing but the
+  // text.
+  claim if (old self).keeps_stops(line, text) {
+    identical(self, Design { ..old self, lines: @lines }) and @has_layout_of(old self)
+  }
+
   correction = edits.correction(@lines[line].stops, text)
   before = @network()
   @lines[line].stops = text
   after = @network()
+  prove if (old self).keeps_stops(line, text) { identical(before, after) } by {
+    if (old self).keeps_stops(line, text) { years_move_nothing(old self, @lines) }
+  }
+
   if @is_renaming(before, after) { @keep_places(before, after) } else { @is_settled = false }
 
   if correction is some(it) and after.find(it.from) is none {
@@ -313,6 +368,7 @@ pub fn Design.set_stops(edit self, line: Int, text: Str) {
 fn Design.keep_places(edit self, before: Network, after: Network) {
   claim identical(@lines, old @lines) and identical(@moved_names, old @moved_names)
   claim @spots.has_pins_of(old @spots)
+  claim if identical(before, after) { identical(self, old self) }
 
   for i, station in before.stations {
     key = after.stations[i].key
@@ -472,4 +528,20 @@ pub fn Design.put_back_names(edit self) {
 // The stations and the track don't depend on where the names are.
 pub proof fn names_move_nothing(design: Design, moved_names: NamePlaces) {
   claim identical(Design { ..design, moved_names }.grow(), design.grow())
+}
+
+// Nor do they depend on the years, or on anything else in the lines but their stops.
+pub proof fn years_move_nothing(design: Design, lines: List<Line>) {
+  require lines.size == design.lines.size
+  require every i, line in lines { read_stops(line.stops) == read_stops(design.lines[i].stops) }
+  claim identical(Design { ..design, lines }.network(), design.network())
+  claim if design.grow() returns before {
+    if Design { ..design, lines }.grow() returns after { identical(before, after) }
+  }
+
+  prove identical(
+    lines.map(line => read_stops(line.stops)),
+    design.lines.map(line => read_stops(line.stops)),
+  )
+  prove identical(Design { ..design, lines }.network(), design.network())
 }

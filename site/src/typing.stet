@@ -16,6 +16,16 @@ pub fn enter(edit design: Design, edit run: Run?, line: Int, text: Str, letter_r
     identical(run, old run) and has_choices_of(design, as_pasted(it.start, line, text))
   }
 
+  // However a year was typed, the key that gives the row its name back leaves the design as it was
+  // when the run began, apart from the text.
+  claim if old run is some(it)
+      and it.line == line
+      and edits.changed_row(old design.lines[line].stops, text) == it.row
+      and it.start.is_settled
+      and it.start.keeps_stops(line, text) {
+    identical(design, Design { ..it.start, lines: design.lines })
+  }
+
   // Any other edit leaves those of a paste too, made now or when the run began.
   claim identical(design, old design)
     or has_choices_of(design, as_pasted(old design, line, text))

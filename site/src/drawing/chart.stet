@@ -1,7 +1,7 @@
 // Everything that the views draw, worked out once from a design.
 import ./clutter { Clutter }
 import ./label_search
-import ./labels { Label, Sign, touches_nothing }
+import ./labels { Label, Sign, give_years, touches_nothing }
 import ./markers { Marker }
 import ./paths
 import ./rivers { River }
@@ -108,6 +108,13 @@ pub fn Chart.of(diagram: Diagram, design: Design) -> Chart {
   claim every i, station in result.stations {
     every line, route in result.diagram.network.routes {
       is_marked(station.marker, i, route, result.strokes[line], result.track_width)
+    }
+  }
+
+  // A station has just the years that are typed after its name, and its label shows just those.
+  claim every station in result.stations {
+    give_years(station.label.rows, station.years, station.label.name_box) and every year: Text {
+      station.years.has(year) == design.is_dated(station.key, year)
     }
   }
 
@@ -239,6 +246,8 @@ fn stations_of(
       and station.name == stop.name
       and station.site == diagram.sites.points[i]
       and identical(station.marker, markers[i])
+      and station.years == (years.get(stop.key) else [])
+      and give_years(station.label.rows, station.years, station.label.name_box)
   }
 
   (stops, sites) = (diagram.network.stations, diagram.sites.points)
@@ -287,6 +296,7 @@ fn labels_for(signs: [Sign], moved: [NamePlace?], lines: [List<Shape>]) -> List<
   claim every i, label in result {
     label.belongs_to(signs[i].marker, signs.without(i).map(other => other.marker))
       and label.stands_off(signs[i].site)
+      and give_years(label.rows, signs[i].years, label.name_box)
       and if moved[i] is some(place) and is_in_reach(place.offset) { label.place == place }
   }
 

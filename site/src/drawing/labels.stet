@@ -27,10 +27,16 @@ pub fn Row.baseline(self) -> Int {
   @box.low.y + if @is_year { 106 } else { 140 }
 }
 
-// The rows give these years and no others, and each is under the name.
+// The last rows are these years, each under the name, and no other row is a year.
 pub spec fn give_years(rows: [Row], years: [Text], name_box: Bounds) -> Bool {
-  rows.filter(row => row.is_year).map(row => row.text) == years and every row in rows {
-    if row.is_year { row.box.low.y >= name_box.high.y }
+  opaque
+
+  first = rows.size - years.size
+  first >= 0 and every i, row in rows {
+    row.is_year == (i >= first)
+      and if row.is_year {
+        row.text == years[i - first] and row.box.low.y >= name_box.high.y
+      }
   }
 }
 

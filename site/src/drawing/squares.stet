@@ -32,6 +32,8 @@ pub data Entry { station: Station, square: Text }
 
 // Every station in the reader's alphabetical order.
 pub fn index_of(chart: Chart) -> List<Entry> {
+  claim is_permutation(result.map(entry => entry.station), chart.stations)
+
   var stations = chart.stations
   locale.sort_by(edit stations, station => station.key)
   stations.map(station => {
