@@ -164,8 +164,6 @@ fn add_years(edit by_key: Map<Text, List<Text>>, rows: [Str]) {
 pub proof fn dated_stops_are_stations(design: Design, key: Text, year: Text) {
   require design.is_dated(key, year)
   claim design.network().find(key) is not none
-
-  prove design.is_listed(key)
 }
 
 // A row that calls at the station with this name. One such as "Class (1999)" needs a year of its
@@ -538,10 +536,4 @@ pub proof fn years_move_nothing(design: Design, lines: List<Line>) {
   claim if design.grow() returns before {
     if Design { ..design, lines }.grow() returns after { identical(before, after) }
   }
-
-  prove identical(
-    lines.map(line => read_stops(line.stops)),
-    design.lines.map(line => read_stops(line.stops)),
-  )
-  prove identical(Design { ..design, lines }.network(), design.network())
 }

@@ -17,7 +17,6 @@ pub fn Dated.new(row: Str) -> Dated {
   claim if result.year is not none { not looks_blank(row) }
 
   (name, some(rest)) = row.cut_last('(') else return Dated { name: row, year: none }
-  proof utf8_chars_cut(row, name.size)
   year = if looks_blank(name) { none } else { year_of(marks_in(rest)) }
   Dated { name: if year is none { row } else { name }, year }
 }
