@@ -37,3 +37,47 @@ These look deliberate, but each could cost someone their work or mislead them.
 - **Should a new year be allowed to hide its own marker?** A moved name stays put, so if it's just above its marker, a year lands on the marker. The name is listed as not clear, but dragging the marker by its middle now drags the name.
 - **Should the poster's index wrap a long entry?** It shrinks the entry to fit, and a year counts toward its length. Moscow Commonwealth Museum (1980-1990) is about half the size of its neighbors, and a name of 58 letters with a span is too small to read.
 - **Should other brackets and dashes count?** Full-width brackets, as in 東京（2002）, are part of the name. So is a span with a non-breaking hyphen or a minus sign, though it looks just like one that works.
+
+## 2027-01-08, a second review, of 88e756e
+
+The code is as it was for the review above, so its two bugs are still open. I drove the built page in Chromium, and looked where it hadn't.
+
+- I printed posters to PDF on Letter, A4 and A3, both ways round, and looked at several in Chromium's viewer. I had no printer and no other viewer.
+- On 60 generated maps, each index entry gave the zone and square that its station was drawn in, no station was in the river, and no name ran off the sheet. Dropping one station on another, then Undo and Redo, worked.
+- I tried every notch of each dial on the three samples, typing a whole map from blank, pinching, dark mode and high contrast, a Japanese input method, Ctrl+Z in and out of the boxes, and stops called `__proto__` and `42`.
+- No work was lost by Back to a cached page, a frozen tab, or a reload while the map grew. Full storage gives a warning. Nothing panicked.
+
+### Bugs, worst first
+
+**1. The printed poster has no marker for most of its stations.**
+
+- Input: open The Maya Underground and its poster, print it to a PDF, and open that in Chromium.
+- Right answer: 30 markers, as in the preview and the PNG. The print is the present, and its markers are what show where each line stops.
+- What it did: 22 of the 30 are missing, at any zoom, with or without backgrounds. Every round marker is gone, and only the eight oblong ones are left. Burnout and Freelance are words beside bare track, and the interchange Elm Road looks like two lines that merely cross. Nothing warns of it.
+- A smaller input: Homes is Leeds, York, Bath, with York's name dragged below the line. It prints as one red stroke with no stations, and York's leader runs on into the track, against the ticket's case 8.
+- The PDF does have a path for each marker, so another viewer may show them.
+
+**2. A pinch to zoom moves and pins a station.**
+
+- Input: open The Maya Underground on a touch screen of 390 by 844 (mine was emulated). Put one finger on bare paper below Leeds, then another on London, and spread them.
+- Right answer: the map zooms and nothing in it changes, as happens when both fingers land on bare paper. The names are too small to read there without zooming.
+- What it did: it didn't zoom. London went from 0, 0 to 2, -1 and was pinned, five other stations moved, and 17 bends became 25. With that finger on London's name, the name was moved over two blocks. The change is saved, though Undo is offered. Stations and names take up 12% of the area that the stations span, so about one pinch in five would land on one.
+
+**3. A sample that's been rearranged is replaced without asking.**
+
+- Input: open The Maya Underground. Drag Choir, Marathon and Own Studio each a block right and a block down, and click Unpin 3 stations. Six stations are now in new places, and stay there after a reload. Choose New map and Start from scratch, or open a link to another map.
+- Right answer: it asks first. README.md says that both "ask before they replace one that you've changed".
+- What it did: the map was replaced with no question. After a reload, Undo is disabled and the arrangement is gone.
+
+**4. The print can have a blank second sheet.**
+
+- Input: print any of the three samples' posters in landscape, on Letter or A4.
+- Right answer: one sheet, as in portrait.
+- What it did: the whole poster is on the first sheet, and a blank one follows. A tall poster of 103 stations also took two sheets of Letter in portrait.
+
+### For the owner to decide
+
+- **Should Alt and an arrow move a station?** Picking a stop in the index puts the focus on its station. Alt+Left, the browser's key for Back, then moves it a block and pins it. For Day One, two other stations moved too.
+- **Should Ctrl+Z in a list of stops bring the layout back?** Select all of Maya's Homes, delete it, wait, and press Ctrl+Z. The text comes back, but four stations are in new places.
+- **Should a title or name that's read from the right be set that way?** On the poster, the ! of הרכבת של סבתא! and the ? of מה קרה? are at the right, where those words begin.
+- **Should the colors show in high contrast?** Only the chosen color's button can be seen, and the other eleven are black on black.
