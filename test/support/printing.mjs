@@ -16,6 +16,26 @@ export function homes(pins) {
   }
 }
 
+// A map of up to `size` stops, some with years or moved names. Its lines often share the way, so it
+// has markers of every shape.
+export function tangle(seed, size) {
+  const below = count => (seed = seed * 48271 % 2147483647) % count
+  const inks = ["red", "blue", "green", "purple", "orange", "teal", "brown"]
+  const routes = []
+  for (const _ of inks) {
+    const shared = (routes[below(inks.length)] ?? []).slice(below(3))
+    routes.push([...shared.slice(0, 4), ...Array.from({ length: size / 5 }, () => below(size))])
+  }
+
+  const rowOf = stop => `Stop ${stop}${["", "", " (1985)", " (1998-2003)"][stop % 4]}`
+  const lines = routes.map((route, i) => ({ name: "", ink: inks[i], stops: route.map(rowOf).join("\n") }))
+  return {
+    lines: [...lines, { name: "", ink: "pink", stops: "Alone" }],
+    dials: { bundling: 10 },
+    moved_names: { [`stop ${routes[0][0]}`]: { offset: { x: below(1600) - 800, y: 800 } } },
+  }
+}
+
 function click(tab, label) {
   return until(label, () => tab.run(label => {
     const control = [...document.querySelectorAll("button, [role=menuitem]")]
@@ -76,6 +96,49 @@ async function findPoster(png) {
   const [left, top] = [corner % width, Math.floor(corner / width)]
   window.printed = { pen, left, top, width: pixels.lastIndexOf(ink, (top + 1) * width) + 1 - corner }
   return true
+}
+
+// Runs in the page, after `view`. It draws the preview over the print, and returns the first few
+// places on the poster where they differ. That shows whatever is missing, cut off or stretched.
+export async function differences() {
+  const poster = document.querySelector("#poster")
+  const scale = printed.width / poster.viewBox.baseVal.width
+  const [width, height] = [printed.width, Math.floor(poster.viewBox.baseVal.height * scale)]
+  const image = new Image()
+  const svg = new XMLSerializer().serializeToString(poster)
+  image.src = URL.createObjectURL(new Blob([svg], { type: "image/svg+xml" }))
+  await image.decode()
+
+  // The viewer smooths edges in its own way, so both are blurred, and may be a pixel apart.
+  const pictures = [
+    [image, 0, 0, width, poster.viewBox.baseVal.height * scale],
+    [printed.pen.canvas, -printed.left, -printed.top],
+  ].map(drawing => {
+    const pen = new OffscreenCanvas(width, height).getContext("2d")
+    pen.filter = "blur(1px)"
+    pen.drawImage(...drawing)
+    return pen.getImageData(0, 0, width, height).data
+  })
+
+  const around = [-1, 0, 1].flatMap(down => [-1, 0, 1].map(across => 4 * (down * width + across)))
+  const [slack, edge] = [40, 4]
+  const lacks = (picture, at, shade) => around.every(step => picture[at + step] > shade + slack)
+    || around.every(step => picture[at + step] < shade - slack)
+
+  // It rounds the thin rule under each heading up to whole pixels, so those rows are left out.
+  const rules = [...poster.querySelectorAll(":scope > text + rect")].map(it => it.getBBox().y * scale)
+  const [previewed, viewed] = pictures, places = new Set()
+  for (let y = edge; y < height - edge; y++) {
+    if (rules.some(rule => Math.abs(y - rule) <= edge)) continue
+    for (let at = 4 * (y * width + edge); at < 4 * ((y + 1) * width - edge); at++) {
+      if (Math.abs(previewed[at] - viewed[at]) <= slack) continue
+      if (lacks(viewed, at, previewed[at]) || lacks(previewed, at, viewed[at])) {
+        places.add([at / 4 % width, y].map(it => 400 * Math.round(it / scale / 400)).join(","))
+      }
+    }
+  }
+
+  return [...places].slice(0, 5)
 }
 
 export function check(what, found, expected) {
