@@ -78,7 +78,7 @@ test "each station has its own name beside it, and its line's color unless it's 
   tab = open_crossroads()
   for (name, rim) in [("Zoo", "#dc2f2a"), ("Eden", "#1453a8"), ("Hub", "#1b2340")] {
     station = "#map [aria-label={name}]"
-    expect tab.attribute(css("{station} .marker :first-child"), "stroke") == rim
+    expect tab.attribute(css("{station} .marker"), "stroke") == rim
     words = css("{station} tspan")
     expect tab.texts(words) == [name]
     at = drawn_station(tab, name)

@@ -38,11 +38,21 @@ pub fn drawn_track(tab: BrowserTab, line: Int) -> List<Place> {
   )
 }
 
+// The box that a marker's outline goes round, and how far off it keeps. The outline is eight arcs,
+// which run clockwise from the right.
+pub fn drawn_marker(tab: BrowserTab, marker: Str) -> (List<Place>, F64) {
+  path = tab.attribute(css(marker), "d") else panic("a marker has a path")
+  arcs = path.split('L').list().map(arc => arc.replace("A", "").words().list().filter_map(place_of))
+  radius = arcs[0][1].x
+  corners = [(0, 1.0, 0.0), (2, 0.0, 1.0), (4, -1.0, 0.0), (6, 0.0, -1.0)].map(
+    ((i, x, y)) => Place { x: arcs[i][0].x - radius * x, y: arcs[i][0].y - radius * y }
+  )
+  (corners, radius)
+}
+
 // The middle of a station's marker.
 pub fn drawn_station(tab: BrowserTab, name: Str) -> Place {
-  path = tab.attribute(css("#map [aria-label=\"{name}\"] .marker :first-child"), "d")
-    else panic("a marker has a path")
-  corners = path.words().list().filter_map(place_of)
+  (corners, _) = drawn_marker(tab, "#map [aria-label=\"{name}\"] .marker")
   Place { x: corners.sum(it => it.x) / 4.0, y: corners.sum(it => it.y) / 4.0 }
 }
 
@@ -187,7 +197,7 @@ pub fn led_names(tab: BrowserTab) -> List<Text> { tab.texts(css(".station:has(.l
 // The paths of all the track and markers.
 pub fn drawn_network(tab: BrowserTab) -> List<Text?> {
   tracks = List.filled_by(tab.count(css("#map .track")), i => "#map .track:nth-child({i + 1})")
-  markers = List.filled_by(tab.count(css(".station")), i => "#station-{i} .marker :first-child")
+  markers = List.filled_by(tab.count(css(".station")), i => "#station-{i} .marker")
   (tracks + markers).map(selector => tab.attribute(css(selector), "d"))
 }
 

@@ -145,7 +145,7 @@ fn picture(tab: BrowserTab) -> List<Text?> {
   for name in tab.texts(css(".index .stop")) {
     station = "#map [aria-label='{name}']"
     parts.push(name)
-    parts.push(tab.attribute(css("{station} .marker :first-child"), "d"))
+    parts.push(tab.attribute(css("{station} .marker"), "d"))
     parts.push(tab.attribute(css(station), "aria-pressed"))
   }
 

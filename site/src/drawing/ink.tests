@@ -10,6 +10,7 @@ import ./paths
 import ./stretches { clearance, platform_reach }
 import ../design { Design, Line }
 import ../layout/dials { Dials }
+import ../reading { drawn_marker }
 import ../rules/grid { Bounds, Point }
 
 pub data Place { x: F64, y: F64 }
@@ -98,12 +99,10 @@ fn ride(path: Str, width: F64, blots: [Blot]) -> List<Text> {
 
 pub data Picture { tracks: List<Text>, width: F64, blots: List<Blot> }
 
-fn box_of(path: Str) -> List<Place> { path.words().list()[..4].map(word => place_of(word)) }
-
 pub fn Picture.of(chart: Chart) -> Picture {
   blots = chart.stations.map(station => Blot {
     name: station.name,
-    box: box_of(paths.closed(station.marker.corners)),
+    box: station.marker.corners.map(it => Place { x: F64(it.x), y: F64(it.y) }),
     radius: F64(station.marker.radius),
   })
 
@@ -115,8 +114,9 @@ pub fn Picture.read(tab: BrowserTab, svg: Str) -> Picture {
   var blots = List<Blot>(), tracks = List<Text>()
   for i, name in tab.texts(css("{svg} .name")) {
     station = if svg == "#map" { "#station-{i} .marker" } else { ":nth-child({i + 1} of .marker)" }
-    rim = "{svg} {station} :first-child"
-    blots.push(Blot { name, box: box_of(path_of(tab, rim)), radius: width_of(tab, rim) / 2.0 })
+    (corners, radius) = drawn_marker(tab, "{svg} {station}")
+    box = corners.map(it => Place { x: it.x, y: it.y })
+    blots.push(Blot { name, box, radius: radius + width_of(tab, "{svg} {station}") / 2.0 })
   }
 
   for line in 1..=tab.count(css("{svg} .track")) {

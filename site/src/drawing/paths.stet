@@ -1,7 +1,22 @@
 // Writes the `d` of an SVG path.
-import ../rules/grid { Bounds, Point }
+import ../rules/grid { Bounds, Point, compass }
 
 pub fn closed(points: [Point]) -> Text { "M{points.map(pair).join(" L")} Z" }
+
+// The edge of all that's within `radius` of an upright or tilted box, in eighths of a turn. A thick
+// stroke along the box would look the same on a screen, but a PDF's viewer leaves holes in it if
+// the box is small, and draws nothing if it's a point.
+pub fn around(box: [Point], radius: Int) -> Text {
+  arcs = List.filled_by(8, i => {
+    (from, to) = (compass[i], compass[(i + 1) % 8])
+    corner = box.max_by(it => it.dot(from.plus(to))) else panic("a box has corners")
+    [from, to]
+      .map(way => pair(along(corner, corner.plus(way), radius)))
+      .join(" A{radius},{radius} 0 0 1 ")
+  })
+
+  "M{arcs.join(" L")} Z"
+}
 
 // Each corner is eased by a curve that begins up to `radius` before it.
 pub fn rounded(points: [Point], radius: fn(Point) -> Int) -> Text {
@@ -53,6 +68,10 @@ fn along(from: Point, to: Point, distance: Int) -> Point {
 }
 
 fn pair(point: Point) -> Text { "{point.x},{point.y}" }
+
+expect around([Point(0, 0), Point(1000, 1000)], 100).replace(" A100,100 0 0 1 ", "~")
+  == "M1100,1000~1071,1071 L1071,1071~1000,1100 L1000,1100~929,1071 L-71,71~-100,0 "
+    + "L-100,0~-71,-71 L-71,-71~0,-100 L0,-100~71,-71 L1071,929~1100,1000 Z"
 
 expect rounded([], _ => 100) == ""
 

@@ -8,6 +8,8 @@ pub const typeface: Literal = "'Gill Sans', 'Gill Sans MT', 'Helvetica Neue', Ar
 pub const ink: Literal = "#1b2340"
 pub const paper: Literal = "#fffdf8"
 
+const rim_width = 28
+
 pub fn view_box(frame: Bounds) -> Text {
   "{frame.low.x} {frame.low.y} {frame.width()} {frame.height()}"
 }
@@ -28,14 +30,11 @@ pub view Tracks(chart: Chart, highlighted: Int? = none) {
 
 // The name's leader is drawn first, so that the marker hides its end.
 pub view StationMarker(chart: Chart, station: Station, label: Label) {
-  live outline = paths.closed(station.marker.corners)
+  live outline = paths.around(station.marker.corners, station.marker.radius - rim_width / 2)
   live rim = if station.lines is [line] { chart.lines[line].ink.color } else { ink }
 
   <Leader chart={chart} label={label}/>
-  <g class="marker" stroke-linecap="round" stroke-linejoin="round">
-    <path d={@outline} stroke={@rim} stroke-width={2 * station.marker.radius}/>
-    <path d={@outline} fill="white" stroke="white" stroke-width={2 * station.marker.radius - 56}/>
-  </g>
+  <path class="marker" d={@outline} fill="white" stroke={@rim} stroke-width={rim_width}/>
 }
 
 view Leader(chart: Chart, label: Label) {

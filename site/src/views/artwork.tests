@@ -3,7 +3,7 @@ import json
 import test_tabs { css, open_tab, wait }
 import ../design { Design }
 import ../layout/dials { Dials }
-import ../reading { drag_name, number_of, open_three_homes }
+import ../reading { drag_name, drawn_marker, number_of, open_three_homes }
 import ../rules/grid { Point }
 import ../rules/name_places { NamePlace }
 import ../samples
@@ -63,8 +63,8 @@ test "a leader runs under its marker, and neither it nor the pin is painted insi
   for svg in ["#map", "#poster"] {
     expect tab.count(css("{svg} .leader")) == 1
     expect ["x2", "y2"].map(end => number_of(tab, "{svg} .leader", end)) == [800.0, 0.0]
-    inside = css("{svg} .leader + .marker :last-child[fill=white][stroke=white]")
-    expect tab.attribute(inside, "d") == "M800,0 L800,0 L800,0 L800,0 Z"
+    (corners, _) = drawn_marker(tab, "{svg} .leader + .marker[fill=white]")
+    expect corners.all(corner => corner.x == 800.0 and corner.y == 0.0)
   }
 
   expect tab.count(css(".pin")) == 3 and tab.count(css(".pin ~ .marker")) == 3
