@@ -69,10 +69,10 @@ export async function print(tab, paper, landscape) {
 }
 
 // Leaves a picture of the PDF's first sheet in the poster's tab, as `printed`.
-export async function view(tab, pdf) {
+export async function view(tab, pdf, pixels = 2000) {
   const path = `/${site.files.size}.pdf`
   site.files.set(path, pdf)
-  const viewer = await browser.open(`${site.url}${path}#toolbar=0&view=Fit`, 2000, 2000)
+  const viewer = await browser.open(`${site.url}${path}#toolbar=0&view=Fit`, pixels, pixels)
   let last
   await until("the viewer to draw the print", async () => {
     const { data } = await viewer.send("Page.captureScreenshot", { optimizeForSpeed: true })
@@ -139,6 +139,21 @@ export async function differences() {
   }
 
   return [...places].slice(0, 5)
+}
+
+// Runs in the page, after `view`. The poster's paper isn't quite white, so its far corner shows.
+function isWhole() {
+  const { width, height } = document.querySelector("#poster").viewBox.baseVal
+  const { pen, left, top } = printed
+  const edge = pen.getImageData(left + printed.width - 2, top, 1, pen.canvas.height - top)
+  const drawn = new Uint32Array(edge.data.buffer).lastIndexOf(0xfff8fdff) + 1
+  return Math.abs(drawn * width / height - printed.width) <= 2 * Math.max(1, width / height)
+}
+
+export async function checkSheet(what, tab, pdf) {
+  check(`${what}: sheets`, pdf.toString("latin1").match(/\/Type \/Page\b/g).length, 1)
+  await view(tab, pdf, 700)
+  check(`${what}: whole and in proportion`, await tab.run(isWhole), true)
 }
 
 export function check(what, found, expected) {
