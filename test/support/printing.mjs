@@ -16,10 +16,13 @@ export function homes(pins) {
   }
 }
 
+// Returns a function that draws numbers below a count, the same ones for the same seed.
+export const dice = seed => count => (seed = seed * 48271 % 2147483647) % count
+
 // A map of up to `size` stops, some with years or moved names. Its lines often share the way, so it
 // has markers of every shape.
 export function tangle(seed, size) {
-  const below = count => (seed = seed * 48271 % 2147483647) % count
+  const below = dice(seed)
   const inks = ["red", "blue", "green", "purple", "orange", "teal", "brown"]
   const routes = []
   for (const _ of inks) {
@@ -62,9 +65,10 @@ export async function openPoster(map) {
   return tab
 }
 
-export async function print(tab, paper, landscape) {
+export async function print(tab, paper, landscape, margin = 0.4) {
   const [paperWidth, paperHeight] = papers[paper]
-  const { data } = await tab.send("Page.printToPDF", { paperWidth, paperHeight, landscape })
+  const margins = { marginTop: margin, marginRight: margin, marginBottom: margin, marginLeft: margin }
+  const { data } = await tab.send("Page.printToPDF", { paperWidth, paperHeight, landscape, ...margins })
   return Buffer.from(data, "base64")
 }
 
