@@ -7,5 +7,8 @@
 
 @media print {
   .actions { display: none }
-  .poster :global(#poster) { max-height: 96vh; margin: 0 }
+
+  /* 100vh is the sheet inside its margins. Anything past that, even padding, starts another. */
+  .poster { padding: 1.5rem 1.5rem 0 }
+  .poster :global(#poster) { max-height: calc(100vh - 3rem); margin: 0 }
 }
