@@ -48,6 +48,43 @@ test "a year that's typed, changed and rubbed out leaves the pins and a moved na
   expect tab.count(css(".years")) == 0 and tab.stored(:local, "design") == saved
 }
 
+type Slip = enter | reload | other_year | undo
+
+test "a slip before an interchange's year is closed moves nothing" {
+  set_time_limit(120s)
+  tab = open_studio()
+  network = drawn_network(tab)
+  to_glastonbury = "ctrl+end up up up end"
+  tab.click("Edit Music")
+  press(tab, to_glastonbury)
+  for letter in " (2007".chars {
+    spell(tab, "{letter}")
+    expect tab.is_visible("30 stations") and drawn_network(tab) == network
+    expect years_under(tab, "Glastonbury") == []
+  }
+
+  match each(Slip.all) {
+    :enter => press(tab, "enter backspace")
+    :reload => {
+      tab.reload()
+      tab.click("Edit Music")
+    }
+    :other_year => {
+      press(tab, "ctrl+home end")
+      spell(tab, " (1995)")
+    }
+    :undo => {
+      wait(2s)
+      spell(tab, "-20")
+      tab.click("Undo")
+    }
+  }
+
+  press(tab, to_glastonbury)
+  spell(tab, ")")
+  expect drawn_network(tab) == network and years_under(tab, "Glastonbury") == ["2007"]
+}
+
 test "an interchange that comes apart while its year is half typed is put back as it was" {
   set_time_limit(120s)
   tab = open_studio()

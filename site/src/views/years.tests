@@ -41,6 +41,12 @@ test "anything else in brackets is part of the name" {
     == ["Paris (Texas) Diner", "2005"]
 }
 
+test "a row that ends in the start of a year is the stop of its name, with no year yet" {
+  tab = open_homes("Leeds (, York (19, Hull (1998-20, Flat (2), Paris (Tex, Oslo (19999, (20")
+  expect_drawn(tab, ["Leeds, York, Hull, Flat (2), Paris (Tex, Oslo (19999, (20"])
+  expect tab.count(css(".years")) == 0
+}
+
 test "a name with several years is one station that has them all, in its name's place in the index" {
   tab = open_homes("Ely (2010), Ely (1990), Ely & Soham, Rye")
   tab.click("Add a line")
