@@ -1,5 +1,6 @@
 // Compares the pins, and the places of moved names, with a plain model of README.md's rule. The
 // model is told each whole name, and the design only sees the text after each key.
+import json
 import ./rules/grid { Point }
 import ./rules/name_places { NamePlace }
 import ./samples
@@ -194,6 +195,47 @@ test "however a year is typed, changed and removed, nothing is left anywhere els
 
     expect Design { ..desk.design, lines: ready.design.lines } == ready.design
     expect desk.design.grow() == ready.design.grow()
+  }
+}
+
+type Interruption = nothing | redraw | enter_and_backspace | reload | year_elsewhere
+
+// Undo and Redo go back to a design that's been seen, and end the run, as a reload does.
+fn Desk.interrupt(edit self, how: Interruption, line: Int, rows: [Text], row: Int) {
+  match how {
+    :nothing => {}
+    :redraw => @redraw()
+    :enter_and_backspace => {
+      @enter(line, rows[..row + 1] + [""] + rows[row + 1..])
+      @redraw()
+      @enter(line, rows)
+    }
+    :reload => @change((edit it) => it = Design.from_saved(json.encode(it)) else panic("it reads"))
+    :year_elsewhere => {
+      other = copy @design.lines[1 - line].stops
+      if other.ends_with("\n") or other.is_empty() { return }
+      for text in [other + " (19", other + " (1995)", other] { @enter(1 - line, [text]) }
+    }
+  }
+}
+
+test "however it's interrupted, no key of a year moves anything, going in or coming out" (
+  steps: Steps,
+  interruptions: [Interruption; 7],
+  is_span: Bool,
+) {
+  set_time_limit(120s)
+  (ready, line, row) = compare_with_model(steps + [Step.redraw])
+  var desk = copy ready, rows = ready.design.lines[line].stops.split('\n').list().map(it => "{it}")
+  name = copy rows[row]
+  if name.is_empty() { return }
+  year = if is_span { "( 2001-2004)" } else { " (1998)" }
+  for i, spelling in spellings("", year, :rubbed_out) + spellings(year, "", :rubbed_out) {
+    rows[row] = name + spelling
+    desk.enter(line, rows)
+    desk.interrupt(interruptions[i % 7], line, rows, row)
+    expect Design { ..desk.design, lines: ready.design.lines } == ready.design
+    expect desk.design.network() == ready.design.network()
   }
 }
 

@@ -21,6 +21,16 @@ pub fn Dated.new(row: Str) -> Dated {
   Dated { name: if year is none { row } else { name }, year }
 }
 
+// However much of a year has been typed or rubbed out, the row has the name that's before it.
+pub proof fn any_part_of_a_year_keeps_the_name(row: Str, year: [Char], size: Int) {
+  require closes_a_year(year) and 0 <= size <= year.size
+  claim if row.cut_last('(') is (name, some(typed))
+      and not looks_blank(name)
+      and marks_in(typed) == year[..size] {
+    Dated(row).name == name
+  }
+}
+
 // Four digits and a bracket, or four digits, a dash, four more and a bracket.
 spec fn closes_a_year(marks: [Char]) -> Bool {
   (marks.size == 5 or marks.size == 10) and every i, mark in marks {
