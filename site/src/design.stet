@@ -167,9 +167,11 @@ pub proof fn dated_stops_are_stations(design: Design, key: Text, year: Text) {
 }
 
 // A row that calls at the station with this name. One such as "Class (1999)" needs a year of its
-// own after it, or it would be read as "Class".
+// own after it, or at least an open one, or it would be read as "Class".
 pub fn Design.row_for(self, name: Str) -> Text {
-  if Dated(name).year is none { name } else { "{name} ({@years()[Stop.named(name).key][0]})" }
+  if Dated(name).name == name { return name }
+  years = @years()
+  if years.get(Stop.named(name).key) is some(own) { "{name} ({own[0]})" } else { "{name} (" }
 }
 
 pub fn Design.spot(self, key: Str) -> Spot? { @spots.by_key.get(key) }

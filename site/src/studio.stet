@@ -41,8 +41,8 @@ pub var chart: Chart? = none
 // A design as it was when the chart caught up with it.
 data Charted { design: Design, diagram: Diagram }
 
-// The latest is last. Before it may be the one that the run began with, since a year that's half
-// typed is part of a name, and the map has to come back to that one once the year is whole.
+// The latest is last. Before it may be the one that the run began with, since a year that's being
+// changed inside its brackets is part of a name, and the map has to come back once it's whole.
 var charted = List<Charted>()
 
 // Counts the maps that grew from scratch, each of which is drawn with a flourish.

@@ -2,7 +2,8 @@
 import ./invisibles { looks_blank, marks_in }
 import ./network { is_dash }
 
-// `name` is as it was typed, and `year` is as it's shown.
+// `name` is as it was typed, and `year` is as it's shown. An *open* year, as in "York (19", is one
+// whose bracket hasn't been closed. It's no part of the name, and it isn't a year yet.
 pub data Dated { name: Str, year: Text? }
 
 pub fn Dated.new(row: Str) -> Dated {
@@ -10,6 +11,10 @@ pub fn Dated.new(row: Str) -> Dated {
       and not looks_blank(before)
       and closes_a_year(marks_in(rest)) {
     result.name == before and result.year is some(year) and shows(year, marks_in(rest))
+  } else if row.cut_last('(') is (before, some(rest))
+      and not looks_blank(before)
+      and is_open_year(marks_in(rest)) {
+    result.name == before and result.year is none
   } else {
     result.name == row and result.year is none
   }
@@ -17,8 +22,10 @@ pub fn Dated.new(row: Str) -> Dated {
   claim if result.year is not none { not looks_blank(row) }
 
   (name, some(rest)) = row.cut_last('(') else return Dated { name: row, year: none }
-  year = if looks_blank(name) { none } else { year_of(marks_in(rest)) }
-  Dated { name: if year is none { row } else { name }, year }
+  if looks_blank(name) { return Dated { name: row, year: none } }
+  marks = marks_in(rest)
+  year = year_of(marks)
+  Dated { name: if year is not none or is_open_year(marks) { name } else { row }, year }
 }
 
 // However much of a year has been typed or rubbed out, the row has the name that's before it.
@@ -50,7 +57,24 @@ spec fn shows(year: Str, marks: [Char]) -> Bool {
     == marks[..marks.size - 1].map(it => if is_dash(Int(it)) { 0x2013 } else { Int(it) })
 }
 
-// The marks are those after the opening bracket.
+// Here and below, the marks are those after the opening bracket.
+fn is_open_year(marks: [Char]) -> Bool {
+  claim result
+    == (marks.size < 10 and every i, mark in marks {
+      if i == 4 { is_dash(Int(mark)) } else { '0' <= mark <= '9' }
+    })
+
+  for i, mark in marks {
+    match mark {
+      '-' | '‐' | '–' | '—' if i == 4 => {}
+      '0'..='9' if i != 4 and i < 9 => {}
+      else => return false
+    }
+  }
+
+  true
+}
+
 fn year_of(marks: [Char]) -> Text? {
   claim (result is not none) == closes_a_year(marks)
   claim if result is some(year) { shows(year, marks) }

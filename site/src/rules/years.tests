@@ -10,14 +10,51 @@ test parts {
   "Paris (Texas) Diner (2005)"      => ("Paris (Texas) Diner", "2005")
   "Class (1999) (2005)"             => ("Class (1999)", "2005")
   "(1999) (2005)"                   => ("(1999)", "2005")
+  "Leeds ("                         => ("Leeds", none)
+  "York ( 19 "                      => ("York", none)
+  "A (1999"                         => ("A", none)
+  "Hull (1998—"                     => ("Hull", none)
+  "Hull (1998-2003"                 => ("Hull", none)
+  "Class (1999) (2"                 => ("Class (1999)", none)
+  "York (19 (2005)"                 => ("York (19", "2005")
 }
 
 test "anything else in brackets is part of the name, and so is a year with no name" {
   rows: List<Text> = [
-    "Flat (2)", "Paris (Texas)", "(1999)", " \u{200b} (1999)", "Summer (1999) Tour", "Oslo (19999)",
-    "Class of 1999", "A (199)", "A ()", "A (1999", "A 1999)", "A [1999]", "A ((1999))", "A (1999).",
-    "A (1999-)", "A (-1999)", "A (1999-03)", "A (1999--2003)", "A (1999/2003)", "A (1999 2003)",
-    "A (199912003)", "A (199-92003)", "A (1999-2003-2005)", "A (+199)", "",
+    "Flat (2)",
+    "Paris (Texas)",
+    "(1999)",
+    " \u{200b} (1999)",
+    "Summer (1999) Tour",
+    "Oslo (19999)",
+    "Class of 1999",
+    "A (199)",
+    "A ()",
+    "A 1999)",
+    "A [1999]",
+    "A ((1999))",
+    "A (1999).",
+    "A (1999-)",
+    "A (-1999)",
+    "A (1999-03)",
+    "A (1999--2003)",
+    "A (1999/2003)",
+    "A (1999 2003)",
+    "A (199912003)",
+    "A (199-92003)",
+    "A (1999-2003-2005)",
+    "A (+199)",
+    "",
+    "(",
+    "(20",
+    " (1999",
+    "Paris (Tex",
+    "Oslo (19999",
+    "A (-",
+    "A (199-",
+    "A (1999--",
+    "A (1999-20031",
+    "A (1999-2003-",
   ]
   for row in rows { expect Dated(row) == Dated { name: row, year: none } }
 }

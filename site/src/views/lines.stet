@@ -143,7 +143,8 @@ view Connector(index: Int, line: Line, network: Network) {
   var query = ""
   live own = read_stops(line.stops).map(stop => stop.key)
   live others = alphabetical(network.stations.filter(stop => not @own.has(stop.key)))
-  live matches = @others.filter(stop => stop.key.contains(Stop(@query).key)).map(stop => stop.name)
+  live sought = Stop.with_open_year(@query).key
+  live matches = @others.filter(stop => stop.key.contains(@sought)).map(stop => stop.name)
 
   fn add_stop(name: Str) {
     stops = "{unicode.trim(line.stops)}\n{studio.design.row_for(name)}"

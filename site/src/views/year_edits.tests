@@ -85,16 +85,17 @@ test "a slip before an interchange's year is closed moves nothing" {
   expect drawn_network(tab) == network and years_under(tab, "Glastonbury") == ["2007"]
 }
 
-test "an interchange that comes apart while its year is half typed is put back as it was" {
+test "an interchange that comes apart while its year is being changed is put back as it was" {
   set_time_limit(120s)
   tab = open_studio()
   tab.press_in("London", "shift+up")
   wait(1s)
   (network, place) = (drawn_network(tab), name_middle(tab, "London"))
   press(tab, "ctrl+end up up up end")
-  spell(tab, "(2007")
+  spell(tab, "(2008)")
+  press(tab, "left backspace")
   expect tab.is_visible("31 stations")
-  spell(tab, ")")
+  spell(tab, "7")
   expect drawn_network(tab) == network and name_middle(tab, "London") == place
   expect years_under(tab, "London") == ["2007"]
 }

@@ -74,6 +74,19 @@ test "a stop that's picked from another line is that very station, and gains no 
   expect indexed(tab) == ["Class (1999)", "2005", "Leeds", "1985"]
 }
 
+test "a stop whose name looks like it has a year, or an open one, can be picked too" {
+  tab = open_homes("Flat (1), Flat (2), Class (1999) (20, York (19 (2005), Ely ((")
+  tab.click("Add a line")
+  for query in ["Flat (2", "cla", "yor", "ely"] {
+    tab.type("Add a stop from another line", query)
+    tab.press("enter")
+  }
+
+  wait(1s)
+  expect tab.value("Stops, one on each row") == "Flat (2)\nClass (1999) (\nYork (19 (2005)\nEly ( ("
+  expect tab.texts(css(".index .interchange")) == ["Class (1999)", "Ely (", "Flat (2)", "York (19"]
+}
+
 test "dragging a year moves its name too and pins nothing, and Delete puts both back" {
   set_time_limit(120s)
   tab = open_homes("Leeds (1985), York (1998-2003), Bath")
