@@ -357,6 +357,31 @@ test "an older map's stop that has a year keeps its pin and its name's place" {
   }
 }
 
+// The page saved this when an open year was part of a name.
+const older_open_year = `{"title":"","subtitle":"","river":"River of Time",`
+  + `"lines":[{"name":"Homes","ink":"red","stops":"Leeds\nYork (19\nBath"}],`
+  + `"dials":{"compactness":5,"straightness":5,"bundling":7},"seed":1,`
+  + `"spots":[{"key":"york (19","point":{"x":2,"y":2},"is_pinned":true},`
+  + `{"key":"leeds","point":{"x":0,"y":0},"is_pinned":false},`
+  + `{"key":"bath","point":{"x":6,"y":0},"is_pinned":false}],"is_settled":true,`
+  + `"moved_names":{"york (19":{"offset":{"x":0,"y":800},"wrap":"wide","anchor":"middle"}},`
+  + `"keys_omit_years":true}`
+
+test "an older map's stop that has an open year keeps its pin and its name's place" {
+  tab = open_blank_tab()
+  is_link = each(false, true)
+  if not is_link { tab.store(:local, "design", older_open_year) }
+  tab.visit(if is_link { "/#map={codec.base64_url(older_open_year)}" } else { "/" })
+  for _ in 0..2 {
+    wait(1s)
+    expect tab.texts(css(".station:has(.pin) .name")) == ["York"]
+    expect ["Leeds", "York", "Bath"].map(name => site_of(tab, name)) == [(0, 0), (1, 1), (3, 0)]
+    expect name_middle(tab, "York") == (1.0, 2.0) and years_under(tab, "York") == []
+    tab.type("Title", "Mine")
+    tab.reload()
+  }
+}
+
 // Each name that has a year, and then that year.
 fn dated_in(tab: BrowserTab, part: Str) -> Text {
   tab.texts(css("{part} :has(+ .years), {part} .years")).join(", ")
