@@ -4,6 +4,7 @@ import widgets/toasts { ToastList }
 import widgets/tooltips { Tooltips }
 import ./studio
 import ./views/console { ControlDesk }
+import ./views/fingers
 import ./views/index { StopIndex }
 import ./views/lines { LineList }
 import ./views/map { MapStage }
@@ -35,7 +36,13 @@ view Page() {
     }
   }
 
-  <main class="studio light" on.keydown={press_key(event)}>
+  <main
+    class="studio light"
+    on.keydown={press_key(event)}
+    on.pointerdown={fingers.land(event)}
+    on.pointerup={fingers.lift(event)}
+    on.pointercancel={fingers.lift(event)}
+  >
     <header class="masthead">
       <img src="logo.svg" alt="" width="40" height="40"/>
       <h1>"Subway of Your Life"</h1>

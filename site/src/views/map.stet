@@ -1,5 +1,6 @@
 import extra/zoomable { Zoom, Zoomable }
 import ./artwork { Tracks, typeface, view_box }
+import ./fingers
 import ./scenery { Scenery }
 import ./station { BetweenNames, MovableStation }
 import ../drawing/chart { Chart, Station }
@@ -20,7 +21,12 @@ pub fn show_station(station: Station) {
 }
 
 pub view MapStage(highlighted_line: Int?) {
-  <div class="stage" aria-busy={studio.is_growing}>
+  // The browser would take a drag that has become a pinch for scrolling.
+  <div
+    class="stage"
+    aria-busy={studio.is_growing}
+    on.touchmove={if fingers.is_pinching { event.prevent_default() }}
+  >
     if studio.chart is some(chart) {
       if chart.stations.is_empty() {
         <p class="notice">

@@ -2,6 +2,7 @@
 // name can be moved too.
 import page
 import ./artwork { StationMarker, StationName }
+import ./fingers
 import ../drawing/chart { Chart, Station }
 import ../drawing/markers { Marker }
 import ../drawing/paths
@@ -50,8 +51,12 @@ pub view MovableStation(chart: Chart, station: Station) {
   }
 
   fn grab(pointer: PointerEvent, is_on_name: Bool) {
+    fingers.land(pointer)
+    if fingers.is_pinching { return }
+
     // Otherwise the map would pan too.
     pointer.stop_propagation()
+    fingers.keep(pointer)
     if pointer.button != 0 { return }
     (at, scale) = on_paper(pointer, chart.sheet()) else return
     grip = if is_on_name { at.minus(@label.name_box.middle()) } else { none }
@@ -63,6 +68,7 @@ pub view MovableStation(chart: Chart, station: Station) {
     start = copy (@press else return)
     (across, down) = (pointer.client_x - start.x, pointer.client_y - start.y)
     if pointer.id != start.pointer { return }
+    fingers.keep(pointer)
     if not @was_dragged and max(across.abs(), down.abs()) < drag_threshold { return }
     @was_dragged = true
     if start.grip is some(grip) {
@@ -78,6 +84,12 @@ pub view MovableStation(chart: Chart, station: Station) {
     @press = none
     @target = none
     @carried = none
+  }
+
+  task yield_to_a_pinch {
+    run while fingers.is_pinching
+
+    let_go()
   }
 
   fn drop() {
