@@ -1,6 +1,11 @@
 // The poster's index, as Chromium lays it out.
-import test_tabs { BrowserTab, becomes_true, css }
+import codec
+import json
+import random
+import test_tabs { BrowserTab, becomes_true, css, open_tab, wait }
+import ../design { Design }
 import ../reading { number_of, open_homes }
+import ../samples
 
 with test_tabs
 
@@ -61,4 +66,41 @@ test "a long entry goes on further rows, in the preview, the print and the downl
     .filter(text => text.cut('>').0.contains(`font-size="160"`))
     .map(text => "<{text}".split('<').list().map(tag => tag.cut('>').1 else "").join(""))
   expect rows == previewed.flat_map(entry => entry)
+}
+
+// Some are much wider than the page would guess, and some have no gap to break at.
+const words: List<Text> = [
+  "of", "Hill", "Road", "Museum", "Commonwealth", "WOMAD", "Щукино", "東京", "🎸", "100%", "—",
+  "Café", "القاهرة", "Stratford-upon-Avon", "Llanfairpwllgwyngyllgogerychwyrndrobwll",
+]
+
+const years: List<List<Text>> = [[], ["1985"], ["1980–1990"], ["1970", "1971–1972", "1973", "1974"]]
+
+fn without_spaces(text: Str) -> Text { text.replace(" ", "") }
+
+test "whatever its name, years and lines, an entry is whole, full size and touches nothing" {
+  set_time_limit(120s)
+  var rng = random.new(each(1, 2, 3))
+  var design = Design { lines: List.filled(10, samples.line("", :red, "")) }
+  var expected = List<Text>(), all_years = List<Text>()
+  for letter in "ABCDEFGHIJKL".chars {
+    var name = "{letter}"
+    for _ in 0..rng.between(0, 7) {
+      name.add(" " + words[rng.below(words.size)].repeat(if rng.chance(0.2) { 5 } else { 1 }))
+    }
+
+    own = years[rng.below(years.size)]
+    for edit line in design.lines[..[1, 1, 2, 10][rng.below(4)]] {
+      line.stops.add("{name}\n" + own.map(year => "{name} ({year})\n").join(""))
+    }
+
+    expected.push(without_spaces(if own is [only] { name + only } else { name }))
+    all_years.extend(own)
+  }
+
+  tab = open_tab("/#map={codec.base64_url(json.encode(design))}")
+  wait(1s)
+  tab.click("Poster")
+  expect legible_entries(tab).map(rows => without_spaces(rows.join(""))) == expected
+  expect tab.texts(css(".index-row .years")).join(", ") == all_years.join(", ")
 }
