@@ -1,5 +1,6 @@
 // Where things go on the poster. From the top, it has a banner, the map, the key and the index.
 import ./chart { Chart, Station }
+import ./index_rows { Row, rows_of }
 import ./squares { index_of }
 import ../design { Line }
 import ../rules/grid { Point }
@@ -14,6 +15,7 @@ const gutter = 400
 const heading_height = 750
 const key_row_height = 520
 pub const index_row_height = 260
+pub const name_row_height = 200
 
 pub data KeyEntry { line: Line, ends: Text }
 
@@ -37,29 +39,41 @@ pub fn key_of(chart: Chart) -> List<KeyEntry> {
   entries
 }
 
-// In the index, one year goes beside its name. Several would shrink it, so they go on these rows
-// under it.
-pub fn year_rows(station: Station) -> List<Text> {
-  if station.years.size < 2 { [] } else { station.years.chunks(3).map(years => years.join(", ")) }
+// An entry of the index. Its name ends short of its first dot, and its years are under its name.
+pub data EntryLayout { dots_at: Int, name: List<Row>, years: List<Text> }
+
+// One year goes beside its name, and several go on rows of their own.
+pub fn EntryLayout.new(station: Station) -> EntryLayout {
+  dots_at = column_width - 780 - 110 * min(station.lines.size, 8)
+  beside = if station.years.size == 1 { station.years.first() } else { none }
+  under = if beside is none { station.years } else { [] }
+  EntryLayout {
+    dots_at,
+    name: rows_of(station.name, beside, station.lines.size > 1, dots_at - 100),
+    years: under.chunks(3).map(years => years.join(", ")),
+  }
 }
+
+// The baseline of the name's last row.
+pub fn EntryLayout.name_end(self) -> Int { (@name.size - 1) * name_row_height }
+
+pub fn EntryLayout.height(self) -> Int { @name_end() + (1 + @years.size) * index_row_height }
 
 // A list in columns, under a heading. `places` has the start of each item's first baseline.
 pub data Listing { top: Int, bottom: Int, places: List<Point> }
 
 // Items run down each column in turn, and none is split between two.
-fn Listing.new(top: Int, row_height: Int, row_counts: [Int]) -> Listing {
-  share = row_counts.sum().ceil_div(column_count)
-  var places = List<Point>(), column = 0, row = 0, longest = 0
-  for count in row_counts {
-    if row >= share { (column, row) = (column + 1, 0) }
-    places.push(
-      Point(margin + column * (column_width + gutter), top + heading_height + row * row_height)
-    )
-    row += count
-    longest = max(longest, row)
+fn Listing.new(top: Int, heights: [Int]) -> Listing {
+  share = heights.sum().ceil_div(column_count)
+  var places = List<Point>(), column = 0, down = 0, longest = 0
+  for height in heights {
+    if down >= share { (column, down) = (column + 1, 0) }
+    places.push(Point(margin + column * (column_width + gutter), top + heading_height + down))
+    down += height
+    longest = max(longest, down)
   }
 
-  Listing { top, bottom: top + heading_height + longest * row_height, places }
+  Listing { top, bottom: top + heading_height + longest, places }
 }
 
 pub data PosterLayout { map_height: Int, lines: Listing, stops: Listing, height: Int }
@@ -67,8 +81,7 @@ pub data PosterLayout { map_height: Int, lines: Listing, stops: Listing, height:
 pub fn PosterLayout.new(chart: Chart) -> PosterLayout {
   sheet = chart.sheet()
   map_height = min(width, (width - margin) * sheet.height() / sheet.width())
-  lines = Listing(banner_height + margin + map_height, key_row_height, key_of(chart).map(_ => 1))
-  row_counts = index_of(chart).map(entry => 1 + year_rows(entry.station).size)
-  stops = Listing(lines.bottom, index_row_height, row_counts)
+  lines = Listing(banner_height + margin + map_height, key_of(chart).map(_ => key_row_height))
+  stops = Listing(lines.bottom, index_of(chart).map(entry => EntryLayout(entry.station).height()))
   PosterLayout { map_height, lines, stops, height: stops.bottom + margin / 2 }
 }

@@ -3,10 +3,11 @@ import ./artwork { StationMarker, StationName, Tracks, ink, paper, typeface, vie
 import ./scenery { Scenery }
 import ../design { Design }
 import ../drawing/chart { Chart }
+import ../drawing/index_rows
 import ../drawing/lettering { size_to_fit }
 import ../drawing/poster_layout {
-  KeyEntry, PosterLayout, banner_height, column_width, index_row_height, key_of, margin, width,
-  year_rows,
+  EntryLayout, KeyEntry, PosterLayout, banner_height, column_width, index_row_height, key_of,
+  margin, name_row_height, width,
 }
 import ../drawing/squares { Entry, index_of }
 import ../rules/grid { Point }
@@ -108,35 +109,57 @@ view KeyRow(entry: KeyEntry, at: Point) {
 
 view IndexRow(chart: Chart, entry: Entry, at: Point) {
   live station = entry.station
-  live year: Text = if @station.years is [only] { " {only}" } else { "" }
-  live below = year_rows(@station)
-  live dots_at = column_width - 780 - 110 * min(@station.lines.size, 8)
+  live layout = EntryLayout(@station)
   live dot_spacing = min(110, 880 / @station.lines.size)
 
   <g class="index-row" transform="translate({at.x} {at.y})">
-    <text
-      font-size={size_to_fit(@station.name + @year, 160, @dots_at - 100)}
-      font-weight={if @station.lines.size > 1 { "700" } else { "400" }}
-    >
-      {@station.name}
+    // As on the map, a row is drawn to its set width, so that it keeps off the dots in any font.
+    for i, row in @layout.name key i {
+      <text
+        y={i * name_row_height}
+        font-size={index_rows.font_size}
+        font-weight={if @station.lines.size > 1 { "700" } else { "400" }}
+        textLength={row.width}
+        lengthAdjust="spacingAndGlyphs"
+      >
+        {row.name}
 
-      // Otherwise a name that's read from the right would turn a span round.
-      if not @year.is_empty() {
-        <tspan class="years" font-weight="400" fill={gray} unicode-bidi="isolate">{@year}</tspan>
-      }
-    </text>
-    for i, years in @below key i {
-      <text class="years" x="120" y={(i + 1) * index_row_height - 40} font-size="145" fill={gray}>
+        // Otherwise a name that's read from the right would turn a span round.
+        if not row.year.is_empty() {
+          <tspan class="years" font-weight="400" fill={gray} unicode-bidi="isolate">
+            {row.year}
+          </tspan>
+        }
+      </text>
+    }
+    for i, years in @layout.years key i {
+      <text
+        class="years"
+        x="120"
+        y={@layout.name_end() + (i + 1) * index_row_height - 40}
+        font-size="145"
+        fill={gray}
+      >
         {years}
       </text>
     }
     for i, line in @station.lines key i {
-      <circle cx={@dots_at + i * @dot_spacing} cy="-50" r="45" fill={chart.lines[line].ink.color}/>
+      <circle
+        cx={@layout.dots_at + i * @dot_spacing}
+        cy="-50"
+        r="45"
+        fill={chart.lines[line].ink.color}
+      />
     }
     <text x={column_width - 340} font-size="130" text-anchor="end" fill={gray}>
       "Zone {@station.zone}"
     </text>
     <text x={column_width} font-size="150" font-weight="700" text-anchor="end">{entry.square}</text>
-    <rect y={70 + @below.size * index_row_height} width={column_width} height="8" fill="#e4dfd0"/>
+    <rect
+      y={@layout.height() - index_row_height + 70}
+      width={column_width}
+      height="8"
+      fill="#e4dfd0"
+    />
   </g>
 }

@@ -49,7 +49,7 @@ test "a long entry goes on further rows, in the preview, the print and the downl
   tab.click("Poster")
   previewed = legible_entries(tab)
   expect previewed.map(rows => rows.join(" ")) == entries
-  expect previewed.map(rows => rows.size) == [1, 2, 1, 2, 3]
+  expect previewed.map(rows => rows.size) == [1, 2, 1, 2, 4]
   expect tab.texts(css(".index-row .years")) == ["1998–2005", "1980–1990", "1980–1990"]
   tab.set_printing(true)
   expect legible_entries(tab) == previewed
@@ -59,9 +59,9 @@ test "a long entry goes on further rows, in the preview, the print and the downl
   tab.click("Download SVG")
   tab.click("Download PNG")
   expect becomes_true(30s, () => tab.downloads().size == 2)
-  rows = tab.downloads()[0]
-    .text()
-    .split_text("<text ")
+  svg = tab.downloads()[0].text()
+  index = svg.cut_text("Index of stops").1 else panic("the poster has an index")
+  rows = index.split_text("<text ")
     .list()
     .filter(text => text.cut('>').0.contains(`font-size="160"`))
     .map(text => "<{text}".split('<').list().map(tag => tag.cut('>').1 else "").join(""))

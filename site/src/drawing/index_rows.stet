@@ -1,0 +1,80 @@
+// Sets out an entry of the poster's index, at one size and on as many rows as it needs.
+import unicode
+import ./lettering { name_width }
+
+pub const font_size = 160
+
+// What's never broken: a letter with its accents, an emoji, a space, or a whole year or span.
+data Piece { text: Text, width: Int }
+
+// `year` is empty unless the row ends with one, and has any space that's before it.
+pub data Row { name: Text, year: Text, width: Int }
+
+pub fn rows_of(name: Str, year: Str?, is_bold: Bool, room: Int) -> List<Row> {
+  claim every row in result { row.width <= room }
+
+  var pieces = List<Piece>()
+  for sign in unicode.graphemes(name) { pieces.push(piece_of(sign, is_bold)) }
+
+  if year is some(it) { pieces.extend([piece_of(" ", false), piece_of(it, false)]) }
+
+  // A sign that's wider than a whole row is squeezed.
+  var rows = broken(pieces, room).map(row => Row {
+    name: row.map(piece => piece.text).join(""),
+    year: "",
+    width: min(room, width_of(row)),
+  })
+
+  if year is some(it) {
+    edit last = rows[rows.size - 1]
+    at = max(0, last.name.size - it.size - 1)
+    last.year = last.name[at..]
+    last.name.truncate(at)
+  }
+
+  rows
+}
+
+fn piece_of(text: Str, is_bold: Bool) -> Piece {
+  Piece { text, width: name_width(text, font_size, is_bold) }
+}
+
+fn width_of(pieces: [Piece]) -> Int { pieces.sum(piece => piece.width) }
+
+fn broken(pieces: [Piece], room: Int) -> List<List<Piece>> {
+  // Only spaces are left out, and only a piece that's alone can be too wide for its row.
+  claim result.flat_map(row => row).filter(it => it.text != " ")
+    == pieces.filter(it => it.text != " ")
+  claim every row in result { row.size == 1 or width_of(row) <= room }
+
+  var rows = List<List<Piece>>(), start = 0
+  while start < pieces.size {
+    if pieces[start].text == " " {
+      start += 1
+      continue
+    }
+
+    end = start + first_row_size(pieces[start..], room)
+    rows.push(pieces[start..end])
+    start = end
+  }
+
+  rows
+}
+
+// A row ends at a space if it can, or else after a dash, or else wherever it's full.
+fn first_row_size(pieces: [Piece], room: Int) -> Int {
+  require not pieces.is_empty()
+  claim 1 <= result <= pieces.size and (result == 1 or width_of(pieces[..result]) <= room)
+
+  var size = 0, width = 0, at_space: Int? = none, at_dash: Int? = none
+  for piece in pieces {
+    if piece.text == " " and size > 0 { at_space = size }
+    width += piece.width
+    if width > room { return at_space else (at_dash else max(1, size)) }
+    size += 1
+    if piece.text is "-" | "‐" | "–" | "—" { at_dash = size }
+  }
+
+  size
+}
