@@ -14,7 +14,10 @@ pub fn rows_of(name: Str, year: Str?, is_bold: Bool, room: Int) -> List<Row> {
   claim every row in result { row.width <= room }
 
   var pieces = List<Piece>()
-  for sign in unicode.graphemes(name) { pieces.push(piece_of(sign, is_bold)) }
+  for word in name.split(' ') {
+    if not pieces.is_empty() { pieces.push(piece_of(" ", is_bold)) }
+    for sign in unicode.graphemes(word) { pieces.push(piece_of(sign, is_bold)) }
+  }
 
   if year is some(it) { pieces.extend([piece_of(" ", false), piece_of(it, false)]) }
 

@@ -6,6 +6,7 @@ fn set_out(name: Str, year: Str?) -> Text {
 }
 
 test set_out {
+  "aaaaaaa \u{301}aaaa", none   => "aaaaaaa/\u{301}aaaa"
   "aaaaaaaaaa", none            => "aaaaaaaaaa"
   "aaaaaaaaaa aaaaaaaaaa", none => "aaaaaaaaaa/aaaaaaaaaa"
   "aa aa aaaaaa a", none        => "aa aa/aaaaaa a"
