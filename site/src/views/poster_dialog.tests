@@ -134,8 +134,9 @@ test "the poster can be downloaded with any awkward character, in any field" {
   tab = open_tab("/#map={codec.base64_url(json.encode(design))}")
   wait(1s)
 
-  // It ends the four names, the line's route in the key, and the last stop's row of the index.
-  expect downloaded_svg(tab).split_text("🎂 Last<").list().size - 1 == 6
+  // It ends the four names and the line's route in the key. The index breaks it between two rows.
+  svg = downloaded_svg(tab)
+  expect ["🎂 Last<", "🎂<", ">Last<"].map(it => svg.split_text(it).list().size - 1) == [5, 1, 1]
 }
 
 test "a control character is a space in the preview, the print, the download and a stop's name" {
