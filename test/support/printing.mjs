@@ -96,7 +96,12 @@ async function findPoster(png) {
   const { data, width } = pen.getImageData(0, 0, picture.width, picture.height)
   const pixels = new Uint32Array(data.buffer), ink = 0xff40231b
   const corner = pixels.indexOf(ink)
-  if (corner < 0) return false
+
+  // The viewer opens at another zoom, and only then fits the sheet to its dark gray window.
+  const isSheet = (x, y) => data[4 * (y * width + x) + 2] > 0x30
+  const [middle, bottom] = [width / 2, picture.height - 1]
+  const isFitted = !isSheet(middle, bottom) && (isSheet(middle, bottom - 20) || isSheet(30, 20))
+  if (corner < 0 || !isFitted) return false
   const [left, top] = [corner % width, Math.floor(corner / width)]
   window.printed = { pen, left, top, width: pixels.lastIndexOf(ink, (top + 1) * width) + 1 - corner }
   return true
@@ -155,7 +160,8 @@ function isWhole() {
 }
 
 export async function checkSheet(what, tab, pdf) {
-  check(`${what}: sheets`, pdf.toString("latin1").match(/\/Type \/Page\b/g).length, 1)
+  const sheets = pdf.toString("latin1").match(/\/Type \/Page\b/g).length
+  if (sheets !== 1) return check(`${what}: sheets`, sheets, 1)
   await view(tab, pdf, 700)
   check(`${what}: whole and in proportion`, await tab.run(isWhole), true)
 }
