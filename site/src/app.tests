@@ -1,7 +1,7 @@
 import test_tabs { BrowserTab, css, wait }
-import ./reading {
-  drawn_station, expect_drawn, maya_lines, open_crossroads, open_studio, type_stops,
-}
+import ./testing/acting { type_stops }
+import ./testing/opening { maya_lines, open_crossroads, open_studio }
+import ./testing/reading { drawn_station, expect_drawn }
 
 with test_tabs
 

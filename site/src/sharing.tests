@@ -1,9 +1,10 @@
 import test_tabs { BrowserTab, becomes_true, css, open_blank_tab, open_tab, wait }
-import ./reading {
-  drag_name, drawn_network, drawn_track, expect_name_at, name_middle, open_studio, open_three_homes,
-  site_of, years_under,
-}
 import ./samples
+import ./testing/acting { drag_name }
+import ./testing/opening { open_studio, open_three_homes }
+import ./testing/reading {
+  drawn_network, drawn_track, expect_name_at, name_middle, site_of, years_under,
+}
 
 with test_tabs
 

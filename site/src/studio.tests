@@ -1,6 +1,8 @@
 import codec
 import test_tabs { BrowserTab, css, wait }
-import ./reading { drawn_track, expect_drawn, maya_lines, open_studio, type_stops }
+import ./testing/acting { type_stops }
+import ./testing/opening { maya_lines, open_studio }
+import ./testing/reading { drawn_track, expect_drawn }
 
 with test_tabs
 

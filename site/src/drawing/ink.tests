@@ -10,24 +10,8 @@ import ./paths
 import ./stretches { clearance, platform_reach }
 import ../design { Design, Line }
 import ../layout/dials { Dials }
-import ../reading { drawn_marker }
 import ../rules/grid { Bounds, Point }
-
-pub data Place { x: F64, y: F64 }
-
-pub fn Place.part_way(self, to: Place, share: F64) -> Place {
-  Place { x: @x + (to.x - @x) * share, y: @y + (to.y - @y) * share }
-}
-
-pub fn Place.distance(self, to: Place) -> F64 { (to.x - @x).hypot(to.y - @y) }
-
-fn place_of(word: Str) -> Place {
-  (x, y) = word.trim_chars(ascii_set("MLQ")).cut(',')
-  Place {
-    x: x.to_float() else panic("no x in {word}"),
-    y: y?.to_float() else panic("no y in {word}"),
-  }
-}
+import ../testing/reading { Place, corners_of, drawn_marker, number_of, path_of, place_of }
 
 // The path as short straight pieces. Those that aren't part of a curve have to be at a fair angle.
 pub fn flattened(path: Str) -> List<Place> {
@@ -114,24 +98,16 @@ pub fn Picture.read(tab: BrowserTab, svg: Str) -> Picture {
   var blots = List<Blot>(), tracks = List<Text>()
   for i, name in tab.texts(css("{svg} .name")) {
     station = if svg == "#map" { "#station-{i} .marker" } else { ":nth-child({i + 1} of .marker)" }
-    (corners, radius) = drawn_marker(tab, "{svg} {station}")
-    box = corners.map(it => Place { x: it.x, y: it.y })
-    blots.push(Blot { name, box, radius: radius + width_of(tab, "{svg} {station}") / 2.0 })
+    (box, radius) = drawn_marker(tab, "{svg} {station}")
+    rim = number_of(tab, "{svg} {station}", "stroke-width")
+    blots.push(Blot { name, box, radius: radius + rim / 2.0 })
   }
 
   for line in 1..=tab.count(css("{svg} .track")) {
     tracks.push(path_of(tab, "{svg} .track:nth-child({line})"))
   }
 
-  Picture { tracks, width: width_of(tab, "{svg} g:has(> .track)"), blots }
-}
-
-fn path_of(tab: BrowserTab, selector: Str) -> Text {
-  tab.attribute(css(selector), "d") else panic("{selector} has no path")
-}
-
-fn width_of(tab: BrowserTab, selector: Str) -> F64 {
-  tab.attribute(css(selector), "stroke-width")?.to_float() else panic("{selector} has no width")
+  Picture { tracks, width: number_of(tab, "{svg} g:has(> .track)", "stroke-width"), blots }
 }
 
 // The stops are named by numbers, and `pins` has the column and row of some of them.
@@ -155,10 +131,7 @@ data Piece { from: Place, to: Place }
 // These leave out the sidestep at a sharp bend, where a line crosses its bundle to another lane. No
 // bundle is over 216 wide.
 fn pieces_of(path: Str) -> List<Piece> {
-  words = path.words().list()
-  corners = (
-    [words[0]] + words.filter(word => word.starts_with("Q")) + [words[words.size - 1]]
-  ).map(word => place_of(word))
+  corners = corners_of(path)
   List
     .filled_by(corners.size - 1, i => Piece { from: corners[i], to: corners[i + 1] })
     .filter(it => max((it.to.x - it.from.x).abs(), (it.to.y - it.from.y).abs()) > 216.0)

@@ -5,11 +5,12 @@ import random
 import sha256
 import ./chart { Chart }
 import ./paths
-import ./ink { Blot, Picture, Place, crowded_pins, flattened, tangle }
+import ./ink { Blot, Picture, crowded_pins, flattened, tangle }
 import ../design { Design, Line }
 import ../rules/grid { Point }
 import ../rules/name_places { Anchor, NamePlace, Wrap }
 import ../samples
+import ../testing/reading { Place }
 
 data Area { left: F64, top: F64, right: F64, bottom: F64 }
 

@@ -3,10 +3,12 @@ import json
 import test_tabs { css, open_tab, wait }
 import ../design { Design }
 import ../layout/dials { Dials }
-import ../reading { drag_name, drawn_marker, number_of, open_three_homes }
 import ../rules/grid { Point }
 import ../rules/name_places { NamePlace }
 import ../samples
+import ../testing/acting { drag_name }
+import ../testing/opening { open_three_homes }
+import ../testing/reading { drawn_marker, number_of }
 
 with test_tabs
 

@@ -1,5 +1,6 @@
 import test_tabs { css, wait }
-import ../reading { drawn_station, drawn_track, expect_drawn, maya_lines, open_studio }
+import ../testing/opening { maya_lines, open_studio }
+import ../testing/reading { drawn_station, drawn_track, expect_drawn }
 
 with test_tabs
 

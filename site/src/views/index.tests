@@ -1,5 +1,6 @@
 import test_tabs { css }
-import ../reading { open_crossroads, open_studio, type_stops }
+import ../testing/acting { type_stops }
+import ../testing/opening { open_crossroads, open_studio }
 
 with test_tabs
 

@@ -1,6 +1,8 @@
 // What becomes of the pins when stops are retyped, with the keys that a person would press.
 import test_tabs { BrowserTab, css, open_blank_tab, wait }
-import ../reading { drawn_track, lift, open_studio, site_of, type_stops }
+import ../testing/acting { lift, type_stops }
+import ../testing/opening { open_studio }
+import ../testing/reading { drawn_track, site_of }
 
 with test_tabs
 

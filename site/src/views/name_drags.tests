@@ -1,8 +1,9 @@
 // Moving names with a mouse or a finger.
 import test_tabs { BrowserTab, becomes_true, css, wait }
-import ../reading {
-  drag_name, drawn_network, expect_name_at, led_names, lift, lift_name, name_middle, number_of,
-  open_three_homes, site_of,
+import ../testing/acting { drag_name, lift, lift_name }
+import ../testing/opening { open_three_homes }
+import ../testing/reading {
+  drawn_network, expect_name_at, led_names, name_middle, number_of, site_of,
 }
 
 with test_tabs

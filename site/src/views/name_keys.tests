@@ -3,11 +3,11 @@ import codec
 import json
 import test_tabs { BrowserTab, css, open_tab, wait }
 import ../design { Design }
-import ../reading {
-  drawn_network, drawn_station, led_names, name_middle, number_of, open_three_homes, type_stops,
-}
 import ../rules/grid { Point }
 import ../samples
+import ../testing/acting { type_stops }
+import ../testing/opening { open_three_homes }
+import ../testing/reading { drawn_network, drawn_station, led_names, name_middle, number_of }
 
 with test_tabs
 

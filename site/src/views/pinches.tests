@@ -1,7 +1,7 @@
 // Pinching, on a phone's screen.
 import random { Rng }
 import test_tabs { BrowserTab, css, open_blank_tab, wait }
-import ../reading { Place, name_middle, number_of, site_of }
+import ../testing/reading { Place, name_middle, site_of }
 
 with test_tabs
 

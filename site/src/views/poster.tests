@@ -4,8 +4,9 @@ import json
 import random
 import test_tabs { BrowserTab, becomes_true, css, open_tab, wait }
 import ../design { Design }
-import ../reading { number_of, open_homes }
 import ../samples
+import ../testing/opening { open_homes }
+import ../testing/reading { number_of }
 
 with test_tabs
 

@@ -2,7 +2,8 @@ import codec
 import json
 import test_tabs { BrowserTab, becomes_true, css, open_tab, wait }
 import ../design { Design, Line }
-import ../reading { open_crossroads, open_studio, type_stops }
+import ../testing/acting { type_stops }
+import ../testing/opening { open_crossroads, open_studio }
 
 with test_tabs
 

@@ -1,7 +1,7 @@
 import test_tabs { BrowserTab, css, wait }
-import ../reading {
-  drawn_track, expect_drawn, lift, maya_lines, open_crossroads, open_studio, site_of, type_stops,
-}
+import ../testing/acting { lift, type_stops }
+import ../testing/opening { maya_lines, open_crossroads, open_studio }
+import ../testing/reading { drawn_track, expect_drawn, site_of }
 
 with test_tabs
 

@@ -4,9 +4,9 @@ import test_tabs { BrowserTab, css, open_tab, wait }
 import ../design { Design }
 import ../drawing/chart { Chart }
 import ../drawing/legibility { busy_life, crowded_design }
-import ../reading { open_crossroads, open_studio }
 import ../rules/grid { Point }
 import ../samples
+import ../testing/opening { open_crossroads, open_studio }
 
 with test_tabs
 

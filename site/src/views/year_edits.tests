@@ -3,12 +3,11 @@ import codec
 import json
 import test_tabs { BrowserTab, css, open_tab, wait }
 import ../design { Design }
-import ../reading {
-  drag_name, drawn_network, drawn_station, expect_name_at, name_middle, open_studio,
-  open_three_homes, years_under,
-}
 import ../rules/grid { Point }
 import ../samples
+import ../testing/acting { drag_name }
+import ../testing/opening { open_studio, open_three_homes }
+import ../testing/reading { drawn_network, drawn_station, expect_name_at, name_middle, years_under }
 
 with test_tabs
 

@@ -1,8 +1,8 @@
 // Years, as they're typed and shown.
 import test_tabs { BrowserTab, css, wait }
-import ../reading {
-  expect_drawn, expect_name_at, name_middle, number_of, open_homes, type_stops, years_under,
-}
+import ../testing/acting { type_stops }
+import ../testing/opening { open_homes }
+import ../testing/reading { expect_drawn, expect_name_at, name_middle, number_of, years_under }
 
 with test_tabs
 

@@ -1,0 +1,69 @@
+// The ways that a page test opens a map, and the maps that several of them use.
+import test_tabs { BrowserTab, open_blank_tab, open_tab, wait }
+import ./acting { type_stops }
+
+pub fn open_studio() -> BrowserTab {
+  tab = open_tab("/")
+  wait(1s)
+  tab
+}
+
+// The lines of the sample that the studio opens on.
+pub const maya_lines: List<Text> = [
+  "Day One, Elm Road, Nan’s Attic, Leeds, The Damp Flat, London, Lisbon, Hackney, Number 42",
+  "Paper Round, Chip Shop, Leeds, The Damp Flat, London, The Startup, Burnout, Freelance, Own Studio",
+  "Recorder, Elm Road, Choir, The Band, Glastonbury, Met Sam, Karaoke, Lullabies",
+  "First Crush, The Band, The Damp Flat, London, Met Sam, Lisbon, Hackney, I Do, Baby Ida, Lullabies",
+  "Brownie Camp, Interrail, Glastonbury, Lost in Peru, Lisbon, Surf School, Marathon",
+]
+
+// A map whose one line is Homes.
+pub fn open_homes(stops: Str) -> BrowserTab {
+  tab = open_blank_tab()
+  tab.store(:local, "design", `{"lines": [{"name": "Homes", "ink": "red", "stops": ""}]}`)
+  tab.visit("/")
+  tab.set_frame_rate(4)
+  type_stops(tab, stops)
+  tab
+}
+
+// A map whose stations are in known places, two steps to a column or a row.
+//
+//             École
+//     Attic    Hub     bus     Pier     .     Zoo
+//               .
+//              Eden
+pub fn open_crossroads() -> BrowserTab {
+  places = [
+    ("attic", -2, 0), ("hub", 0, 0), ("bus", 2, 0), ("pier", 4, 0), ("zoo", 8, 0), ("école", 0, -2),
+    ("eden", 0, 4),
+  ]
+  spots = places.map(((key, x, y)) => "\{\"key\": \"{key}\", \"point\": \{\"x\": {x}, \"y\": {y}}}")
+  lines = [
+    `{"name": "Homes", "ink": "red", "stops": "Attic\nHub\nbus\nPier\nZoo"}`,
+    `{"name": "Unused", "ink": "green", "stops": ""}`,
+    `{"name": "Jobs", "ink": "blue", "stops": "École\nhub\nEden"}`,
+  ]
+  tab = open_tab("/")
+  tab.store(
+    :local,
+    "design",
+    "\{\"is_settled\": true, \"lines\": [{lines.join(",")}], \"spots\": [{spots.join(",")}]}",
+  )
+  wait(1s)
+  tab
+}
+
+// Leeds, York and Bath are pinned in a row, at 0, 1 and 3 blocks across.
+pub fn open_three_homes() -> BrowserTab {
+  spots = [("leeds", 0), ("york", 2), ("bath", 6)].map(
+    ((key, x)) => "\{\"key\": \"{key}\", \"point\": \{\"x\": {x}, \"y\": 0}, \"is_pinned\": true}"
+  )
+  line = `{"name": "Homes", "ink": "red", "stops": "Leeds\nYork\nBath"}`
+  tab = open_blank_tab()
+  tab.store(:local, "design", "\{\"lines\": [{line}], \"spots\": [{spots.join(",")}]}")
+  tab.visit("/")
+  tab.set_frame_rate(4)
+  wait(1s)
+  tab
+}
