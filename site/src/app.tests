@@ -1,5 +1,5 @@
 import test_tabs { BrowserTab, css, wait }
-import ./testing/acting { type_stops }
+import ./testing/acting { stops_field, type_stops }
 import ./testing/opening { maya_lines, open_crossroads, open_studio }
 import ./testing/reading { drawn_station, expect_drawn }
 
@@ -35,7 +35,7 @@ test "another line's stop can be picked from a list" {
   type_stops(tab, "Day One, ")
   tab.type("Add a stop from another line", "glas")
   tab.press("enter")
-  expect tab.value("Stops, one on each row") == "Day One\nGlastonbury"
+  expect tab.value(stops_field) == "Day One\nGlastonbury"
 }
 
 test "pointing at a line's heading dims the others" {
@@ -64,7 +64,7 @@ test "the page fits a phone, even with a very long name" {
   set_time_limit(120s)
   tab = open_studio()
   tab.resize(360, 740)
-  tab.paste("Stops, one on each row", "\n" + "Llanfair".repeat(12))
+  tab.paste(stops_field, "\n" + "Llanfair".repeat(12))
   wait(1s)
   expect not tab.overflows_horizontally(css("html"))
 }

@@ -1,26 +1,21 @@
-import test_tabs { BrowserTab, becomes_true, css, open_blank_tab, open_tab, wait }
+import test_tabs { BrowserTab, css, open_blank_tab, open_tab, wait }
 import ./samples
-import ./testing/acting { drag_name }
-import ./testing/opening { open_studio, open_three_homes }
+import ./testing/acting {
+  copy_link_in, downloaded_svg, drag_name, press, spell, spell_slowly, stops_field,
+}
+import ./testing/opening { link_to, open_design, open_link, open_studio, open_three_homes }
 import ./testing/reading {
   drawn_network, drawn_track, expect_name_at, name_middle, site_of, years_under,
 }
 
 with test_tabs
 
-fn link_from(tab: BrowserTab) -> Text {
-  tab.click("Copy link")
-  copied = tab.copied() else panic("a link was copied")
-  "/#{copied.cut('#').1 else ""}"
-}
-
 test "a link opens the very same map in another browser, and only once" {
   mine = open_studio()
   mine.type("Title", "Für Zoë 🎂")
   mine.press_in("Leeds", "down")
   wait(1s)
-  theirs = open_tab(link_from(mine), browser: "friend")
-  wait(1s)
+  theirs = open_link(copy_link_in(mine), browser: "friend")
   expect theirs.value("Title") == "Für Zoë 🎂" and theirs.count(css(".pin")) == 1
   for line in 1..=5 { expect drawn_track(theirs, line) == drawn_track(mine, line) }
 
@@ -33,7 +28,7 @@ test "a link opens the very same map in another browser, and only once" {
 test "a link asks before it replaces someone's own map" {
   (answer, title) = each(("Keep mine", "Mine"), ("Open it", "The Maya Underground"))
   tab = open_studio()
-  link = link_from(tab)
+  link = copy_link_in(tab)
   tab.type("Title", "Mine")
   tab.visit(link)
   tab.click(answer)
@@ -42,7 +37,7 @@ test "a link asks before it replaces someone's own map" {
 
 test "a link that's cut short says so" {
   tab = open_studio()
-  tab.visit(link_from(tab)[..200])
+  tab.visit(copy_link_in(tab)[..200])
   expect tab.is_visible("That link is damaged, or has been cut short.")
 }
 
@@ -57,7 +52,7 @@ test "an older map opens with its pins, from storage or from a link" {
   tab = open_blank_tab()
   is_link = each(false, true)
   if not is_link { tab.store(:local, "design", older_map) }
-  tab.visit(if is_link { "/#map={codec.base64_url(older_map)}" } else { "/" })
+  tab.visit(if is_link { link_to(older_map) } else { "/" })
   wait(1s)
   expect tab.count(css(".pin")) == 1 and tab.count(css("[aria-label=\"Class of ‘99\"] .pin")) == 1
   expect site_of(tab, "Class of ‘99") == (-1, -2) and site_of(tab, "York") == (0, -1)
@@ -65,8 +60,7 @@ test "an older map opens with its pins, from storage or from a link" {
 
 test "a link that pins two stations to one place opens with only the first one pinned" {
   clashing = older_map.replace(`"x":0,"y":-2},"is_pinned":false`, `"x":-2,"y":-4},"is_pinned":true`)
-  tab = open_tab("/#map={codec.base64_url(clashing)}")
-  wait(1s)
+  tab = open_link(link_to(clashing))
   expect clashing != older_map and tab.count(css(".pin")) == 1
   expect site_of(tab, "Class of ‘99") == (-1, -2) and site_of(tab, "York") == (0, -2)
 }
@@ -76,21 +70,15 @@ fn inside(link: Str) -> Text {
   bytes.utf8_lossy()
 }
 
-fn press(tab: BrowserTab, keys: Str) {
-  for key in keys.words() { tab.press_in("Stops, one on each row", key) }
-}
-
 fn open_courtship() -> BrowserTab {
   love = samples.line("Love", :pink, "School Disco, Dating Sam, Wedding")
   design = Design { lines: [love, samples.line("Work", :blue, "Shop, Wedding")] }
-  tab = open_tab("/#map={codec.base64_url(json.encode(design))}")
-  wait(1s)
-  tab
+  open_design(design)
 }
 
 fn add_dating_sam(tab: BrowserTab) {
   press(tab, "ctrl+end enter")
-  tab.paste("Stops, one on each row", "Dating Sam")
+  tab.paste(stops_field, "Dating Sam")
   wait(1s)
   expect tab.is_visible("4 stations")
 }
@@ -103,11 +91,10 @@ test "a pinned stop that's deleted isn't in the link, and its pin still waits at
   site = site_of(mine, "Dating Sam")
   press(mine, "ctrl+home down shift+down delete")
   wait(each(0s, 1s))
-  link = link_from(mine)
+  link = copy_link_in(mine)
   expect inside(link).contains("School Disco") and not inside(link).lower_ascii().contains("sam")
 
-  theirs = open_tab(link, browser: "friend")
-  wait(1s)
+  theirs = open_link(link, browser: "friend")
   expect theirs.texts(css(".index .stop")) == ["School Disco", "Shop", "Wedding"]
   for line in 1..=2 { expect drawn_track(theirs, line) == drawn_track(mine, line) }
 
@@ -129,9 +116,9 @@ type Removal = rows | renamed | merged | whole_line
 // Takes Dating Sam off the map.
 fn Removal.make(self, tab: BrowserTab) {
   match self {
-    :rows => tab.type("Stops, one on each row", "Wedding")
-    :renamed => tab.type("Stops, one on each row", "School Disco\nGap Year\nWedding")
-    :merged => tab.type("Stops, one on each row", "School Disco\nShop\nWedding")
+    :rows => tab.type(stops_field, "Wedding")
+    :renamed => tab.type(stops_field, "School Disco\nGap Year\nWedding")
+    :merged => tab.type(stops_field, "School Disco\nShop\nWedding")
     :whole_line => tab.click("Remove this line")
   }
 }
@@ -163,9 +150,8 @@ test "however a stop goes, and however soon the link is copied, it holds the map
   wait(1s)
   each(Removal.all).make(mine)
   wait(each(0s, 1s))
-  link = link_from(mine)
-  theirs = open_tab(link, browser: "friend")
-  wait(1s)
+  link = copy_link_in(mine)
+  theirs = open_link(link, browser: "friend")
   expect picture(theirs) == picture(mine)
 
   // Wherever a name might hide in the link, it's there just if it's on the map.
@@ -185,11 +171,10 @@ test "however a stop goes, and however soon the link is copied, it holds the map
 
 test "an older link still brings its waiting pin, even to a map that's otherwise the same" {
   waiting = older_map.replace(`Class of ‘99\nYork`, "York")
-  tab = open_tab("/#map={codec.base64_url(waiting.replace("true},", "false},"))}")
-  wait(1s)
-  tab.visit("/#map={codec.base64_url(waiting)}")
+  tab = open_link(link_to(waiting.replace("true},", "false},")))
+  tab.visit(link_to(waiting))
   tab.click("Open it")
-  tab.paste("Stops, one on each row", "\nClass of '99")
+  tab.paste(stops_field, "\nClass of '99")
   wait(1s)
   expect tab.count(css(".pin")) == 1 and site_of(tab, "Class of '99") == (-1, -2)
 }
@@ -206,7 +191,7 @@ test "an older map's stations that differ only in their quotes open as one, on t
   tab = open_blank_tab()
   is_link = each(false, true)
   if not is_link { tab.store(:local, "design", older_sheds) }
-  tab.visit(if is_link { "/#map={codec.base64_url(older_sheds)}" } else { "/" })
+  tab.visit(if is_link { link_to(older_sheds) } else { "/" })
   wait(1s)
   expect tab.texts(css(".figures li"))[..2] == ["3 stations", "1 interchange"]
   expect tab.texts(css(".index .interchange")) == [`"The Shed"`]
@@ -225,18 +210,14 @@ test "an unpinned name's place passes to its new spelling, and then waits at hom
   tab.press_in("York", "enter")
   drag_name(tab, "York", (1.0, 1.0))
   press(tab, "ctrl+home down shift+end")
-  for letter in "Old York".chars {
-    tab.press("{letter}")
-    wait(200ms)
-  }
-
+  spell_slowly(tab, "Old York")
   wait(1s)
   expect_name_at(tab, "Old York", (1.0, 1.0))
   expect tab.attribute("Old York", "aria-pressed") == "false"
 
   tab.type("Title", "Mine")
   press(tab, "ctrl+home down shift+down delete")
-  link = link_from(tab)
+  link = copy_link_in(tab)
   expect inside(link).contains("Leeds") and not inside(link).lower_ascii().contains("york")
   tab.visit(link)
   wait(1s)
@@ -245,8 +226,7 @@ test "an unpinned name's place passes to its new spelling, and then waits at hom
   tab.reload()
   wait(1s)
   press(tab, "ctrl+end enter")
-  for letter in "Old York".chars { tab.press("{letter}") }
-
+  spell(tab, "Old York")
   wait(1s)
   expect_a_block_below(tab, "Old York")
 }
@@ -299,8 +279,7 @@ test "a moved name, and every other, is in the same place wherever the map is sh
 
   tab.reload()
   wait(1s)
-  theirs = open_tab(link_from(tab), browser: "friend")
-  wait(1s)
+  theirs = open_link(copy_link_in(tab), browser: "friend")
   expect names_on(tab, "#map") == shown and names_on(theirs, "#map") == shown
 
   tab.click("Poster")
@@ -309,11 +288,7 @@ test "a moved name, and every other, is in the same place wherever the map is sh
   expect names_on(tab, "#poster") == shown and tab.is_visible(css("#poster .leader"))
   tab.set_printing(false)
 
-  // The PNG is made from the SVG.
-  tab.click("Download SVG")
-  tab.click("Download PNG")
-  expect becomes_true(30s, () => tab.downloads().size == 2)
-  expect names_in(tab.downloads()[0].text()) == shown
+  expect names_in(downloaded_svg(tab)) == shown
 }
 
 test "a saved map or a link with a name nine blocks up opens with it put back" {
@@ -322,11 +297,7 @@ test "a saved map or a link with a name nine blocks up opens with it put back" {
   (up, is_kept) = each((1600, true), (7200, false))
   moved = json.encode(samples.maya())
     .replace(`"moved_names":{}`, `"moved_names":{"lisbon":{"offset":{"x":0,"y":-` + "{up}" + "}}}")
-  if each(false, true) {
-    tab.store(:local, "design", moved)
-  } else {
-    tab.visit("/#map={codec.base64_url(moved)}")
-  }
+  if each(false, true) { tab.store(:local, "design", moved) } else { tab.visit(link_to(moved)) }
 
   wait(1s)
   expect (name_middle(tab, "Lisbon") != home) == is_kept and tab.count(css(".station")) == 30
@@ -347,7 +318,7 @@ test "an older map's stop that has a year keeps its pin and its name's place" {
   tab = open_blank_tab()
   is_link = each(false, true)
   if not is_link { tab.store(:local, "design", older_year) }
-  tab.visit(if is_link { "/#map={codec.base64_url(older_year)}" } else { "/" })
+  tab.visit(if is_link { link_to(older_year) } else { "/" })
   for _ in 0..2 {
     wait(1s)
     expect tab.texts(css(".station:has(.pin) .name")) == ["York"]
@@ -372,7 +343,7 @@ test "an older map's stop that has an open year keeps its pin and its name's pla
   tab = open_blank_tab()
   is_link = each(false, true)
   if not is_link { tab.store(:local, "design", older_open_year) }
-  tab.visit(if is_link { "/#map={codec.base64_url(older_open_year)}" } else { "/" })
+  tab.visit(if is_link { link_to(older_open_year) } else { "/" })
   for _ in 0..2 {
     wait(1s)
     expect tab.texts(css(".station:has(.pin) .name")) == ["York"]
@@ -395,14 +366,13 @@ test "years move nothing in a sample, and are the same wherever the map is shown
   tab.click("Edit Work")
   for (keys, year) in [("ctrl+end up up end", " (2011)"), ("ctrl+end", " (2019-2024)")] {
     press(tab, keys)
-    for letter in year.chars { tab.press("{letter}") }
+    spell(tab, year)
   }
 
   wait(1s)
   expect drawn_network(tab) == network
   tab.reload()
-  theirs = open_tab(link_from(tab), browser: "friend")
-  wait(1s)
+  theirs = open_link(copy_link_in(tab), browser: "friend")
   dated = "Burnout, 2011, Own Studio, 2019–2024"
   for one in [tab, theirs] {
     expect dated_in(one, "#map") == dated and dated_in(one, ".index") == dated
@@ -417,11 +387,6 @@ test "years move nothing in a sample, and are the same wherever the map is shown
     expect tab.texts(css(".key-row text")).has("Paper Round to Own Studio")
   }
 
-  // The PNG is made from the SVG.
-  tab.click("Download SVG")
-  tab.click("Download PNG")
-  expect becomes_true(30s, () => tab.downloads().size == 2)
-  words =
-    tab.downloads()[0].text().split('<').list().map(tag => "{(tag.cut('>').1 else "").trim()}")
+  words = downloaded_svg(tab).split('<').list().map(tag => "{(tag.cut('>').1 else "").trim()}")
   expect words.filter(it => it.contains("201")) == ["2011", "2019–2024", "2011", "2019–2024"]
 }

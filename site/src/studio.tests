@@ -1,15 +1,12 @@
-import codec
 import test_tabs { BrowserTab, css, wait }
-import ./testing/acting { type_stops }
-import ./testing/opening { maya_lines, open_studio }
+import ./testing/acting { stops_field, type_stops }
+import ./testing/opening { link_to, maya_lines, open_from_scratch, open_studio }
 import ./testing/reading { drawn_track, expect_drawn }
 
 with test_tabs
 
 test "a map made from scratch is the same after a reload" {
-  tab = open_studio()
-  tab.click("New map")
-  tab.click("Start from scratch")
+  tab = open_from_scratch()
   wait(1s)
   expect tab.is_visible("No stations yet. Type a few stops, and the first line will open here.")
   expect tab.texts(css(".figures li"))
@@ -76,7 +73,7 @@ test "a look at a sample doesn't cost someone their own map" {
   wait(1s)
   tab.reload()
   wait(1s)
-  expect tab.value("Stops, one on each row") == "Cork\nOslo"
+  expect tab.value(stops_field) == "Cork\nOslo"
 }
 
 type Work =
@@ -113,7 +110,7 @@ fn Work.make(self, tab: BrowserTab) {
 // Tries the link, and then each item of the New map menu.
 fn ask_for_another_map(tab: BrowserTab, way: Int) {
   if way == 0 {
-    tab.visit("/#map={codec.base64_url(`{"title": "Theirs"}`)}")
+    tab.visit(link_to(`{"title": "Theirs"}`))
   } else {
     tab.click("New map")
     tab.click(tab.texts(css("[role=menuitem]"))[way - 1])

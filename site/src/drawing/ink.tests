@@ -1,9 +1,7 @@
 // Checks the brief's rules against the paths that go into the SVG, with their curves and their
 // width. It shares no geometry with the code that drew them.
-import codec
-import json
 import random { Rng }
-import test_tabs { BrowserTab, css, open_tab, wait }
+import test_tabs { BrowserTab, css, wait }
 import ./chart { Chart, bend_radius }
 import ./markers { Marker }
 import ./paths
@@ -11,6 +9,7 @@ import ./stretches { clearance, platform_reach }
 import ../design { Design, Line }
 import ../layout/dials { Dials }
 import ../rules/grid { Bounds, Point }
+import ../testing/opening { open_design }
 import ../testing/reading { Place, corners_of, drawn_marker, number_of, path_of, place_of }
 
 // The path as short straight pieces. Those that aren't part of a curve have to be at a fair angle.
@@ -288,8 +287,7 @@ test "the page and the poster show a generated map, through every dial and Regro
   set_time_limit(300s)
   var rng = random.new(each(1, 2, 3))
   (lines, pins) = (tangle(8, 14, edit rng), crowded_pins(5, edit rng))
-  tab = open_tab("/#map={codec.base64_url(json.encode(design_of(lines, pins, Dials {})))}")
-  wait(1s)
+  tab = open_design(design_of(lines, pins, Dials {}))
   for dial in ["Compact", "Straight", "Bundled"] {
     tab.type(dial, "{rng.between(0, 10)}")
     wait(1s)

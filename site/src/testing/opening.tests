@@ -1,9 +1,39 @@
 // The ways that a page test opens a map, and the maps that several of them use.
+import codec
+import json
 import test_tabs { BrowserTab, open_blank_tab, open_tab, wait }
 import ./acting { type_stops }
+import ../design { Design }
 
-pub fn open_studio() -> BrowserTab {
-  tab = open_tab("/")
+// Opens a tab, and waits for its map to grow.
+pub fn open_link(address: Str, browser: Str = "tab") -> BrowserTab {
+  tab = open_tab(address, browser: browser)
+  wait(1s)
+  tab
+}
+
+pub fn open_studio() -> BrowserTab { open_link("/") }
+
+pub fn open_from_scratch() -> BrowserTab {
+  tab = open_studio()
+  tab.click("New map")
+  tab.click("Start from scratch")
+  tab
+}
+
+// Here and below, `saved` is a design's JSON.
+pub fn link_to(saved: Str) -> Text { "/#map={codec.base64_url(saved)}" }
+
+pub fn open_design(design: Design, browser: Str = "tab") -> BrowserTab {
+  open_link(link_to(json.encode(design)), browser: browser)
+}
+
+// Opens the page in a browser that has this map in its storage. Fewer frames make the waits quick.
+pub fn open_saved(saved: Str) -> BrowserTab {
+  tab = open_blank_tab()
+  tab.store(:local, "design", saved)
+  tab.visit("/")
+  tab.set_frame_rate(4)
   wait(1s)
   tab
 }
@@ -19,10 +49,7 @@ pub const maya_lines: List<Text> = [
 
 // A map whose one line is Homes.
 pub fn open_homes(stops: Str) -> BrowserTab {
-  tab = open_blank_tab()
-  tab.store(:local, "design", `{"lines": [{"name": "Homes", "ink": "red", "stops": ""}]}`)
-  tab.visit("/")
-  tab.set_frame_rate(4)
+  tab = open_saved(`{"lines": [{"name": "Homes", "ink": "red", "stops": ""}]}`)
   type_stops(tab, stops)
   tab
 }
@@ -60,10 +87,5 @@ pub fn open_three_homes() -> BrowserTab {
     ((key, x)) => "\{\"key\": \"{key}\", \"point\": \{\"x\": {x}, \"y\": 0}, \"is_pinned\": true}"
   )
   line = `{"name": "Homes", "ink": "red", "stops": "Leeds\nYork\nBath"}`
-  tab = open_blank_tab()
-  tab.store(:local, "design", "\{\"lines\": [{line}], \"spots\": [{spots.join(",")}]}")
-  tab.visit("/")
-  tab.set_frame_rate(4)
-  wait(1s)
-  tab
+  open_saved("\{\"lines\": [{line}], \"spots\": [{spots.join(",")}]}")
 }

@@ -1,13 +1,11 @@
-import codec
-import json
-import test_tabs { css, open_tab, wait }
+import test_tabs { css }
 import ../design { Design }
 import ../layout/dials { Dials }
 import ../rules/grid { Point }
 import ../rules/name_places { NamePlace }
 import ../samples
 import ../testing/acting { drag_name }
-import ../testing/opening { open_three_homes }
+import ../testing/opening { open_design, open_three_homes }
 import ../testing/reading { drawn_marker, number_of }
 
 with test_tabs
@@ -17,8 +15,7 @@ test "each row of a name, and each year, fills the box that was measured for it,
   stops = "The Illicit Little Still (1111), Шишкин Щит (2020), القاهرة (1998-2003), 東京 🎸, WWW Wimbledon Common"
   design = Design { lines: [samples.line("", :red, stops), samples.line("", :blue, "Шишкин Щит")] }
   chart = Chart(design)
-  tab = open_tab("/#map={codec.base64_url(json.encode(design))}")
-  wait(1s)
+  tab = open_design(design)
   (map, sheet) = (tab.bounding_box(css("#map")), chart.sheet())
   scale = max(F64(sheet.width()) / map.width, F64(sheet.height()) / map.height)
   drawn = tab.bounding_boxes(css("#map tspan"))
@@ -49,8 +46,7 @@ test "a leader is thinner than the track, or dotted if the track is very thin" {
   }
 
   design.move_name("a", NamePlace { offset: Point(1200, 1200) })
-  tab = open_tab("/#map={codec.base64_url(json.encode(design))}")
-  wait(1s)
+  tab = open_design(design)
   track = number_of(tab, "g:has(> .track)", "stroke-width")
   expect (tab.attribute(css(".leader"), "stroke-dasharray") != "none") == is_dotted
   expect is_dotted or 2.0 * number_of(tab, ".leader", "stroke-width") <= track
@@ -81,8 +77,7 @@ test "a pin stands out from any marker, however wide its bundle" {
 
   design.pin("a", Point(0, 0))
   design.pin("b", each(Point(4, 0), Point(4, -4)))
-  tab = open_tab("/#map={codec.base64_url(json.encode(design))}")
-  wait(1s)
+  tab = open_design(design)
   for station in ["#station-0", "#station-1"] {
     (pin, core) =
       (tab.bounding_box(css("{station} .pin")), tab.bounding_box(css("{station} .marker")))

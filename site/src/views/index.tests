@@ -1,6 +1,6 @@
 import test_tabs { css }
 import ../testing/acting { type_stops }
-import ../testing/opening { open_crossroads, open_studio }
+import ../testing/opening { open_crossroads, open_from_scratch }
 
 with test_tabs
 
@@ -23,9 +23,7 @@ test "picking a stop finds it on the map" {
 }
 
 test "a name is one interchange, whatever its style of apostrophe" {
-  tab = open_studio()
-  tab.click("New map")
-  tab.click("Start from scratch")
+  tab = open_from_scratch()
   type_stops(tab, "Class of '99, Leeds")
   for stops in ["Class of ‘99, York", "CLASS OF ´99, Hull"] {
     tab.click("Add a line")
@@ -38,9 +36,7 @@ test "a name is one interchange, whatever its style of apostrophe" {
 }
 
 test "what can't be seen in a pasted name makes no second station, and no nameless one" {
-  tab = open_studio()
-  tab.click("New map")
-  tab.click("Start from scratch")
+  tab = open_from_scratch()
   type_stops(tab, "Leeds, \u{200e}, York")
   tab.click("Add a line")
   type_stops(tab, "Leeds\u{200b}, Hull, \u{200e}, \u{202a}York\u{202c}")
@@ -49,9 +45,7 @@ test "what can't be seen in a pasted name makes no second station, and no namele
 }
 
 test "letters with strokes and numbers are in their places, in the index and the other stops" {
-  tab = open_studio()
-  tab.click("New map")
-  tab.click("Start from scratch")
+  tab = open_from_scratch()
   type_stops(tab, "Zürich, Łódź, Flat 10, Ørsted, Leeds, Flat 9, École, Paris, Đà Nẵng")
   expected = "Đà Nẵng, École, Flat 9, Flat 10, Leeds, Łódź, Ørsted, Paris, Zürich"
   expect tab.texts(css(".index .stop")).join(", ") == expected
@@ -62,9 +56,7 @@ test "letters with strokes and numbers are in their places, in the index and the
 }
 
 test "a name is one interchange, whatever its style of quotes or dashes" {
-  tab = open_studio()
-  tab.click("New map")
-  tab.click("Start from scratch")
+  tab = open_from_scratch()
   type_stops(tab, `"The Shed", Stoke-on-Trent, Izmir`)
   tab.click("Add a line")
   type_stops(tab, "“The Shed”, Stoke–on—Trent, İzmir, The Shed")

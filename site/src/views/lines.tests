@@ -1,25 +1,10 @@
 // What becomes of the pins when stops are retyped, with the keys that a person would press.
-import test_tabs { BrowserTab, css, open_blank_tab, wait }
-import ../testing/acting { lift, type_stops }
-import ../testing/opening { open_studio }
+import test_tabs { BrowserTab, css, wait }
+import ../testing/acting { lift, press, spell_slowly, stops_field, type_stops }
+import ../testing/opening { open_saved, open_studio }
 import ../testing/reading { drawn_track, site_of }
 
 with test_tabs
-
-const field = "Stops, one on each row"
-
-// Presses keys in the list of stops. They're written as "ctrl+home down".
-fn press(tab: BrowserTab, keys: Str) {
-  for key in keys.words() { tab.press_in(field, key) }
-}
-
-// The pause is long enough for the map to redraw after each letter.
-fn spell(tab: BrowserTab, name: Str) {
-  for letter in name.chars {
-    tab.press("{letter}")
-    wait(200ms)
-  }
-}
 
 fn pin(tab: BrowserTab, name: Str) -> (Int, Int) {
   tab.press_in(name, "enter")
@@ -50,12 +35,12 @@ test "a stop that's rubbed out keeps its pin, and a new stop doesn't get it" {
   press(tab, "ctrl+home end {"backspace ".repeat(7)} delete")
   tab.click("Edit Work")
   press(tab, "ctrl+end enter")
-  spell(tab, "Director")
+  spell_slowly(tab, "Director")
   expect_pins(tab, [])
 
   tab.click("Edit Homes")
   press(tab, "ctrl+home enter up")
-  spell(tab, "Day One")
+  spell_slowly(tab, "Day One")
   expect_pins(tab, [("Day One", site)])
 }
 
@@ -66,7 +51,7 @@ test "a name that's rubbed out and retyped keeps its pin, however slowly" {
   press(tab, "ctrl+end {"backspace ".repeat(9)}")
   wait(5s)
   expect tab.is_visible("29 stations")
-  spell(tab, "Rose Cottage")
+  spell_slowly(tab, "Rose Cottage")
   expect_pins(tab, [("Rose Cottage", site)])
   tab.click("Regrow")
   expect_pins(tab, [("Rose Cottage", site)])
@@ -80,7 +65,7 @@ test "a name that spells another station's on the way disturbs nothing" {
   site = drag_two_down(tab, "Number 42")
   (london, homes) = (site_of(tab, "London"), drawn_track(tab, 1))
   press(tab, "ctrl+end shift+home")
-  spell(tab, "London Road")
+  spell_slowly(tab, "London Road")
   expect_pins(tab, [("London Road", site)])
   expect site_of(tab, "London") == london and drawn_track(tab, 1) == homes
 }
@@ -90,13 +75,13 @@ test "an interchange's pin passes to its new name when the last line is correcte
   tab = open_studio()
   site = pin(tab, "Hackney")
   press(tab, "ctrl+end up end")
-  spell(tab, " Wick")
+  spell_slowly(tab, " Wick")
   expect_pins(tab, [("Hackney", site)])
   expect tab.is_visible("31 stations")
 
   tab.click("Edit Love")
   press(tab, "ctrl+end up up up end")
-  spell(tab, " Wick")
+  spell_slowly(tab, " Wick")
   expect_pins(tab, [("Hackney Wick", site)])
   expect tab.is_visible("30 stations")
 }
@@ -108,7 +93,7 @@ test "a name that has a pin of its own keeps it" {
   site = pin(tab, "Karaoke")
   tab.click("Edit Adventures")
   press(tab, "ctrl+end shift+home")
-  spell(tab, "Karaoke")
+  spell_slowly(tab, "Karaoke")
   expect_pins(tab, [("Karaoke", site)])
   expect tab.is_visible("29 stations")
 }
@@ -121,7 +106,7 @@ test "a pin that's waiting isn't taken by a name that begins like its own" {
   press(tab, "ctrl+home down down shift+down ctrl+x")
   tab.click("Edit Adventures")
   press(tab, "ctrl+end enter")
-  spell(tab, "Choir Tour")
+  spell_slowly(tab, "Choir Tour")
   expect_pins(tab, [])
 
   tab.click("Edit Music")
@@ -130,12 +115,7 @@ test "a pin that's waiting isn't taken by a name that begins like its own" {
 }
 
 fn open_short_line(stops: Str = `Hull\nYork\nBath`) -> BrowserTab {
-  tab = open_blank_tab()
-  tab.store(:local, "design", `{"lines": [{"name": "", "ink": "red", "stops": "` + stops + `"}]}`)
-  tab.visit("/")
-  tab.set_frame_rate(4)
-  wait(1s)
-  tab
+  open_saved(`{"lines": [{"name": "", "ink": "red", "stops": "` + stops + `"}]}`)
 }
 
 test "a row that's removed when it's half rubbed out leaves its pin for the whole name" {
@@ -143,9 +123,9 @@ test "a row that's removed when it's half rubbed out leaves its pin for the whol
   tab = open_short_line()
   site = pin(tab, "Hull")
   press(tab, "ctrl+home end backspace backspace home shift+down delete ctrl+end enter")
-  spell(tab, "Hu")
+  spell_slowly(tab, "Hu")
   expect_pins(tab, [])
-  spell(tab, "ll")
+  spell_slowly(tab, "ll")
   expect_pins(tab, [("Hull", site)])
 }
 
@@ -167,7 +147,7 @@ test "any other change ends a run, so that the pin then waits for the corrected 
 
   wait(1s)
   press(tab, "ctrl+end shift+home backspace ctrl+home enter up")
-  spell(tab, "Baths")
+  spell_slowly(tab, "Baths")
   expect_pins(tab, [("Baths", site)])
 }
 
@@ -176,7 +156,7 @@ test "a new stop can be typed in front of a pinned one, before the Enter that pa
   tab = open_short_line()
   site = pin(tab, "Hull")
   press(tab, "ctrl+home")
-  spell(tab, "Ely")
+  spell_slowly(tab, "Ely")
   press(tab, "enter")
   expect_pins(tab, [("Hull", site)])
 }
@@ -187,7 +167,7 @@ test "a name that's typed over several rows doesn't take the pin of its first le
   type_stops(tab, "B, York")
   site = pin(tab, "B")
   press(tab, "ctrl+a")
-  spell(tab, "Bath")
+  spell_slowly(tab, "Bath")
   expect_pins(tab, [])
   press(tab, "enter B")
   expect_pins(tab, [("B", site)])
@@ -198,12 +178,12 @@ test "a name that's corrected, cut at once and pasted lower down keeps its pin" 
   tab = open_short_line(stops: `Leeds\nNumber 42\nYork\nBath`)
   site = drag_two_down(tab, "Number 42")
   press(tab, "ctrl+home down shift+end")
-  spell(tab, "Rose Cottage")
+  spell_slowly(tab, "Rose Cottage")
   press(tab, "home {each("shift+down", "shift+end")} ctrl+x ctrl+end enter ctrl+v")
   expect_pins(tab, [("Rose Cottage", site)])
 
   press(tab, "ctrl+end enter")
-  spell(tab, "Number 42")
+  spell_slowly(tab, "Number 42")
   expect_pins(tab, [("Rose Cottage", site)])
   expect tab.is_visible("5 stations")
 }
@@ -230,12 +210,12 @@ test "whatever is cut with a corrected name, its pin waits for that name and not
   set_time_limit(120s)
   (tab, site) = open_correction()
   press(tab, "{each(Selection.all).keys} ctrl+x")
-  expect not tab.value(field).contains("Y")
+  expect not tab.value(stops_field).contains("Y")
   press(tab, "ctrl+end enter")
-  tab.paste(field, "York")
+  tab.paste(stops_field, "York")
   expect_pins(tab, [])
   press(tab, "enter")
-  tab.paste(field, "Yorks")
+  tab.paste(stops_field, "Yorks")
   expect_pins(tab, [("Yorks", site)])
 }
 
@@ -243,10 +223,10 @@ test "whatever is deleted with a corrected name, its pin waits for the old one" 
   set_time_limit(120s)
   (tab, site) = open_correction()
   press(tab, "{each(Selection.all).keys} delete ctrl+end enter")
-  tab.paste(field, "Yorks")
+  tab.paste(stops_field, "Yorks")
   expect_pins(tab, [])
   press(tab, "enter")
-  tab.paste(field, "York")
+  tab.paste(stops_field, "York")
   expect_pins(tab, [("York", site)])
 }
 
@@ -255,7 +235,7 @@ test "copying a name, or cutting only some of it, doesn't end the run" {
   (tab, site) = open_correction()
   press(tab, each("shift+home ctrl+c", "shift+left shift+left ctrl+x", "ctrl+x"))
   press(tab, "end shift+home backspace ctrl+end enter")
-  tab.paste(field, "York")
+  tab.paste(stops_field, "York")
   expect_pins(tab, [("York", site)])
 }
 
@@ -266,11 +246,11 @@ test "a corrected name that's dragged to another row keeps its pin" {
   press(tab, "ctrl+home down end s shift+home")
 
   // The rows are 24 pixels apart, and the last is blank.
-  tab.point_at(field, 50.0, 37.0)
+  tab.point_at(stops_field, 50.0, 37.0)
   tab.pointer_down()
-  for y in [49.0, 61.0, 85.0] { tab.point_at(field, 50.0, y) }
+  for y in [49.0, 61.0, 85.0] { tab.point_at(stops_field, 50.0, y) }
 
   tab.pointer_up()
-  expect tab.value(field) == "Hull\nBath\nYorks"
+  expect tab.value(stops_field) == "Hull\nBath\nYorks"
   expect_pins(tab, [("Yorks", site)])
 }

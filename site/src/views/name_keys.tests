@@ -1,12 +1,10 @@
 // Moving names with the keys, and putting them back.
-import codec
-import json
-import test_tabs { BrowserTab, css, open_tab, wait }
+import test_tabs { BrowserTab, css, wait }
 import ../design { Design }
 import ../rules/grid { Point }
 import ../samples
 import ../testing/acting { type_stops }
-import ../testing/opening { open_three_homes }
+import ../testing/opening { open_design, open_three_homes }
 import ../testing/reading { drawn_network, drawn_station, led_names, name_middle, number_of }
 
 with test_tabs
@@ -78,8 +76,7 @@ test "moving a name moves no station, even on a map that runs over the edge" {
   stops = List.filled_by(12, i => "Stop {i}")
   var design = Design { lines: [samples.line("", :red, stops.join("\n"))] }
   design.pin("stop 5", Point(100, 100))
-  tab = open_tab("/#map={codec.base64_url(json.encode(design))}")
-  wait(1s)
+  tab = open_design(design)
   expect stops.any(stop => max(drawn_station(tab, stop).x, drawn_station(tab, stop).y) > 40_400.0)
   network = drawn_network(tab)
   for _ in 0..3 {

@@ -1,11 +1,10 @@
 // The poster's index, as Chromium lays it out.
-import codec
-import json
 import random
-import test_tabs { BrowserTab, becomes_true, css, open_tab, wait }
+import test_tabs { BrowserTab, css }
 import ../design { Design }
 import ../samples
-import ../testing/opening { open_homes }
+import ../testing/acting { downloaded_svg }
+import ../testing/opening { open_design, open_homes }
 import ../testing/reading { number_of }
 
 with test_tabs
@@ -56,12 +55,7 @@ test "a long entry goes on further rows, in the preview, the print and the downl
   expect legible_entries(tab) == previewed
   tab.set_printing(false)
 
-  // The PNG is made from the SVG.
-  tab.click("Download SVG")
-  tab.click("Download PNG")
-  expect becomes_true(30s, () => tab.downloads().size == 2)
-  svg = tab.downloads()[0].text()
-  index = svg.cut_text("Index of stops").1 else panic("the poster has an index")
+  index = downloaded_svg(tab).cut_text("Index of stops").1 else panic("the poster has an index")
   rows = index.split_text("<text ")
     .list()
     .filter(text => text.cut('>').0.contains(`font-size="160"`))
@@ -99,8 +93,7 @@ test "whatever its name, years and lines, an entry is whole, full size and touch
     all_years.extend(own)
   }
 
-  tab = open_tab("/#map={codec.base64_url(json.encode(design))}")
-  wait(1s)
+  tab = open_design(design)
   tab.click("Poster")
   expect legible_entries(tab).map(rows => without_spaces(rows.join(""))) == expected
   expect tab.texts(css(".index-row .years")).join(", ") == all_years.join(", ")

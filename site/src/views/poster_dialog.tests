@@ -1,9 +1,7 @@
-import codec
-import json
-import test_tabs { BrowserTab, becomes_true, css, open_tab, wait }
+import test_tabs { BrowserTab, becomes_true, css, wait }
 import ../design { Design, Line }
-import ../testing/acting { type_stops }
-import ../testing/opening { open_crossroads, open_studio }
+import ../testing/acting { download_both, downloaded_svg, stops_field, type_stops }
+import ../testing/opening { open_crossroads, open_design, open_from_scratch }
 
 with test_tabs
 
@@ -20,9 +18,7 @@ test "the poster has the same track as the map, with a key and an index" {
 
 test "there's no poster of an empty map, and the key describes a loop or a lone stop" {
   (stops, ends) = each(("Cork", "Cork only"), ("Cork, Oslo, Rome, Cork", "Cork and back"))
-  tab = open_studio()
-  tab.click("New map")
-  tab.click("Start from scratch")
+  tab = open_from_scratch()
   wait(1s)
   expect tab.is_disabled("Poster")
   type_stops(tab, stops)
@@ -36,10 +32,7 @@ test "the poster downloads as an SVG that stands alone, and as a PNG" {
   tab.type("Title", "Al & <Bo>")
   wait(1s)
   tab.click("Poster")
-  tab.click("Download SVG")
-  tab.click("Download PNG")
-  expect becomes_true(30s, () => tab.downloads().size == 2)
-  [svg, png] = tab.downloads() else panic("there are two")
+  (svg, png) = download_both(tab)
   expect svg.name == "Al & <Bo>.svg" and svg.text().contains(">Al &amp; &lt;Bo&gt;<")
   expect svg.text().contains(`xmlns="http://www.w3.org/2000/svg"`)
   expect png.body[1..4] == "PNG".bytes and png.body.be32(16) == 3500
@@ -48,7 +41,7 @@ test "the poster downloads as an SVG that stands alone, and as a PNG" {
 test "a poster that's downloaded at the first chance has the stop that was just typed" {
   set_time_limit(120s)
   tab = open_crossroads()
-  tab.type("Stops, one on each row", "Attic\nHub\nWedding")
+  tab.type(stops_field, "Attic\nHub\nWedding")
   tab.click("Poster")
   expect becomes_true(30s, () => not tab.is_disabled("Download SVG"))
   tab.click("Download SVG")
@@ -59,7 +52,7 @@ type Change = stop | line_name | ink | removed_line | pin | dial | regrow | undo
 
 fn Change.make(self, tab: BrowserTab) {
   match self {
-    :stop => tab.type("Stops, one on each row", "Attic\nHub\nWedding")
+    :stop => tab.type(stops_field, "Attic\nHub\nWedding")
     :line_name => tab.type("Line name", "Houses")
     :ink => tab.click("Teal")
     :removed_line => tab.click("Remove this line")
@@ -105,21 +98,13 @@ test "after any change, the only poster that can be seen, saved or printed is th
   expect shown.size == 1 and shown_poster(tab) is not none
 }
 
-// The PNG is made by the browser from the SVG, so it's only there if the browser can read that.
-fn downloaded_svg(tab: BrowserTab) -> Text {
-  tab.click("Poster")
-  tab.click("Download SVG")
-  tab.click("Download PNG")
-  expect becomes_true(30s, () => tab.downloads().size == 2)
-  tab.downloads()[0].text()
-}
-
 // Word processors and slides use a vertical tab for a line break within a paragraph.
 test "a dedication that's pasted with a soft line break can be downloaded" {
   set_time_limit(120s)
   tab = open_crossroads()
   tab.paste("Dedication", "Happy\u{b}birthday")
   wait(1s)
+  tab.click("Poster")
   expect downloaded_svg(tab).contains(">Happy birthday<")
 }
 
@@ -132,8 +117,8 @@ test "the poster can be downloaded with any awkward character, in any field" {
   words.add("🎂 Last")
   line = Line { name: words, ink: :red, stops: words }
   design = Design { title: words, subtitle: words, river: words, lines: [line] }
-  tab = open_tab("/#map={codec.base64_url(json.encode(design))}")
-  wait(1s)
+  tab = open_design(design)
+  tab.click("Poster")
 
   // It ends the four names and the line's route in the key. The index breaks it between two rows.
   svg = downloaded_svg(tab)
@@ -147,12 +132,12 @@ test "a control character is a space in the preview, the print, the download and
     Line { name: "Work", ink: :blue, stops: "New York\nBank" },
   ]
   design = Design { title: "The Tom\u{b}Line", lines }
-  tab = open_tab("/#map={codec.base64_url(json.encode(design))}")
-  wait(1s)
+  tab = open_design(design)
   expect tab.texts(css(".index .stop")) == ["Bank", "Leeds", "New York"]
   expect tab.texts(css(".index .interchange")) == ["New York"]
   expect tab.count(css("#map [aria-label='New York']")) == 1
 
+  tab.click("Poster")
   expect downloaded_svg(tab).contains(">The Tom Line<")
   expect tab.downloads().map(file => file.name) == ["The Tom Line.svg", "The Tom Line.png"]
   tab.set_printing(each(false, true))
@@ -170,8 +155,7 @@ fn shown_with(gaps: [Char], browser: Str) -> List<Text> {
     Line { name: "Work", ink: :green, stops: "Bank\n{"W ".repeat(gaps.size)}" },
   ]
   design = Design { title: words, subtitle: words, river: words, lines }
-  tab = open_tab("/#map={codec.base64_url(json.encode(design))}", browser: browser)
-  wait(1s)
+  tab = open_design(design, browser: browser)
   tab.press_in("Add a stop from another line", "down")
   expect tab.count(css("[role=option]")) == 2
 
@@ -179,6 +163,7 @@ fn shown_with(gaps: [Char], browser: Str) -> List<Text> {
   var shown = tab.screen().split('<').list().map(part => "{part.cut_last('>').1 else part}")
   shown.append(tab.texts(css("#map text")))
   tab.press("escape")
+  tab.click("Poster")
   shown.push(downloaded_svg(tab))
   shown.append(tab.downloads().map(file => file.name))
   for is_printing in [false, true] {

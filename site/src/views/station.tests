@@ -1,5 +1,5 @@
 import test_tabs { BrowserTab, css, wait }
-import ../testing/acting { lift, type_stops }
+import ../testing/acting { lift, press, stops_field, type_stops }
 import ../testing/opening { maya_lines, open_crossroads, open_studio }
 import ../testing/reading { drawn_track, expect_drawn, site_of }
 
@@ -75,8 +75,7 @@ test "a pin from the arrow keys outlasts dials, Regrow, retyping and a new name"
   tab.type("Compact", "10")
   type_stops(tab, maya_lines[0])
   tab.click("Regrow")
-  for key in ["ctrl+end", "b"] { tab.press_in("Stops, one on each row", key) }
-
+  press(tab, "ctrl+end b")
   wait(1s)
   expect pinned(tab).size == 1 and site_of(tab, "Number 42b") == (x - 1, y - 2)
   tab.click("Unpin 1 station")
@@ -103,8 +102,8 @@ test "however the map is changing, a station that stays on it keeps the focus" {
     :regrow => tab.click("Regrow")
     :compact => tab.type("Compact", "9")
     :bundled => tab.type("Bundled", "0")
-    :new_stop => tab.type("Stops, one on each row", "Ely\nAttic\nHub\nbus\nPier\nZoo")
-    :all_new_stops => tab.type("Stops, one on each row", "A\nB\nC\nD\nE")
+    :new_stop => tab.type(stops_field, "Ely\nAttic\nHub\nbus\nPier\nZoo")
+    :all_new_stops => tab.type(stops_field, "A\nB\nC\nD\nE")
     :undo => for button in ["Regrow", "Regrow", "Undo"] { tab.click(button) }
     :other_tab =>
       tab.store(:local, "design", `{"lines": [{"name": "", "ink": "red", "stops": "Eden\nB"}]}`)

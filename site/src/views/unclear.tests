@@ -1,12 +1,11 @@
-import codec
 import json
-import test_tabs { BrowserTab, css, open_tab, wait }
+import test_tabs { BrowserTab, css, wait }
 import ../design { Design }
 import ../drawing/chart { Chart }
 import ../drawing/legibility { busy_life, crowded_design }
 import ../rules/grid { Point }
 import ../samples
-import ../testing/opening { open_crossroads, open_studio }
+import ../testing/opening { open_crossroads, open_design, open_studio }
 
 with test_tabs
 
@@ -20,9 +19,7 @@ fn open_crush() -> BrowserTab {
 
   for i, name in names { design.pin(name, Point(i % 9, i / 9).times(2)) }
 
-  tab = open_tab("/#map={codec.base64_url(json.encode(design))}")
-  wait(1s)
-  tab
+  open_design(design)
 }
 
 test "names that aren't clear are listed in the index's order, and each leads to its station" {

@@ -1,6 +1,6 @@
 // Years, as they're typed and shown.
 import test_tabs { BrowserTab, css, wait }
-import ../testing/acting { type_stops }
+import ../testing/acting { stops_field, type_stops }
 import ../testing/opening { open_homes }
 import ../testing/reading { expect_drawn, expect_name_at, name_middle, number_of, years_under }
 
@@ -70,7 +70,7 @@ test "a stop that's picked from another line is that very station, and gains no 
   }
 
   wait(1s)
-  expect tab.value("Stops, one on each row") == "Leeds\nClass (1999) (2005)"
+  expect tab.value(stops_field) == "Leeds\nClass (1999) (2005)"
   expect indexed(tab) == ["Class (1999)", "2005", "Leeds", "1985"]
 }
 
@@ -83,7 +83,7 @@ test "a stop whose name looks like it has a year, or an open one, can be picked 
   }
 
   wait(1s)
-  expect tab.value("Stops, one on each row") == "Flat (2)\nClass (1999) (\nYork (19 (2005)\nEly ( ("
+  expect tab.value(stops_field) == "Flat (2)\nClass (1999) (\nYork (19 (2005)\nEly ( ("
   expect tab.texts(css(".index .interchange")) == ["Class (1999)", "Ely (", "Flat (2)", "York (19"]
 }
 
