@@ -130,6 +130,8 @@ pub fn years_under(tab: BrowserTab, name: Str) -> List<Text> {
   years
 }
 
+pub fn pinned_names(tab: BrowserTab) -> List<Text> { tab.texts(css(".station:has(.pin) .name")) }
+
 // The names that have leaders.
 pub fn led_names(tab: BrowserTab) -> List<Text> { tab.texts(css(".station:has(.leader) .name")) }
 

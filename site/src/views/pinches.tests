@@ -1,7 +1,7 @@
 // Pinching, on a phone's screen.
 import random { Rng }
 import test_tabs { BrowserTab, css, open_blank_tab, wait }
-import ../testing/reading { Place, name_middle, site_of }
+import ../testing/reading { Place, name_middle, pinned_names, site_of }
 
 with test_tabs
 
@@ -99,7 +99,7 @@ test "a second finger cancels a drag, and then one finger still pins and drags" 
   slide(tab, 1, on_stage(tab, (3.0, 3.0)))
   tab.finger_up()
   wait(1s)
-  expect tab.texts(css(".station:has(.pin) .name")) == ["Burnout", "Marathon"]
+  expect pinned_names(tab) == ["Burnout", "Marathon"]
   expect site_of(tab, "Burnout") == (0, 2) and site_of(tab, "Marathon") == (3, 3)
 }
 
