@@ -1,8 +1,10 @@
 // Maps that earlier editions of the page saved, as the page opens them today.
 import test_tabs { BrowserTab, css, wait }
-import ./testing/acting { stops_field }
+import ./testing/acting { copy_link_in, stops_field }
 import ./testing/opening { link_to, open_link, open_saved }
-import ./testing/reading { name_middle, pinned_names, site_of, years_under }
+import ./testing/reading {
+  drawn_network, expect_drawn, name_middle, pinned_names, site_of, years_under,
+}
 
 with test_tabs
 
@@ -87,4 +89,21 @@ test "an older map's stop that has a year, or an open one, keeps its pin and its
     tab.reload()
     wait(1s)
   }
+}
+
+// This is from before there were years, and before ‘ counted as an apostrophe.
+const older_attic = `{"lines":[{"name":"Homes","ink":"red",`
+  + `"stops":"Leeds\nNan‘s Attic (1998)\nBath"}],`
+  + `"spots":[{"key":"nan‘s attic (1998)","point":{"x":2,"y":2},"is_pinned":true}]}`
+
+test "a key that's old in two ways keeps its pin, and so does a link that's copied afterward" {
+  mine = open_saved(older_attic)
+  theirs = open_link(copy_link_in(mine), browser: "friend")
+  for tab in [mine, theirs] {
+    expect_drawn(tab, ["Leeds, Nan‘s Attic, Bath"])
+    expect pinned_names(tab) == ["Nan‘s Attic"] and site_of(tab, "Nan‘s Attic") == (1, 1)
+    expect years_under(tab, "Nan‘s Attic") == ["1998"]
+  }
+
+  expect drawn_network(theirs) == drawn_network(mine)
 }

@@ -1,7 +1,9 @@
 import test_tabs { BrowserTab, css, open_tab, wait }
 import ./samples
 import ./testing/acting { copy_link_in, drag_name, press, spell, spell_slowly, stops_field }
-import ./testing/opening { link_to, open_design, open_link, open_studio, open_three_homes }
+import ./testing/opening {
+  link_to, open_design, open_link, open_saved, open_studio, open_three_homes,
+}
 import ./testing/reading { drawn_track, expect_name_at, name_middle, site_of }
 
 with test_tabs
@@ -40,6 +42,19 @@ test "a link that's cut short says so" {
 fn inside(link: Str) -> Text {
   bytes = codec.from_base64(link["/#{prefix}".size..]) else panic("a link is in base 64")
   bytes.utf8_lossy()
+}
+
+test "a map is saved, and put in a link, in just the form that earlier releases wrote" {
+  saved = `{"title":"T","subtitle":"S","river":"R",`
+    + `"lines":[{"name":"Homes","ink":"red","stops":"Class (1999) (2005)"}],`
+    + `"dials":{"compactness":1,"straightness":2,"bundling":3},"seed":4,`
+    + `"spots":[{"key":"class (1999)","point":{"x":2,"y":0},"is_pinned":true}],"is_settled":true,`
+    + `"moved_names":{"class (1999)":{"offset":{"x":0,"y":800},"wrap":"wide","anchor":"end"}},`
+    + `"keys_omit_years":true,"keys_omit_open_years":true}`
+  tab = open_saved(saved.replace(`"T"`, `""`))
+  tab.type("Title", "T")
+  wait(1s)
+  expect tab.stored(:local, "design") == saved and inside(copy_link_in(tab)) == saved
 }
 
 fn open_courtship() -> BrowserTab {

@@ -81,11 +81,17 @@ pub fn open_crossroads() -> BrowserTab {
   tab
 }
 
-// Leeds, York and Bath are pinned in a row, at 0, 1 and 3 blocks across.
-pub fn open_three_homes() -> BrowserTab {
-  spots = [("leeds", 0), ("york", 2), ("bath", 6)].map(
-    ((key, x)) => "\{\"key\": \"{key}\", \"point\": \{\"x\": {x}, \"y\": 0}, \"is_pinned\": true}"
-  )
-  line = `{"name": "Homes", "ink": "red", "stops": "Leeds\nYork\nBath"}`
+// A map whose one line is Homes. Each stop is pinned on row 0, this many blocks across.
+pub fn open_pinned_homes(stops: [(Str, Int)]) -> BrowserTab {
+  spots = stops.map(((name, x)) => json.fill(
+    `{"key": ?, "point": {"x": ?, "y": 0}, "is_pinned": true}`,
+    name.lower_ascii(),
+    2 * x,
+  ))
+  line = json.fill(`{"name": "Homes", "ink": "red", "stops": ?}`, stops.map(it => it.0).join("\n"))
   open_saved("\{\"lines\": [{line}], \"spots\": [{spots.join(",")}]}")
+}
+
+pub fn open_three_homes() -> BrowserTab {
+  open_pinned_homes([("Leeds", 0), ("York", 1), ("Bath", 3)])
 }

@@ -1,6 +1,7 @@
 import test_tabs { css }
 import ../testing/acting { type_stops }
-import ../testing/opening { open_crossroads, open_from_scratch }
+import ../testing/opening { open_crossroads, open_from_scratch, open_homes }
+import ../testing/reading { years_under }
 
 with test_tabs
 
@@ -62,4 +63,23 @@ test "a name is one interchange, whatever its style of quotes or dashes" {
   type_stops(tab, "“The Shed”, Stoke–on—Trent, İzmir, The Shed")
   expect tab.texts(css(".figures li"))[..2] == ["5 stations", "2 interchanges"]
   expect tab.texts(css(".index .interchange")) == [`"The Shed"`, "Stoke-on-Trent"]
+}
+
+test "a long name is cut short on the map, and whole in the index" {
+  name = "The Royal Northern College of Music and Dramatic Arts Club"
+  tab = open_homes("Leeds, {name} (1980-1990), Bath")
+  expect tab.texts(css("#map [aria-label='{name}'] .name tspan")).join(" ")
+    == "The Royal Northern College of Music and Dramati…"
+  expect years_under(tab, name) == ["1980–1990"]
+  expect tab.texts(css(".index li:last-child :is(.stop, .years)")) == [name, "1980–1990"]
+}
+
+test "a map has a fourth zone from 45 stations, and the index has a stop in each zone" {
+  set_time_limit(120s)
+  (stop_count, zone_count) = each((44, 3), (45, 4))
+  tab = open_homes(List.filled_by(stop_count, i => "Stop {i + 1}").join(", "))
+  numbers = List.filled_by(zone_count, i => "{i + 1}")
+  expect tab.count(css(".zone")) == zone_count
+    and tab.texts(css(".zone-number")).sorted() == numbers
+  expect Set.of(tab.texts(css(".index small"))) == Set.of(numbers.map(it => "Zone {it}"))
 }

@@ -5,7 +5,9 @@ import ../rules/grid { Point }
 import ../samples
 import ../testing/acting { type_stops }
 import ../testing/opening { open_design, open_three_homes }
-import ../testing/reading { drawn_network, drawn_station, led_names, name_middle, number_of }
+import ../testing/reading {
+  drawn_network, drawn_station, expect_name_at, led_names, name_middle, number_of, pinned_names,
+}
 
 with test_tabs
 
@@ -96,4 +98,20 @@ test "a moved name keeps its rows, even where one would do, and when it becomes 
   tab.click("Add a line")
   type_stops(tab, "Bath, Old Town Hall York")
   expect tab.texts(rows) == before and name_middle(tab, "Old Town Hall York") == middle
+}
+
+test "each Shift and arrow is one Undo, Backspace puts a name back, and the space bar unpins" {
+  tab = open_three_homes()
+  (x, y) = name_middle(tab, "York")
+  nudge(tab, "York", "up", 3)
+  tab.click("Undo")
+  wait(1s)
+  expect_name_at(tab, "York", (x, y - 0.25))
+
+  tab.press_in("York", "backspace")
+  wait(1s)
+  expect name_middle(tab, "York") == (x, y) and pinned_names(tab) == ["Leeds", "York", "Bath"]
+  tab.press_in("York", "space")
+  wait(1s)
+  expect pinned_names(tab) == ["Leeds", "Bath"]
 }

@@ -1,7 +1,7 @@
 import test_tabs { BrowserTab, becomes_true, css, wait }
 import ../design { Design, Line }
 import ../testing/acting { download_both, downloaded_svg, stops_field, type_stops }
-import ../testing/opening { open_crossroads, open_design, open_from_scratch }
+import ../testing/opening { open_crossroads, open_design, open_from_scratch, open_three_homes }
 
 with test_tabs
 
@@ -184,4 +184,15 @@ test "outside its box, any control character in any field is just what a space w
   codes = List.filled_by(0xa0, code => code).filter(code => code is not 0x20..=0x7e)
   controls = (codes + [0xfffe, 0xffff]).filter_map(code => Char.of(u32(code)))
   expect shown_with(controls, "pasted") == shown_with(controls.map(_ => ' '), "typed")
+}
+
+test "a title of spaces is no title, on the banner and in the files' names" {
+  set_time_limit(120s)
+  tab = open_three_homes()
+  tab.type("Title", "   ")
+  wait(1s)
+  tab.click("Poster")
+  expect tab.texts(css(".banner text"))[0] == "Subway of Your Life"
+  (svg, png) = download_both(tab)
+  expect svg.name == "Subway map.svg" and png.name == "Subway map.png"
 }

@@ -1,6 +1,6 @@
 import test_tabs { BrowserTab, css, wait }
 import ../testing/acting { lift, press, stops_field, type_stops }
-import ../testing/opening { maya_lines, open_crossroads, open_studio }
+import ../testing/opening { maya_lines, open_crossroads, open_pinned_homes, open_studio }
 import ../testing/reading { drawn_track, expect_drawn, site_of }
 
 with test_tabs
@@ -114,4 +114,13 @@ test "however the map is changing, a station that stays on it keeps the focus" {
   expect tab.is_visible("Laying track…")
   wait(1s)
   expect tab.is_focused(eden) and not tab.is_visible("Laying track…")
+}
+
+test "an arrow key can't take a station beyond the edge" {
+  tab = open_pinned_homes([("Leeds", 49), ("York", 50)])
+  tab.press_in("York", "right")
+  wait(1s)
+  expect tab.is_visible("That’s beyond the edge of the map.")
+  expect pinned(tab) == ["Leeds", "York"] and tab.count(css(".pin")) == 2
+  expect site_of(tab, "Leeds") == (49, 0) and site_of(tab, "York") == (50, 0)
 }

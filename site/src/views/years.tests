@@ -1,7 +1,7 @@
 // Years, as they're typed and shown.
 import test_tabs { BrowserTab, css, wait }
 import ../testing/acting { stops_field, type_stops }
-import ../testing/opening { open_homes }
+import ../testing/opening { open_homes, open_studio }
 import ../testing/reading { expect_drawn, expect_name_at, name_middle, number_of, years_under }
 
 with test_tabs
@@ -72,6 +72,18 @@ test "a stop that's picked from another line is that very station, and gains no 
   wait(1s)
   expect tab.value(stops_field) == "Leeds\nClass (1999) (2005)"
   expect indexed(tab) == ["Class (1999)", "2005", "Leeds", "1985"]
+}
+
+test "the search for another line's stop says when there's none, and drops a year" {
+  tab = open_studio()
+  tab.click("Edit Music")
+  tab.type("Add a stop from another line", "Narnia")
+  expect tab.is_visible("No other line stops there.")
+  tab.type("Add a stop from another line", "Leeds (1999)")
+  tab.press("enter")
+  wait(1s)
+  expect tab.value(stops_field).ends_with("\nLullabies\nLeeds") and tab.is_visible("30 stations")
+  expect years_under(tab, "Leeds") == [] and tab.count(css(".years")) == 0
 }
 
 test "a stop whose name looks like it has a year, or an open one, can be picked too" {
