@@ -49,82 +49,10 @@ pub data Design {
   // Whether the spots are the layout's last word. If not, they're where it starts from.
   is_settled: Bool = false,
   moved_names: NamePlaces = NamePlaces(),
-  // These are always true, and are there to be saved. See Edition.
-  keys_omit_years: Bool = true,
-  keys_omit_open_years: Bool = true,
 }
 
-pub Design is Json
-
-// A design that was saved without these fields has years in its keys, or open ones. The keys can't
-// show that, since a row such as "Class (1999) (2005)" still has a name that ends in a year.
-data Edition { keys_omit_years: Bool = false, keys_omit_open_years: Bool = false }
-Edition is Json
-
-// Reads a design from the browser's storage or a link. An older one's keys may have invisible
-// marks, control characters, or any style of quotes and dashes. Of spots that now share a key, the
-// first pinned one is kept, or else the first.
-pub fn Design.from_saved(text: Str) -> Design? {
-  var design = Design {
-    ..try json.try_decode<Design>(text),
-    keys_omit_years: true,
-    keys_omit_open_years: true,
-  }
-
-  saved = design.spots.list()
-  design.spots = Spots.of(saved.map(spot => Spot { ..spot, key: Stop.named(spot.key).key }))
-  if design.spots.by_key.size < saved.size { design.is_settled = false }
-  edition = try json.try_decode<Edition>(text)
-  if not (edition.keys_omit_years and edition.keys_omit_open_years) {
-    design.drop_years_from_keys(edition)
-  }
-
-  design
-}
-
-// Stations that differed only in their years become one. It gets the pin and the name's place of
-// the first that was pinned, or else of the first that has one. Those that were waiting come last.
-fn Design.drop_years_from_keys(edit self, edition: Edition) {
-  rows = @lines.flat_map(line => line.stops.lines().filter(row => not looks_blank(row)))
-  listed = rows.map(row => edition.stop_of(row).key)
-  network = @network()
-  if network.stations.size < Set.of(listed).size { @is_settled = false }
-
-  new_keys = Map.of(
-    @spots.by_key.keys() + @moved_names.by_key.keys(),
-    key => (
-      key,
-      if listed.find(key) is some(i) {
-        Stop(rows[i]).key
-      } else {
-        edition.waiting_key(key, network)
-      },
-    ),
-  )
-
-  moved = @moved_names.by_key.keys()
-    .sorted_by(key => (not listed.has(key), not @is_pinned(key), listed.find(key) else 0))
-  var places = Map<Text, NamePlace>()
-  for key in moved {
-    _ = places.get_or_insert(new_keys[key], @moved_names.by_key[key])
-  }
-
-  spots = @spots.list().sorted_by(spot => listed.find(spot.key) else listed.size)
-  @spots = Spots.of(spots.map(spot => Spot { ..spot, key: new_keys[spot.key] }))
-  @moved_names = NamePlaces.of(places)
-}
-
-fn Edition.stop_of(self, row: Str) -> Stop {
-  if @keys_omit_years { Stop.with_open_year(row) } else { Stop.named(row) }
-}
-
-// What an old key that no row has should wait for now. A pin that waited for "York (19" waits for
-// York, unless York is on the map, which that would move.
-fn Edition.waiting_key(self, key: Str, network: Network) -> Text {
-  shorter = Stop(key).key
-  is_kept = @keys_omit_years and (Dated(key).year is not none or network.find(shorter) is not none)
-  if is_kept { key } else { shorter }
-}
+// Save a design through editions.stet, which writes and reads these two fields itself.
+pub Design is Json { removed = ["keys_omit_years", "keys_omit_open_years"] }
 
 spec fn Design.is_listed(self, key: Str) -> Bool {
   any line in @lines { lists(line.stops, key) }

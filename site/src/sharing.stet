@@ -1,10 +1,10 @@
 // A link carries a design after its #, which browsers don't send to any server.
 import browser
 import codec
-import json
 import router
 import widgets/toasts
 import ./design { Design }
+import ./editions
 import ./studio
 
 const prefix = "map="
@@ -13,7 +13,7 @@ pub action copy_link() {
   skip if running
 
   page_address = window.location.href.cut('#').0
-  link = "{page_address}#{prefix}{codec.base64_url(json.encode(studio.design.for_link()))}"
+  link = "{page_address}#{prefix}{codec.base64_url(editions.to_saved(studio.design.for_link()))}"
   if await Clipboard.write(link) {
     toasts.show("Link copied. Anyone who has it can open this map.", kind: :success)
   } else {
@@ -23,7 +23,7 @@ pub action copy_link() {
 
 fn decoded(code: Str) -> Design? {
   bytes = try codec.from_base64(code)
-  Design.from_saved(try bytes.utf8())
+  editions.from_saved(try bytes.utf8())
 }
 
 task open_link {

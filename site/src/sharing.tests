@@ -191,7 +191,7 @@ test "a saved map or a link with a name nine blocks up opens with it put back" {
   tab = open_studio()
   home = name_middle(tab, "Lisbon")
   (up, is_kept) = each((1600, true), (7200, false))
-  moved = json.encode(samples.maya())
+  moved = editions.to_saved(samples.maya())
     .replace(`"moved_names":{}`, `"moved_names":{"lisbon":{"offset":{"x":0,"y":-` + "{up}" + "}}}")
   if each(false, true) { tab.store(:local, "design", moved) } else { tab.visit(link_to(moved)) }
 

@@ -5,6 +5,7 @@ import extra/undo { History }
 import widgets/toasts
 import ./design { Design }
 import ./drawing/chart { Chart, Station }
+import ./editions
 import ./rules/diagram { Diagram }
 import ./rules/grid { Point }
 import ./rules/name_places { NamePlace }
@@ -15,7 +16,8 @@ import ./typing { Run }
 live saved = storage.slot(
   "design",
   samples.maya(),
-  from_text: Design.from_saved,
+  from_text: editions.from_saved,
+  to_text: editions.to_saved,
   on.outside_change: follow_other_tab(),
 )
 

@@ -1,6 +1,6 @@
 // Compares the pins, and the places of moved names, with a plain model of README.md's rule. The
 // model is told each whole name, and the design only sees the text after each key.
-import json
+import ./editions { from_saved, to_saved }
 import ./rules/grid { Point }
 import ./rules/name_places { NamePlace }
 import ./samples
@@ -210,7 +210,7 @@ fn Desk.interrupt(edit self, how: Interruption, line: Int, rows: [Text], row: In
       @redraw()
       @enter(line, rows)
     }
-    :reload => @change((edit it) => it = Design.from_saved(json.encode(it)) else panic("it reads"))
+    :reload => @change((edit it) => it = from_saved(to_saved(it)) else panic("it reads"))
     :year_elsewhere => {
       other = copy @design.lines[1 - line].stops
       if other.ends_with("\n") or other.is_empty() { return }

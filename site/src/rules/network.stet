@@ -4,17 +4,12 @@ import ./invisibles { controls_as_spaces, looks_blank, without_invisibles }
 import ./years { Dated }
 
 // Two stops are the same place if they have the same key, whatever their capitals, spacing,
-// invisible marks and style of quotes or dashes. Pins and moved names are saved by key, and
-// `Design.from_saved` works out a new key from an old one, so a change here needs one there too.
+// invisible marks and style of quotes or dashes. Pins and moved names are saved by key, so a change
+// here needs one in editions.stet too.
 pub data Stop { name: Text, key: Text }
 
 // A row's year is no part of its stop, so the network is the same without it.
 pub fn Stop.new(row: Str) -> Stop { Stop.named(Dated(row).name) }
-
-// Here only a whole year is left out, so "Flat (2" is still the start of "Flat (2)".
-pub fn Stop.with_open_year(row: Str) -> Stop {
-  if Dated(row).year is none { Stop.named(row) } else { Stop(row) }
-}
 
 pub fn Stop.named(typed: Str) -> Stop {
   Stop { key: with_plain_marks(folded(typed)), name: single_spaced(typed) }

@@ -4,6 +4,7 @@ import json
 import test_tabs { BrowserTab, open_blank_tab, open_tab, wait }
 import ./acting { type_stops }
 import ../design { Design }
+import ../editions { to_saved }
 
 // Opens a tab, and waits for its map to grow.
 pub fn open_link(address: Str, browser: Str = "tab") -> BrowserTab {
@@ -25,7 +26,7 @@ pub fn open_from_scratch() -> BrowserTab {
 pub fn link_to(saved: Str) -> Text { "/#map={codec.base64_url(saved)}" }
 
 pub fn open_design(design: Design, browser: Str = "tab") -> BrowserTab {
-  open_link(link_to(json.encode(design)), browser: browser)
+  open_link(link_to(to_saved(design)), browser: browser)
 }
 
 // Opens the page in a browser that has this map in its storage. Fewer frames make the waits quick.
@@ -83,11 +84,13 @@ pub fn open_crossroads() -> BrowserTab {
 
 // A map whose one line is Homes. Each stop is pinned on row 0, this many blocks across.
 pub fn open_pinned_homes(stops: [(Str, Int)]) -> BrowserTab {
-  spots = stops.map(((name, x)) => json.fill(
-    `{"key": ?, "point": {"x": ?, "y": 0}, "is_pinned": true}`,
-    name.lower_ascii(),
-    2 * x,
-  ))
+  spots = stops.map(
+    ((name, x)) => json.fill(
+      `{"key": ?, "point": {"x": ?, "y": 0}, "is_pinned": true}`,
+      name.lower_ascii(),
+      2 * x,
+    )
+  )
   line = json.fill(`{"name": "Homes", "ink": "red", "stops": ?}`, stops.map(it => it.0).join("\n"))
   open_saved("\{\"lines\": [{line}], \"spots\": [{spots.join(",")}]}")
 }

@@ -6,6 +6,7 @@ import widgets/combobox { Combobox }
 import ../design { Ink, Line }
 import ../edits
 import ../rules/network { Network, Stop, read_stops, typed_stops }
+import ../rules/years { Dated }
 import ../studio
 
 // `on.point` says which line's heading the pointer or the keyboard has reached, if any.
@@ -138,12 +139,17 @@ fn alphabetical(take stops: List<Stop>) -> List<Stop> {
   stops
 }
 
+// Only a whole year is left out of a search, so that "Flat (2" finds "Flat (2)".
+fn search_key(query: Str) -> Text {
+  if Dated(query).year is none { Stop.named(query).key } else { Stop(query).key }
+}
+
 // Offers the stops of the other lines, so that nobody has to remember how they spelled one.
 view Connector(index: Int, line: Line, network: Network) {
   var query = ""
   live own = read_stops(line.stops).map(stop => stop.key)
   live others = alphabetical(network.stations.filter(stop => not @own.has(stop.key)))
-  live sought = Stop.with_open_year(@query).key
+  live sought = search_key(@query)
   live matches = @others.filter(stop => stop.key.contains(@sought)).map(stop => stop.name)
 
   fn add_stop(name: Str) {

@@ -1,8 +1,8 @@
-import json
 import test_tabs { BrowserTab, css, wait }
 import ../design { Design }
 import ../drawing/chart { Chart }
 import ../drawing/legibility { busy_life, crowded_design }
+import ../editions { to_saved }
 import ../rules/grid { Point }
 import ../samples
 import ../testing/opening { open_crossroads, open_design, open_studio }
@@ -47,7 +47,7 @@ test "the page lists just the names that its chart finds unclear, and none of a 
   design = if seed == 0 { busy_life() } else { crowded_design(u32(seed)) }
   unclear = Chart(design).stations.filter(it => not it.is_clear).map(it => it.name)
   tab = open_studio()
-  tab.store(:local, "design", json.encode(design))
+  tab.store(:local, "design", to_saved(design))
   wait(1s)
   expect tab.texts(css(".unclear li")).sorted() == unclear.sorted()
   expect unclear.is_empty() == (seed == 0) and tab.count(css(".unclear")) == min(1, unclear.size)
