@@ -3,14 +3,14 @@
 import json { Json }
 import ./edits
 import ./layout/dials { Dials }
-import ./layout/placement
+import ./layout/placement { Footing }
 import ./layout/router
 import ./rules/diagram { Diagram }
 import ./rules/grid { Point }
 import ./rules/invisibles { controls_as_spaces, looks_blank }
 import ./rules/name_places { NamePlace, NamePlaces }
 import ./rules/network { Network, Stop, lists, read_stops, spells }
-import ./rules/sites { Sites, Wish }
+import ./rules/sites { Sites }
 import ./rules/spots { Spot, Spots, is_in_reach }
 import ./rules/years { Dated }
 

@@ -22,16 +22,16 @@ fn Design.diagram_of(self, take network: Network) -> Diagram {
   Diagram(network, sites, legs)
 }
 
+// The search only suggests. It's `Sites` that keeps each station on its pin.
 fn Design.sites(self, network: Network) -> Sites {
-  known = network.stations.map(station => @spot(station.key)
-    .map(spot => Wish { point: spot.point, is_pinned: spot.is_pinned }))
-  var wishes = known.filter_map(wish => wish)
-  if not @is_settled or wishes.size < known.size {
-    wishes = placement.place(network.routes, known, @dials, @seed)
+  pins = network.stations.map(station => @spots.pin_of(station.key))
+  homes = network.stations.map(station => @spot(station.key)?.point)
+  var suggested = homes.filter_map(home => home)
+  if not @is_settled or suggested.size < homes.size {
+    suggested = placement.place(network.routes, Footing { homes, pins }, @dials, @seed)
   }
 
-  pins = network.stations.map(station => @spots.pin_of(station.key))
-  Sites.on_pins(pins, wishes.map(wish => wish.point))
+  Sites(pins, suggested)
 }
 
 // Whether it grows without a search. It doesn't if a station is beyond the edge.

@@ -5,7 +5,6 @@ import ./dials { Dials }
 import ./springs
 import ./tidiness { Judge }
 import ../rules/grid { Bounds, Point, compass }
-import ../rules/sites { Wish }
 
 const draft_count = 5
 const drafting_heat = 3.0
@@ -15,62 +14,71 @@ const final_heat = 0.3
 // What it costs to move a station that's already on the map, so that an edit disturbs few of them.
 const upheaval_cost = 2.0
 
+// For each station, where it stood before, if anywhere, and its pin, if it has one.
+pub data Footing { homes: List<Point?>, pins: List<Point?> }
+
+// Its points are counted in sites, each of which is two steps of the grid from the next.
 type Search {
   judge: Judge,
   routes: List<List<Int>>,
-  // Where each station was before, if it was anywhere. Like `points`, it's counted in sites.
-  homes: List<Wish?>,
+  footing: Footing,
   points: List<Point>,
   rng: Rng,
 }
 
 data Shift { station: Int, to: Point }
 
-// `known` has an entry for each station, which is none if it has no place yet.
-export fn place(routes: [List<Int>], known: [Wish?], dials: Dials, seed: Int) -> List<Wish> {
-  homes =
-    known.map(wish => wish.map(it => Wish { ..it, point: Point(it.point.x / 2, it.point.y / 2) }))
+export fn place(routes: [List<Int>], on_grid: Footing, dials: Dials, seed: Int) -> List<Point> {
+  footing = Footing { homes: in_sites(on_grid.homes), pins: in_sites(on_grid.pins) }
   running = routes.filter(route => not route.is_empty())
 
   // A move takes longer on a larger map, so a very large one gets fewer for each station.
-  moves = min(250 * known.size, 1_000_000 / max(1, known.size))
+  count = footing.homes.size
+  moves = min(250 * count, 1_000_000 / max(1, count))
   is_mostly_new =
-    2 * known.count(wish => wish is none) > known.count(wish => wish?.is_pinned != true)
+    2 * footing.homes.count(home => home is none) > footing.pins.count(pin => pin is none)
   var search = if is_mostly_new {
-    best_draft(running, homes, dials, seed, moves)
+    best_draft(running, footing, dials, seed, moves)
   } else {
-    with_newcomers_seated(running, homes, dials, seed, moves)
+    with_newcomers_seated(running, footing, dials, seed, moves)
   }
 
   search.anneal(tidying_heat, moves)
-  List.filled_by(known.size, i => Wish {
-    point: search.points[i].times(2),
-    is_pinned: search.is_pinned(i),
-  })
+  search.points.map(point => point.times(2))
+}
+
+fn in_sites(points: [Point?]) -> List<Point?> {
+  points.map(point => point.map(it => Point(it.x / 2, it.y / 2)))
 }
 
 // The other stations are held still meanwhile, or they'd be shoved aside to no purpose.
 fn with_newcomers_seated(
   routes: [List<Int>],
-  homes: [Wish?],
+  footing: Footing,
   dials: Dials,
   seed: Int,
   moves: Int,
 ) -> Search {
-  middle = Bounds.around(homes.filter_map(home => home?.point)).middle()
-  held = homes.map(home => home.map(it => Wish { ..it, is_pinned: true }))
-  var search =
-    Search(routes, held, homes.map(home => home?.point else middle), dials, random.new(seed))
+  homes = footing.homes
+  middle = Bounds.around(homes.filter_map(home => home)).middle()
+  held = Footing { homes, pins: homes }
+  var search = Search(routes, held, homes.map(home => home else middle), dials, random.new(seed))
   search.anneal(drafting_heat, moves)
-  search.homes = homes
+  search.footing = footing
   search
 }
 
-fn best_draft(routes: [List<Int>], homes: [Wish?], dials: Dials, seed: Int, moves: Int) -> Search {
+fn best_draft(
+  routes: [List<Int>],
+  footing: Footing,
+  dials: Dials,
+  seed: Int,
+  moves: Int,
+) -> Search {
   drafts = List.filled_by(draft_count, draft => {
     var rng = random.stream(seed, draft)
-    sketch = springs.sketch(routes, homes.size, dials.spacing(), edit rng)
-    var search = Search(routes, homes, fitted_to_pins(sketch, homes), dials, rng)
+    sketch = springs.sketch(routes, footing.homes.size, dials.spacing(), edit rng)
+    var search = Search(routes, footing, fitted_to_pins(sketch, footing), dials, rng)
     search.anneal(drafting_heat + 0.6 * dials.bend_cost(), moves)
     search
   })
@@ -79,10 +87,10 @@ fn best_draft(routes: [List<Int>], homes: [Wish?], dials: Dials, seed: Int, move
 }
 
 // Flips and slides a sketch so that its pinned stations have least far to go, and then moves them.
-fn fitted_to_pins(sketch: [Point], homes: [Wish?]) -> List<Point> {
+fn fitted_to_pins(sketch: [Point], footing: Footing) -> List<Point> {
   var pins = List<Shift>()
-  for station, home in homes {
-    if home is some(wish) and wish.is_pinned { pins.push(Shift { station, to: wish.point }) }
+  for station, pin in footing.pins {
+    if pin is some(to) { pins.push(Shift { station, to }) }
   }
 
   target = Bounds.around(pins.map(pin => pin.to)).middle()
@@ -101,13 +109,13 @@ fn fitted_to_pins(sketch: [Point], homes: [Wish?]) -> List<Point> {
 
 fn Search.new(
   routes: [List<Int>],
-  homes: [Wish?],
+  footing: Footing,
   points: [Point],
   dials: Dials,
   rng: Rng,
 ) -> Search {
   judge = Judge(routes, points.size, Bounds.around(points).middle(), dials)
-  Search { judge, routes, homes, points, rng }
+  Search { judge, routes, footing, points, rng }
 }
 
 fn Search.untidiness(self) -> Int {
@@ -117,7 +125,7 @@ fn Search.untidiness(self) -> Int {
     .to_int_clamped(0, Int.max_value())
 }
 
-fn Search.is_pinned(self, station: Int) -> Bool { @homes[station]?.is_pinned else false }
+fn Search.is_pinned(self, station: Int) -> Bool { @footing.pins[station] is not none }
 
 fn Search.anneal(edit self, first_heat: F64, moves: Int) {
   for done in 0..moves {
@@ -143,7 +151,7 @@ fn Search.attempt(edit self, shifts: [Shift], allowance: F64) {
 }
 
 fn Search.cost_at(self, station: Int) -> F64 {
-  has_moved = @homes[station] is some(home) and home.point != @points[station]
+  has_moved = @footing.homes[station] is some(home) and home != @points[station]
   @judge.cost_at(@points, station) + (if has_moved { upheaval_cost } else { 0.0 })
 }
 

@@ -1,4 +1,4 @@
-import ../rules/sites { Sites, Wish }
+import ../rules/sites { unpinned }
 import ../rules/track
 
 fn points(pairs: [(Int, Int)]) -> List<Point> { pairs.map(((x, y)) => Point(x, y)) }
@@ -24,7 +24,7 @@ test "the bundling dial decides whether two lines share the way" {
 type Small = Int where 0 <= it < 5
 
 test "the rules accept every suggestion" (places: List<(Small, Small)>, dials: Dials) {
-  sites = Sites(places.map(((x, y)) => Wish { point: Point(2 * x, 2 * y), is_pinned: false }))
+  sites = unpinned(places.map(((x, y)) => Point(2 * x, 2 * y)))
   route = List.filled_by(min(places.size, 6), i => i)
   legs = suggest_legs([route], sites.points, dials)[0]
   laid = track.lay(route, sites, legs)

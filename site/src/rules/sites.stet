@@ -8,44 +8,9 @@ pub type Sites { pub readonly points: List<Point> }
     every earlier in 0..later { @points[earlier] != @points[later] }
   }
 
-pub data Wish { point: Point, is_pinned: Bool }
-
-pub spec fn is_first_pin(wishes: [Wish], i: Int) -> Bool {
-  wishes[i].is_pinned and wishes[i].point.is_site() and every j in 0..i { wishes[j] != wishes[i] }
-}
-
-pub fn Sites.new(wishes: [Wish]) -> Sites {
-  claim result.points.size == wishes.size
-
-  // A pinned station stands on its pin, unless an earlier one is pinned to the same site.
-  claim every i, wish in wishes {
-    if is_first_pin(wishes, i) { result.points[i] == wish.point }
-  }
-
-  var points = List<Point>()
-  var spare_column = column_beyond(wishes)
-  for i, wish in wishes {
-    invariant every j in i..wishes.size {
-      if is_first_pin(wishes, j) { not points.has(wishes[j].point) }
-    }
-
-    invariant spare_column % 2 == 0 and every other in wishes { other.point.x < spare_column }
-    invariant every point in points { point.x < spare_column }
-
-    is_reserved = not wish.is_pinned and wishes.has(Wish { point: wish.point, is_pinned: true })
-    if wish.point.is_site() and not is_reserved and not points.has(wish.point) {
-      points.push(wish.point)
-    } else {
-      points.push(Point(spare_column, wish.point.y / 2 * 2))
-      spare_column += 2
-    }
-  }
-
-  Sites { points }
-}
-
-// A station that has a pin stands on it, whatever was suggested for it or for any other.
-pub fn Sites.on_pins(pins: [Point?], suggested: [Point]) -> Sites {
+// A station that has a pin stands on it, whatever was suggested for it or for any other. The rest
+// go where they're suggested if that's a free site, and otherwise off to the right.
+pub fn Sites.new(pins: [Point?], suggested: [Point]) -> Sites {
   require suggested.size == pins.size
   proved require every i, pin in pins {
     if pin is some(point) {
@@ -58,14 +23,30 @@ pub fn Sites.on_pins(pins: [Point?], suggested: [Point]) -> Sites {
     if pin is some(point) { result.points[i] == point }
   }
 
-  Sites(List.filled_by(pins.size, i => Wish {
-    point: pins[i] else suggested[i],
-    is_pinned: pins[i] is not none,
-  }))
+  wanted = List.filled_by(pins.size, i => pins[i] else suggested[i])
+  var points = List<Point>()
+  var spare_column = column_beyond(wanted)
+  for i, point in wanted {
+    invariant every j in i..pins.size {
+      if pins[j] is some(pin) { not points.has(pin) }
+    }
+
+    invariant spare_column % 2 == 0 and every other in wanted { other.x < spare_column }
+    invariant every placed in points { placed.x < spare_column }
+
+    if pins[i] is not none or (point.is_site() and not pins.has(point) and not points.has(point)) {
+      points.push(point)
+    } else {
+      points.push(Point(spare_column, point.y / 2 * 2))
+      spare_column += 2
+    }
+  }
+
+  Sites { points }
 }
 
-fn column_beyond(wishes: [Wish]) -> Int {
-  claim result % 2 == 0 and every wish in wishes { wish.point.x < result }
+fn column_beyond(points: [Point]) -> Int {
+  claim result % 2 == 0 and every point in points { point.x < result }
 
-  (wishes.map(wish => wish.point.x).max() else 0) / 2 * 2 + 2
+  (points.map(point => point.x).max() else 0) / 2 * 2 + 2
 }

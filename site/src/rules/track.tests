@@ -1,9 +1,7 @@
-import ./sites { Wish }
+import ./sites { unpinned }
 
 // Three stations in a row. The line under test serves the outer two.
-fn row() -> Sites {
-  Sites([0, 2, 4].map(x => Wish { point: Point(x, 0), is_pinned: false }))
-}
+fn row() -> Sites { unpinned([0, 2, 4].map(x => Point(x, 0))) }
 
 fn points(pairs: [(Int, Int)]) -> List<Point> { pairs.map(((x, y)) => Point(x, y)) }
 
