@@ -11,7 +11,7 @@ import ./rules/invisibles { controls_as_spaces, looks_blank }
 import ./rules/name_places { NamePlace, NamePlaces }
 import ./rules/network { Network, Stop, lists, read_stops, spells }
 import ./rules/sites { Sites }
-import ./rules/spots { Spot, Spots, is_in_reach }
+import ./rules/spots { Spot, Spots, is_within_edge }
 import ./rules/years { Dated }
 
 part design/growth, design/links, design/names, design/pins, design/stops, design/years

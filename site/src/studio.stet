@@ -9,9 +9,9 @@ import ./editions
 import ./rules/diagram { Diagram }
 import ./rules/grid { Point }
 import ./rules/name_places { NamePlace }
-import ./rules/spots { is_in_reach }
+import ./rules/spots { is_within_edge }
 import ./samples
-import ./typing { Run }
+import ./typing { TypingRun }
 
 live saved = storage.slot(
   "design",
@@ -32,7 +32,7 @@ pub data Offer { design: Design, question: Text }
 pub var offered: Offer? = none
 
 // The run of typing in a list of stops. Any other change ends it, and time doesn't.
-var run: Run? = none
+var run: TypingRun? = none
 
 // Only the tab that made a change saves its layout, or two tabs would keep interrupting each other.
 var is_own_work = false
@@ -170,7 +170,7 @@ fn start_from(other: Design) {
 pub fn pin(station: Station, site: Point) {
   if @design.can_pin(station.key, site) {
     change((edit it) => it.pin(station.key, site))
-  } else if is_in_reach(site) {
+  } else if is_within_edge(site) {
     toasts.show("Another station is pinned there. Unpin it first.", kind: :warning)
   } else {
     toasts.show("That’s beyond the edge of the map.", kind: :warning)

@@ -3,11 +3,11 @@
 import ./design { Design }
 import ./edits
 
-pub type Run { pub readonly start: Design, line: Int, row: Int }
+pub type TypingRun { pub readonly start: Design, line: Int, row: Int }
 
 // Takes a line's text after an edit. If that typed one letter, `letter_row` is the row that it's
 // on. Whoever changes the design in another way has to end the run.
-pub fn enter(edit design: Design, edit run: Run?, line: Int, text: Str, letter_row: Int?) {
+pub fn enter(edit design: Design, edit run: TypingRun?, line: Int, text: Str, letter_row: Int?) {
   // A key in the run's row leaves the same pins and moved names as pasting the text when the run
   // began.
   claim if old run is some(it)
@@ -51,7 +51,7 @@ pub fn enter(edit design: Design, edit run: Run?, line: Int, text: Str, letter_r
   respell(edit design, start, line, text)
 
   // A letter that's typed over several rows is a spelling on the way, so it begins a run too.
-  run = (changed_row else letter_row).map(row => Run { start, line, row })
+  run = (changed_row else letter_row).map(row => TypingRun { start, line, row })
 }
 
 spec fn has_choices_of(design: Design, other: Design) -> Bool {
@@ -60,7 +60,7 @@ spec fn has_choices_of(design: Design, other: Design) -> Bool {
 
 // Whether the edit that ends the run shows that the row's last spelling wasn't its new name: the
 // row has been removed, or Enter has parted two names that were run together.
-fn Run.is_overtaken(self, before: Str, after: Str) -> Bool {
+fn TypingRun.is_overtaken(self, before: Str, after: Str) -> Bool {
   original = @start.lines[@line].stops
   has_same_letters = after.replace("\n", "") == before.replace("\n", "")
   edits.removes_row(before, after, @row)

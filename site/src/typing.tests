@@ -92,7 +92,7 @@ fn spellings(from: Str, to: Str, manner: Manner) -> List<Text> {
 }
 
 // Stands in for the page.
-type Desk { design: Design, run: Run? = none }
+type Desk { design: Design, run: TypingRun? = none }
 
 fn Desk.enter(edit self, line: Int, rows: [Text], letter_row: Int? = none) {
   enter(edit @design, edit @run, line, rows.join("\n"), letter_row)

@@ -10,14 +10,14 @@ pub fn Design.pins(self) -> List<Spot> {
 }
 
 pub fn Design.can_pin(self, key: Str, point: Point) -> Bool {
-  // A site in reach is refused only if another station on the map is pinned there.
+  // A site within the edge is refused only if another station on the map is pinned there.
   claim result
-    == (point.is_site() and is_in_reach(point) and every station in @network().stations {
+    == (point.is_site() and is_within_edge(point) and every station in @network().stations {
       station.key == key or @spots.pin_of(station.key) != point
     })
 
   is_taken = @pins().any(spot => spot.point == point and spot.key != key)
-  point.is_site() and is_in_reach(point) and not is_taken
+  point.is_site() and is_within_edge(point) and not is_taken
 }
 
 // An unpinned station that stood there has to find somewhere else.

@@ -12,7 +12,7 @@ import ./zones { Zone }
 import ../design { Design, Line }
 import ../rules/diagram { Diagram, calls_at_its_stations, passes_only_its_own_stations }
 import ../rules/grid { Bounds, Point, compass }
-import ../rules/name_places { NamePlace, NamePlaces, is_in_reach }
+import ../rules/name_places { NamePlace, NamePlaces }
 
 // Any more, and a line that goes round a station could cut into its marker.
 pub const bend_radius = 150
@@ -297,7 +297,7 @@ fn labels_for(signs: [Sign], moved: [NamePlace?], lines: [List<Shape>]) -> List<
     label.belongs_to(signs[i].marker, signs.without(i).map(other => other.marker))
       and label.stands_off(signs[i].site)
       and give_years(label.rows, signs[i].years, label.name_box)
-      and if moved[i] is some(place) and is_in_reach(place.offset) { label.place == place }
+      and if moved[i] is some(place) and place.is_in_reach() { label.place == place }
   }
 
   suggested = label_search.suggest_places(signs, moved, lines)

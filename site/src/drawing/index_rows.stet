@@ -8,21 +8,21 @@ pub const font_size = 160
 data Piece { text: Text, width: Int }
 
 // `year` is empty unless the row ends with one, and has any space that's before it.
-pub data Row { name: Text, year: Text, width: Int }
+pub data EntryRow { name: Text, year: Text, width: Int }
 
-pub fn rows_of(name: Str, year: Str?, is_bold: Bool, room: Int) -> List<Row> {
+pub fn wrap_entry(name: Str, year: Str?, is_bold: Bool, room: Int) -> List<EntryRow> {
   claim every row in result { row.width <= room }
 
   var pieces = List<Piece>()
   for word in name.split(' ') {
     if not pieces.is_empty() { pieces.push(piece_of(" ", is_bold)) }
-    for sign in unicode.graphemes(word) { pieces.push(piece_of(sign, is_bold)) }
+    for glyph in unicode.graphemes(word) { pieces.push(piece_of(glyph, is_bold)) }
   }
 
   if year is some(it) { pieces.extend([piece_of(" ", false), piece_of(it, false)]) }
 
-  // A sign that's wider than a whole row is squeezed.
-  var rows = broken(pieces, room).map(row => Row {
+  // A glyph that's wider than a whole row is squeezed.
+  var rows = broken(pieces, room).map(row => EntryRow {
     name: row.map(piece => piece.text).join(""),
     year: "",
     width: min(room, width_of(row)),

@@ -2,7 +2,9 @@ import ../rules/network { Stop }
 
 // There's room for ten of these letters, or for a span and a space.
 fn set_out(name: Str, year: Str?) -> Text {
-  rows_of(name, year, false, 890).map(row => "{row.name}[{row.year}]".replace("[]", "")).join("/")
+  wrap_entry(name, year, false, 890)
+    .map(row => "{row.name}[{row.year}]".replace("[]", ""))
+    .join("/")
 }
 
 test set_out {
@@ -25,7 +27,7 @@ test "a row is as wide as its words, and no word that would fit on a row is brok
 ) {
   name = Stop.named("A {words.join(" ")}").name
   room = each(1140, 1910)
-  rows = rows_of(name, "1980–1990", is_bold, room)
+  rows = wrap_entry(name, "1980–1990", is_bold, room)
   expect rows.map(row => row.name).join("").replace(" ", "") == name.replace(" ", "")
   expect rows.map(row => row.year).join("").trim() == "1980–1990"
   for row in rows {

@@ -4,7 +4,7 @@ import ./labels { Label, Layout, Sign, close_gap }
 import ./openings { Band, Ground }
 import ./shapes { Shape }
 import ../rules/grid { Bounds, Point }
-import ../rules/name_places { Anchor, NamePlace, Wrap, reach }
+import ../rules/name_places { Anchor, NamePlace, Wrap, name_reach }
 
 // A leader costs more than any awkwardness, and a clash more than any leader.
 const leader_cost = 1000
@@ -26,7 +26,7 @@ const sides: List<Point> = [
 const bands: List<Band> = [
   Band { from: 0, to: close_gap, spacing: 25 },
   Band { from: close_gap, to: 700, spacing: 40 },
-  Band { from: 700, to: 2 * reach, spacing: 50 },
+  Band { from: 700, to: 2 * name_reach, spacing: 50 },
 ]
 
 // The cost leaves out the other names. Anything that the label affects overlaps `extent`.
@@ -52,7 +52,7 @@ export fn search(
 ) -> List<NamePlace> {
   paper = Paper { signs, lines, layouts }
   choices = List.filled_by(signs.size, i => match offsets[i] {
-    some(offset) => [paper.scene(i, reach).choice_as_moved(offset)].list()
+    some(offset) => [paper.scene(i, name_reach).choice_as_moved(offset)].list()
     none => paper.scene(i, 80).choices_beside([0, 80])
   })
 
@@ -86,7 +86,7 @@ fn layouts_of(sign: Sign) -> List<Layout> {
 fn Paper.look_further(self, edit chosen: List<Choice>) {
   var ground = Ground(@signs.map(sign => sign.marker) + @lines.flat_map(pieces => pieces))
   var should_look = List.filled(chosen.size, true)
-  areas = List.filled_by(chosen.size, i => @area(i, reach))
+  areas = List.filled_by(chosen.size, i => @area(i, name_reach))
   while should_look.has(true) {
     for station in 0..chosen.size {
       if not replace(edit should_look[station], false) { continue }
@@ -122,7 +122,7 @@ fn Paper.better_place(self, station: Int, chosen: [Choice], edit ground: Ground)
     }
 
     // With nowhere clear, it can at least keep off the other names.
-    if band.to > reach and least >= clash_cost {
+    if band.to > name_reach and least >= clash_cost {
       for choice in scene.choices_beside([0, 80, 300, 600, 1200]) {
         cost = choice.cost + neighbors.sum(other => cost_between(choice, other))
         if cost < least { (found, least) = (choice, cost) }
@@ -192,7 +192,10 @@ fn make_room(station: Int, choices: [List<Choice>], edit chosen: List<Choice>) {
 // All that can matter to a station's name, while it stays within this distance of its marker.
 fn Paper.area(self, station: Int, distance: Int) -> Bounds {
   half = Bounds.around(@layouts[station].flat_map(it => [it.box.high, it.box.low.times(-1)])).high
-  far = Point(min(distance + half.x, reach) + half.x, min(distance + half.y, reach) + half.y)
+  far = Point(
+    min(distance + half.x, name_reach) + half.x,
+    min(distance + half.y, name_reach) + half.y,
+  )
   around = @signs[station].marker.bounds.grown(close_gap + elbow_room)
   Bounds { low: around.low.minus(far), high: around.high.plus(far) }
 }

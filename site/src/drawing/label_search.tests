@@ -70,7 +70,7 @@ test "no name is left with a clash, or a leader, that a clear place would save" 
     if station.is_clear and own.leader is none { continue }
     var drawn = chart.stations.map(it => it.label)
     for attempt in 0..200 {
-      far = if attempt % 2 == 0 { 800 } else { reach }
+      far = if attempt % 2 == 0 { 800 } else { name_reach }
       offset = Point(rng.between(-far, far), rng.between(-far, far))
       is_better = Bounds.around([offset]).grown(30).corners().all(corner => {
         drawn[i] = Label.at(own.place.moved_to(corner), i, signs)

@@ -3,7 +3,7 @@ import unicode
 import ./lettering
 import ./shapes { Shape }
 import ../rules/grid { Bounds, Point }
-import ../rules/name_places { Anchor, NamePlace, Wrap, is_in_reach }
+import ../rules/name_places { Anchor, NamePlace, Wrap }
 
 pub const font_size = 160
 pub const row_height = 170
@@ -17,18 +17,18 @@ pub const close_gap = 200
 // A longer name is cut short on the map, and given in full in the index.
 const longest_name = 48
 
-// What a label is for. `site` is on the paper.
+// What a station's label has to show, and the marker that it's for. `site` is on the paper.
 pub data Sign { name: Text, years: List<Text> = [], is_bold: Bool, site: Point, marker: Shape }
 
 // A row is drawn to the width of its box, so that what's measured is what's seen.
-pub data Row { text: Text, box: Bounds, is_year: Bool = false }
+pub data LabelRow { text: Text, box: Bounds, is_year: Bool = false }
 
-pub fn Row.baseline(self) -> Int {
+pub fn LabelRow.baseline(self) -> Int {
   @box.low.y + if @is_year { 106 } else { 140 }
 }
 
 // The last rows are these years, each under the name, and no other row is a year.
-pub spec fn give_years(rows: [Row], years: [Text], name_box: Bounds) -> Bool {
+pub spec fn give_years(rows: [LabelRow], years: [Text], name_box: Bounds) -> Bool {
   opaque
 
   first = rows.size - years.size
@@ -42,7 +42,7 @@ pub spec fn give_years(rows: [Row], years: [Text], name_box: Bounds) -> Bool {
 
 // A name in its rows, with its middle at the origin. Its years hang under it, so they don't move
 // it. They're in `box`, and not in `name_box`.
-pub data Layout { wrap: Wrap, anchor: Anchor, rows: List<Row>, box: Bounds, name_box: Bounds }
+pub data Layout { wrap: Wrap, anchor: Anchor, rows: List<LabelRow>, box: Bounds, name_box: Bounds }
 
 pub fn Layout.new(sign: Sign, wrap: Wrap, anchor: Anchor) -> Layout {
   claim result.wrap == wrap and result.anchor == anchor
@@ -53,7 +53,7 @@ pub fn Layout.new(sign: Sign, wrap: Wrap, anchor: Anchor) -> Layout {
   halves = texts.map(text => lettering.name_width(text, font_size, sign.is_bold) / 2)
   high = Point(halves.max() else 0, texts.size * row_height / 2)
   name_box = Bounds { low: high.times(-1), high }
-  var rows = List.filled_by(texts.size, i => Row {
+  var rows = List.filled_by(texts.size, i => LabelRow {
     text: texts[i],
     box: aligned(name_box, anchor, halves[i], i * row_height - high.y, row_height),
   })
@@ -61,7 +61,7 @@ pub fn Layout.new(sign: Sign, wrap: Wrap, anchor: Anchor) -> Layout {
   for i, year in sign.years {
     half = lettering.name_width(year, year_font_size, false) / 2
     box = aligned(name_box, anchor, half, high.y + i * year_row_height, year_row_height)
-    rows.push(Row { text: year, box, is_year: true })
+    rows.push(LabelRow { text: year, box, is_year: true })
   }
 
   Layout {
@@ -80,7 +80,7 @@ fn aligned(name_box: Bounds, anchor: Anchor, half_width: Int, top: Int, height: 
 
 pub data Label {
   place: NamePlace,
-  rows: List<Row>,
+  rows: List<LabelRow>,
   box: Bounds,
   name_box: Bounds,
   // The box round each row.
@@ -92,7 +92,7 @@ pub data Label {
 
 // The name's middle is at its place, and that's within three blocks of the site.
 pub spec fn Label.stands_off(self, site: Point) -> Bool {
-  is_in_reach(@place.offset)
+  @place.is_in_reach()
     and @name_box.low.x + @name_box.high.x == 2 * (site.x + @place.offset.x)
     and @name_box.low.y + @name_box.high.y == 2 * (site.y + @place.offset.y)
 }
@@ -126,7 +126,7 @@ pub fn Label.new(sign: Sign, layout: Layout, offset: Point, others: [Shape]) -> 
 
   place = NamePlace { wrap: layout.wrap, anchor: layout.anchor }.moved_to(offset)
   middle = sign.site.plus(place.offset)
-  rows = layout.rows.map(row => Row { ..row, box: row.box.shifted(middle) })
+  rows = layout.rows.map(row => LabelRow { ..row, box: row.box.shifted(middle) })
   shapes = rows.map(row => Shape.of(row.box))
   nearest = shapes.min_by(shape => shape.gap_to(sign.marker)) else panic("a name has a row")
   gap = nearest.gap_to(sign.marker)
@@ -145,7 +145,7 @@ pub fn Label.at(place: NamePlace, station: Int, signs: [Sign]) -> Label {
   claim result.belongs_to(signs[station].marker, signs.without(station).map(other => other.marker))
   claim result.stands_off(signs[station].site)
   claim give_years(result.rows, signs[station].years, result.name_box)
-  claim if is_in_reach(place.offset) { result.place == place }
+  claim if place.is_in_reach() { result.place == place }
 
   sign = signs[station]
   others = (signs[..station] + signs[station + 1..]).map(other => other.marker)

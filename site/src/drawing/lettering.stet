@@ -44,15 +44,16 @@ pub fn name_width(text: Str, font_size: Int, is_bold: Bool) -> Int {
   var total = 0
 
   // An accent adds nothing to its letter's width.
-  for sign in unicode.graphemes(unicode.nfd(text)) { total += sign_width(sign, is_bold) }
+  for glyph in unicode.graphemes(unicode.nfd(text)) { total += glyph_width(glyph, is_bold) }
 
   total * font_size / 100
 }
 
-// An emoji or a Korean syllable is one square, however many characters spell it.
-fn sign_width(sign: Str, is_bold: Bool) -> Int {
+// A glyph is what a reader takes for one character. An emoji or a Korean syllable is one square,
+// however many characters spell it.
+fn glyph_width(glyph: Str, is_bold: Bool) -> Int {
   var total = 0, is_square = false
-  for c in sign.chars {
+  for c in glyph.chars {
     if c is '\u{fe0f}' | '\u{1f000}'..='\u{1ffff}' { return 120 }
     if unicode.char_width(c) == 2 { is_square = true }
     (regular, bold) = helvetica_widths(c) else (char_width(c), char_width(c))

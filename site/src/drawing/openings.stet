@@ -3,7 +3,7 @@
 import ./labels { Layout, Sign }
 import ./shapes { Shape }
 import ../rules/grid { Bounds, Point }
-import ../rules/name_places { reach }
+import ../rules/name_places { name_reach }
 
 // The places where a name's box is this far from its marker's, tried `spacing` apart.
 pub data Band { from: Int, to: Int, spacing: Int }
@@ -64,9 +64,11 @@ pub fn Ground.openings(
       high: marker.high.minus(layout.box.low),
     }
 
-    wanted =
-      (max(site.x - reach, beside.low.x - band.to), min(site.x + reach, beside.high.x + band.to))
-    for y in site.y - reach..=site.y + reach by band.spacing {
+    wanted = (
+      max(site.x - name_reach, beside.low.x - band.to),
+      min(site.x + name_reach, beside.high.x + band.to),
+    )
+    for y in site.y - name_reach..=site.y + name_reach by band.spacing {
       down = max(0, max(beside.low.y - y, y - beside.high.y))
       if down > band.to { continue }
       rows = layout.rows.map(row => row.box.shifted(Point(0, y)))

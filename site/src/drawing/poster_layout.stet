@@ -1,6 +1,6 @@
 // Where things go on the poster. From the top, it has a banner, the map, the key and the index.
 import ./chart { Chart, Station }
-import ./index_rows { Row, rows_of }
+import ./index_rows { EntryRow, wrap_entry }
 import ./squares { index_of }
 import ../design { Line }
 import ../rules/grid { Point }
@@ -40,7 +40,7 @@ pub fn key_of(chart: Chart) -> List<KeyEntry> {
 }
 
 // An entry of the index. Its name ends short of its first dot, and its years are under its name.
-pub data EntryLayout { dots_at: Int, name: List<Row>, years: List<Text> }
+pub data EntryLayout { dots_at: Int, name: List<EntryRow>, years: List<Text> }
 
 // One year goes beside its name, and several go on rows of their own.
 pub fn EntryLayout.new(station: Station) -> EntryLayout {
@@ -49,7 +49,7 @@ pub fn EntryLayout.new(station: Station) -> EntryLayout {
   under = if beside is none { station.years } else { [] }
   EntryLayout {
     dots_at,
-    name: rows_of(station.name, beside, station.lines.size > 1, dots_at - 100),
+    name: wrap_entry(station.name, beside, station.lines.size > 1, dots_at - 100),
     years: under.chunks(3).map(years => years.join(", ")),
   }
 }

@@ -8,15 +8,15 @@ import ../rules/grid { Bounds }
 const side = 4 * step
 
 // One row or column of squares.
-pub data Band { key name: Text, from: Int, to: Int }
+pub data Strip { key name: Text, from: Int, to: Int }
 
-pub fn columns(frame: Bounds) -> List<Band> { bands(frame.low.x, frame.high.x, i => "{i + 1}") }
-pub fn rows(frame: Bounds) -> List<Band> { bands(frame.low.y, frame.high.y, letters) }
+pub fn columns(frame: Bounds) -> List<Strip> { strips(frame.low.x, frame.high.x, i => "{i + 1}") }
+pub fn rows(frame: Bounds) -> List<Strip> { strips(frame.low.y, frame.high.y, letters) }
 
-// The last band takes whatever is left, so that there's no sliver.
-fn bands(from: Int, to: Int, name: fn(Int) -> Text) -> List<Band> {
+// The last strip takes whatever is left, so that there's no sliver.
+fn strips(from: Int, to: Int, name: fn(Int) -> Text) -> List<Strip> {
   count = max(1, (to - from + side / 2) / side)
-  List.filled_by(count, i => Band {
+  List.filled_by(count, i => Strip {
     name: name(i),
     from: from + i * side,
     to: if i == count - 1 { to } else { from + (i + 1) * side },
@@ -40,7 +40,7 @@ pub fn index_of(chart: Chart) -> List<Entry> {
     at = station.site.times(step)
     Entry {
       station,
-      square: band_at(rows(chart.frame), at.y) + band_at(columns(chart.frame), at.x),
+      square: strip_at(rows(chart.frame), at.y) + strip_at(columns(chart.frame), at.x),
     }
   })
 }
@@ -53,10 +53,10 @@ pub fn unclear_in(chart: Chart) -> List<Station> {
   index_of(chart).map(entry => entry.station).filter(station => not station.is_clear)
 }
 
-fn band_at(all: [Band], position: Int) -> Text {
-  (all.first_where(band => position < band.to) else panic("stations are inside the frame")).name
+fn strip_at(all: [Strip], position: Int) -> Text {
+  (all.first_where(strip => position < strip.to) else panic("stations are inside the frame")).name
 }
 
 expect [0, 25, 26, 52].map(letters) == ["A", "Z", "AA", "BA"]
-expect bands(0, 3600, letters).map(band => band.to) == [1600, 3600]
-expect [200, 1400, 1800].map(it => band_at(bands(0, 3600, letters), it)) == ["A", "A", "B"]
+expect strips(0, 3600, letters).map(strip => strip.to) == [1600, 3600]
+expect [200, 1400, 1800].map(it => strip_at(strips(0, 3600, letters), it)) == ["A", "A", "B"]

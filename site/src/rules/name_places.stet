@@ -3,11 +3,7 @@ import json { Json }
 import ./grid { Point }
 
 // A name's middle is within three blocks of its station, across and down.
-pub const reach = 2400
-
-pub fn is_in_reach(offset: Point) -> Bool {
-  -reach <= offset.x <= reach and -reach <= offset.y <= reach
-}
+pub const name_reach = 2400
 
 // These are SVG's names for the ways to align text.
 pub type Anchor = start | middle | end
@@ -26,18 +22,23 @@ pub Wrap is Json
 pub data NamePlace { offset: Point = Point(0, 0), wrap: Wrap = :wide, anchor: Anchor = :middle }
 pub NamePlace is Json
 
+pub fn NamePlace.is_in_reach(self) -> Bool {
+  -name_reach <= @offset.x <= name_reach and -name_reach <= @offset.y <= name_reach
+}
+
 // The name keeps its rows, and stops at the edge of its reach.
 pub fn NamePlace.moved_to(self, offset: Point) -> NamePlace {
-  claim is_in_reach(result.offset) and result == NamePlace { ..self, offset: result.offset }
-  claim if is_in_reach(offset) { result.offset == offset }
+  claim result.is_in_reach() and result == NamePlace { ..self, offset: result.offset }
+  claim if NamePlace { ..self, offset }.is_in_reach() { result.offset == offset }
 
-  NamePlace { ..self, offset: Point(offset.x.clamp(-reach, reach), offset.y.clamp(-reach, reach)) }
+  (x, y) = (offset.x.clamp(-name_reach, name_reach), offset.y.clamp(-name_reach, name_reach))
+  NamePlace { ..self, offset: Point(x, y) }
 }
 
 // The places of the names that someone has moved, including those that wait for a stop to come
 // back.
 pub type NamePlaces { pub readonly by_key: Map<Text, NamePlace> = Map() }
-  claim every _, place in @by_key { is_in_reach(place.offset) }
+  claim every _, place in @by_key { place.is_in_reach() }
 
 // A saved place that's out of reach is ignored, since refusing it would lose the map.
 pub NamePlaces is StandIn {
@@ -50,15 +51,11 @@ pub fn NamePlaces.new() -> NamePlaces { NamePlaces {} }
 pub fn NamePlaces.of(saved: Map<Text, NamePlace>) -> NamePlaces {
   claim every key: Text {
     result.get(key)
-      == if saved.get(key) is some(place) and is_in_reach(place.offset) {
-        saved.get(key)
-      } else {
-        none
-      }
+      == if saved.get(key) is some(place) and place.is_in_reach() { saved.get(key) } else { none }
   }
 
   var by_key = saved
-  by_key.retain((_, place) => is_in_reach(place.offset))
+  by_key.retain((_, place) => place.is_in_reach())
   NamePlaces { by_key }
 }
 
@@ -69,7 +66,7 @@ pub spec fn NamePlaces.is_same_as(self, other: NamePlaces) -> Bool {
 }
 
 pub fn NamePlaces.set(edit self, key: Str, place: NamePlace) {
-  require is_in_reach(place.offset)
+  require place.is_in_reach()
 
   @by_key[key] = place
 }

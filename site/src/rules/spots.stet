@@ -2,16 +2,17 @@
 import json { Json }
 import ./grid { Point }
 
-// How far a remembered station can be from the origin. The router's memory grows with the square of
-// this, and a design can come from a link that anyone wrote.
-pub const reach = 100
+// How far a remembered station can be from the origin, in steps of the grid. That's 50 blocks. The
+// router's memory grows with the square of this, and a design can come from a link that anyone
+// wrote.
+const edge = 100
 
-pub fn is_in_reach(point: Point) -> Bool {
-  -reach <= point.x <= reach and -reach <= point.y <= reach
+pub fn is_within_edge(point: Point) -> Bool {
+  -edge <= point.x <= edge and -edge <= point.y <= edge
 }
 
 // Where the station with this key stands.
-pub data Spot { key: Text, point: Point, is_pinned: Bool = false } where is_in_reach(point)
+pub data Spot { key: Text, point: Point, is_pinned: Bool = false } where is_within_edge(point)
 pub Spot is Json
 
 // These include the pins that wait for a stop to come back.
@@ -93,11 +94,11 @@ pub spec fn Spots.has_pin_at(self, point: Point) -> Bool {
   any key: Text { @pin_of(key) == point }
 }
 
-// Notes where a station stands, unless it's pinned or out of reach.
+// Notes where a station stands, unless it's pinned or beyond the edge.
 pub fn Spots.remember(edit self, key: Str, point: Point) {
   claim @has_pins_of(old self)
 
-  if is_in_reach(point) and @pin_of(key) is none { @by_key[key] = Spot { key, point } }
+  if is_within_edge(point) and @pin_of(key) is none { @by_key[key] = Spot { key, point } }
 }
 
 // A pinned station isn't forgotten.
@@ -118,7 +119,7 @@ pub fn Spots.keep_only(edit self, keys: [Text]) { @by_key.retain((key, _) => key
 
 // Whatever was at that point loses its place.
 pub fn Spots.pin(edit self, key: Str, point: Point) {
-  require point.is_site() and is_in_reach(point)
+  require point.is_site() and is_within_edge(point)
   claim @pin_of(key) == point
   claim every other: Text {
     was = (old self).pin_of(other)

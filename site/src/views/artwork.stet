@@ -1,6 +1,6 @@
 // The map's layers. They're styled by attributes, so that they look the same in a downloaded file.
 import ../drawing/chart { Chart, Station }
-import ../drawing/labels { Label, Row }
+import ../drawing/labels { Label, LabelRow }
 import ../drawing/paths
 import ../rules/grid { Bounds }
 
@@ -78,7 +78,7 @@ pub view StationName(station: Station, label: Label) {
   }
 }
 
-view Words(label: Label, rows: [Row], ...text) {
+view Words(label: Label, rows: [LabelRow], ...text) {
   <text
     ...
     text-anchor={label.place.anchor.name}
