@@ -24,16 +24,17 @@ pub data Station {
   years: List<Text>,
   site: Point,
   lines: List<Int>,
+  is_interchange: Bool,
   marker: Marker,
   label: Label,
   is_clear: Bool,
   zone: Int,
 }
 
-pub fn Station.sign(self) -> Sign { sign_of(@name, @years, @lines, @site, @marker) }
+pub fn Station.sign(self) -> Sign { sign_of(@name, @years, @is_interchange, @site, @marker) }
 
-fn sign_of(name: Str, years: [Text], lines: [Int], site: Point, marker: Marker) -> Sign {
-  Sign { name, years, is_bold: lines.size > 1, site: site.times(step), marker: marker.shape() }
+fn sign_of(name: Str, years: [Text], is_interchange: Bool, site: Point, marker: Marker) -> Sign {
+  Sign { name, years, is_bold: is_interchange, site: site.times(step), marker: marker.shape() }
 }
 
 // A fare zone as it's drawn. `caption` is where its number goes.
@@ -213,7 +214,7 @@ fn marker_of(station: Int, diagram: Diagram, work: Linework) -> Marker {
   var platforms = work.platforms[station]
   if platforms.is_empty() { platforms.push(middle) }
   room = Bounds { low: middle, high: middle }.grown(platform_reach)
-  marker = Marker(platforms, room, diagram.network.lines_at(station).size > 1)
+  marker = Marker(platforms, room, diagram.network.is_interchange(station))
 
   prove every line, route in diagram.network.routes {
     is_marked(marker, station, route, work.strokes[line], work.width)
@@ -256,7 +257,7 @@ fn stations_of(
     i => sign_of(
       stops[i].name,
       years.get(stops[i].key) else [],
-      diagram.network.lines_at(i),
+      diagram.network.is_interchange(i),
       sites[i],
       markers[i],
     ),
@@ -270,6 +271,7 @@ fn stations_of(
     years: signs[i].years,
     site: sites[i],
     lines: diagram.network.lines_at(i),
+    is_interchange: diagram.network.is_interchange(i),
     marker: markers[i],
     label: names[i],
     is_clear: labels.is_clear(i, names, shapes, lines),

@@ -11,7 +11,7 @@ pub fn Figures.new(chart: Chart) -> Figures {
   first = min(1, chart.stations.size)
   Figures {
     stations: chart.stations.size,
-    interchanges: chart.stations.count(station => station.lines.size > 1),
+    interchanges: chart.stations.count(station => station.is_interchange),
     bends: chart.diagram.tracks.sum(track => max(0, runs_of(0, track).size - 1)),
     across: first + bounds.width() / 2,
     down: first + bounds.height() / 2,

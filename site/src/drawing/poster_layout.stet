@@ -49,7 +49,7 @@ pub fn EntryLayout.new(station: Station) -> EntryLayout {
   under = if beside is none { station.years } else { [] }
   EntryLayout {
     dots_at,
-    name: wrap_entry(station.name, beside, station.lines.size > 1, dots_at - 100),
+    name: wrap_entry(station.name, beside, station.is_interchange, dots_at - 100),
     years: under.chunks(3).map(years => years.join(", ")),
   }
 }

@@ -173,7 +173,7 @@ fn add_route(edit stations: List<Stop>, stops: [Stop]) -> List<Int> {
 
 pub fn Network.find(self, key: Str) -> Int? { @stations.find_where(station => station.key == key) }
 
-// The lines that call at a station. It's an interchange if there are several.
+// The lines that call at a station.
 pub fn Network.lines_at(self, station: Int) -> List<Int> {
   claim result == range_list(0, @routes.size).filter(line => @routes[line].has(station))
 
@@ -183,4 +183,9 @@ pub fn Network.lines_at(self, station: Int) -> List<Int> {
   }
 
   lines
+}
+
+// Several lines call there. One that comes back to a station doesn't make it an interchange.
+pub fn Network.is_interchange(self, station: Int) -> Bool {
+  @routes.count(route => route.has(station)) > 1
 }

@@ -15,6 +15,7 @@ test "a shared name is one station, spelled as it was first typed" {
   expect network.routes == [[0, 1], [], [2, 1, 0, 2]]
   expect network.lines_at(1) == [0, 2]
   expect network.lines_at(2) == [2]
+  expect [0, 1, 2].map(station => network.is_interchange(station)) == [true, true, false]
 }
 
 // The first way to write each piece is the plain one.

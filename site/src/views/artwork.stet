@@ -31,7 +31,7 @@ pub view Tracks(chart: Chart, highlighted: Int? = none) {
 // The name's leader is drawn first, so that the marker hides its end.
 pub view StationMarker(chart: Chart, station: Station, label: Label) {
   live outline = paths.around(station.marker.corners, station.marker.radius - rim_width / 2)
-  live rim = if station.lines is [line] { chart.lines[line].ink.color } else { ink }
+  live rim = if station.is_interchange { ink } else { chart.lines[station.lines[0]].ink.color }
 
   <Leader chart={chart} label={label}/>
   <path class="marker" d={@outline} fill="white" stroke={@rim} stroke-width={rim_width}/>
@@ -63,7 +63,7 @@ pub view StationName(station: Station, label: Label) {
   <Words
     class="name"
     font-size={labels.font_size}
-    font-weight={if station.lines.size > 1 { "700" } else { "400" }}
+    font-weight={if station.is_interchange { "700" } else { "400" }}
     label={label}
     rows={label.rows.filter(row => not row.is_year)}
   />

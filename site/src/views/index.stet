@@ -23,7 +23,7 @@ pub view StopIndex(chart: Chart) {
 view IndexRow(chart: Chart, entry: Entry) {
   <button class="plain" on.click={show_station(entry.station)}>
     <span class="words">
-      <span class="stop" class.interchange={entry.station.lines.size > 1}>
+      <span class="stop" class.interchange={entry.station.is_interchange}>
         {entry.station.name}
       </span>
       if not entry.station.years.is_empty() {

@@ -118,7 +118,7 @@ view IndexRow(chart: Chart, entry: Entry, at: Point) {
       <text
         y={i * name_row_height}
         font-size={index_rows.font_size}
-        font-weight={if @station.lines.size > 1 { "700" } else { "400" }}
+        font-weight={if @station.is_interchange { "700" } else { "400" }}
         textLength={row.width}
         lengthAdjust="spacingAndGlyphs"
       >
