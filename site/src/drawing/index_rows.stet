@@ -1,6 +1,7 @@
 // Sets out an entry of the poster's index, at one size and on as many rows as it needs.
 import unicode
 import ./lettering { name_width }
+import ../rules/punctuation { with_plain_marks }
 
 pub const font_size = 160
 
@@ -76,7 +77,7 @@ fn first_row_size(pieces: [Piece], room: Int) -> Int {
     width += piece.width
     if width > room { return at_space else (at_dash else max(1, size)) }
     size += 1
-    if piece.text is "-" | "‐" | "–" | "—" { at_dash = size }
+    if with_plain_marks(piece.text) == "-" { at_dash = size }
   }
 
   size

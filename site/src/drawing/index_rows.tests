@@ -14,6 +14,9 @@ test set_out {
   "aa aa aaaaaa a", none        => "aa aa/aaaaaa a"
   "a aaaaaaaaaaaa a", none      => "a/aaaaaaaaaa/aa a"
   "aaa-aaa-aaaaaa", none        => "aaa-aaa-/aaaaaa"
+  "aaa‐aaaaaaaa", none          => "aaa‐/aaaaaaaa"
+  "aaa–aaaaaaaa", none          => "aaa–/aaaaaaaa"
+  "aaa—aaaaaaaa", none          => "aaa—/aaaaaaaa"
   "aaaa aaa-aaa", none          => "aaaa/aaa-aaa"
   "aaaaaaaaaaá", none           => "aaaaaaaaaa/á"
   "aaaa", "1985"                => "aaaa[ 1985]"

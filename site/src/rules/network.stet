@@ -1,6 +1,7 @@
 // Turns lists of named stops into numbered stations, and says which of them each line calls at.
 import unicode
 import ./invisibles { controls_as_spaces, looks_blank, without_invisibles }
+import ./punctuation { are_alike, with_plain_marks }
 import ./years { Dated }
 
 // Two stops are the same place if they have the same key, whatever their capitals, spacing,
@@ -23,20 +24,6 @@ fn folded(typed: Str) -> Text {
   unicode.name_key(single_spaced(without_invisibles(single_spaced(typed))))
 }
 
-spec fn is_apostrophe(letter: Int) -> Bool {
-  letter is 0x27 | 0x2019 | 0x2018 | 0x2bc | 0x60 | 0xb4
-}
-
-spec fn is_double_quote(letter: Int) -> Bool { letter is 0x22 | 0x201c | 0x201d | 0x201e }
-pub spec fn is_dash(letter: Int) -> Bool { letter is 0x2d | 0x2010 | 0x2013 | 0x2014 }
-
-spec fn are_alike(a: Int, b: Int) -> Bool {
-  a == b
-    or (is_apostrophe(a) and is_apostrophe(b))
-    or (is_double_quote(a) and is_double_quote(b))
-    or (is_dash(a) and is_dash(b))
-}
-
 // Two rows match just when their names have the same letters, counting all apostrophes as one mark,
 // the double quotes as another, and the dashes as a third.
 pub proof fn names_match_letter_for_letter(first: Str, second: Str) {
@@ -52,31 +39,6 @@ pub proof fn names_match_letter_for_letter(first: Str, second: Str) {
   unicode.utf8_round_trips_text(first_key)
   unicode.utf8_round_trips_text(second_key)
   prove (first_key == second_key) == (utf8_chars(first_key) == utf8_chars(second_key))
-}
-
-// Phones and word processors swap these marks unasked.
-table plain_mark(letter: Char) -> Char {
-  '’' or '‘' or 'ʼ' or '`' or '´' => '\''
-  '“' or '”' or '„'               => '"'
-  '‐' or '–' or '—'               => '-'
-  else                            => letter
-}
-
-fn with_plain_marks(text: Str) -> Text {
-  claim utf8_chars(result) == utf8_chars(text).map(it => if is_apostrophe(it) {
-    0x27
-  } else if is_double_quote(it) {
-    0x22
-  } else if is_dash(it) {
-    0x2d
-  } else {
-    it
-  })
-
-  var plain = ""
-  for letter in text.chars { plain.push_char(plain_mark(letter)) }
-
-  plain
 }
 
 // Reads one stop from each row that isn't blank.

@@ -1,6 +1,6 @@
 // Parts a row such as "York (1998-2003)" into its name and its year. Here a span counts as a year.
 import ./invisibles { looks_blank, marks_in }
-import ./network { is_dash }
+import ./punctuation { is_dash, is_dash_code }
 
 // `name` is as it was typed, and `year` is as it's shown. An *open* year, as in "York (19", is one
 // whose bracket hasn't been closed. It's no part of the name, and it isn't a year yet.
@@ -44,7 +44,7 @@ spec fn closes_a_year(marks: [Char]) -> Bool {
     if i == marks.size - 1 {
       mark == ')'
     } else if i == 4 {
-      is_dash(Int(mark))
+      is_dash_code(Int(mark))
     } else {
       '0' <= mark <= '9'
     }
@@ -54,39 +54,35 @@ spec fn closes_a_year(marks: [Char]) -> Bool {
 // It has the same digits, with an en dash and no bracket.
 spec fn shows(year: Str, marks: [Char]) -> Bool {
   utf8_chars(year)
-    == marks[..marks.size - 1].map(it => if is_dash(Int(it)) { 0x2013 } else { Int(it) })
+    == marks[..marks.size - 1].map(it => if is_dash_code(Int(it)) { 0x2013 } else { Int(it) })
 }
 
 // Here and below, the marks are those after the opening bracket.
 fn is_open_year(marks: [Char]) -> Bool {
   claim result
     == (marks.size < 10 and every i, mark in marks {
-      if i == 4 { is_dash(Int(mark)) } else { '0' <= mark <= '9' }
+      if i == 4 { is_dash_code(Int(mark)) } else { '0' <= mark <= '9' }
     })
 
   for i, mark in marks {
-    match mark {
-      '-' | '‐' | '–' | '—' if i == 4 => {}
-      '0'..='9' if i != 4 and i < 9 => {}
-      else => return false
-    }
+    fits = if i == 4 { is_dash(mark) } else { i < 9 and mark is '0'..='9' }
+    if not fits { return false }
   }
 
   true
 }
 
+// A whole year is an open one that has all its digits, and then a bracket.
 fn year_of(marks: [Char]) -> Text? {
   claim (result is not none) == closes_a_year(marks)
   claim if result is some(year) { shows(year, marks) }
 
   if marks.size is not 5 | 10 or marks.last() != ')' { return none }
+  inside = marks[..marks.size - 1]
+  if not is_open_year(inside) { return none }
   var year = ""
-  for i, mark in marks[..marks.size - 1] {
-    match mark {
-      '-' | '‐' | '–' | '—' if i == 4 => year.push_char('–')
-      '0'..='9' if i != 4 => year.push_char(mark)
-      else => return none
-    }
+  for mark in inside {
+    year.push_char(if is_dash(mark) { '–' } else { mark })
   }
 
   year
