@@ -1,12 +1,13 @@
 // Sets out an entry of the poster's index, at one size and on as many rows as it needs.
 import unicode
-import ./lettering { name_width }
+import ./lettering { drawn_width }
 import ../rules/punctuation { with_plain_marks }
 
 pub const font_size = 160
 
-// What's never broken: a letter with its accents, an emoji, a space, or a whole year or span.
-data Piece { text: Text, width: Int }
+// What's never broken: a letter with its accents, an emoji, a space, or a whole year or span. The
+// space before a year counts as the year's.
+data Piece { text: Text, width: Int, is_year: Bool }
 
 // `year` is empty unless the row ends with one, and has any space that's before it.
 pub data EntryRow { name: Text, year: Text, width: Int }
@@ -16,32 +17,30 @@ pub fn wrap_entry(name: Str, year: Str?, is_bold: Bool, room: Int) -> List<Entry
 
   var pieces = List<Piece>()
   for word in name.split(' ') {
-    if not pieces.is_empty() { pieces.push(piece_of(" ", is_bold)) }
-    for glyph in unicode.graphemes(word) { pieces.push(piece_of(glyph, is_bold)) }
+    if not pieces.is_empty() { pieces.push(name_piece(" ", is_bold)) }
+    for glyph in unicode.graphemes(word) { pieces.push(name_piece(glyph, is_bold)) }
   }
 
-  if year is some(it) { pieces.extend([piece_of(" ", false), piece_of(it, false)]) }
+  if year is some(it) { pieces.extend([year_piece(" "), year_piece(it)]) }
 
   // A glyph that's wider than a whole row is squeezed.
-  var rows = broken(pieces, room).map(row => EntryRow {
-    name: row.map(piece => piece.text).join(""),
-    year: "",
+  broken(pieces, room).map(row => EntryRow {
+    name: text_of(row.filter(piece => not piece.is_year)),
+    year: text_of(row.filter(piece => piece.is_year)),
     width: min(room, width_of(row)),
   })
-
-  if year is some(it) {
-    edit last = rows[rows.size - 1]
-    at = max(0, last.name.size - it.size - 1)
-    last.year = last.name[at..]
-    last.name.truncate(at)
-  }
-
-  rows
 }
 
-fn piece_of(text: Str, is_bold: Bool) -> Piece {
-  Piece { text, width: name_width(text, font_size, is_bold) }
+fn name_piece(text: Str, is_bold: Bool) -> Piece {
+  Piece { text, width: drawn_width(text, font_size, is_bold), is_year: false }
 }
+
+// A year is never bold.
+fn year_piece(text: Str) -> Piece {
+  Piece { text, width: drawn_width(text, font_size, false), is_year: true }
+}
+
+fn text_of(pieces: [Piece]) -> Text { pieces.map(piece => piece.text).join("") }
 
 fn width_of(pieces: [Piece]) -> Int { pieces.sum(piece => piece.width) }
 

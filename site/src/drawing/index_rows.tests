@@ -34,12 +34,12 @@ test "a row is as wide as its words, and no word that would fit on a row is brok
   expect rows.map(row => row.name).join("").replace(" ", "") == name.replace(" ", "")
   expect rows.map(row => row.year).join("").trim() == "1980–1990"
   for row in rows {
-    width = name_width(row.name + row.year, font_size, is_bold)
+    width = drawn_width(row.name + row.year, font_size, is_bold)
     expect (row.width - min(room, width)).abs() <= row.name.size + 2
   }
 
   for word in name.split(' ') {
-    if name_width(word, font_size, is_bold) <= room {
+    if drawn_width(word, font_size, is_bold) <= room {
       expect rows.any(row => row.name.contains(word))
     }
   }

@@ -50,7 +50,7 @@ pub fn Layout.new(sign: Sign, wrap: Wrap, anchor: Anchor) -> Layout {
   claim give_years(result.rows, sign.years, result.name_box)
 
   texts = lettering.wrap(unicode.truncate(sign.name, longest_name), font_size, wrap.width)
-  halves = texts.map(text => lettering.name_width(text, font_size, sign.is_bold) / 2)
+  halves = texts.map(text => lettering.drawn_width(text, font_size, sign.is_bold) / 2)
   high = Point(halves.max() else 0, texts.size * row_height / 2)
   name_box = Bounds { low: high.times(-1), high }
   var rows = List.filled_by(texts.size, i => LabelRow {
@@ -59,7 +59,7 @@ pub fn Layout.new(sign: Sign, wrap: Wrap, anchor: Anchor) -> Layout {
   })
 
   for i, year in sign.years {
-    half = lettering.name_width(year, year_font_size, false) / 2
+    half = lettering.drawn_width(year, year_font_size, false) / 2
     box = aligned(name_box, anchor, half, high.y + i * year_row_height, year_row_height)
     rows.push(LabelRow { text: year, box, is_year: true })
   }

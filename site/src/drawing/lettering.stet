@@ -1,10 +1,15 @@
-// Guesses how wide text will be. The rules can't ask the browser, and a downloaded poster may be
-// shown in another font anyway, so the guess is a little generous for Helvetica.
+// Measures text. The rules can't ask the browser, and a downloaded poster may be shown in another
+// font anyway. So there are two measures, for two jobs:
+//
+// - `rough_width` guesses whether text will fit. It's a little generous for Helvetica, since a
+//   title or a key is drawn as wide as its font makes it.
+// - `drawn_width` is what a row of a name is stretched or squeezed to, in any font. It keeps close
+//   to Helvetica, regular or bold, so that the letters are hardly bent.
 import unicode
 import unicode/wrapping
 
 // In hundredths of the font's size.
-fn char_width(c: Char) -> Int {
+fn rough_char_width(c: Char) -> Int {
   match c {
     'i' | 'j' | 'l' | 'I' | '.' | ',' | '\'' | '’' | '!' | ' ' => 28
     'f' | 't' | 'r' | '-' | '(' | ')' => 36
@@ -13,9 +18,9 @@ fn char_width(c: Char) -> Int {
   }
 }
 
-pub fn width(text: Str, font_size: Int) -> Int {
+fn rough_width(text: Str, font_size: Int) -> Int {
   var total = 0
-  for c in text.chars { total += char_width(c) }
+  for c in text.chars { total += rough_char_width(c) }
 
   total * font_size / 100
 }
@@ -39,8 +44,7 @@ fn helvetica_widths(c: Char) -> (Int, Int)? {
   }
 }
 
-// A station's name is stretched or squeezed to this width in any font, so it's a closer guess.
-pub fn name_width(text: Str, font_size: Int, is_bold: Bool) -> Int {
+pub fn drawn_width(text: Str, font_size: Int, is_bold: Bool) -> Int {
   var total = 0
 
   // An accent adds nothing to its letter's width.
@@ -56,7 +60,7 @@ fn glyph_width(glyph: Str, is_bold: Bool) -> Int {
   for c in glyph.chars {
     if c is '\u{fe0f}' | '\u{1f000}'..='\u{1ffff}' { return 120 }
     if unicode.char_width(c) == 2 { is_square = true }
-    (regular, bold) = helvetica_widths(c) else (char_width(c), char_width(c))
+    (regular, bold) = helvetica_widths(c) else (rough_char_width(c), rough_char_width(c))
 
     // From Hebrew to Sinhala, most letters are joined up or narrow.
     is_narrow = c is '\u{590}'..='\u{dff}'
@@ -68,17 +72,20 @@ fn glyph_width(glyph: Str, is_bold: Bool) -> Int {
 
 // The usual font size, or a smaller one if the text wouldn't fit at that.
 pub fn size_to_fit(text: Str, usual: Int, room: Int) -> Int {
-  min(usual, room * 100 / max(1, width(text, 100)))
+  min(usual, room * 100 / max(1, rough_width(text, 100)))
 }
 
+// A name on the map is wrapped by its rough width, which is the same when it's bold. So a moved
+// name keeps its rows when its station becomes an interchange. Its place is saved with a width to
+// wrap at and not with its rows, so another measure would also break saved names differently.
 pub fn wrap(text: Str, font_size: Int, most_width: Int) -> List<Text> {
-  wrapping.at_spaces(text, F64(most_width), piece => F64(width(piece, font_size)))
+  wrapping.at_spaces(text, F64(most_width), piece => F64(rough_width(piece, font_size)))
 }
 
-expect width("Mill", 100) == 176 and width("東京", 100) == 232
-expect [false, true].map(is_bold => name_width("Mill 東", 100, is_bold)) == [277, 299]
+expect rough_width("Mill", 100) == 176 and rough_width("東京", 100) == 232
+expect [false, true].map(is_bold => drawn_width("Mill 東", 100, is_bold)) == [277, 299]
 
-expect ["í", "서울", "👨‍👩‍👧‍👦", "🇵🇹", "❤️"].map(it => name_width(it, 100, false))
+expect ["í", "서울", "👨‍👩‍👧‍👦", "🇵🇹", "❤️"].map(it => drawn_width(it, 100, false))
   == [22, 200, 120, 120, 120]
 
 expect size_to_fit("Mill", 100, 88) == 50 and size_to_fit("", 100, 88) == 100

@@ -39,18 +39,27 @@ pub fn key_of(chart: Chart) -> List<KeyEntry> {
   entries
 }
 
+// In the index, a dot for each line stands before the entry's zone and square. Any more dots than
+// `most_spaced_dots` close up, and take the same room.
+const dots_end = column_width - 780
+const dot_spacing = 110
+const most_spaced_dots = 8
+
 // An entry of the index. Its name ends short of its first dot, and its years are under its name.
-pub data EntryLayout { dots_at: Int, name: List<EntryRow>, years: List<Text> }
+// `dots` has how far across each of them is.
+pub data EntryLayout { name: List<EntryRow>, years: List<Text>, dots: List<Int> }
 
 // One year goes beside its name, and several go on rows of their own.
 pub fn EntryLayout.new(station: Station) -> EntryLayout {
-  dots_at = column_width - 780 - 110 * min(station.lines.size, 8)
+  dot_count = station.lines.size
+  dot_room = dot_spacing * min(dot_count, most_spaced_dots)
+  first_dot = dots_end - dot_room
   beside = if station.years.size == 1 { station.years.first() } else { none }
   under = if beside is none { station.years } else { [] }
   EntryLayout {
-    dots_at,
-    name: wrap_entry(station.name, beside, station.is_interchange, dots_at - 100),
+    name: wrap_entry(station.name, beside, station.is_interchange, first_dot - 100),
     years: under.chunks(3).map(years => years.join(", ")),
+    dots: List.filled_by(dot_count, i => first_dot + i * (dot_room / dot_count)),
   }
 }
 

@@ -110,7 +110,6 @@ view KeyRow(entry: KeyEntry, at: Point) {
 view IndexRow(chart: Chart, entry: Entry, at: Point) {
   live station = entry.station
   live layout = EntryLayout(@station)
-  live dot_spacing = min(110, 880 / @station.lines.size)
 
   <g class="index-row" transform="translate({at.x} {at.y})">
     // As on the map, a row is drawn to its set width, so that it keeps off the dots in any font.
@@ -144,12 +143,7 @@ view IndexRow(chart: Chart, entry: Entry, at: Point) {
       </text>
     }
     for i, line in @station.lines key i {
-      <circle
-        cx={@layout.dots_at + i * @dot_spacing}
-        cy="-50"
-        r="45"
-        fill={chart.lines[line].ink.color}
-      />
+      <circle cx={@layout.dots[i]} cy="-50" r="45" fill={chart.lines[line].ink.color}/>
     }
     <text x={column_width - 340} font-size="130" text-anchor="end" fill={gray}>
       "Zone {@station.zone}"
