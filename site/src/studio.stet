@@ -6,6 +6,7 @@ import widgets/toasts
 import ./design { Design }
 import ./drawing/chart { Chart, Station }
 import ./editions
+import ./kept_diagrams { KeptDiagrams }
 import ./rules/diagram { Diagram }
 import ./rules/grid { Point }
 import ./rules/name_places { NamePlace }
@@ -40,12 +41,7 @@ var is_own_work = false
 // It lags behind the design while a new one grows, so it has its own copy of the lines.
 pub var chart: Chart? = none
 
-// A design as it was when the chart caught up with it.
-data Charted { design: Design, diagram: Diagram }
-
-// The latest is last. Before it may be the one that the run began with, since a year that's being
-// changed inside its brackets is part of a name, and the map has to come back once it's whole.
-var charted = List<Charted>()
+var diagrams = KeptDiagrams()
 
 // Counts the maps that grew from scratch, each of which is drawn with a flourish.
 pub var plantings = 0
@@ -69,18 +65,14 @@ task grow_chart {
   // Typing, or a dial that's still turning, gets a moment to finish.
   if @chart is not none { await sleep(120ms) }
   asked = copy @design
-
-  // Growing again would move any station that's beyond the edge. A year, or moving a name, mustn't.
-  kept = copy @charted.last_where(it => it.design.has_layout_of(asked))?.diagram
+  kept = @diagrams.find(asked)
   grown = await worker.run(() => chart_of(asked, kept)) else chart_of(asked, kept)
   known = asked.spots.list()
   if known.size < grown.stations.size and known.all(spot => spot.is_pinned) { @plantings += 1 }
 
   @design.settle(grown.diagram)
   if @is_own_work { @saved.set(@design) }
-  @charted.retain(it => @run is some(current) and it.design.has_layout_of(current.start))
-  @charted.truncate(1)
-  @charted.push(Charted { design: @design, diagram: grown.diagram })
+  @diagrams.keep(@design, grown.diagram, @run?.start)
   @chart = grown
   @grown_revision = @revision
 }
