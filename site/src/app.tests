@@ -1,7 +1,7 @@
 import test_tabs { BrowserTab, css, wait }
-import ./testing/acting { stops_field, type_stops }
-import ./testing/opening { maya_lines, open_crossroads, open_studio }
-import ./testing/reading { drawn_station, expect_drawn }
+import ./testing/acting { download_both, stops_field, type_stops }
+import ./testing/opening { maya_lines, open_crossroads, open_from_scratch, open_studio }
+import ./testing/reading { drawn_station, expect_drawn, years_under }
 
 with test_tabs
 
@@ -13,6 +13,25 @@ test "the page opens on a finished sample" {
   expect tab.texts(css(".river-name")) == ["River of Time"]
   expect tab.texts(css(".heading small"))
     == ["9 stops", "9 stops", "8 stops", "10 stops", "7 stops"]
+}
+
+test "the README's example goes from a few typed lines to a poster" {
+  set_time_limit(120s)
+  tab = open_from_scratch()
+  expect tab.value("Line name") == "Homes"
+  type_stops(tab, "Cork (1972), Leeds, Oslo (1994-1997)")
+  tab.click("Add a line")
+  tab.type("Line name", "Jobs")
+  type_stops(tab, "Paper Round, Leeds, The Bakery")
+  expect_drawn(tab, ["Cork, Leeds, Oslo", "Paper Round, Leeds, The Bakery"])
+  expect tab.is_visible("5 stations") and tab.texts(css(".index .interchange")) == ["Leeds"]
+  expect years_under(tab, "Cork") == ["1972"] and years_under(tab, "Oslo") == ["1994–1997"]
+
+  tab.type("Title", "The Ada Line")
+  wait(1s)
+  tab.click("Poster")
+  (_, png) = download_both(tab)
+  expect png.name == "The Ada Line.png"
 }
 
 test "a new line is drawn in its color, and shares the stops that others have" {
