@@ -2,7 +2,9 @@
 import test_tabs { BrowserTab, css, wait }
 import ./testing/acting { copy_link_in, stops_field }
 import ./testing/opening { link_to, open_link, open_saved }
-import ./testing/reading { drawn_network, expect_drawn, name_middle, pinned_names, site_of, years_under }
+import ./testing/reading {
+  drawn_network, expect_drawn, name_middle, pinned_names, site_of, years_under,
+}
 
 with test_tabs
 

@@ -1,7 +1,9 @@
 import test_tabs { BrowserTab, css, open_tab, wait }
 import ./samples
 import ./testing/acting { copy_link_in, drag_name, press, spell, spell_slowly, stops_field }
-import ./testing/opening { link_to, open_design, open_link, open_saved, open_studio, open_three_homes }
+import ./testing/opening {
+  link_to, open_design, open_link, open_saved, open_studio, open_three_homes,
+}
 import ./testing/reading { drawn_track, expect_name_at, name_middle, site_of }
 
 with test_tabs

@@ -2,7 +2,9 @@
 import test_tabs { BrowserTab, becomes_true, css, wait }
 import ../testing/acting { drag_name, lift, lift_name }
 import ../testing/opening { open_three_homes }
-import ../testing/reading { drawn_network, expect_name_at, led_names, name_middle, number_of, site_of }
+import ../testing/reading {
+  drawn_network, expect_name_at, led_names, name_middle, number_of, site_of,
+}
 
 with test_tabs
 

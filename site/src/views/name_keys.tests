@@ -5,7 +5,9 @@ import ../rules/grid { Point }
 import ../samples
 import ../testing/acting { type_stops }
 import ../testing/opening { open_design, open_three_homes }
-import ../testing/reading { drawn_network, drawn_station, expect_name_at, led_names, name_middle, number_of, pinned_names }
+import ../testing/reading {
+  drawn_network, drawn_station, expect_name_at, led_names, name_middle, number_of, pinned_names,
+}
 
 with test_tabs
 
